@@ -1,0 +1,100 @@
+// Counts and bounds the colors in a stretch of one row of the grid. This is the program's hot loop.
+//
+// A cell is one byte, the value of its color. Its x counts from the left of the wall, and its y
+// counts up from the ground.
+import masks
+
+// A limit on each side of the grid, which keeps all the geometry exact in 128 bits.
+pub const max_side = 10_000_000
+
+// The x or y of a cell, or of the line just past the last cell.
+pub type Position = Int where 0 <= it <= max_side
+
+// The cells from `start` up to, but not including, `end`.
+pub data Span { start: Position, end: Position }
+
+// How many cells have one color, and the smallest box that holds them. While there are none, the
+// box is inside out, so that the first cell replaces it.
+pub data Tally {
+  cells: Size = 0,
+  columns: Span = Span { start: max_side, end: 0 },
+  rows: Span = Span { start: max_side, end: 0 },
+}
+
+// A tally for each value that a cell can have.
+pub type Tallies = [Tally; 256]
+
+// Cells are compared a block at a time, and a u64 has a bit for each cell of a block.
+pub const block_size = 64
+
+// Comparing a block with one color costs about as much as tallying a few cells singly, so it stops
+// paying in a block of noise.
+const max_comparisons = 8
+
+// Adds the cells of `row` that are in `columns` to their colors' tallies. It leaves out windows:
+// bit x % 64 of `windows[x / 64]` is set if cell x is one.
+pub simd fn scan(row: [u8], y: Position, columns: Span, windows: [u64], edit tallies: Tallies) {
+  require y < max_side, columns.end <= row.size, row.size <= block_size * windows.size
+  tested claim same as plain_scan
+
+  var x = columns.start
+  while x < columns.end {
+    first = x - x % block_size
+    end = min(first + block_size, columns.end)
+    var pending = block_bits(x - first, end - first) & ~windows[first / block_size]
+
+    // Each pass takes the color of the first pending cell, and tallies all the cells that have it.
+    // The row's last block may be too short to compare.
+    if first + block_size <= row.size {
+      block = row[first..first + block_size]
+      for _ in 0..max_comparisons {
+        if pending == 0 { break }
+        color = block[pending.trailing_zeros()]
+        same = pending & masks.bitmask_x64(k => block[k] == color)
+        tallies[color].add(
+          same.count_ones(),
+          first + same.trailing_zeros(),
+          first + same.bit_width(),
+          y,
+        )
+        pending ^= same
+      }
+    }
+
+    while pending != 0 {
+      single = first + pending.trailing_zeros()
+      tallies[row[single]].add(1, single, single + 1, y)
+      pending = masks.clear_first_set_bit(pending)
+    }
+
+    x = end
+  }
+}
+
+// Returns a mask with the bits from `start` up to `end` set.
+pub inline fn block_bits(start: Int, end: Int) -> u64 {
+  require 0 <= start < end <= block_size
+
+  (u64.max_value() <<% start) & (u64.max_value() >> (block_size - end))
+}
+
+inline fn Tally.add(edit self, cells: Size, start: Position, end: Position, y: Position) {
+  @cells += cells
+  @columns = Span { start: min(@columns.start, start), end: max(@columns.end, end) }
+  @rows = Span { start: min(@rows.start, y), end: max(@rows.end, y + 1) }
+}
+
+// What `scan` has to do. It shares no code with `scan`, so that one slip can't change both.
+pub fn plain_scan(row: [u8], y: Position, columns: Span, windows: [u64], edit tallies: Tallies) {
+  require y < max_side, columns.end <= row.size, row.size <= block_size * windows.size
+
+  for x in columns.start..columns.end {
+    if (windows[x / 64] >> (x % 64)) & 1 == 1 { continue }
+    edit tally = tallies[row[x]]
+    tally.cells += 1
+    if x < tally.columns.start { tally.columns.start = x }
+    if x >= tally.columns.end { tally.columns.end = x + 1 }
+    if y < tally.rows.start { tally.rows.start = y }
+    if y >= tally.rows.end { tally.rows.end = y + 1 }
+  }
+}
