@@ -13,6 +13,8 @@ pub type Position = Int where 0 <= it <= max_side
 // The cells from `start` up to, but not including, `end`.
 pub data Span { start: Position, end: Position }
 
+pub fn Span.has(self, cell: Int) -> Bool { @start <= cell < @end }
+
 // How many cells have one color, and the smallest box that holds them. While there are none, the
 // box is inside out, so that the first cell replaces it.
 pub data Tally {
