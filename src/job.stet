@@ -1,0 +1,147 @@
+// Reads the job's file, which has all that the artist supplies but the grid. README.md describes
+// it. Lengths and volumes are written in meters and liters, and kept in millimeters and
+// milliliters.
+import json { Json }
+import ./axis { Length }
+import ./windows { Point }
+
+// These ranges are far beyond any real mural. They keep the arithmetic exact.
+pub type Percent = Int where 0 <= it <= 1000
+pub type Coats = Int where 1 <= it <= 100
+pub type Parts = Int where 1 <= it <= 10_000
+pub type CanSize = Int where 1 <= it <= 10_000_000
+pub type Coverage = Decimal(2) where 0.01 <= it <= 1000
+
+pub data Job {
+  width: Length,
+  height: Length,
+  roughness_percent: Percent,
+  bay_width: Length,
+  lift_height: Length,
+  sections_per_day: Int where it >= 1,
+  square_meters_per_liter: Coverage,
+  reserve_percent: Percent,
+  outlines: List<List<Point>>,
+  stocks: List<Stock>,
+  colors: List<Color>,
+}
+
+pub data Stock { name: Text, can_milliliters: CanSize }
+
+// `value` is what stands for the color in the grid.
+pub data Color { value: u8, name: Text, coats: Coats, recipe: Recipe }
+
+pub type Recipe = List<Ingredient> where it.size > 0
+
+// `stock` is a position in the job's stocks.
+pub data Ingredient { stock: Size, parts: Parts }
+
+pub data InvalidJob { reason: Text }
+
+type Meters = Decimal(3)
+type Liters = Decimal(3)
+type Name = Text where is_name(it), "can't be blank or have control characters"
+type Outline = List<(Meters, Meters)> where it.size >= 3, "needs at least 3 corners"
+type WallSide = Meters where 0.001 <= it <= 10_000
+type ScaffoldSide = Meters where 0.1 <= it <= 10_000
+
+data JobFile is Json {
+  wall: WallEntry,
+  scaffold: ScaffoldEntry,
+  paint: PaintEntry,
+  windows: List<Outline> = [],
+  stocks: List<StockEntry>,
+  colors: List<ColorEntry>,
+}
+
+data WallEntry { width: WallSide, height: WallSide, roughness_percent: Percent }
+
+data ScaffoldEntry {
+  bay_width: ScaffoldSide,
+  lift_height: ScaffoldSide,
+  sections_per_day: Int where it >= 1,
+}
+
+data PaintEntry { square_meters_per_liter: Coverage, coats: Coats, reserve_percent: Percent }
+data StockEntry { name: Name, can_liters: Liters where 0.001 <= it <= 10_000 }
+data ColorEntry { value: u8, name: Name, recipe: Map<Text, Parts>, coats: Coats? }
+
+fn is_name(text: Str) -> Bool {
+  not text.is_blank() and not text.char_list().any(c => c < ' ' or c.is_unsafe_to_print())
+}
+
+pub fn parse(source: [u8]) -> Job {
+  file = json.decode_strict<JobFile>(source) catch e { fail InvalidJob { reason: "{e}" } }
+  Job {
+    width: file.wall.width.units,
+    height: file.wall.height.units,
+    roughness_percent: file.wall.roughness_percent,
+    bay_width: file.scaffold.bay_width.units,
+    lift_height: file.scaffold.lift_height.units,
+    sections_per_day: file.scaffold.sections_per_day,
+    square_meters_per_liter: file.paint.square_meters_per_liter,
+    reserve_percent: file.paint.reserve_percent,
+    outlines: file.windows.map(outline => corners_on(file.wall, outline)),
+    stocks: file.stocks.map(stock => Stock {
+      name: stock.name,
+      can_milliliters: stock.can_liters.units,
+    }),
+    colors: colors_of(file),
+  }
+}
+
+fn corners_on(wall: WallEntry, outline: Outline) -> List<Point> {
+  outline.map(((x, y)) => {
+    if not (0 <= x <= wall.width and 0 <= y <= wall.height) {
+      fail InvalidJob { reason: "a window's corner at [{x}, {y}] is off the wall" }
+    }
+
+    Point { x: x.units, y: y.units }
+  })
+}
+
+fn colors_of(file: JobFile) -> List<Color> {
+  var stock_positions = Map<Text, Size>()
+  for position, stock in file.stocks {
+    if stock_positions.has(stock.name) {
+      fail InvalidJob { reason: "two stock paints are named \"{stock.name}\"" }
+    }
+
+    stock_positions[stock.name] = position
+  }
+
+  var colors = List<Color>()
+  for entry in file.colors {
+    if colors.any(color => color.value == entry.value) {
+      fail InvalidJob { reason: "two colors have the value {entry.value}" }
+    }
+
+    if colors.any(color => color.name == entry.name) {
+      fail InvalidJob { reason: "two colors are named \"{entry.name}\"" }
+    }
+
+    coats = entry.coats else file.paint.coats
+    recipe = recipe_of(entry, stock_positions)
+    colors.push(Color { value: entry.value, name: entry.name, coats, recipe })
+  }
+
+  colors
+}
+
+// Puts the recipe in its lowest terms, since a batch is a whole number of milliliters per part.
+fn recipe_of(color: ColorEntry, stock_positions: Map<Text, Size>) -> Recipe {
+  if color.recipe.is_empty() {
+    fail InvalidJob { reason: "\"{color.name}\" has an empty recipe" }
+  }
+
+  var divisor = 0
+  for _, parts in color.recipe { divisor = divisor.gcd(parts) }
+
+  color.recipe.map((name, parts) => {
+    stock = stock_positions.get(name) else fail InvalidJob {
+      reason: "the recipe for \"{color.name}\" has \"{name}\", which isn't a stock paint",
+    }
+
+    Ingredient { stock, parts: parts / divisor }
+  })
+}

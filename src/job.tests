@@ -1,0 +1,67 @@
+const example: Str = embed "../example/job.json"
+
+// Returns why the example is refused once a piece of it has been replaced.
+fn refusal(piece: Str, replacement: Str) -> Text {
+  expect example.contains(piece)
+  _ = parse(example.replace(piece, replacement)) catch e { return e.reason }
+  "accepted"
+}
+
+test "reads the example" {
+  job = parse(example)
+  expect (job.width, job.height, job.bay_width, job.lift_height) == (8000, 4000, 3000, 2000)
+  expect (job.roughness_percent, job.reserve_percent, job.sections_per_day) == (25, 10, 3)
+  expect job.outlines[1][0] == Point { x: 3500, y: 2250 }
+  expect job.stocks[0] == Stock { name: "white", can_milliliters: 3785 }
+  expect job.colors.map(color => color.coats) == [2, 3, 2, 2]
+  expect job.colors[1].recipe
+    == [Ingredient { stock: 2, parts: 9 }, Ingredient { stock: 3, parts: 1 }]
+}
+
+test "a recipe is put in its lowest terms" {
+  job = parse(example.replace(`"white": 4, "blue": 1`, `"white": 60, "blue": 40`))
+  expect job.colors[0].recipe.map(ingredient => ingredient.parts) == [3, 2]
+}
+
+test "refuses numbers that are out of range" {
+  expect refusal(`"width": 8`, `"width": 0`) == `"wall.width": must be 0.001 to 10000`
+  expect refusal(`"width": 8`, `"width": 8.0001`)
+    == `"wall.width": must have at most 3 digits after the point`
+  expect refusal(`"bay_width": 3`, `"bay_width": 0.09`)
+    == `"scaffold.bay_width": must be 0.1 to 10000`
+  expect refusal(`"sections_per_day": 3`, `"sections_per_day": 0`)
+    == `"scaffold.sections_per_day": must be at least 1`
+  expect refusal(`_liter": 8`, `_liter": 0`)
+    == `"paint.square_meters_per_liter": must be 0.01 to 1000`
+  expect refusal(`"reserve_percent": 10`, `"reserve_percent": -1`)
+    == `"paint.reserve_percent": must be 0 to 1000`
+  expect refusal(`3.785`, `0`) == `"stocks[0].can_liters": must be 0.001 to 10000`
+  expect refusal(`"white": 4`, `"white": 0`) == `"colors[0].recipe.*, line 16": must be 1 to 10000`
+  expect refusal(`"value": 3`, `"value": 256`) == `"colors[3].value": must be 0 to 255`
+}
+
+test "refuses a misspelled or missing field" {
+  expect refusal(`"windows"`, `"window"`)
+    == `line 5: window isn't allowed here. Did you mean windows?`
+  expect refusal(`, "reserve_percent": 10`, "") == `"paint.reserve_percent": is needed`
+}
+
+test "refuses an outline that isn't a polygon on the wall" {
+  expect refusal(`, [2, 2], [1, 2]]`, `]`) == `"windows[0]": needs at least 3 corners`
+  expect refusal(`[2, 2]`, `[2, 4.001]`) == "a window's corner at [2.000, 4.001] is off the wall"
+  expect refusal(`[2, 2]`, `[-1, 2]`) == "a window's corner at [-1.000, 2.000] is off the wall"
+  expect refusal(`[2, 2]`, `[8, 4]`) == "accepted"
+}
+
+test "refuses names and recipes that would make the plan unclear" {
+  expect refusal(`"name": "red"`, `"name": "blue"`) == `two stock paints are named "blue"`
+  expect refusal(`"cloud"`, `"sky"`) == `two colors are named "sky"`
+  expect refusal(`"value": 3`, `"value": 1`) == "two colors have the value 1"
+  expect refusal(`"cloud"`, each(`" "`, `"a\nb"`, `"a\u001bb"`))
+    == `"colors[3].name": can't be blank or have control characters`
+  expect refusal(`{ "white": 1 }`, `{}`) == `"cloud" has an empty recipe`
+  expect refusal(`{ "white": 1 }`, `{ "white": 1, "white": 2 }`)
+    == `"colors[3].recipe.*, line 19": appears twice`
+  expect refusal(`"red": 1`, `"rose": 1`)
+    == `the recipe for "sun" has "rose", which isn't a stock paint`
+}
