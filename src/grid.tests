@@ -1,0 +1,40 @@
+import system { FakeDisk }
+
+with Fs, Disk, FileInfo, FileControl = FakeDisk.new()
+
+fn rows_of(contents: [u8]) -> List<List<u8>> {
+  io.save("grid.pgm", contents)
+  var grid = Grid.open(io.reader("grid.pgm")), rows = List<List<u8>>()
+  for _ in 0..grid.rows { grid.with_next_row(row => rows.push(copy row)) }
+  grid.expect_end()
+  rows
+}
+
+test "a text grid may have comments and any spacing" {
+  expect rows_of("P2 # a sketch\r\n3 2\n255\n0 1\t2#top\n 255\n04 5\n# end")
+    == [[0, 1, 2], [255, 4, 5]]
+}
+
+test "a binary grid's cells may look like spaces or comments" {
+  expect rows_of("P5\n# a sketch\n2 2\n255\n\n #\n") == [[10, 32], [35, 10]]
+}
+
+test "rows that are longer than one read" {
+  cells = List.filled_by(200_000, i => u8(i % 251))
+  expect rows_of(concat(["P5 100000 2 255\n", cells]))
+    == [copy cells[..100_000], copy cells[100_000..]]
+}
+
+test "refuses a bad header" {
+  expect rows_of(each("", "P", "P6 1 1 255\nabc")) fails InvalidGrid.not_pgm
+  size = each("0 1", "1 0", "-1 1", "1x 1", "10000001 1", "1 99999999999999999999")
+  expect rows_of("P5 {size} 255\na") fails InvalidGrid.bad_size
+  expect rows_of("P5 1 1 {each("0", "256", "255#")}\na") fails InvalidGrid.bad_depth
+}
+
+test "refuses cells that don't fit the header" {
+  expect rows_of(each("P5 2 2 255\nabc", "P5 1 1 255", "P2 2 1 9 1 ")) fails InvalidGrid.cut_short
+  expect rows_of("P5 10000000 10000000 255\na") fails InvalidGrid.cut_short
+  expect rows_of(each("P5 1 1 255\na\n", "P2 1 1 9 1 1")) fails InvalidGrid.trailing_data
+  expect rows_of("P2 2 1 255 1 {each("256", "x", "1.5", "-1")}") fails InvalidGrid.bad_cell
+}
