@@ -1,6 +1,8 @@
-// Slow and obvious versions of the program's rules, which call none of its code.
+// Slow and obvious versions of the program's rules, which call none of its code, and random inputs
+// to compare them on.
 import random
 import ./axis { Axis }
+import ./job { Color, Coverage, Ingredient, Job, Stock }
 import ./windows { Point }
 
 // Whether the cell's center is inside an outline: a ray from it to the right crosses an odd number
@@ -38,4 +40,62 @@ pub fn any_outlines(edit rng: random.Rng, width: Int, height: Int) -> List<List<
   }
 
   outlines
+}
+
+// Makes a job of up to 5 bays and 4 lifts, whose colors have values that are far apart.
+pub fn any_job(edit rng: random.Rng) -> Job {
+  var stocks = List<Stock>(), colors = List<Color>()
+  for i in 0..1 + rng.below(4) {
+    stocks.push(Stock { name: "stock{i}", can_milliliters: 1 + rng.below(4000) })
+  }
+
+  for i in 0..1 + rng.below(12) {
+    var recipe = List<Ingredient>()
+    for stock in rng.below(stocks.size)..stocks.size {
+      recipe.push(Ingredient { stock, parts: 1 + rng.below(20) })
+    }
+
+    colors.push(Color {
+      value: u8(255 - 23 * i),
+      name: "color{i}",
+      coats: 1 + rng.below(3),
+      recipe,
+    })
+  }
+
+  // With round lengths, centers often fall on the lines between sections.
+  step = if rng.below(2) == 0 { 500 } else { 1 }
+  width = (1 + rng.below(5000)).round_up(step)
+  height = (1 + rng.below(4000)).round_up(step)
+  Job {
+    width,
+    height,
+    roughness_percent: rng.below(60),
+    bay_width: (1000 + rng.below(2000)).round_up(step),
+    lift_height: (1000 + rng.below(2000)).round_up(step),
+    sections_per_day: 1 + rng.below(5),
+    square_meters_per_liter: Coverage.units(1 + rng.below(1500)),
+    reserve_percent: rng.below(30),
+    outlines: any_outlines(edit rng, width, height),
+    stocks,
+    colors,
+  }
+}
+
+// Makes the rows of a grid, from the top down, out of runs of the job's colors.
+pub fn any_grid(edit rng: random.Rng, job: Job) -> List<List<u8>> {
+  columns = 1 + rng.below(if rng.below(2) == 0 { 6 } else { 200 })
+  longest_run = 1 + rng.below(2) * 50
+  var grid = List<List<u8>>()
+  for _ in 0..1 + rng.below(10) {
+    var row = List<u8>()
+    while row.size < columns {
+      row.grow_by(1 + rng.below(longest_run), job.colors[rng.below(job.colors.size)].value)
+    }
+
+    row.truncate(columns)
+    grid.push(row)
+  }
+
+  grid
 }

@@ -1,0 +1,73 @@
+// Totals the grid's colors by scaffold section. A section is one bay wide and one lift high.
+import ./axis { Axis, Side, Strip }
+import ./job { Job }
+import ./tally { Tallies, Tally }
+import ./windows { Windows }
+
+// The cells of one color in a section. `color` is a position in the job's colors.
+pub data Patch { color: Size, tally: Tally }
+
+// Bays are numbered from the left and lifts from the ground, both starting at 1.
+pub data Section { bay: Size, lift: Size, across: Strip, up: Strip, patches: List<Patch> }
+
+// `sections` has those with anything to paint, in the order that they're painted: left to right
+// along each lift, and from the top lift down, so that drips don't land on finished work.
+pub data Survey { across: Axis, up: Axis, sections: List<Section> }
+
+// The grid has a value, outside the windows, that none of the job's colors has.
+pub data UnknownColor { value: u8, bay: Size, lift: Size }
+
+// Each call of `with_next_row` has to pass on one row of the grid, starting with the top one.
+pub fn survey_wall<E>(
+  job: Job,
+  columns: Side,
+  rows: Side,
+  with_next_row: fn(fn([u8])) fails E,
+) -> Survey {
+  across = Axis { length: job.width, cells: columns }
+  up = Axis { length: job.height, cells: rows }
+  windows = Windows.new(job.outlines, across, up)
+  bays = across.strips(job.bay_width)
+
+  var sections = List<Section>(), bay_tallies = List.filled(bays.size, [Tally {}; 256])
+  for lift, up_strip in reverse up.strips(job.lift_height) {
+    if up_strip.cells.start == up_strip.cells.end { continue }
+
+    for y in reverse up_strip.cells.start..up_strip.cells.end {
+      mask = windows.row_mask(y)
+      with_next_row(row => {
+        for bay, strip in bays { tally.scan(row, y, strip.cells, mask, edit bay_tallies[bay]) }
+      })
+    }
+
+    for bay, across_strip in bays {
+      patches = take_patches(job, edit bay_tallies[bay])
+      if bay_tallies[bay].find_where(left => left.cells > 0) is some(value) {
+        fail UnknownColor { value: u8(value), bay: bay + 1, lift: lift + 1 }
+      }
+
+      if patches.is_empty() { continue }
+      sections.push(Section {
+        bay: bay + 1,
+        lift: lift + 1,
+        across: across_strip,
+        up: up_strip,
+        patches,
+      })
+    }
+  }
+
+  Survey { across, up, sections }
+}
+
+// Moves the tallies of the job's colors into patches, which leaves them empty for the next lift.
+fn take_patches(job: Job, edit tallies: Tallies) -> List<Patch> {
+  var patches = List<Patch>()
+  for position, color in job.colors {
+    if tallies[color.value].cells > 0 {
+      patches.push(Patch { color: position, tally: replace(edit tallies[color.value], Tally {}) })
+    }
+  }
+
+  patches
+}

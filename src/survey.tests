@@ -1,0 +1,73 @@
+import random
+import ./job as job_file
+import ./model
+import ./tally { Span }
+
+const example: Str = embed "../example/job.json"
+
+fn survey_of(job: Job, grid: [List<u8>]) -> Survey {
+  var rows_read = 0
+  survey = survey_wall(job, grid[0].size, grid.size, use => {
+    use(grid[rows_read])
+    rows_read += 1
+  })
+
+  expect rows_read == grid.size
+  survey
+}
+
+// Lists the x and y of each cell that gets paint, under its lift, bay and value.
+fn plain_cells(job: Job, grid: [List<u8>]) -> Map<(Int, Int, u8), List<(Int, Int)>> {
+  across = Axis { length: job.width, cells: grid[0].size }
+  up = Axis { length: job.height, cells: grid.size }
+  var cells = Map<(Int, Int, u8), List<(Int, Int)>>()
+  for from_top, row in grid {
+    y = grid.size - 1 - from_top
+    for x, value in row {
+      if model.is_window(job.outlines, across, up, x, y) { continue }
+      bay = 1 + (2 * x + 1) * job.width / (2 * row.size * job.bay_width)
+      lift = 1 + (2 * y + 1) * job.height / (2 * grid.size * job.lift_height)
+      cells.get_or_insert((lift, bay, value), []).push((x, y))
+    }
+  }
+
+  cells
+}
+
+fn span_of(positions: [Int]) -> Span {
+  in_order = positions.sorted()
+  Span { start: in_order[0], end: in_order[in_order.size - 1] + 1 }
+}
+
+test "any wall's survey matches a plain scan of its cells" (seed: u32) {
+  var rng = random.new(seed)
+  job = model.any_job(edit rng)
+  grid = model.any_grid(edit rng, job)
+  sections = survey_of(job, grid).sections
+
+  var unclaimed = plain_cells(job, grid)
+  for section in sections {
+    expect not section.patches.is_empty()
+    for patch in section.patches {
+      key = (Int(section.lift), Int(section.bay), job.colors[patch.color].value)
+      cells = unclaimed.swap_remove(key) else panic("a patch is made up, or listed twice")
+      columns = span_of(cells.map(cell => cell.0))
+      rows = span_of(cells.map(cell => cell.1))
+      expect patch.tally == Tally { cells: cells.size, columns, rows }
+    }
+  }
+
+  expect unclaimed.is_empty()
+  order = sections.map(section => (-section.lift, Int(section.bay)))
+  expect order.is_sorted() and Set.of(order).size == order.size
+}
+
+test "a value that no color has is refused, unless it's behind a window" {
+  job = job_file.parse(example)
+  var grid = List.filled(4, List.filled(8, u8(0)))
+  grid[3][1] = 9  // The door is here.
+  expect survey_of(job, grid).sections.size == 6
+
+  grid[3][7] = 9
+  expect survey_of(job, grid) fails UnknownColor { value: 9, bay: 3, lift: 1 }
+}
