@@ -38,7 +38,7 @@ pub data Ingredient { stock: Size, parts: Parts }
 
 pub data InvalidJob { reason: Text }
 
-type Meters = Decimal(3)
+pub type Meters = Decimal(3)
 type Liters = Decimal(3)
 type Name = Text where is_name(it), "can't be blank or have control characters"
 type Outline = List<(Meters, Meters)> where it.size >= 3, "needs at least 3 corners"

@@ -1,0 +1,62 @@
+// These tests run the real main on a simulated machine.
+import server/scenarios { CommandResult, run_command, start_command, write_file }
+
+const example_job: Str = embed "../example/job.json"
+const example_design: Str = embed "../example/design.pgm"
+const example_plan: Str = embed "../example/plan.txt"
+
+fn with_example(scene: fn()) {
+  files: List<(Str, [u8])> = [("job.json", example_job), ("design.pgm", example_design)]
+  scenarios.run(main, autostart: false, files: files, scene)
+}
+
+fn refused(exit_code: u8, message: Str) -> CommandResult {
+  CommandResult { exit_code, stderr: "mural: {message}\n" }
+}
+
+test "plans the example, from a file or from standard input" with scenarios {
+  with_example(() => {
+    planned = CommandResult { stdout: example_plan }
+    expect run_command("job.json design.pgm") == planned
+    expect run_command("job.json -", input: example_design) == planned
+  })
+}
+
+test "a binary grid gives the same plan" with scenarios {
+  numbers = example_design.lines()[4..].join(" ")
+  cells = numbers.words().map(word => u8(word.to_int() else panic("a cell is a number")))
+  with_example(() => {
+    expect run_command("job.json -", input: concat(["P5 32 16 255\n", cells]))
+      == CommandResult { stdout: example_plan }
+  })
+}
+
+test "a mistake in either input is explained, and no plan is printed" with scenarios {
+  with_example(() => {
+    write_file("bad.json", example_job.replace(`"red": 1`, `"rose": 1`))
+    expect run_command("bad.json design.pgm")
+      == refused(1, `bad job: the recipe for "sun" has "rose", which isn't a stock paint`)
+    expect run_command("job.json -", input: "P2 2 1 9 0 7")
+      == refused(1, "bad grid: no color has the value 7, in lift 2, bay 3")
+    expect run_command("job.json -", input: example_design + "0")
+      == refused(1, "bad grid: it has more cells than its header says")
+    expect run_command("job.json -", input: example_design[..example_design.size - 2])
+      == refused(1, "bad grid: it has fewer cells than its header says")
+  })
+}
+
+test "a missing file or argument exits with 2" with scenarios {
+  with_example(() => {
+    expect run_command("job.json x") == refused(2, `"x": no such file or folder`)
+    expect run_command("job.json").exit_code == 2
+    expect run_command("--help").stdout.starts_with("usage: mural JOB GRID")
+  })
+}
+
+test "a closed pipe ends the command quietly" with scenarios {
+  with_example(() => {
+    process = start_command("job.json design.pgm")
+    process.close_output()
+    expect process.wait_for_exit(1m) == 141
+  })
+}

@@ -1,0 +1,28 @@
+#!/bin/sh
+# Runs the built program, $PROGRAM, with real files and pipes.
+set -e
+
+cat > job.json <<'JOB'
+{
+  "wall": { "width": 2, "height": 1, "roughness_percent": 0 },
+  "scaffold": { "bay_width": 2, "lift_height": 2, "sections_per_day": 1 },
+  "paint": { "square_meters_per_liter": 1, "coats": 1, "reserve_percent": 0 },
+  "stocks": [{ "name": "blue", "can_liters": 1 }],
+  "colors": [{ "value": 65, "name": "sea", "recipe": { "blue": 1 } }]
+}
+JOB
+printf 'P5 2 1 255\nAA' > design.pgm
+
+"$PROGRAM" job.json design.pgm > plan
+grep -qx 'To paint: 2.00 m², in 1 section' plan
+
+cat design.pgm | "$PROGRAM" job.json - > piped
+cmp plan piped
+
+# A plan that can't be saved isn't reported as a success.
+if [ -w /dev/full ]; then
+  code=0
+  "$PROGRAM" job.json design.pgm > /dev/full 2> error || code=$?
+  [ "$code" = 3 ]
+  grep -q 'output was lost' error
+fi
