@@ -1,0 +1,147 @@
+// Shares the sections out among days, and works out what to mix on each.
+import ./job { Color, Job }
+import ./survey { Section, Survey }
+
+// `stock` is a position in the job's stocks.
+pub data Pour { stock: Size, milliliters: Size }
+
+// One day's supply of a color, for `cells` of the grid. `color` is a position in the job's colors.
+pub data Batch { color: Size, cells: Size, pours: List<Pour> }
+
+pub data Day { sections: [Section], batches: List<Batch> }
+
+// Whether this much of a color is enough for these cells, with all of its coats and the wall's
+// roughness. Each side is 100 times an area in square millimeters, times the grid's cell count.
+spec fn covers(job: Job, survey: Survey, color: Color, cells: Int, milliliters: Int) -> Bool {
+  square_millimeters_per_milliliter = 10 * job.square_meters_per_liter.units
+  milliliters * square_millimeters_per_milliliter * 100 * survey.across.cells * survey.up.cells
+    >= cells * job.width * job.height * color.coats * (100 + job.roughness_percent)
+}
+
+spec fn cells_in(sections: [Section], color: Int) -> Int {
+  sections.sum(section => section.patches.sum(patch => if patch.color == color {
+    patch.tally.cells
+  } else {
+    0
+  }))
+}
+
+spec fn volume(batch: Batch) -> Int { batch.pours.sum(pour => pour.milliliters) }
+
+// Whether the batch has its recipe's stock paints, with the same amount of paint for each part.
+spec fn follows_recipe(batch: Batch, color: Color) -> Bool {
+  batch.pours.size == color.recipe.size and every i, ingredient in color.recipe {
+    batch.pours[i].stock == ingredient.stock
+      and batch.pours[i].milliliters * color.recipe[0].parts
+        == batch.pours[0].milliliters * ingredient.parts
+  }
+}
+
+// Whether each color that the day's sections have gets a batch that's true to its recipe, and is
+// enough for them.
+spec fn is_supplied(job: Job, survey: Survey, day: Day) -> Bool {
+  every position, color in job.colors {
+    cells_in(day.sections, position) == 0 or any batch in day.batches {
+      batch.color == position
+        and follows_recipe(batch, color)
+        and covers(job, survey, color, cells_in(day.sections, position), volume(batch))
+    }
+  }
+}
+
+pub fn schedule(job: Job, survey: Survey) -> List<Day> {
+  // Each section is painted on one day, and they stay in order.
+  claim result.flat_map(day => day.sections) == survey.sections
+  claim every day in result { 1 <= day.sections.size <= job.sections_per_day }
+  claim every day in result { is_supplied(job, survey, day) }
+
+  var days = List<Day>(), done: Size = 0
+  while done < survey.sections.size {
+    invariant done <= survey.sections.size
+    invariant days.flat_map(day => day.sections) == survey.sections[..done]
+
+    sections = survey.sections[done..].first_items(job.sections_per_day)
+    days.push(plan_day(job, survey, sections))
+    done += sections.size
+  }
+
+  days
+}
+
+fn plan_day(job: Job, survey: Survey, sections: [Section]) -> Day {
+  claim result.sections == sections
+  claim is_supplied(job, survey, result)
+
+  var batches = List<Batch>()
+  for position, cells in cells_by_color(sections, job.colors.size) {
+    if cells > 0 { batches.push(mix(job, survey, position, cells)) }
+  }
+
+  Day { sections, batches }
+}
+
+fn cells_by_color(sections: [Section], color_count: Size) -> List<Size> {
+  claim result.size == color_count
+  claim every color, cells in result { cells == cells_in(sections, color) }
+
+  var totals = List.filled(color_count, Size(0))
+  for i, section in sections {
+    invariant every color, cells in totals { cells == cells_in(sections[..i], color) }
+
+    for j, patch in section.patches {
+      invariant every color, cells in totals {
+        cells
+          == cells_in(sections[..i], color)
+            + section.patches[..j].sum(done => if done.color == color {
+              done.tally.cells
+            } else {
+              0
+            })
+      }
+
+      totals[patch.color] += patch.tally.cells
+    }
+  }
+
+  totals
+}
+
+// Rounding each pour by itself would shift the color of a small batch, so this rounds the size of
+// a part instead.
+fn mix(job: Job, survey: Survey, position: Size, cells: Size) -> Batch {
+  require position < job.colors.size
+  spec wanted = job.colors[position]
+  claim result.color == position and result.cells == cells
+  claim follows_recipe(result, wanted)
+  claim covers(job, survey, wanted, cells, volume(result))
+
+  // Nothing is wasted: a milliliter less for each part wouldn't be enough.
+  claim not covers(
+    job,
+    survey,
+    wanted,
+    cells,
+    volume(result) - wanted.recipe.sum(ingredient => ingredient.parts),
+  )
+
+  color = job.colors[position]
+  all_parts = color.recipe.sum(ingredient => ingredient.parts)
+  part_size = milliliters_needed(job, survey, color, cells).ceil_div(all_parts)
+  pours = color.recipe.map(ingredient => Pour {
+    stock: ingredient.stock,
+    milliliters: ingredient.parts * part_size,
+  })
+
+  Batch { color: position, cells, pours }
+}
+
+fn milliliters_needed(job: Job, survey: Survey, color: Color, cells: Size) -> Size {
+  claim every milliliters: Int {
+    covers(job, survey, color, cells, milliliters) == (milliliters >= result)
+  }
+
+  work = i128(cells) * job.width * job.height * color.coats * (100 + job.roughness_percent)
+  per_milliliter =
+    i128(1000) * job.square_meters_per_liter.units * survey.across.cells * survey.up.cells
+  Int((work + per_milliliter - 1) / per_milliliter)
+}

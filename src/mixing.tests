@@ -1,0 +1,51 @@
+import ./axis { Axis, Strip }
+import ./job as job_file
+import ./survey { Patch }
+import ./tally { Span, Tally }
+
+const example: Str = embed "../example/job.json"
+const sky = 0
+const sun = 1
+
+// Puts the example's wall of 8 by 4 m on a grid whose cells are 1 cm square. Each section is a list
+// of colors and their numbers of cells.
+fn survey_with(sections: [List<(Int, Int)>]) -> Survey {
+  strip = Strip { start: 0, end: 0, cells: Span { start: 0, end: 0 } }
+  Survey {
+    across: Axis { length: 8000, cells: 800 },
+    up: Axis { length: 4000, cells: 400 },
+    sections: List.filled_by(sections.size, i => {
+      patches = sections[i].map(((color, cells)) => Patch { color, tally: Tally { cells } })
+      Section { bay: i + 1, lift: 1, across: strip, up: strip, patches }
+    }),
+  }
+}
+
+fn amounts(batch: Batch) -> List<Int> { batch.pours.map(pour => pour.milliliters) }
+
+test "a batch allows for coats and roughness" {
+  // At 8 m² a liter and 25% more for roughness, a coat of 6.4 m² takes one liter.
+  survey = survey_with([[(sky, 64_000), (sun, 64_000)]])
+  days = schedule(job_file.parse(example), survey)
+  expect days[0].batches.map(amounts) == [[1600, 400], [2700, 300]]
+}
+
+test "one cell more takes a milliliter more of each part" {
+  expect amounts(mix(job_file.parse(example), survey_with([]), sky, 64_001)) == [1604, 401]
+}
+
+test "the smallest batch still has the recipe's proportions" {
+  expect amounts(mix(job_file.parse(example), survey_with([]), sun, 1)) == [9, 1]
+}
+
+test "a day has one batch for each color of its sections" {
+  survey = survey_with([[(sun, 5)], [(sky, 7), (sun, 1)], [(sky, 2)], [(sun, 4)]])
+  days = schedule(job_file.parse(example), survey)
+  expect days.map(day => day.sections.map(section => section.bay)) == [[1, 2, 3], [4]]
+  expect days.map(day => day.batches.map(batch => (Int(batch.color), Int(batch.cells))))
+    == [[(sky, 9), (sun, 6)], [(sun, 4)]]
+}
+
+test "a wall with nothing to paint takes no days" {
+  expect schedule(job_file.parse(example), survey_with([])).is_empty()
+}
