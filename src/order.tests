@@ -1,0 +1,32 @@
+import ./job as job_file
+import ./mixing { Batch }
+
+const example: Str = embed "../example/job.json"
+const white = 0
+const blue = 1
+
+fn day_pouring(pours: [(Int, Int)]) -> Day {
+  batches = pours.map(((stock, milliliters)) => Batch {
+    color: 0,
+    cells: 1,
+    pours: [Pour { stock, milliliters }],
+  })
+
+  Day { sections: [], batches }
+}
+
+test "adds up each stock over all the days, and buys none of one that isn't used" {
+  days = [day_pouring([(white, 3000), (blue, 100), (white, 400)]), day_pouring([(white, 100)])]
+  expect order_paint(job_file.parse(example), days) == [
+    Purchase { poured: 3500, with_reserve: 3850, cans: 2 },
+    Purchase { poured: 100, with_reserve: 110, cans: 1 },
+    Purchase { poured: 0, with_reserve: 0, cans: 0 },
+    Purchase { poured: 0, with_reserve: 0, cans: 0 },
+  ]
+}
+
+test "a can that's exactly enough will do, and a fraction of a milliliter more takes another" {
+  stock = Stock { name: "white", can_milliliters: 1010 }
+  expect purchase_of(stock, 1000, 1).cans == 1
+  expect purchase_of(Stock { ..stock, can_milliliters: 1011 }, 1001, 1).cans == 2
+}
