@@ -2,6 +2,19 @@ Wall: 8 x 4 m, in 32 x 16 cells
 To paint: 29.00 m², in 6 sections
 Windows: 3.00 m²
 
+CANS TO BUY, with a reserve of 10%
+  Stock paint  Cans  Can (ml)  To mix (ml)  With reserve (ml)
+  white           2     3,785        5,532              6,086
+  blue            3       946        1,932              2,126
+  yellow          3       946        1,773              1,951
+  red             1       473           71                 79
+
+DAY 1 OF 2
+  Mix       m²  Coats  Batch (ml)  Pour
+  sky    12.06      2       3,770  3,016 ml white + 754 ml blue
+  sun     1.50      3         710  639 ml yellow + 71 ml red
+  cloud   1.44      2         450  450 ml white
+
 Lift 2, bay 1: 0-3 m from the left, 2-4 m high
   Color  Cells    m²  From left (m)  Height (m)  Columns  Rows
   sky       73  4.56  0-3            2-4         0-11     0-7
@@ -15,6 +28,11 @@ Lift 2, bay 3: 6-8 m from the left, 2-4 m high
   Color  Cells    m²  From left (m)  Height (m)  Columns  Rows
   sky       40  2.50  6-8            2-4         24-31    0-7
   sun       24  1.50  6-7.5          2.25-3.75   24-29    1-6
+
+DAY 2 OF 2
+  Mix     m²  Coats  Batch (ml)  Pour
+  sky   6.75      2       2,110  1,688 ml white + 422 ml blue
+  hill  7.25      2       2,268  1,134 ml yellow + 756 ml blue + 378 ml white
 
 Lift 1, bay 1: 0-3 m from the left, 0-2 m high
   Color  Cells    m²  From left (m)  Height (m)  Columns  Rows

@@ -3,6 +3,8 @@ import io
 import system
 import ./grid { Grid, InvalidGrid }
 import ./job { InvalidJob, Job }
+import ./mixing
+import ./order
 import ./report
 import ./survey { Survey, UnknownColor, survey_wall }
 
@@ -33,7 +35,9 @@ fn main() -> u8 {
     }
   }
 
-  io.with_stdout(add => report.write(mural, survey, add)) catch e {
+  days = mixing.schedule(mural, survey)
+  purchases = order.order_paint(mural, days)
+  io.with_stdout(add => report.write(mural, survey, days, purchases, add)) catch e {
     return io.report(lost_output, "mural: output was lost: {e}")
   }
 

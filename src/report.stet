@@ -2,15 +2,29 @@
 import unicode
 import ./axis { Axis, Millimeters }
 import ./job { Job, Meters }
+import ./mixing { Day }
+import ./order { Purchase }
 import ./survey { Section, Survey }
 import ./tally { Span }
 
 type SquareMeters = Decimal(2)
 
 // Passes the text to `add` in pieces, since a large wall's is long.
-pub fn write<E>(job: Job, survey: Survey, add: fn([u8]) fails E) {
+pub fn write<E>(
+  job: Job,
+  survey: Survey,
+  days: [Day],
+  purchases: [Purchase],
+  add: fn([u8]) fails E,
+) {
   add(summary(job, survey))
-  for section in survey.sections { add(section_text(job, survey, section)) }
+  add("\nCANS TO BUY, with a reserve of {job.reserve_percent}%\n")
+  add(order_table(job, purchases))
+  for i, day in days {
+    add("\nDAY {i + 1} OF {days.size}\n")
+    add(mixing_table(job, survey, day))
+    for section in day.sections { add(section_text(job, survey, section)) }
+  }
 }
 
 fn summary(job: Job, survey: Survey) -> Text {
@@ -22,6 +36,42 @@ fn summary(job: Job, survey: Survey) -> Text {
     Windows: {area(survey, windows)} m²
 
     """
+}
+
+fn order_table(job: Job, purchases: [Purchase]) -> Text {
+  var rows: List<List<Text>> = [
+    ["Stock paint", "Cans", "Can (ml)", "To mix (ml)", "With reserve (ml)"],
+  ]
+  for i, stock in job.stocks {
+    purchase = purchases[i]
+    rows.push([
+      stock.name,
+      purchase.cans.with_commas(),
+      stock.can_milliliters.with_commas(),
+      purchase.poured.with_commas(),
+      purchase.with_reserve.with_commas(),
+    ])
+  }
+
+  indented_table(rows, [:left, :right, :right, :right, :right])
+}
+
+fn mixing_table(job: Job, survey: Survey, day: Day) -> Text {
+  var rows: List<List<Text>> = [["Mix", "m²", "Coats", "Batch (ml)", "Pour"]]
+  for batch in day.batches {
+    color = job.colors[batch.color]
+    pours =
+      batch.pours.map(pour => "{pour.milliliters.with_commas()} ml {job.stocks[pour.stock].name}")
+    rows.push([
+      color.name,
+      area(survey, batch.cells),
+      "{color.coats}",
+      batch.pours.sum(pour => pour.milliliters).with_commas(),
+      pours.join(" + "),
+    ])
+  }
+
+  indented_table(rows, [:left, :right, :right, :right])
 }
 
 fn section_text(job: Job, survey: Survey, section: Section) -> Text {

@@ -15,6 +15,7 @@ printf 'P5 2 1 255\nAA' > design.pgm
 
 "$PROGRAM" job.json design.pgm > plan
 grep -qx 'To paint: 2.00 m², in 1 section' plan
+grep -Eqx '  blue +2 +1,000 +2,000 +2,000' plan
 
 cat design.pgm | "$PROGRAM" job.json - > piped
 cmp plan piped
