@@ -27,37 +27,41 @@ pub fn survey_wall<E>(
   across = Axis { length: job.width, cells: columns }
   up = Axis { length: job.height, cells: rows }
   windows = Windows.new(job.outlines, across, up)
-  bays = across.strips(job.bay_width)
+  bays = numbered_with_cells(across.strips(job.bay_width))
+  lifts = numbered_with_cells(up.strips(job.lift_height))
 
   var sections = List<Section>(), bay_tallies = List.filled(bays.size, [Tally {}; 256])
-  for lift, up_strip in reverse up.strips(job.lift_height) {
-    if up_strip.cells.start == up_strip.cells.end { continue }
-
+  for (lift, up_strip) in reverse lifts {
     for y in reverse up_strip.cells.start..up_strip.cells.end {
       mask = windows.row_mask(y)
       with_next_row(row => {
-        for bay, strip in bays { tally.scan(row, y, strip.cells, mask, edit bay_tallies[bay]) }
+        for i, (_, strip) in bays { tally.scan(row, y, strip.cells, mask, edit bay_tallies[i]) }
       })
     }
 
-    for bay, across_strip in bays {
-      patches = take_patches(job, edit bay_tallies[bay])
-      if bay_tallies[bay].find_where(left => left.cells > 0) is some(value) {
-        fail UnknownColor { value: u8(value), bay: bay + 1, lift: lift + 1 }
+    for i, (bay, across_strip) in bays {
+      patches = take_patches(job, edit bay_tallies[i])
+      if bay_tallies[i].find_where(left => left.cells > 0) is some(value) {
+        fail UnknownColor { value: u8(value), bay, lift }
       }
 
       if patches.is_empty() { continue }
-      sections.push(Section {
-        bay: bay + 1,
-        lift: lift + 1,
-        across: across_strip,
-        up: up_strip,
-        patches,
-      })
+      sections.push(Section { bay, lift, across: across_strip, up: up_strip, patches })
     }
   }
 
   Survey { across, up, sections }
+}
+
+// Numbers the strips from 1, and leaves out those with no cells, so that the work depends on the
+// size of the grid and not on that of the scaffold.
+fn numbered_with_cells(strips: [Strip]) -> List<(Size, Strip)> {
+  var numbered = List<(Size, Strip)>()
+  for i, strip in strips {
+    if strip.cells.start < strip.cells.end { numbered.push((i + 1, strip)) }
+  }
+
+  numbered
 }
 
 // Moves the tallies of the job's colors into patches, which leaves them empty for the next lift.

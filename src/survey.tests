@@ -71,3 +71,18 @@ test "a value that no color has is refused, unless it's behind a window" {
   grid[3][7] = 9
   expect survey_of(job, grid) fails UnknownColor { value: 9, bay: 3, lift: 1 }
 }
+
+test "a scaffold with far more sections than the grid has cells" {
+  side = 10_000_000
+  job = Job {
+    ..job_file.parse(example),
+    width: side,
+    height: side,
+    bay_width: 100,
+    lift_height: 100,
+  }
+
+  sections = survey_of(job, List.filled(1000, List.filled(1, u8(0)))).sections
+  expect sections.size == 1000
+  expect (sections[0].lift, sections[0].bay) == (99_951, 50_001)
+}
