@@ -60,3 +60,42 @@ test "a closed pipe ends the command quietly" with scenarios {
     expect process.wait_for_exit(1m) == 141
   })
 }
+
+test "the largest numbers that a job allows don't overflow" with scenarios {
+  largest = """
+    \{
+      "wall": \{ "width": 10000, "height": 10000, "roughness_percent": 1000 },
+      "scaffold": \{ "bay_width": 0.1, "lift_height": 10000, "sections_per_day": 9223372036854775807 },
+      "paint": \{ "square_meters_per_liter": 0.01, "coats": 100, "reserve_percent": 1000 },
+      "stocks": [\{ "name": "white", "can_liters": 0.001 }],
+      "colors": [\{ "value": 0, "name": "snow", "recipe": \{ "white": 10000 } }]
+    }
+    """
+  with_example(() => {
+    write_file("largest.json", largest)
+    plan = run_command("largest.json -", input: "P2 1 1 1 0").stdout
+    expect plan.contains("  white        121,000,000,000,000,000  ")
+  })
+}
+
+test "a wall that's all window takes no paint and no days" with scenarios {
+  with_example(() => {
+    write_file(
+      "glass.json",
+      example_job.replace("[1, 0], [2, 0], [2, 2], [1, 2]", "[0, 0], [8, 0], [8, 4], [0, 4]"),
+    )
+    expect run_command("glass.json design.pgm").stdout == """
+      Wall: 8 x 4 m, in 32 x 16 cells
+      To paint: 0.00 m², in 0 sections
+      Windows: 32.00 m²
+
+      CANS TO BUY, with a reserve of 10%
+        Stock paint  Cans  Can (ml)  To mix (ml)  With reserve (ml)
+        white           0     3,785            0                  0
+        blue            0       946            0                  0
+        yellow          0       946            0                  0
+        red             0       473            0                  0
+
+      """
+  })
+}
