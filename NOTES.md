@@ -17,3 +17,21 @@ SPEC.md is a short brief, so these were decided here. The owner may want others.
 5. A color is the same on every day: each batch has exactly its recipe's proportions.
 6. The cans cover all that the mixing lists pour, plus the reserve, and one can fewer wouldn't.
 7. A mistake in the job or the grid is refused with a reason, and no part of a plan is printed.
+
+## Other rules
+- Sections are painted from the top lift down, and from left to right. A day may span two lifts.
+- A section with nothing to paint isn't listed, and takes none of a day.
+- The last bay and the top lift end with the wall, so they may be smaller than the others.
+- A center that's on the line between two sections goes to the right or upper one.
+- A center on an outline's left or bottom edge is window, and one on its right or top edge is wall.
+- Outlines may overlap. Where one outline overlaps itself, what it encloses twice is wall.
+- A value that no color has is refused, unless it's behind a window.
+- A grid's values aren't scaled by, or checked against, the maximum in its header.
+- A grid with anything after its last cell is refused, apart from a text grid's spaces and comments.
+- An unknown field in the job is refused, and so is a repeated color value, color name or stock name.
+- A recipe is put in its lowest terms, so 60 parts to 40 is mixed as 3 to 2.
+- A stock paint that isn't used is listed with 0 cans.
+- Columns and rows are numbered from 0 at the top left, as in an image editor, and a range includes
+  both ends. Bounds in meters are rounded outward to a millimeter, and cover whole cells, so they
+  can reach half a cell past their section.
+- Areas are rounded to 0.01 m² only when they're printed.
