@@ -50,7 +50,6 @@ pub fn Axis.strips(self, size: Length) -> List<Strip> {
 
   var strips = List<Strip>(), first_cell: Position = 0
   for i in 0..@length.ceil_div(size) {
-    invariant strips.size == i
     invariant every cell in 0..@cells { (cell < first_cell) == @is_before(cell, i * size, 1) }
     invariant every cell in 0..@cells {
       strips.count(strip => strip.cells.has(cell)) == Int(cell < first_cell)

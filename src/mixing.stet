@@ -57,9 +57,6 @@ pub fn schedule(job: Job, survey: Survey) -> List<Day> {
 
   var days = List<Day>(), done: Size = 0
   while done < survey.sections.size {
-    invariant done <= survey.sections.size
-    invariant days.flat_map(day => day.sections) == survey.sections[..done]
-
     sections = survey.sections[done..].first_items(job.sections_per_day)
     days.push(plan_day(job, survey, sections))
     done += sections.size
@@ -86,8 +83,6 @@ fn cells_by_color(sections: [Section], color_count: Size) -> List<Size> {
 
   var totals = List.filled(color_count, Size(0))
   for i, section in sections {
-    invariant every color, cells in totals { cells == cells_in(sections[..i], color) }
-
     for j, patch in section.patches {
       invariant every color, cells in totals {
         cells

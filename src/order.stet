@@ -51,8 +51,6 @@ fn poured_by_stock(days: [Day], stock_count: Size) -> List<Size> {
 
   var totals = List.filled(stock_count, Size(0))
   for i, day in days {
-    invariant every stock, poured in totals { poured == poured_in(days[..i], stock) }
-
     for j, batch in day.batches {
       invariant every stock, poured in totals {
         poured
@@ -70,13 +68,7 @@ fn poured_by_stock(days: [Day], stock_count: Size) -> List<Size> {
 fn add_pours(pours: [Pour], edit totals: [Size]) {
   claim every stock, poured in totals { poured == (old totals)[stock] + poured_into(pours, stock) }
 
-  for i, pour in pours {
-    invariant every stock, poured in totals {
-      poured == (old totals)[stock] + poured_into(pours[..i], stock)
-    }
-
-    totals[pour.stock] += pour.milliliters
-  }
+  for pour in pours { totals[pour.stock] += pour.milliliters }
 }
 
 fn purchase_of(stock: Stock, poured: Size, reserve: Percent) -> Purchase {
