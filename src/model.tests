@@ -27,13 +27,20 @@ pub fn is_window(outlines: [List<Point>], across: Axis, up: Axis, x: Int, y: Int
   })
 }
 
-// Makes up to three outlines, which may overlap or cross themselves.
+// Makes up to three outlines, which may overlap or cross themselves. Many of their sides are
+// upright.
 pub fn any_outlines(edit rng: random.Rng, width: Int, height: Int) -> List<List<Point>> {
   var outlines = List<List<Point>>()
   for _ in 0..rng.below(4) {
     var corners = List<Point>()
     for _ in 0..3 + rng.below(4) {
-      corners.push(Point { x: rng.below(width + 1), y: rng.below(height + 1) })
+      x = if corners.last() is some(last) and rng.below(2) == 0 {
+        last.x
+      } else {
+        rng.below(width + 1)
+      }
+
+      corners.push(Point { x, y: rng.below(height + 1) })
     }
 
     outlines.push(corners)

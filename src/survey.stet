@@ -1,7 +1,8 @@
 // Totals the grid's colors by scaffold section. A section is one bay wide and one lift high.
 import ./axis { Axis, Side, Strip }
 import ./job { Job }
-import ./tally { Tallies, Tally }
+import ./spans
+import ./tally { Span, Tallies, Tally }
 import ./windows { Windows }
 
 // The cells of one color in a section. `color` is a position in the job's colors.
@@ -32,11 +33,20 @@ pub fn survey_wall<E>(
 
   var sections = List<Section>(), bay_tallies = List.filled(bays.size, [Tally {}; 256])
   for (lift, up_strip) in reverse lifts {
-    for y in reverse up_strip.cells.start..up_strip.cells.end {
-      mask = windows.row_mask(y)
-      with_next_row(row => {
-        for i, (_, strip) in bays { tally.scan(row, y, strip.cells, mask, edit bay_tallies[i]) }
-      })
+    var rows_left = copy up_strip.cells
+    while rows_left.start < rows_left.end {
+      course = windows.top_course(rows_left)
+      for y in reverse course.rows.start..course.rows.end {
+        with_next_row(row => {
+          for i, (_, strip) in bays {
+            spans.each_gap(course.windows, strip.cells, gap => {
+              tally.scan(row, y, gap, edit bay_tallies[i])
+            })
+          }
+        })
+      }
+
+      rows_left.end = course.rows.start
     }
 
     for i, (bay, across_strip) in bays {

@@ -33,17 +33,16 @@ pub const block_size = 64
 // paying in a block of noise.
 const max_comparisons = 8
 
-// Adds the cells of `row` that are in `columns` to their colors' tallies. It leaves out windows:
-// bit x % 64 of `windows[x / 64]` is set if cell x is one.
-pub simd fn scan(row: [u8], y: Position, columns: Span, windows: [u64], edit tallies: Tallies) {
-  require y < max_side, columns.end <= row.size, row.size <= block_size * windows.size
+// Adds the cells of `row` that are in `columns` to their colors' tallies.
+pub simd fn scan(row: [u8], y: Position, columns: Span, edit tallies: Tallies) {
+  require y < max_side, columns.end <= row.size
   tested claim same as plain_scan
 
   var x = columns.start
   while x < columns.end {
     first = x - x % block_size
     end = min(first + block_size, columns.end)
-    var pending = block_bits(x - first, end - first) & ~windows[first / block_size]
+    var pending = block_bits(x - first, end - first)
 
     // Each pass takes the color of the first pending cell, and tallies all the cells that have it.
     // The row's last block may be too short to compare.
@@ -87,11 +86,10 @@ inline fn Tally.add(edit self, cells: Size, start: Position, end: Position, y: P
 }
 
 // What `scan` has to do. It shares no code with `scan`, so that one slip can't change both.
-pub fn plain_scan(row: [u8], y: Position, columns: Span, windows: [u64], edit tallies: Tallies) {
-  require y < max_side, columns.end <= row.size, row.size <= block_size * windows.size
+pub fn plain_scan(row: [u8], y: Position, columns: Span, edit tallies: Tallies) {
+  require y < max_side, columns.end <= row.size
 
   for x in columns.start..columns.end {
-    if (windows[x / 64] >> (x % 64)) & 1 == 1 { continue }
     edit tally = tallies[row[x]]
     tally.cells += 1
     if x < tally.columns.start { tally.columns.start = x }

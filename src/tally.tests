@@ -1,29 +1,21 @@
 import random
 
-fn windows_where(width: Size, is_window: fn(Int) -> Bool) -> List<u64> {
-  var windows = List.filled(width.ceil_div(64), u64(0))
-  for x in 0..width {
-    if is_window(x) { windows[x / 64] |= u64(1) << (x % 64) }
-  }
-
-  windows
-}
-
 // Scans the row both ways, adding to tallies that already hold something.
-fn expect_same_tallies(row: [u8], columns: Span, windows: [u64]) {
+fn expect_same_tallies(row: [u8], columns: Span) {
   var fast = [Tally {}; 256], plain = [Tally {}; 256]
   for y in [7, 3] {
-    scan(row, y, columns, windows, edit fast)
-    plain_scan(row, y, columns, windows, edit plain)
+    scan(row, y, columns, edit fast)
+    plain_scan(row, y, columns, edit plain)
   }
 
   expect fast == plain
 }
 
-test "counts and bounds each color, and leaves out windows" {
+test "counts and bounds each color, over two stretches of a row" {
   var tallies = [Tally {}; 256]
   row = List.filled_by(200, x => if 60 <= x < 130 { u8(255) } else { u8(0) })
-  scan(row, 5, Span { start: 10, end: 199 }, windows_where(200, x => 120 <= x < 140), edit tallies)
+  scan(row, 5, Span { start: 10, end: 120 }, edit tallies)
+  scan(row, 5, Span { start: 140, end: 199 }, edit tallies)
 
   rows = Span { start: 5, end: 6 }
   expect tallies[0] == Tally { cells: 109, columns: Span { start: 10, end: 199 }, rows }
@@ -33,15 +25,14 @@ test "counts and bounds each color, and leaves out windows" {
 
 test "a stretch can start and end anywhere in a block" {
   row = List.filled_by(each(128, 131), x => u8(x * x % 11))
-  windows = windows_where(row.size, x => x % 7 == 0)
   edges = [0, 1, 31, 32, 63, 64, 65, 127, 128, row.size]
-  expect_same_tallies(row, Span { start: each(edges), end: each(edges) }, windows)
+  expect_same_tallies(row, Span { start: each(edges), end: each(edges) })
 }
 
 test "blocks with about as many colors as are compared" {
   colors = each(1..=max_comparisons + 2)
   row = List.filled_by(128, x => u8(x % colors))
-  expect_same_tallies(row, Span { start: 0, end: 128 }, [0, 0])
+  expect_same_tallies(row, Span { start: 0, end: 128 })
 }
 
 test "flat, dithered and noisy rows match a plain scan" (seed: u32, last_color: u8) {
@@ -52,9 +43,7 @@ test "flat, dithered and noisy rows match a plain scan" (seed: u32, last_color: 
     row.grow_by(1 + rng.below(longest_run), u8(rng.below(Int(last_color) + 1)))
   }
 
-  window_odds = rng.below(5)
-  windows = windows_where(row.size, _ => rng.below(4) < window_odds)
   start = rng.below(row.size + 1)
   end = start + rng.below(row.size - start + 1)
-  expect_same_tallies(row, Span { start, end }, windows)
+  expect_same_tallies(row, Span { start, end })
 }

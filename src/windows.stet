@@ -3,7 +3,8 @@
 // A cell is a window if its center is inside any outline. An outline includes its left and bottom
 // edges but not its right and top ones, so two that touch leave no seam.
 import ./axis { Axis, Millimeters }
-import ./tally { Position, Span, block_bits, block_size }
+import ./spans
+import ./tally { Position, Span }
 
 // A place on the wall, from its bottom left corner.
 pub data Point { x: Millimeters, y: Millimeters }
@@ -12,6 +13,9 @@ pub data Point { x: Millimeters, y: Millimeters }
 data Edge { low: Point, high: Point, rows: Span }
 
 data Window { rows: Span, edges: List<Edge> }
+
+// Rows that all have their windows in the same columns, which are in order and don't touch.
+pub data Course { rows: Span, windows: List<Span> }
 
 pub type Windows { across: Axis, up: Axis, windows: List<Window> }
 
@@ -35,25 +39,34 @@ fn Window.new(corners: [Point], up: Axis) -> Window {
   Window { rows: all_rows, edges }
 }
 
-// Returns the mask of row y, in which bit x % 64 of word x / 64 is set if cell x is a window.
-pub fn Windows.row_mask(self, y: Position) -> List<u64> {
-  var mask = List.filled(@across.cells.ceil_div(block_size), u64(0)), crossings = List<Position>()
+// Returns the course that reaches down from the top of `rows` for as long as the windows are sure
+// to stay the same. That may be just one row, and is at most all of them.
+pub fn Windows.top_course(self, rows: Span) -> Course {
+  require rows.start < rows.end
+
+  y = rows.end - 1
+  var lowest = rows.start, windows = List<Span>(), crossings = List<Position>()
   for window in @windows {
-    if not window.rows.has(y) { continue }
+    if window.rows.start > y or window.rows.end <= lowest { continue }
 
     crossings.clear()
     for edge in window.edges {
-      if edge.rows.has(y) { crossings.push(@cells_left_of(edge, y)) }
+      if edge.rows.has(y) {
+        crossings.push(@cells_left_of(edge, y))
+        lowest = max(lowest, if edge.low.x == edge.high.x { edge.rows.start } else { y })
+      } else if edge.rows.end <= y {
+        lowest = max(lowest, edge.rows.end)
+      }
     }
 
     // From the left, the edges take turns to lead into the window and out of it.
     crossings.sort()
     for i in 0..crossings.size by 2 {
-      set_bits(edit mask, Span { start: crossings[i], end: crossings[i + 1] })
+      windows.push(Span { start: crossings[i], end: crossings[i + 1] })
     }
   }
 
-  mask
+  Course { rows: Span { start: lowest, end: rows.end }, windows: spans.union(windows) }
 }
 
 // Returns how many cells of row y have their centers to the left of the edge.
@@ -63,14 +76,4 @@ fn Windows.cells_left_of(self, edge: Edge, y: Position) -> Position {
   below = center - 2 * @up.cells * edge.low.y
   above = 2 * @up.cells * edge.high.y - center
   @across.cells_before(i128(edge.low.x) * above + i128(edge.high.x) * below, below + above)
-}
-
-fn set_bits(edit mask: [u64], cells: Span) {
-  var x = cells.start
-  while x < cells.end {
-    first = x - x % block_size
-    end = min(first + block_size, cells.end)
-    mask[first / block_size] |= block_bits(x - first, end - first)
-    x = end
-  }
 }
