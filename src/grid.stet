@@ -1,5 +1,5 @@
 // Reads the design, which is a PGM image whose gray levels are the values of its colors. It's read
-// a row at a time, so it can be larger than memory.
+// a few rows at a time, so it can be larger than memory.
 import io
 import ./axis { Side }
 import ./tally { max_side }
@@ -42,24 +42,25 @@ pub fn Grid.open(take input: io.Reader) -> Grid {
   Grid { columns, rows, is_text, input }
 }
 
-// Passes the next row down to `use`. The first is the top of the wall.
-pub fn Grid.with_next_row(edit self, use: fn([u8])) {
-  if @is_text { return use(@read_text_row()) }
+// Passes the next rows down to `use`. The first is the top of the wall.
+pub fn Grid.with_next_rows(edit self, rows: Side, use: fn([u8])) {
+  size = rows * @columns
+  if @is_text { return use(@read_text_cells(size)) }
 
-  if @input.fill(@columns) < @columns { fail InvalidGrid.cut_short }
-  use(@input.buffered()[..@columns])
-  @input.skip(@columns)
+  if @input.fill(size) < size { fail InvalidGrid.cut_short }
+  use(@input.buffered()[..size])
+  @input.skip(size)
 }
 
-fn Grid.read_text_row(edit self) -> List<u8> {
-  var row = List<u8>()
-  for _ in 0..@columns {
+fn Grid.read_text_cells(edit self, size: Size) -> List<u8> {
+  var cells = List<u8>()
+  for _ in 0..size {
     skip_blanks(edit @input)
     if peek(edit @input) is none { fail InvalidGrid.cut_short }
-    row.push(u8(read_number(edit @input, 0, 255) else fail InvalidGrid.bad_cell))
+    cells.push(u8(read_number(edit @input, 0, 255) else fail InvalidGrid.bad_cell))
   }
 
-  row
+  cells
 }
 
 // Fails unless the last row was the end of the input. More would mean that the header is wrong.

@@ -5,7 +5,7 @@ with Fs, Disk, FileInfo, FileControl = FakeDisk.new()
 fn rows_of(contents: [u8]) -> List<List<u8>> {
   io.save("grid.pgm", contents)
   var grid = Grid.open(io.reader("grid.pgm")), rows = List<List<u8>>()
-  for _ in 0..grid.rows { grid.with_next_row(row => rows.push(copy row)) }
+  for _ in 0..grid.rows { grid.with_next_rows(1, row => rows.push(copy row)) }
   grid.expect_end()
   rows
 }

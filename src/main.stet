@@ -47,7 +47,8 @@ fn main() -> u8 {
 fn read_inputs(options: Options) -> (Job, Survey) {
   mural = job.parse(io.read(options.job.path()))
   var design = Grid.open(io.reader_or_stdin(options.grid.path()))
-  survey = survey_wall(mural, design.columns, design.rows, use => design.with_next_row(use))
+  survey =
+    survey_wall(mural, design.columns, design.rows, (rows, use) => design.with_next_rows(rows, use))
   design.expect_end()
   (mural, survey)
 }

@@ -106,3 +106,21 @@ pub fn any_grid(edit rng: random.Rng, job: Job) -> List<List<u8>> {
 
   grid
 }
+
+// Makes a grid that's large enough for tiles. Each row is the one above, with a stretch repainted
+// in one color or dithered.
+pub fn any_tall_grid(edit rng: random.Rng, job: Job) -> List<List<u8>> {
+  var grid = List<List<u8>>(), row = List.filled(60 + rng.below(100), job.colors[0].value)
+  for _ in 0..16 + rng.below(80) {
+    start = rng.below(row.size)
+    first_color = rng.below(job.colors.size)
+    colors = 1 + rng.below(2) * 3
+    for x in start..start + rng.below(row.size - start + 1) {
+      row[x] = job.colors[(first_color + rng.below(colors)) % job.colors.size].value
+    }
+
+    grid.push(row)
+  }
+
+  grid
+}

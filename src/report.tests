@@ -6,9 +6,9 @@ import ./survey { survey_wall }
 
 fn printed_plan(job: Job, grid: [List<u8>]) -> Text {
   var rows_read = 0, printed = List<u8>()
-  survey = survey_wall(job, grid[0].size, grid.size, use => {
-    use(grid[rows_read])
-    rows_read += 1
+  survey = survey_wall(job, grid[0].size, grid.size, (rows, use) => {
+    use(grid[rows_read..rows_read + rows].flatten())
+    rows_read += rows
   })
 
   days = mixing.schedule(job, survey)

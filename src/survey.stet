@@ -1,9 +1,8 @@
 // Totals the grid's colors by scaffold section. A section is one bay wide and one lift high.
 import ./axis { Axis, Side, Strip }
 import ./job { Job }
-import ./spans
-import ./tally { Span, Tallies, Tally }
-import ./windows { Windows }
+import ./tally { Tallies, Tally }
+import ./wall { Counter, Wall }
 
 // The cells of one color in a section. `color` is a position in the job's colors.
 pub data Patch { color: Size, tally: Tally }
@@ -18,60 +17,41 @@ pub data Survey { across: Axis, up: Axis, sections: List<Section> }
 // The grid has a value, outside the windows, that none of the job's colors has.
 pub data UnknownColor { value: u8, bay: Size, lift: Size }
 
-// Each call of `with_next_row` has to pass on one row of the grid, starting with the top one.
+// Each call of `with_next_rows` has to pass on that many rows of the grid, starting at the top.
 pub fn survey_wall<E>(
   job: Job,
   columns: Side,
   rows: Side,
-  with_next_row: fn(fn([u8])) fails E,
+  with_next_rows: fn(Side, fn([u8])) fails E,
 ) -> Survey {
-  across = Axis { length: job.width, cells: columns }
-  up = Axis { length: job.height, cells: rows }
-  windows = Windows.new(job.outlines, across, up)
-  bays = numbered_with_cells(across.strips(job.bay_width))
-  lifts = numbered_with_cells(up.strips(job.lift_height))
-
-  var sections = List<Section>(), bay_tallies = List.filled(bays.size, [Tally {}; 256])
-  for (lift, up_strip) in reverse lifts {
-    var rows_left = copy up_strip.cells
-    while rows_left.start < rows_left.end {
-      course = windows.top_course(rows_left)
-      for y in reverse course.rows.start..course.rows.end {
-        with_next_row(row => {
-          for i, (_, strip) in bays {
-            spans.each_gap(course.windows, strip.cells, gap => {
-              tally.scan(row, y, gap, edit bay_tallies[i])
-            })
-          }
-        })
-      }
-
-      rows_left.end = course.rows.start
+  wall = Wall.new(job, columns, rows)
+  var sections = List<Section>(), counter = Counter.new(wall)
+  for lift in wall.lifts {
+    var top = lift.strip.cells.end
+    while top > lift.strip.cells.start {
+      batch_rows = min(wall.batch_rows(), top - lift.strip.cells.start)
+      with_next_rows(batch_rows, cells => counter.add(wall, cells, top))
+      top -= batch_rows
     }
 
-    for i, (bay, across_strip) in bays {
-      patches = take_patches(job, edit bay_tallies[i])
-      if bay_tallies[i].find_where(left => left.cells > 0) is some(value) {
-        fail UnknownColor { value: u8(value), bay, lift }
+    for i, bay in wall.bays {
+      patches = take_patches(job, edit counter.tallies[i])
+      if counter.tallies[i].find_where(left => left.cells > 0) is some(value) {
+        fail UnknownColor { value: u8(value), bay: bay.number, lift: lift.number }
       }
 
       if patches.is_empty() { continue }
-      sections.push(Section { bay, lift, across: across_strip, up: up_strip, patches })
+      sections.push(Section {
+        bay: bay.number,
+        lift: lift.number,
+        across: bay.strip,
+        up: lift.strip,
+        patches,
+      })
     }
   }
 
-  Survey { across, up, sections }
-}
-
-// Numbers the strips from 1, and leaves out those with no cells, so that the work depends on the
-// size of the grid and not on that of the scaffold.
-fn numbered_with_cells(strips: [Strip]) -> List<(Size, Strip)> {
-  var numbered = List<(Size, Strip)>()
-  for i, strip in strips {
-    if strip.cells.start < strip.cells.end { numbered.push((i + 1, strip)) }
-  }
-
-  numbered
+  Survey { across: wall.across, up: wall.up, sections }
 }
 
 // Moves the tallies of the job's colors into patches, which leaves them empty for the next lift.

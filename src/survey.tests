@@ -7,9 +7,9 @@ const example: Str = embed "../example/job.json"
 
 fn survey_of(job: Job, grid: [List<u8>]) -> Survey {
   var rows_read = 0
-  survey = survey_wall(job, grid[0].size, grid.size, use => {
-    use(grid[rows_read])
-    rows_read += 1
+  survey = survey_wall(job, grid[0].size, grid.size, (rows, use) => {
+    use(grid[rows_read..rows_read + rows].flatten())
+    rows_read += rows
   })
 
   expect rows_read == grid.size
@@ -39,10 +39,10 @@ fn span_of(positions: [Int]) -> Span {
   Span { start: in_order[0], end: in_order[in_order.size - 1] + 1 }
 }
 
-test "any wall's survey matches a plain scan of its cells" (seed: u32) {
+test "any wall's survey matches a plain scan of its cells" (seed: u32, is_tall: Bool) {
   var rng = random.new(seed)
   job = model.any_job(edit rng)
-  grid = model.any_grid(edit rng, job)
+  grid = if is_tall { model.any_tall_grid(edit rng, job) } else { model.any_grid(edit rng, job) }
   sections = survey_of(job, grid).sections
 
   var unclaimed = plain_cells(job, grid)

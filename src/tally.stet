@@ -1,4 +1,5 @@
-// Counts and bounds the colors in a stretch of one row of the grid. This is the program's hot loop.
+// Counts and bounds the colors in a stretch of one row of the grid. tiles.stet does most of
+// the counting, and this takes the rows that don't fill a tile.
 //
 // A cell is one byte, the value of its color. Its x counts from the left of the wall, and its y
 // counts up from the ground.
@@ -52,19 +53,18 @@ pub simd fn scan(row: [u8], y: Position, columns: Span, edit tallies: Tallies) {
         if pending == 0 { break }
         color = block[pending.trailing_zeros()]
         same = pending & masks.bitmask_x64(k => block[k] == color)
-        tallies[color].add(
-          same.count_ones(),
-          first + same.trailing_zeros(),
-          first + same.bit_width(),
-          y,
-        )
+        edit tally = tallies[color]
+        tally.add(same.count_ones(), first + same.trailing_zeros(), first + same.bit_width())
+        tally.reach(y, y + 1)
         pending ^= same
       }
     }
 
     while pending != 0 {
       single = first + pending.trailing_zeros()
-      tallies[row[single]].add(1, single, single + 1, y)
+      edit tally = tallies[row[single]]
+      tally.add(1, single, single + 1)
+      tally.reach(y, y + 1)
       pending = masks.clear_first_set_bit(pending)
     }
 
@@ -79,10 +79,15 @@ pub inline fn block_bits(start: Int, end: Int) -> u64 {
   (u64.max_value() <<% start) & (u64.max_value() >> (block_size - end))
 }
 
-inline fn Tally.add(edit self, cells: Size, start: Position, end: Position, y: Position) {
+// Adds cells that lie in the columns from `start` up to `end`.
+pub inline fn Tally.add(edit self, cells: Size, start: Position, end: Position) {
   @cells += cells
   @columns = Span { start: min(@columns.start, start), end: max(@columns.end, end) }
-  @rows = Span { start: min(@rows.start, y), end: max(@rows.end, y + 1) }
+}
+
+// Stretches the box to hold the rows from `start` up to `end`.
+pub inline fn Tally.reach(edit self, start: Position, end: Position) {
+  @rows = Span { start: min(@rows.start, start), end: max(@rows.end, end) }
 }
 
 // What `scan` has to do. It shares no code with `scan`, so that one slip can't change both.
