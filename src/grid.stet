@@ -1,5 +1,5 @@
 // Reads the design, which is a PGM image whose gray levels are the values of its colors. It's read
-// a few rows at a time, so it can be larger than memory.
+// a piece at a time, so it can be larger than memory.
 import io
 import ./axis { Side }
 import ./tally { max_side }
@@ -18,11 +18,18 @@ pub table InvalidGrid | message: LogLine {
 pub unique type Grid {
   pub readonly columns: Side,
   pub readonly rows: Side,
-  is_text: Bool,
+  pub readonly is_text: Bool,
   input: io.Reader,
+  file: io.File?,
 }
 
-pub fn Grid.open(take input: io.Reader) -> Grid {
+// The bytes after a grid's header, in a file that can be read at any offset.
+pub type Stored { file: read io.File, start: Size, pub readonly size: Size }
+
+// Reads standard input if there's no path.
+pub fn Grid.open(path: Path?) -> Grid {
+  file = if path is some(name) { io.open(name) } else { io.open_stdin() }
+  var input = if file is some(opened) { opened.reader() } else { io.stdin() }
   if input.fill(2) < 2 { fail InvalidGrid.not_pgm }
   is_text = input.buffered().starts_with("P2")
   if not is_text and not input.buffered().starts_with("P5") { fail InvalidGrid.not_pgm }
@@ -39,17 +46,42 @@ pub fn Grid.open(take input: io.Reader) -> Grid {
     input.skip(1)
   }
 
-  Grid { columns, rows, is_text, input }
+  Grid { columns, rows, is_text, input, file }
 }
 
-// Passes the next rows down to `use`. The first is the top of the wall.
-pub fn Grid.with_next_rows(edit self, rows: Side, use: fn([u8])) {
-  size = rows * @columns
-  if @is_text { return use(@read_text_cells(size)) }
+// Returns none for a stream, such as a pipe.
+pub fn Grid.stored(self) -> Stored? {
+  start = @input.position()
+  Stored { file: try @file, start, size: try Size.of((try @input.size()) - start) }
+}
 
-  if @input.fill(size) < size { fail InvalidGrid.cut_short }
-  use(@input.buffered()[..size])
-  @input.skip(size)
+// Fills `into` from offset `at`. It fails if the file has shrunk since it was opened.
+pub fn Stored.read(self, at: Size, edit into: [u8]) {
+  require at + into.size <= @size
+
+  if @file.read_at(@start + at, edit into) < into.size { fail @file.error(:busy) }
+}
+
+// Passes all the cells to `use` in order, a piece at a time, starting at the top left. It fails
+// unless they end with the input, since more would mean that the header is wrong.
+pub fn Grid.read_cells<E>(edit self, use: fn([u8]) fails E) {
+  var left = @columns * @rows
+  while left > 0 {
+    if @is_text {
+      use(@read_text_cells(@columns))
+      left -= @columns
+      continue
+    }
+
+    if @input.fill(1) == 0 { fail InvalidGrid.cut_short }
+    cells = @input.buffered().first_items(left)
+    use(cells)
+    left -= cells.size
+    @input.skip(cells.size)
+  }
+
+  if @is_text { skip_blanks(edit @input) }
+  if peek(edit @input) is not none { fail InvalidGrid.trailing_data }
 }
 
 fn Grid.read_text_cells(edit self, size: Size) -> List<u8> {
@@ -61,12 +93,6 @@ fn Grid.read_text_cells(edit self, size: Size) -> List<u8> {
   }
 
   cells
-}
-
-// Fails unless the last row was the end of the input. More would mean that the header is wrong.
-pub fn Grid.expect_end(edit self) {
-  if @is_text { skip_blanks(edit @input) }
-  if peek(edit @input) is not none { fail InvalidGrid.trailing_data }
 }
 
 // Returns none if the next word isn't a number from `low` to `high`.

@@ -4,10 +4,9 @@ with Fs, Disk, FileInfo, FileControl = FakeDisk.new()
 
 fn rows_of(contents: [u8]) -> List<List<u8>> {
   io.save("grid.pgm", contents)
-  var grid = Grid.open(io.reader("grid.pgm")), rows = List<List<u8>>()
-  for _ in 0..grid.rows { grid.with_next_rows(1, row => rows.push(copy row)) }
-  grid.expect_end()
-  rows
+  var grid = Grid.open("grid.pgm"), cells = List<u8>()
+  grid.read_cells(piece => cells.extend(piece))
+  cells.chunks(grid.columns).map(row => copy row)
 }
 
 test "a text grid may have comments and any spacing" {

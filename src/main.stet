@@ -1,12 +1,13 @@
 import cli
 import io
 import system
-import ./grid { Grid, InvalidGrid }
+import ./design
+import ./grid { InvalidGrid }
 import ./job { InvalidJob, Job }
 import ./mixing
 import ./order
 import ./report
-import ./survey { Survey, UnknownColor, survey_wall }
+import ./survey { Survey, UnknownColor }
 
 // Plans a mural's paint: the cans to buy, what to mix each day and where each color goes.
 data Options {
@@ -46,9 +47,6 @@ fn main() -> u8 {
 
 fn read_inputs(options: Options) -> (Job, Survey) {
   mural = job.parse(io.read(options.job.path()))
-  var design = Grid.open(io.reader_or_stdin(options.grid.path()))
-  survey =
-    survey_wall(mural, design.columns, design.rows, (rows, use) => design.with_next_rows(rows, use))
-  design.expect_end()
+  survey = design.survey_design(mural, options.grid.path())
   (mural, survey)
 }

@@ -2,15 +2,14 @@ import random
 import ./mixing
 import ./model
 import ./order
-import ./survey { survey_wall }
+import ./survey { Surveyor }
+import ./wall { Wall }
 
 fn printed_plan(job: Job, grid: [List<u8>]) -> Text {
-  var rows_read = 0, printed = List<u8>()
-  survey = survey_wall(job, grid[0].size, grid.size, (rows, use) => {
-    use(grid[rows_read..rows_read + rows].flatten())
-    rows_read += rows
-  })
-
+  wall = Wall.new(job, grid[0].size, grid.size)
+  var surveyor = Surveyor.new(wall), printed = List<u8>()
+  surveyor.add_cells(wall, grid.flatten())
+  survey = surveyor.finish(wall)
   days = mixing.schedule(job, survey)
   write(job, survey, days, order.order_paint(job, days), piece => printed.extend(piece))
   printed.into_text() else panic("a plan is text")

@@ -1,7 +1,6 @@
 // Totals the grid's colors by scaffold section. A section is one bay wide and one lift high.
-import ./axis { Axis, Side, Strip }
-import ./job { Job }
-import ./tally { Tallies, Tally }
+import ./axis { Axis, Strip }
+import ./tally { Position, Tallies, Tally }
 import ./wall { Counter, Wall }
 
 // The cells of one color in a section. `color` is a position in the job's colors.
@@ -17,49 +16,86 @@ pub data Survey { across: Axis, up: Axis, sections: List<Section> }
 // The grid has a value, outside the windows, that none of the job's colors has.
 pub data UnknownColor { value: u8, bay: Size, lift: Size }
 
-// Each call of `with_next_rows` has to pass on that many rows of the grid, starting at the top.
-pub fn survey_wall<E>(
-  job: Job,
-  columns: Side,
-  rows: Side,
-  with_next_rows: fn(Side, fn([u8])) fails E,
-) -> Survey {
-  wall = Wall.new(job, columns, rows)
-  var sections = List<Section>(), counter = Counter.new(wall)
-  for lift in wall.lifts {
-    var top = lift.strip.cells.end
-    while top > lift.strip.cells.start {
-      batch_rows = min(wall.batch_rows(), top - lift.strip.cells.start)
-      with_next_rows(batch_rows, cells => counter.add(wall, cells, top))
-      top -= batch_rows
+// Builds a survey from the grid's cells, which it's given in order from the top left. The `counter`
+// has the rows of one lift that are above `top`, and `waiting` has the cells after those.
+pub type Surveyor {
+  sections: List<Section> = [],
+  lifts_done: Size = 0,
+  counter: Counter,
+  top: Position,
+  waiting: List<u8> = [],
+}
+
+pub fn Surveyor.new(wall: Wall) -> Surveyor {
+  Surveyor { counter: Counter.new(wall), top: wall.up.cells }
+}
+
+// Adds the next cells, which may start and end anywhere in a row.
+pub fn Surveyor.add_cells(edit self, wall: Wall, cells: [u8]) {
+  var rest = cells
+  while not rest.is_empty() {
+    rows = min(wall.batch_rows(), @top - wall.lifts[@lifts_done].strip.cells.start)
+    batch_size = rows * wall.across.cells
+    piece = rest.first_items(batch_size - @waiting.size)
+    rest = rest[piece.size..]
+    if piece.size == batch_size {
+      @counter.add(wall, piece, @top)
+    } else {
+      if @waiting.is_empty() { @waiting.reserve(batch_size) }
+      @waiting.extend(piece)
+      if @waiting.size < batch_size { return }
+      @counter.add(wall, @waiting, @top)
+      @waiting.clear()
     }
 
-    for i, bay in wall.bays {
-      patches = take_patches(job, edit counter.tallies[i])
-      if counter.tallies[i].find_where(left => left.cells > 0) is some(value) {
-        fail UnknownColor { value: u8(value), bay: bay.number, lift: lift.number }
-      }
+    @move_down(wall, rows)
+  }
+}
 
-      if patches.is_empty() { continue }
-      sections.push(Section {
-        bay: bay.number,
-        lift: lift.number,
-        across: bay.strip,
-        up: lift.strip,
-        patches,
-      })
+// Adds the next rows, which lie in one lift and have been counted already.
+pub fn Surveyor.add_counted(edit self, wall: Wall, counted: Counter, rows: Size) {
+  require @waiting.is_empty()
+
+  @counter.include(counted)
+  @move_down(wall, rows)
+}
+
+pub fn Surveyor.finish(take self, wall: Wall) -> Survey {
+  require @top == 0
+
+  Survey { across: wall.across, up: wall.up, sections: @sections }
+}
+
+fn Surveyor.move_down(edit self, wall: Wall, rows: Size) {
+  @top -= rows
+  lift = wall.lifts[@lifts_done]
+  if @top > lift.strip.cells.start { return }
+
+  for i, bay in wall.bays {
+    patches = take_patches(wall, edit @counter.tallies[i])
+    if @counter.tallies[i].find_where(left => left.cells > 0) is some(value) {
+      fail UnknownColor { value: u8(value), bay: bay.number, lift: lift.number }
     }
+
+    if patches.is_empty() { continue }
+    @sections.push(Section {
+      bay: bay.number,
+      lift: lift.number,
+      across: bay.strip,
+      up: lift.strip,
+      patches,
+    })
   }
 
-  Survey { across: wall.across, up: wall.up, sections }
+  @lifts_done += 1
 }
 
 // Moves the tallies of the job's colors into patches, which leaves them empty for the next lift.
-fn take_patches(job: Job, edit tallies: Tallies) -> List<Patch> {
+fn take_patches(wall: Wall, edit tallies: Tallies) -> List<Patch> {
   var patches = List<Patch>()
-  for position, color in job.colors {
-    if tallies[color.value].cells > 0 {
-      patches.push(Patch { color: position, tally: replace(edit tallies[color.value], Tally {}) })
+  for position, value in wall.color_values {
+    if tallies[value].cells > 0 {
+      patches.push(Patch { color: position, tally: replace(edit tallies[value], Tally {}) })
     }
   }
 

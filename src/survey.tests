@@ -1,19 +1,15 @@
 import random
-import ./job as job_file
+import ./job as job_file { Job }
 import ./model
 import ./tally { Span }
 
 const example: Str = embed "../example/job.json"
 
-fn survey_of(job: Job, grid: [List<u8>]) -> Survey {
-  var rows_read = 0
-  survey = survey_wall(job, grid[0].size, grid.size, (rows, use) => {
-    use(grid[rows_read..rows_read + rows].flatten())
-    rows_read += rows
-  })
-
-  expect rows_read == grid.size
-  survey
+fn survey_of(job: Job, grid: [List<u8>], piece_size: Size = 1000) -> Survey {
+  wall = Wall.new(job, grid[0].size, grid.size)
+  var surveyor = Surveyor.new(wall)
+  for cells in grid.flatten().chunks(piece_size) { surveyor.add_cells(wall, cells) }
+  surveyor.finish(wall)
 }
 
 // Lists the x and y of each cell that gets paint, under its lift, bay and value.
@@ -43,7 +39,7 @@ test "any wall's survey matches a plain scan of its cells" (seed: u32, is_tall: 
   var rng = random.new(seed)
   job = model.any_job(edit rng)
   grid = if is_tall { model.any_tall_grid(edit rng, job) } else { model.any_grid(edit rng, job) }
-  sections = survey_of(job, grid).sections
+  sections = survey_of(job, grid, 1 + rng.below(5000)).sections
 
   var unclaimed = plain_cells(job, grid)
   for section in sections {

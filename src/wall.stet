@@ -17,6 +17,7 @@ pub data Wall {
   windows: Windows,
   bays: List<Numbered>,
   lifts: List<Numbered>,
+  color_values: List<u8>,
 }
 
 pub fn Wall.new(job: Job, columns: Side, rows: Side) -> Wall {
@@ -28,6 +29,7 @@ pub fn Wall.new(job: Job, columns: Side, rows: Side) -> Wall {
     windows: Windows.new(job.outlines, across, up),
     bays: numbered_with_cells(across.strips(job.bay_width)),
     lifts: numbered_with_cells(up.strips(job.lift_height)).reversed(),
+    color_values: job.colors.map(color => color.value),
   }
 }
 
@@ -63,6 +65,17 @@ pub fn Counter.new(wall: Wall) -> Counter {
   Counter {
     tallies: List.filled(wall.bays.size, [Tally {}; 256]),
     guesses: List.filled(wall.across.cells / block_size + wall.bays.size, Guess.new()),
+  }
+}
+
+// Adds the tallies of other rows.
+pub fn Counter.include(edit self, other: Counter) {
+  for bay, tallies in other.tallies {
+    for value, more in tallies {
+      edit total = @tallies[bay][value]
+      total.add(more.cells, more.columns.start, more.columns.end)
+      total.reach(more.rows.start, more.rows.end)
+    }
   }
 }
 
