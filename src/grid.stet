@@ -2,6 +2,7 @@
 // a piece at a time, so it can be larger than memory.
 import io
 import ./axis { Side }
+import ./decimals { Decoded }
 import ./tally { max_side }
 
 pub table InvalidGrid | message: LogLine {
@@ -65,34 +66,44 @@ pub fn Stored.read(self, at: Size, edit into: [u8]) {
 // Passes all the cells to `use` in order, a piece at a time, starting at the top left. It fails
 // unless they end with the input, since more would mean that the header is wrong.
 pub fn Grid.read_cells<E>(edit self, use: fn([u8]) fails E) {
-  var left = @columns * @rows
-  while left > 0 {
+  var progress = Progress.new(@columns * @rows)
+  while @input.fill(1) > 0 {
+    piece = @input.buffered()
     if @is_text {
-      use(@read_text_cells(@columns))
-      left -= @columns
-      continue
+      progress.add_decoded(decimals.decode(progress.state, piece), use)
+    } else {
+      progress.add_cells(piece, use)
     }
 
-    if @input.fill(1) == 0 { fail InvalidGrid.cut_short }
-    cells = @input.buffered().first_items(left)
-    use(cells)
-    left -= cells.size
-    @input.skip(cells.size)
+    @input.skip(piece.size)
   }
 
-  if @is_text { skip_blanks(edit @input) }
-  if peek(edit @input) is not none { fail InvalidGrid.trailing_data }
+  progress.finish(use)
 }
 
-fn Grid.read_text_cells(edit self, size: Size) -> List<u8> {
-  var cells = List<u8>()
-  for _ in 0..size {
-    skip_blanks(edit @input)
-    if peek(edit @input) is none { fail InvalidGrid.cut_short }
-    cells.push(u8(read_number(edit @input, 0, 255) else fail InvalidGrid.bad_cell))
-  }
+// How far the reading of a grid has got. Its methods pass cells on to `use`, and fail at a mistake
+// only after passing on all the cells before it.
+pub type Progress { pub readonly state: decimals.State = :blank, cells_left: Size }
 
-  cells
+pub fn Progress.new(cells: Size) -> Progress { Progress { cells_left: cells } }
+
+fn Progress.add_cells<E>(edit self, cells: [u8], use: fn([u8]) fails E) {
+  use(cells.first_items(@cells_left))
+  if cells.size > @cells_left { fail InvalidGrid.trailing_data }
+  @cells_left -= cells.size
+}
+
+pub fn Progress.add_decoded<E>(edit self, decoded: Decoded, use: fn([u8]) fails E) {
+  @add_cells(decoded.cells, use)
+  @state = decoded.state
+  if @cells_left == 0 and @state is :number(_) | :bad { fail InvalidGrid.trailing_data }
+  if @state is :bad { fail InvalidGrid.bad_cell }
+}
+
+// The end of the input ends a text grid's last number, as a space would.
+pub fn Progress.finish<E>(edit self, use: fn([u8]) fails E) {
+  @add_decoded(decimals.decode(@state, " "), use)
+  if @cells_left > 0 { fail InvalidGrid.cut_short }
 }
 
 // Returns none if the next word isn't a number from `low` to `high`.

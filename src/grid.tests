@@ -34,6 +34,8 @@ test "refuses a bad header" {
 test "refuses cells that don't fit the header" {
   expect rows_of(each("P5 2 2 255\nabc", "P5 1 1 255", "P2 2 1 9 1 ")) fails InvalidGrid.cut_short
   expect rows_of("P5 10000000 10000000 255\na") fails InvalidGrid.cut_short
-  expect rows_of(each("P5 1 1 255\na\n", "P2 1 1 9 1 1")) fails InvalidGrid.trailing_data
+  expect rows_of(
+    each("P5 1 1 255\na\n", "P2 1 1 9 1 1", "P2 1 1 9 1 x")
+  ) fails InvalidGrid.trailing_data
   expect rows_of("P2 2 1 255 1 {each("256", "x", "1.5", "-1")}") fails InvalidGrid.bad_cell
 }
