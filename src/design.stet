@@ -1,21 +1,31 @@
-// Surveys the design. A large binary file is cut into pieces, which are read and counted on all
-// cores. Anything else is read in order.
+// Surveys the design. A large file is cut into pieces, which are read on all cores and then added
+// in order. So a mistake is reported only after the cells before it, just as it is for a stream.
 import cores
-import ./grid { Grid, InvalidGrid, Stored }
+import ./decimals { Decoded }
+import ./grid { Grid, InvalidGrid, Progress, Stored }
 import ./job { Job }
 import ./survey { Survey, Surveyor }
 import ./tally { Span }
 import ./tiles { band_height }
 import ./wall { Counter, Wall }
 
-// Less than this many bytes aren't worth handing to another core.
-const least_piece_bytes = 1 << 22
+// Less than this many bytes of each kind of grid aren't worth handing to another core.
+data PieceSizes { binary: Size = 1 << 22, text: Size = 1 << 17 }
 
 // Reads standard input if there's no path.
-pub fn survey_design(job: Job, path: Path?, least_piece: Size = least_piece_bytes) -> Survey {
-  var design = Grid.open(path), wall = Wall.new(job, design.columns, design.rows)
-  if not design.is_text and design.stored() is some(stored) and stored.size > least_piece {
-    return survey_binary_file(wall, stored, least_piece)
+pub fn survey_design(job: Job, path: Path?) -> Survey { survey_in_pieces(job, path, PieceSizes {}) }
+
+fn survey_in_pieces(job: Job, path: Path?, sizes: PieceSizes) -> Survey {
+  var design = Grid.open(path)
+  wall = Wall.new(job, design.columns, design.rows)
+  if design.stored() is some(stored) {
+    if design.is_text and stored.size > sizes.text {
+      return survey_text_file(wall, stored, sizes.text)
+    }
+
+    if not design.is_text and stored.size > sizes.binary {
+      return survey_binary_file(wall, stored, sizes.binary)
+    }
   }
 
   var surveyor = Surveyor.new(wall)
@@ -23,7 +33,6 @@ pub fn survey_design(job: Job, path: Path?, least_piece: Size = least_piece_byte
   surveyor.finish(wall)
 }
 
-// A mistake is reported only after the rows before it, just as if they had been read in order.
 fn survey_binary_file(wall: Wall, stored: Stored, least_piece: Size) -> Survey {
   missing_rows = max(wall.up.cells - stored.size / wall.across.cells, 0)
   surveyor = cores.fold(
@@ -71,4 +80,48 @@ fn count_piece(wall: Wall, stored: Stored, rows: Span) -> Counter {
   }
 
   counter
+}
+
+// A piece of a text grid, from offset `start` up to `end`. Its `head` goes up to its first space,
+// and may be the end of a word. The `rest` was decoded in the hope that this space isn't in a
+// comment.
+data TextPiece { start: Size, end: Size, head: List<u8>, rest: Decoded }
+
+data TextSurveyor { surveyor: Surveyor, progress: Progress }
+
+// A number's place in the grid depends on all those before it, so only the decoding is shared out.
+fn survey_text_file(wall: Wall, stored: Stored, piece_size: Size) -> Survey {
+  var total = cores.fold(
+    List.filled_by(stored.size.ceil_div(piece_size), i => i * piece_size),
+    :in_order,
+    TextSurveyor {
+      surveyor: Surveyor.new(wall),
+      progress: Progress.new(wall.across.cells * wall.up.cells),
+    },
+    start => decode_piece(stored, start, min(start + piece_size, stored.size)),
+    (edit so_far, take piece) => so_far.add_piece(wall, stored, piece),
+  )
+
+  total.progress.finish(cells => total.surveyor.add_cells(wall, cells))
+  total.surveyor.finish(wall)
+}
+
+fn decode_piece(stored: Stored, start: Size, end: Size) -> TextPiece {
+  text = stored.bytes(start, end)
+  head = text.first_items(1 + (text.find_where(byte => byte.is_space()) else text.size))
+  TextPiece { start, end, head: copy head, rest: decimals.decode(:blank, text[head.size..]) }
+}
+
+fn TextSurveyor.add_piece(edit self, wall: Wall, stored: Stored, piece: TextPiece) {
+  @add(wall, decimals.decode(@progress.state, piece.head))
+  if @progress.state is :blank { return @add(wall, piece.rest) }
+
+  @add(
+    wall,
+    decimals.decode(@progress.state, stored.bytes(piece.start + piece.head.size, piece.end)),
+  )
+}
+
+fn TextSurveyor.add(edit self, wall: Wall, decoded: Decoded) {
+  @progress.add_decoded(decoded, cells => @surveyor.add_cells(wall, cells))
 }

@@ -12,7 +12,7 @@ const in_order = 1 << 40
 
 fn survey_of(job: Job, contents: [u8], least_piece: Size) -> Survey {
   io.save("grid.pgm", contents)
-  survey_design(job, "grid.pgm", least_piece)
+  survey_in_pieces(job, "grid.pgm", PieceSizes { binary: least_piece, text: least_piece })
 }
 
 test "a binary file gives the same survey in pieces as in order" (seed: u32) {
@@ -39,6 +39,46 @@ test "a binary file's first mistake is the one that's reported" {
     each("P5 1 4 255\nbac", "P5 1 4 255\nbacde"),
     least_piece,
   ) fails UnknownColor { value: 'a', bay: 2, lift: 2 }
+}
+
+test "a text file gives the same survey as a binary one, wherever it's cut" (seed: u32) {
+  var rng = random.new(seed)
+  job = model.any_job(edit rng)
+  grid = model.any_grid(edit rng, job)
+  cells = grid.flatten()
+  header = "{grid[0].size} {grid.size} 255"
+  var text = "P2 {header}"
+  for cell in cells {
+    text.add(
+      if rng.below(30) > 0 { " " } else { ["\r\n", "#\n", " # 1 2 x 3\n", " 00"][rng.below(4)] }
+    )
+    text.add_int(cell)
+  }
+
+  expected = survey_of(job, concat(["P5 {header}\n", cells]), in_order)
+  expect survey_of(job, text, 1 + rng.below(1 + text.size / 4)) == expected
+  expect survey_of(job, text, in_order) == expected
+}
+
+test "a text file's first mistake is the one that's reported" {
+  job = Job { ..job_file.parse(example), outlines: [] }
+  piece_size = each(1, 2, 3, 5, in_order)
+  expect survey_of(
+    job,
+    "P2 1 2 9 0 0 {each("0", "x", "256 ")}",
+    piece_size,
+  ) fails InvalidGrid.trailing_data
+  expect survey_of(job, "P2 1 4 9 0 0 7 # 0 0", piece_size) fails InvalidGrid.cut_short
+  expect survey_of(
+    job,
+    "P2 1 2 9 0 {each("x 0 0", "0256", "0x")}",
+    piece_size,
+  ) fails InvalidGrid.bad_cell
+  expect survey_of(job, "P2 1 4 9 8 7{each("", " x", " 0 0 0")}", piece_size) fails UnknownColor {
+    value: 7,
+    bay: 2,
+    lift: 2,
+  }
 }
 
 test "the pieces hold each row once, and each lies in one lift" (

@@ -63,6 +63,12 @@ pub fn Stored.read(self, at: Size, edit into: [u8]) {
   if @file.read_at(@start + at, edit into) < into.size { fail @file.error(:busy) }
 }
 
+pub fn Stored.bytes(self, start: Size, end: Size) -> List<u8> {
+  require start <= end <= @size
+
+  @file.read_exact(@start + start, end - start) else fail @file.error(:busy)
+}
+
 // Passes all the cells to `use` in order, a piece at a time, starting at the top left. It fails
 // unless they end with the input, since more would mean that the header is wrong.
 pub fn Grid.read_cells<E>(edit self, use: fn([u8]) fails E) {
