@@ -1,13 +1,12 @@
 // Writes the plan for people to read.
 import unicode
-import ./axis { Axis, Millimeters }
-import ./job { Job, Meters }
+import ./axis { Millimeters }
+import ./job { Job }
 import ./mixing { Day }
 import ./order { Purchase }
 import ./survey { Section, Survey }
+import ./table { Label, Table }
 import ./tally { Span }
-
-type SquareMeters = Decimal(2)
 
 // Passes the text to `add` in pieces, since a large wall's is long.
 pub fn write<E>(
@@ -17,28 +16,39 @@ pub fn write<E>(
   purchases: [Purchase],
   add: fn([u8]) fails E,
 ) {
-  add(summary(job, survey))
-  add("\nCANS TO BUY, with a reserve of {job.reserve_percent}%\n")
-  add(order_table(job, purchases))
+  var out = List<u8>()
+  write_summary(edit out, job, survey)
+  write_order(edit out, job, purchases)
+  add(out)
+
+  names = job.colors.map(color => Label.new(color.name))
   for i, day in days {
-    add("\nDAY {i + 1} OF {days.size}\n")
-    add(mixing_table(job, survey, day))
-    for section in day.sections { add(section_text(job, survey, section)) }
+    out.clear()
+    out.extend("\nDAY {i + 1} OF {days.size}\n")
+    write_mixing_list(edit out, job, survey, names, day)
+    add(out)
+    for section in day.sections {
+      out.clear()
+      write_section(edit out, survey, names, section)
+      add(out)
+    }
   }
 }
 
-fn summary(job: Job, survey: Survey) -> Text {
+fn write_summary(edit out: List<u8>, job: Job, survey: Survey) {
   painted = survey.sections.sum(section => section.patches.sum(patch => patch.tally.cells))
-  windows = survey.across.cells * survey.up.cells - painted
-  """
-    Wall: {meters(job.width)} x {meters(job.height)} m, in {survey.across.cells} x {survey.up.cells} cells
-    To paint: {area(survey, painted)} m², in {survey.sections.size.with_noun("section", "sections")}
-    Windows: {area(survey, windows)} m²
-
-    """
+  out.extend("Wall: ")
+  write_meters(edit out, job.width)
+  out.extend(" x ")
+  write_meters(edit out, job.height)
+  out.extend(" m, in {survey.across.cells} x {survey.up.cells} cells\nTo paint: ")
+  write_area(edit out, survey, painted)
+  out.extend(" m², in {survey.sections.size.with_noun("section", "sections")}\nWindows: ")
+  write_area(edit out, survey, survey.across.cells * survey.up.cells - painted)
+  out.extend(" m²\n")
 }
 
-fn order_table(job: Job, purchases: [Purchase]) -> Text {
+fn write_order(edit out: List<u8>, job: Job, purchases: [Purchase]) {
   var rows: List<List<Text>> = [
     ["Stock paint", "Cans", "Can (ml)", "To mix (ml)", "With reserve (ml)"],
   ]
@@ -53,31 +63,54 @@ fn order_table(job: Job, purchases: [Purchase]) -> Text {
     ])
   }
 
-  indented_table(rows, [:left, :right, :right, :right, :right])
+  out.extend("\nCANS TO BUY, with a reserve of {job.reserve_percent}%\n")
+  for line in unicode.format_table(rows, [:left, :right, :right, :right, :right]).lines() {
+    out.extend("  {line}\n")
+  }
 }
 
-fn mixing_table(job: Job, survey: Survey, day: Day) -> Text {
-  var rows: List<List<Text>> = [["Mix", "m²", "Coats", "Batch (ml)", "Pour"]]
+fn write_mixing_list(edit out: List<u8>, job: Job, survey: Survey, names: [Label], day: Day) {
+  var table = Table.new(
+    [("Mix", :left), ("m²", :right), ("Coats", :right), ("Batch (ml)", :right), ("Pour", :left)],
+    day.batches.size,
+  )
   for batch in day.batches {
-    color = job.colors[batch.color]
-    pours =
-      batch.pours.map(pour => "{pour.milliliters.with_commas()} ml {job.stocks[pour.stock].name}")
-    rows.push([
-      color.name,
-      area(survey, batch.cells),
-      "{color.coats}",
-      batch.pours.sum(pour => pour.milliliters).with_commas(),
-      pours.join(" + "),
-    ])
+    table.add_label(names[batch.color])
+    table.add((edit cell) => write_area(edit cell, survey, batch.cells))
+    table.add((edit cell) => write_count(edit cell, job.colors[batch.color].coats))
+    table.add((edit cell) => write_count(edit cell, batch.pours.sum(pour => pour.milliliters)))
+    table.add((edit cell) => {
+      for i, pour in batch.pours {
+        if i > 0 { cell.extend(" + ") }
+        write_count(edit cell, pour.milliliters)
+        cell.extend(" ml ")
+        cell.extend(job.stocks[pour.stock].name)
+      }
+    })
   }
 
-  indented_table(rows, [:left, :right, :right, :right])
+  table.write(edit out)
 }
 
-fn section_text(job: Job, survey: Survey, section: Section) -> Text {
-  var rows: List<List<Text>> = [
-    ["Color", "Cells", "m²", "From left (m)", "Height (m)", "Columns", "Rows"],
-  ]
+fn write_section(edit out: List<u8>, survey: Survey, names: [Label], section: Section) {
+  out.extend("\nLift {section.lift}, bay {section.bay}: ")
+  write_range(edit out, (section.across.start, section.across.end))
+  out.extend(" m from the left, ")
+  write_range(edit out, (section.up.start, section.up.end))
+  out.extend(" m high\n")
+
+  var table = Table.new(
+    [
+      ("Color", :left),
+      ("Cells", :right),
+      ("m²", :right),
+      ("From left (m)", :left),
+      ("Height (m)", :left),
+      ("Columns", :left),
+      ("Rows", :left),
+    ],
+    section.patches.size,
+  )
   for patch in section.patches {
     tally = patch.tally
 
@@ -87,42 +120,59 @@ fn section_text(job: Job, survey: Survey, section: Section) -> Text {
       end: survey.up.cells - tally.rows.start,
     }
 
-    rows.push([
-      job.colors[patch.color].name,
-      tally.cells.with_commas(),
-      area(survey, tally.cells),
-      extent(survey.across, tally.columns),
-      extent(survey.up, tally.rows),
-      first_and_last(tally.columns),
-      first_and_last(from_top),
-    ])
+    table.add_label(names[patch.color])
+    table.add((edit cell) => write_count(edit cell, tally.cells))
+    table.add((edit cell) => write_area(edit cell, survey, tally.cells))
+    table.add((edit cell) => write_range(edit cell, survey.across.extent(tally.columns)))
+    table.add((edit cell) => write_range(edit cell, survey.up.extent(tally.rows)))
+    table.add((edit cell) => write_first_and_last(edit cell, tally.columns))
+    table.add((edit cell) => write_first_and_last(edit cell, from_top))
   }
 
-  across = range(section.across.start, section.across.end)
-  up = range(section.up.start, section.up.end)
-  "\nLift {section.lift}, bay {section.bay}: {across} m from the left, {up} m high\n"
-    + indented_table(rows, [:left, :right, :right])
+  table.write(edit out)
 }
 
-fn indented_table(rows: [List<Text>], alignments: [unicode.Align]) -> Text {
-  unicode.format_table(rows, alignments).lines().map(line => "  {line}\n").join("")
+fn write_first_and_last(edit out: List<u8>, cells: Span) {
+  out.extend_number(cells.start, 10)
+  out.push('-')
+  out.extend_number(cells.end - 1, 10)
 }
 
-fn first_and_last(cells: Span) -> Text { "{cells.start}-{cells.end - 1}" }
-
-fn extent(axis: Axis, cells: Span) -> Text {
-  (start, end) = axis.extent(cells)
-  range(start, end)
+fn write_range(edit out: List<u8>, range: (Millimeters, Millimeters)) {
+  write_meters(edit out, range.0)
+  out.push('-')
+  write_meters(edit out, range.1)
 }
 
-fn range(start: Millimeters, end: Millimeters) -> Text { "{meters(start)}-{meters(end)}" }
+// Leaves out any zeros at the end of the fraction, and the point if that's all of it.
+fn write_meters(edit out: List<u8>, length: Millimeters) {
+  out.extend_number(length / 1000, 10)
+  out.extend(['.', digit(length / 100), digit(length / 10), digit(length)])
+  unwanted = Int(length % 10 == 0) + Int(length % 100 == 0) + 2 * Int(length % 1000 == 0)
+  out.truncate(out.size - unwanted)
+}
 
-fn meters(length: Millimeters) -> Text { Meters.units(length).text().without_trailing_zeros() }
-
-fn area(survey: Survey, cells: Int) -> Text {
+fn write_area(edit out: List<u8>, survey: Survey, cells: Size) {
   wall_square_millimeters = survey.across.length * survey.up.length
   all_cells = survey.across.cells * survey.up.cells
   hundredths = cells.mul_div(wall_square_millimeters, all_cells * 10_000, :half_up)
     else panic("an area is no larger than the wall")
-  SquareMeters.units(hundredths).text().with_commas()
+  write_count(edit out, hundredths / 100)
+  out.extend(['.', digit(hundredths / 10), digit(hundredths)])
+}
+
+// Puts commas between the thousands.
+fn write_count(edit out: List<u8>, count: Int) {
+  require count >= 0
+
+  if count < 1000 { return out.extend_number(count, 10) }
+  write_count(edit out, count / 1000)
+  out.extend([',', digit(count / 100), digit(count / 10), digit(count)])
+}
+
+// Returns the number's last digit.
+inline fn digit(number: Int) -> u8 {
+  require number >= 0
+
+  u8('0' + number % 10)
 }

@@ -1,17 +1,22 @@
 import random
+import ./axis { Axis }
 import ./mixing
 import ./model
 import ./order
+import ./plain_report
 import ./survey { Surveyor }
 import ./wall { Wall }
 
+// It's also compared with the plain version's.
 fn printed_plan(job: Job, grid: [List<u8>]) -> Text {
   wall = Wall.new(job, grid[0].size, grid.size)
   var surveyor = Surveyor.new(wall), printed = List<u8>()
   surveyor.add_cells(wall, grid.flatten())
   survey = surveyor.finish(wall)
   days = mixing.schedule(job, survey)
-  write(job, survey, days, order.order_paint(job, days), piece => printed.extend(piece))
+  purchases = order.order_paint(job, days)
+  write(job, survey, days, purchases, piece => printed.extend(piece))
+  expect printed == plain_report.text(job, survey, days, purchases).bytes
   printed.into_text() else panic("a plan is text")
 }
 
@@ -75,4 +80,16 @@ test "following the printed plan paints the whole wall and leaves the reserve" (
     spare = 100 * (bought.get(stock.name) else panic("each stock is listed")) - hundredths_needed
     expect 0 <= spare < 100 * stock.can_milliliters
   }
+}
+
+test "names of any width line up, and so do large numbers" (seed: u32) {
+  var rng = random.new(seed), job = model.any_job(edit rng)
+  names = ["a", " b ", "crème", "e\u{301}", "青い空", "👩‍🎨", "\u{200b}", "long ".repeat(20)]
+  for edit color in job.colors { color.name = names[rng.below(names.size)] }
+  for edit stock in job.stocks { stock.name = names[rng.below(names.size)] }
+
+  scale = [1, 10, 2000][rng.below(3)]
+  (job.width, job.bay_width) = (job.width * scale, job.bay_width * scale)
+  (job.height, job.lift_height) = (job.height * scale, job.lift_height * scale)
+  expect printed_plan(job, model.any_grid(edit rng, job)).starts_with("Wall: ")
 }
