@@ -5,7 +5,7 @@ import ./decimals { Decoded }
 import ./grid { Grid, InvalidGrid, Progress, Stored }
 import ./job { Job }
 import ./survey { Survey, Surveyor }
-import ./tally { Span }
+import ./tally { Span, Tallies }
 import ./tiles { band_height }
 import ./wall { Counter, Wall }
 
@@ -49,7 +49,8 @@ fn survey_binary_file(wall: Wall, stored: Stored, least_piece: Size) -> Survey {
 }
 
 // Cuts the rows from the top down to `bottom` into pieces that each lie in one lift. A piece starts
-// slowly, with no guesses, so they're large at first. They shrink so that the cores end together.
+// slowly, with no colors to follow, so they're large at first. They shrink so that the cores end
+// together.
 fn pieces_of(wall: Wall, bottom: Int, least_rows: Int, core_count: Int) -> List<Span> {
   require bottom >= 0, least_rows >= 1, core_count >= 1
 
@@ -68,7 +69,7 @@ fn pieces_of(wall: Wall, bottom: Int, least_rows: Int, core_count: Int) -> List<
   pieces
 }
 
-fn count_piece(wall: Wall, stored: Stored, rows: Span) -> Counter {
+fn count_piece(wall: Wall, stored: Stored, rows: Span) -> List<Tallies> {
   width = wall.across.cells
   batch_rows = min(wall.batch_rows(), rows.end - rows.start)
   var counter = Counter.new(wall), buffer = List.filled(batch_rows * width, u8(0)), top = rows.end
@@ -79,7 +80,7 @@ fn count_piece(wall: Wall, stored: Stored, rows: Span) -> Counter {
     top -= count
   }
 
-  counter
+  counter.take_tallies()
 }
 
 // A piece of a text grid, from offset `start` up to `end`. Its `head` goes up to its first space,

@@ -53,7 +53,7 @@ pub fn Surveyor.add_cells(edit self, wall: Wall, cells: [u8]) {
 }
 
 // Adds the next rows, which lie in one lift and have been counted already.
-pub fn Surveyor.add_counted(edit self, wall: Wall, counted: Counter, rows: Size) {
+pub fn Surveyor.add_counted(edit self, wall: Wall, counted: [Tallies], rows: Size) {
   require @waiting.is_empty()
 
   @counter.include(counted)
@@ -71,12 +71,13 @@ fn Surveyor.move_down(edit self, wall: Wall, rows: Size) {
   lift = wall.lifts[@lifts_done]
   if @top > lift.strip.cells.start { return }
 
-  for i, bay in wall.bays {
-    patches = take_patches(wall, edit @counter.tallies[i])
-    if @counter.tallies[i].find_where(left => left.cells > 0) is some(value) {
-      fail UnknownColor { value: u8(value), bay: bay.number, lift: lift.number }
+  for i, tallies in @counter.take_tallies() {
+    bay = wall.bays[i]
+    if lowest_unknown(wall, tallies) is some(value) {
+      fail UnknownColor { value, bay: bay.number, lift: lift.number }
     }
 
+    patches = patches_of(wall, tallies)
     if patches.is_empty() { continue }
     @sections.push(Section {
       bay: bay.number,
@@ -90,13 +91,21 @@ fn Surveyor.move_down(edit self, wall: Wall, rows: Size) {
   @lifts_done += 1
 }
 
-// Moves the tallies of the job's colors into patches, which leaves them empty for the next lift.
-fn take_patches(wall: Wall, edit tallies: Tallies) -> List<Patch> {
+fn lowest_unknown(wall: Wall, tallies: Tallies) -> u8? {
+  var lowest: u8? = none
+  tallies.each((value, _) => {
+    if lowest is none and not wall.color_values.has(value) { lowest = value }
+  })
+
+  lowest
+}
+
+fn patches_of(wall: Wall, tallies: Tallies) -> List<Patch> {
   var patches = List<Patch>()
+  patches.reserve(wall.color_values.count(value => tallies.get(value).cells > 0))
   for position, value in wall.color_values {
-    if tallies[value].cells > 0 {
-      patches.push(Patch { color: position, tally: replace(edit tallies[value], Tally {}) })
-    }
+    tally = tallies.get(value)
+    if tally.cells > 0 { patches.push(Patch { color: position, tally }) }
   }
 
   patches

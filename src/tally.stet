@@ -3,6 +3,7 @@
 //
 // A cell is one byte, the value of its color. Its x counts from the left of the wall, and its y
 // counts up from the ground.
+import hint
 import masks
 
 // A limit on each side of the grid, which keeps all the geometry exact in 128 bits.
@@ -24,8 +25,38 @@ pub data Tally {
   rows: Span = Span { start: max_side, end: 0 },
 }
 
-// A tally for each value that a cell can have.
-pub type Tallies = [Tally; 256]
+// A tally for each value that has been met. A wall can have many bays with few colors in each, so
+// `slots` says where a value's tally is in `found`, or is past its end.
+pub type Tallies { slots: [u16; 256] = [256; 256], found: List<Tally> = [] }
+
+pub fn Tallies.new() -> Tallies { Tallies {} }
+
+pub fn Tallies.get(self, value: u8) -> Tally { @found.get(@slots[value]) else Tally {} }
+
+pub inline fn Tallies.of(edit self, value: u8) -> edit Tally {
+  if @slots[value] >= @found.size {
+    hint.cold_path()
+    @slots[value] = u16(@found.size)
+    @found.push(Tally {})
+  }
+
+  @found[@slots[value]]
+}
+
+pub fn Tallies.include(edit self, other: Tallies) {
+  other.each((value, more) => {
+    edit total = @of(value)
+    total.add(more.cells, more.columns.start, more.columns.end)
+    total.reach(more.rows.start, more.rows.end)
+  })
+}
+
+// Passes `use` each value that has any cells, from the lowest up.
+pub inline fn Tallies.each(self, use: fn(u8, Tally)) {
+  for value, slot in @slots {
+    if @found.get(slot) is some(tally) and tally.cells > 0 { use(u8(value), tally) }
+  }
+}
 
 // Cells are compared a block at a time, and a u64 has a bit for each cell of a block.
 pub const block_size = 64
@@ -53,7 +84,7 @@ pub simd fn scan(row: [u8], y: Position, columns: Span, edit tallies: Tallies) {
         if pending == 0 { break }
         color = block[pending.trailing_zeros()]
         same = pending & masks.bitmask_x64(k => block[k] == color)
-        edit tally = tallies[color]
+        edit tally = tallies.of(color)
         tally.add(same.count_ones(), first + same.trailing_zeros(), first + same.bit_width())
         tally.reach(y, y + 1)
         pending ^= same
@@ -62,7 +93,7 @@ pub simd fn scan(row: [u8], y: Position, columns: Span, edit tallies: Tallies) {
 
     while pending != 0 {
       single = first + pending.trailing_zeros()
-      edit tally = tallies[row[single]]
+      edit tally = tallies.of(row[single])
       tally.add(1, single, single + 1)
       tally.reach(y, y + 1)
       pending = masks.clear_first_set_bit(pending)
@@ -95,7 +126,7 @@ pub fn plain_scan(row: [u8], y: Position, columns: Span, edit tallies: Tallies) 
   require y < max_side, columns.end <= row.size
 
   for x in columns.start..columns.end {
-    edit tally = tallies[row[x]]
+    edit tally = tallies.of(row[x])
     tally.cells += 1
     if x < tally.columns.start { tally.columns.start = x }
     if x >= tally.columns.end { tally.columns.end = x + 1 }

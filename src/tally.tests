@@ -2,7 +2,7 @@ import random
 
 // Scans the row both ways, adding to tallies that already hold something.
 fn expect_same_tallies(row: [u8], columns: Span) {
-  var fast = [Tally {}; 256], plain = [Tally {}; 256]
+  var fast = Tallies.new(), plain = Tallies.new()
   for y in [7, 3] {
     scan(row, y, columns, edit fast)
     plain_scan(row, y, columns, edit plain)
@@ -12,15 +12,15 @@ fn expect_same_tallies(row: [u8], columns: Span) {
 }
 
 test "counts and bounds each color, over two stretches of a row" {
-  var tallies = [Tally {}; 256]
+  var tallies = Tallies.new()
   row = List.filled_by(200, x => if 60 <= x < 130 { u8(255) } else { u8(0) })
   scan(row, 5, Span { start: 10, end: 120 }, edit tallies)
   scan(row, 5, Span { start: 140, end: 199 }, edit tallies)
 
   rows = Span { start: 5, end: 6 }
-  expect tallies[0] == Tally { cells: 109, columns: Span { start: 10, end: 199 }, rows }
-  expect tallies[255] == Tally { cells: 60, columns: Span { start: 60, end: 120 }, rows }
-  expect tallies[1..255].all(tally => tally == Tally {})
+  expect tallies.get(0) == Tally { cells: 109, columns: Span { start: 10, end: 199 }, rows }
+  expect tallies.get(255) == Tally { cells: 60, columns: Span { start: 60, end: 120 }, rows }
+  for value in 1..255 { expect tallies.get(u8(value)) == Tally {} }
 }
 
 test "a stretch can start and end anywhere in a block" {

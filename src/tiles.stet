@@ -1,11 +1,13 @@
-// Counts and bounds the colors in a band of rows. This is the program's hot loop.
+// Counts and bounds the colors in one bay, a band of rows at a time. This is the program's hot
+// loop.
 //
-// The band is cut into tiles one block wide. A tile is loaded into vector registers once, and then
-// compared with each of its colors. Those are nearly always the colors of the tile above it, so
-// they are tried first, and the tile is only searched for others if some cells are left over.
+// A band is cut into tiles one block wide. A tile is loaded into vector registers once, and then
+// compared with each of its colors. Those are nearly always the colors that reached the bottom of
+// the tile above, so they're tried first, and the tile is only searched for others if cells are
+// left over.
 import arrays
 import masks
-import ./tally { Position, Span, Tallies, Tally, block_bits, block_size, max_side }
+import ./tally { Position, Span, Tallies, block_bits, block_size }
 
 // AVX-512 has 32 registers, so a tile takes half of them.
 pub const band_height = 16
@@ -22,94 +24,146 @@ type Tile = [Block; band_height]
 // Whole rows of the grid, from the top one down. `top` is the y just above them.
 pub data Band { cells: [u8], width: Position, top: Position }
 
-// What the next tile down is likely to hold. It changes the scan's speed, but not its answers.
-pub type Guess { colors: [u8; max_colors] = [0; max_colors], size: u8 = 0, bands_to_skip: u8 = 0 }
-  tested claim @size <= max_colors and Set.of(@colors[..@size]).size == @size
+// Follows `size` different colors down a column of tiles. All of them are in the row `bottom`.
+// Their tallies have their top rows already, and get the rest from `cells` and `lanes` when they
+// end. A bit of `lanes` stands for a column, counting from `left`.
+data Track {
+  colors: [u8; max_colors] = [0; max_colors],
+  size: u8 = 0,
+  bands_to_skip: u8 = 0,
+  left: u32 = 0,
+  bottom: u32 = 0,
+  totals: [Total; max_colors] = [Total {}; max_colors],
+}
 
-pub fn Guess.new() -> Guess { Guess {} }
+data Total { cells: u32 = 0, lanes: u64 = 0 }
 
-// Adds the band's cells that are in `columns` to their colors' tallies. There is a guess for each
-// block of the row.
-pub simd fn scan(band: Band, columns: Span, edit guesses: [Guess], edit tallies: Tallies) {
+// `tallies` can be added to at any time, but only `take_tallies` gives all that was scanned.
+pub type Scanner { columns: Span, tracks: List<Track> = [], pub tallies: Tallies = Tallies.new() }
+
+pub fn Scanner.new(columns: Span) -> Scanner { Scanner { columns } }
+
+// Adds the band's cells in `stretch`. It's quickest if each band is just under the one before.
+pub fn Scanner.add(edit self, band: Band, stretch: Span) {
+  require @columns.start <= stretch.start, stretch.end <= @columns.end
+
+  first_block = @columns.start / block_size
+  @tracks.grow_to(@columns.end.ceil_div(block_size) - first_block, Track {})
+  scan(band, stretch, edit @tracks[stretch.start / block_size - first_block..], edit @tallies)
+}
+
+// Returns the tallies of all that was added, and starts again.
+pub fn Scanner.take_tallies(edit self) -> Tallies {
+  for edit track in @tracks { track.stop(edit @tallies) }
+  replace(edit @tallies, Tallies.new())
+}
+
+// There is a track for each block that `columns` touches.
+simd fn scan(band: Band, columns: Span, edit tracks: [Track], edit tallies: Tallies) {
   require band.cells.size == band_height * band.width, band.top >= band_height
-  require block_size <= band.width <= block_size * guesses.size, columns.end <= band.width
-  tested claim same as plain_scan except [guesses]
+  require block_size <= band.width, columns.end <= band.width
 
-  var x = columns.start
+  var x = columns.start, next_track: Size = 0
   while x < columns.end {
     stretch = Span { start: x, end: min(x - x % block_size + block_size, columns.end) }
-    edit guess = guesses[x / block_size]
-    if guess.bands_to_skip > 0 {
-      guess.bands_to_skip -= 1
+    edit track = tracks[next_track]
+    if track.bottom != band.top { track.stop(edit tallies) }
+    if track.bands_to_skip > 0 {
+      track.bands_to_skip -= 1
       scan_rows(band, stretch, edit tallies)
-    } else if not scan_tile(band, stretch, edit guess, edit tallies) {
-      finish_by_rows(band, stretch, guess.colors, edit tallies)
-      guess = Guess { bands_to_skip: noisy_bands }
+    } else if not scan_tile(band, stretch, edit track, edit tallies) {
+      finish_by_rows(band, stretch, track.colors, edit tallies)
+      track.bands_to_skip = noisy_bands
     }
 
+    track.bottom = u32(band.top - band_height)
     x = stretch.end
+    next_track += 1
   }
 }
 
-// Returns false if the tile has too many colors. Only the guess's have then been counted.
-inline fn scan_tile(band: Band, stretch: Span, edit guess: Guess, edit tallies: Tallies) -> Bool {
+// Returns false if the tile has too many colors. Only the track's have then been counted, and they
+// have been ended.
+inline fn scan_tile(band: Band, stretch: Span, edit track: Track, edit tallies: Tallies) -> Bool {
   // The row's last block may be short, and its tile then starts further left.
   left = min(stretch.start - stretch.start % block_size, band.width - block_size)
   lanes = block_bits(stretch.start - left, stretch.end - left)
   tile = load_tile(band, left)
-  if guess.size == 1 and is_flat(tile, lanes, guess.colors[0]) {
-    edit tally = tallies[guess.colors[0]]
-    tally.add(band_height * (stretch.end - stretch.start), stretch.start, stretch.end)
-    tally.reach(band.top - band_height, band.top)
+  if track.size == 1 and is_flat(tile, lanes, track.colors[0]) {
+    track.totals[0].add(u32(band_height * (stretch.end - stretch.start)), lanes)
     return true
   }
 
-  // `unsettled` has a bit for each color whose rows have to be found.
-  var seen = [u8(0); block_size], unsettled: u64 = 0, size = Int(guess.size)
+  // `seen` counts each lane's cells, and `ended` has a bit for each color that isn't in the last
+  // row.
+  var seen = [u8(0); block_size], unseen_in_last_row = lanes, ended: u64 = 0, size = Int(track.size)
   for i in 0..size {
-    color = guess.colors[i]
-    count(tile, lanes, left, color, edit seen, edit tallies[color])
-    unsettled |= u64(not settle(tile, lanes, band.top, color, edit tallies[color])) << i
+    count(tile, lanes, track.colors[i], edit seen, edit track.totals[i])
+    in_last_row = matches(tile[band_height - 1], lanes, track.colors[i])
+    unseen_in_last_row ^= in_last_row
+    ended |= u64(in_last_row == 0) << i
   }
 
   var unfinished = lanes & masks.bitmask_x64(k => seen[k] != band_height)
-  if unfinished | unsettled == 0 { return true }
+  if unfinished | ended == 0 { return true }
 
-  while unfinished != 0 {
-    if size == max_colors { return false }
+  track.left = u32(left)
+  while unfinished != 0 and size < max_colors {
+    // Most new colors are in the last row. The others have to be looked for.
+    var at = (band_height - 1) * band.width + left
+    if unseen_in_last_row != 0 {
+      at += unseen_in_last_row.trailing_zeros()
+    } else {
+      at += unfinished.trailing_zeros()
+      while masks.bitmask_x16(k => track.colors[k] == band.cells[at]).trailing_zeros() < size {
+        at -= band.width
+      }
 
-    // A shape that begins in this tile is most likely to be in its last row.
-    var at = (band_height - 1) * band.width + left + unfinished.trailing_zeros()
-    while masks.bitmask_x16(k => guess.colors[k] == band.cells[at]).trailing_zeros() < size {
-      at -= band.width
+      ended |= u64(1) << size
     }
 
     color = band.cells[at]
-    count(tile, lanes, left, color, edit seen, edit tallies[color])
-    unsettled |= u64(not settle(tile, lanes, band.top, color, edit tallies[color])) << size
-    guess.colors[size] = color
+    unseen_in_last_row ^= matches(tile[band_height - 1], lanes, color)
+    track.colors[size] = color
+    track.totals[size] = Total {}
+    count(tile, lanes, color, edit seen, edit track.totals[size])
     size += 1
     unfinished = lanes & masks.bitmask_x64(k => seen[k] != band_height)
+
+    first_y = band.top - 1 - rows_before(tile, lanes, color)
+    tallies.of(color).reach(first_y, first_y + 1)
   }
 
-  // A color that isn't in the last row has probably ended, so it leaves the guess.
-  while unsettled != 0 {
-    i = unsettled.bit_width() - 1
-    unsettled ^= u64(1) << i
-    color = guess.colors[i]
-    edit tally = tallies[color]
-    if tally.rows.end < band.top or tally.rows.start > band.top - band_height {
-      find_rows(tile, lanes, band.top, color, edit tally)
-    }
-
-    if matches(tile[band_height - 1], lanes, color) == 0 {
-      size -= 1
-      guess.colors[i] = guess.colors[size]
-    }
+  if unfinished != 0 { ended = block_bits(0, max_colors) }
+  while ended != 0 {
+    i = ended.bit_width() - 1
+    ended ^= u64(1) << i
+    track.hand_in(i, band.top - rows_through(tile, lanes, track.colors[i]), edit tallies)
+    size -= 1
+    track.colors[i] = track.colors[size]
+    track.totals[i] = track.totals[size]
   }
 
-  guess.size = u8(size)
-  true
+  track.size = u8(size)
+  unfinished == 0
+}
+
+inline fn Total.add(edit self, cells: u32, lanes: u64) {
+  @cells += cells
+  @lanes |= lanes
+}
+
+// Adds the total of the track's color i, whose lowest row is `last_y`, to its tally.
+inline fn Track.hand_in(self, i: Size, last_y: Position, edit tallies: Tallies) {
+  total = @totals[i]
+  edit tally = tallies.of(@colors[i])
+  tally.add(total.cells, @left + total.lanes.trailing_zeros(), @left + total.lanes.bit_width())
+  tally.reach(last_y, last_y + 1)
+}
+
+fn Track.stop(edit self, edit tallies: Tallies) {
+  for i in 0..@size { @hand_in(i, @bottom, edit tallies) }
+  @size = 0
 }
 
 inline fn load_tile(band: Band, left: Position) -> Tile {
@@ -135,15 +189,8 @@ inline fn is_flat(tile: Tile, lanes: u64, color: u8) -> Bool {
   matches(differences, lanes, 0) == lanes
 }
 
-// Adds the color's cells and columns to its tally, and how many each lane has to `seen`.
-inline fn count(
-  tile: Tile,
-  lanes: u64,
-  left: Position,
-  color: u8,
-  edit seen: Block,
-  edit tally: Tally,
-) {
+// Adds the color's cells to its total, and how many each lane has to `seen`.
+inline fn count(tile: Tile, lanes: u64, color: u8, edit seen: Block, edit total: Total) {
   // An addition under a mask takes three cycles, so four sums take turns. No lane passes 16.
   var sums = [[u8(0); block_size]; 4]
   for row in 0..band_height {
@@ -161,34 +208,48 @@ inline fn count(
 
   for k in 0..block_size { seen[k] = seen[k] +% counts[k] }
   for k in 0..block_size { cells += u32(counts[k]) }
-
-  present = masks.bitmask_x64(k => counts[k] != 0)
-  if present != 0 {
-    tally.add(cells, left + present.trailing_zeros(), left + present.bit_width())
-  }
+  total.add(cells, masks.bitmask_x64(k => counts[k] != 0))
 }
 
-// If the color is in the tile's last row, and has been seen in or above its first, this extends its
-// rows without a search. Returns whether it did.
-inline fn settle(tile: Tile, lanes: u64, top: Position, color: u8, edit tally: Tally) -> Bool {
-  is_settled = (matches(tile[band_height - 1], lanes, color) != 0) & (tally.rows.end >= top)
-  if is_settled { tally.rows.start = min(tally.rows.start, top - band_height) }
-  is_settled
+// Returns how many of the tile's rows come before the first one that has the color.
+inline fn rows_before(tile: Tile, lanes: u64, color: u8) -> Int {
+  var by_lane = [u8(band_height); block_size], least = u8(band_height)
+  for row in reverse 0..band_height {
+    for k in 0..block_size {
+      by_lane[k] = if tile[row][k] == color { u8(row) } else { by_lane[k] }
+    }
+  }
+
+  for k in 0..block_size {
+    by_lane[k] = if (lanes >> k) & 1 == 1 { by_lane[k] } else { band_height }
+  }
+
+  for k in 0..block_size { least = min(least, by_lane[k]) }
+  least
 }
 
-inline fn find_rows(tile: Tile, lanes: u64, top: Position, color: u8, edit tally: Tally) {
-  var rows: u64 = 0
-  for row in 0..band_height { rows |= u64(matches(tile[row], lanes, color) != 0) << row }
-  if rows != 0 {
-    tally.reach(top - rows.bit_width(), top - rows.trailing_zeros())
+// Returns how many rows there are down to the last one that has the color, or 0 if none has.
+inline fn rows_through(tile: Tile, lanes: u64, color: u8) -> Int {
+  var by_lane = [u8(0); block_size], most: u8 = 0
+  for row in 0..band_height {
+    for k in 0..block_size {
+      by_lane[k] = if tile[row][k] == color { u8(row + 1) } else { by_lane[k] }
+    }
   }
+
+  for k in 0..block_size {
+    by_lane[k] = if (lanes >> k) & 1 == 1 { by_lane[k] } else { 0 }
+  }
+
+  for k in 0..block_size { most = max(most, by_lane[k]) }
+  most
 }
 
 // Scans a stretch in which some colors have been counted already. They keep those counts.
 fn finish_by_rows(band: Band, stretch: Span, counted: [u8; max_colors], edit tallies: Tallies) {
-  counts = arrays.map(counted, color => tallies[color].cells)
+  counts = arrays.map(counted, color => tallies.get(color).cells)
   scan_rows(band, stretch, edit tallies)
-  for i, color in counted { tallies[color].cells = counts[i] }
+  for i, color in counted { tallies.of(color).cells = counts[i] }
 }
 
 fn scan_rows(band: Band, stretch: Span, edit tallies: Tallies) {
@@ -199,16 +260,5 @@ fn scan_rows(band: Band, stretch: Span, edit tallies: Tallies) {
       stretch,
       edit tallies,
     )
-  }
-}
-
-// What `scan` has to do.
-fn plain_scan(band: Band, columns: Span, edit guesses: [Guess], edit tallies: Tallies) {
-  require band.cells.size == band_height * band.width, band.top >= band_height
-  require block_size <= band.width <= block_size * guesses.size, columns.end <= band.width
-
-  for i in 0..band_height {
-    row = band.cells[i * band.width..(i + 1) * band.width]
-    tally.plain_scan(row, band.top - 1 - i, columns, edit tallies)
   }
 }

@@ -1,16 +1,24 @@
 import random
 
-// Scans the bands both ways, from the top one down, carrying the guesses from each to the next.
-fn expect_same_tallies(cells: [u8], width: Position, columns: Span) {
-  var guesses = List.filled(width.ceil_div(block_size), Guess.new())
-  var fast = [Tally {}; 256], plain = [Tally {}; 256], top = 3 + cells.size / width
-  for band_cells in cells.chunks(band_height * width) {
-    band = Band { cells: band_cells, width, top }
-    scan(band, columns, edit guesses, edit fast)
-    plain_scan(band, columns, edit guesses, edit plain)
-    expect fast == plain
-    top -= band_height
+// Scans each band's stretches both ways, from the top band down.
+fn expect_same_in(cells: [u8], width: Position, stretches_of: fn(Int) -> List<Span>) {
+  var scanner = Scanner.new(Span { start: 0, end: width }), plain = Tallies.new()
+  for i, band_cells in cells.chunks(band_height * width).list() {
+    top = 3 + cells.size / width - i * band_height
+    for stretch in stretches_of(i) {
+      scanner.add(Band { cells: band_cells, width, top }, stretch)
+      for above, row in band_cells.chunks(width).list() {
+        tally.plain_scan(row, top - 1 - above, stretch, edit plain)
+      }
+    }
   }
+
+  fast = scanner.take_tallies()
+  for value in 0..256 { expect fast.get(u8(value)) == plain.get(u8(value)) }
+}
+
+fn expect_same_tallies(cells: [u8], width: Position, columns: Span) {
+  expect_same_in(cells, width, _ => [columns])
 }
 
 fn picture(width: Size, bands: Size, color_at: fn(Int, Int) -> Int) -> List<u8> {
@@ -28,6 +36,17 @@ test "a stretch can start and end anywhere in a block, even a short one" {
   cells = picture(width, 2, (x, row) => (x + row) / 20)
   edges = [0, 1, 63, 64, 65, 128, width]
   expect_same_tallies(cells, width, Span { start: each(edges), end: each(edges) })
+}
+
+test "a band may be left out, or have two stretches in one block" {
+  cells = picture(64, 4, (x, row) => Int(x + row > 50) + Int(x > row + 20) * 2)
+  choices: List<List<Span>> = [
+    [],
+    [Span { start: 0, end: 64 }],
+    [Span { start: 0, end: 30 }, Span { start: 33, end: 64 }],
+  ]
+  chosen = [each(0..3), each(0..3), each(0..3), 0]
+  expect_same_in(cells, 64, band => choices[chosen[band]])
 }
 
 test "tiles with about as many colors as are compared" {

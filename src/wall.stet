@@ -2,8 +2,8 @@
 import ./axis { Axis, Side, Strip }
 import ./job { Job }
 import ./spans
-import ./tally { Position, Span, Tallies, Tally, block_size }
-import ./tiles { Band, Guess, band_height }
+import ./tally { Position, Span, Tallies, block_size }
+import ./tiles { Band, Scanner, band_height }
 import ./windows { Course, Windows }
 
 // A bay or a lift. Bays are numbered from the left and lifts from the ground, both starting at 1.
@@ -58,25 +58,23 @@ pub fn Wall.batch_rows(self) -> Side {
   }
 }
 
-// The tallies of some rows, for each of the wall's bays.
-pub type Counter { pub tallies: List<Tallies>, guesses: List<Guess> }
+// Counts rows of the grid, with a scanner for each of the wall's bays.
+pub type Counter { bays: List<Scanner> }
 
 pub fn Counter.new(wall: Wall) -> Counter {
-  Counter {
-    tallies: List.filled(wall.bays.size, [Tally {}; 256]),
-    guesses: List.filled(wall.across.cells / block_size + wall.bays.size, Guess.new()),
-  }
+  Counter { bays: wall.bays.map(bay => Scanner.new(bay.strip.cells)) }
 }
 
-// Adds the tallies of other rows.
-pub fn Counter.include(edit self, other: Counter) {
-  for bay, tallies in other.tallies {
-    for value, more in tallies {
-      edit total = @tallies[bay][value]
-      total.add(more.cells, more.columns.start, more.columns.end)
-      total.reach(more.rows.start, more.rows.end)
-    }
-  }
+// Returns each bay's tallies, and starts again.
+pub fn Counter.take_tallies(edit self) -> List<Tallies> {
+  var tallies = List<Tallies>()
+  for edit bay in @bays { tallies.push(bay.take_tallies()) }
+  tallies
+}
+
+// Adds each bay's tallies of other rows.
+pub fn Counter.include(edit self, others: [Tallies]) {
+  for i, other in others { @bays[i].tallies.include(other) }
 }
 
 // Adds whole rows of the grid, which go down from just under `top`, apart from their windows.
@@ -99,10 +97,7 @@ fn Counter.add_band(edit self, wall: Wall, band: Band) {
   each_course(wall, band, course => courses.push(course))
   broken = spans.union(courses.flat_map(course => course.windows))
   for i, bay in wall.bays {
-    spans.each_gap(broken, bay.strip.cells, gap => {
-      // The offset gives each of two bays its own guess for a block that they share.
-      tiles.scan(band, gap, edit @guesses[i..], edit @tallies[i])
-    })
+    spans.each_gap(broken, bay.strip.cells, gap => @bays[i].add(band, gap))
   }
 
   if courses.size == 1 { return }
@@ -120,7 +115,7 @@ fn Counter.add_rows(edit self, wall: Wall, band: Band, course: Course, columns: 
         stretch = Span { start: max(bay.start, gap.start), end: min(bay.end, gap.end) }
         for y in course.rows.start..course.rows.end {
           row = band.cells[(band.top - 1 - y) * band.width..][..band.width]
-          tally.scan(row, y, stretch, edit @tallies[i])
+          tally.scan(row, y, stretch, edit @bays[i].tallies)
         }
       }
     })
