@@ -1,4 +1,5 @@
 // Writes the plan for people to read.
+import parallel
 import unicode
 import ./axis { Millimeters }
 import ./job { Job }
@@ -7,6 +8,12 @@ import ./order { Purchase }
 import ./survey { Section, Survey }
 import ./table { Label, Table }
 import ./tally { Span }
+
+// The tables are laid out on all cores, this many at a time.
+const parts_at_once = 32
+
+// A table of the plan, by the positions of its day and its section.
+type Part = mixing_list(Size) | section(Size, Size)
 
 // Passes the text to `add` in pieces, since a large wall's is long.
 pub fn write<E>(
@@ -22,17 +29,39 @@ pub fn write<E>(
   add(out)
 
   names = job.colors.map(color => Label.new(color.name))
-  for i, day in days {
-    out.clear()
-    out.extend("\nDAY {i + 1} OF {days.size}\n")
-    write_mixing_list(edit out, job, survey, names, day)
-    add(out)
-    for section in day.sections {
-      out.clear()
-      write_section(edit out, survey, names, section)
-      add(out)
+  for parts in parts_of(days).chunks(parts_at_once) {
+    // A short plan isn't worth starting threads for.
+    if parts.size < parts_at_once {
+      for part in parts { add(part_text(job, survey, days, names, part)) }
+    } else {
+      for text in parallel.map(parts, part => part_text(job, survey, days, names, part)) {
+        add(text)
+      }
     }
   }
+}
+
+fn parts_of(days: [Day]) -> List<Part> {
+  var parts = List<Part>()
+  for i, day in days {
+    parts.push(:mixing_list(i))
+    for j in 0..day.sections.size { parts.push(:section(i, j)) }
+  }
+
+  parts
+}
+
+fn part_text(job: Job, survey: Survey, days: [Day], names: [Label], part: Part) -> List<u8> {
+  var out = List<u8>()
+  match part {
+    :mixing_list(day) => {
+      out.extend("\nDAY {day + 1} OF {days.size}\n")
+      write_mixing_list(edit out, job, survey, names, days[day])
+    }
+    :section(day, section) => write_section(edit out, survey, names, days[day].sections[section])
+  }
+
+  out
 }
 
 fn write_summary(edit out: List<u8>, job: Job, survey: Survey) {

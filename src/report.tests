@@ -93,3 +93,18 @@ test "names of any width line up, and so do large numbers" (seed: u32) {
   (job.height, job.lift_height) = (job.height * scale, job.lift_height * scale)
   expect printed_plan(job, model.any_grid(edit rng, job)).starts_with("Wall: ")
 }
+
+test "a plan with more tables than are laid out at once keeps them in order" {
+  var rng = random.new(1)
+  job = Job {
+    ..model.any_job(edit rng),
+    width: 2000,
+    height: 400,
+    bay_width: 100,
+    lift_height: 100,
+    outlines: [],
+  }
+
+  plan = printed_plan(job, List.filled(4, List.filled(20, job.colors[0].value)))
+  expect plan.count("\nLift ") == 80 and 80 > 2 * parts_at_once
+}

@@ -63,6 +63,7 @@ pub fn Table.write(self, edit out: List<u8>) {
 
   last = @widths.size - 1
   padded_width = indent + @widths[..last].sum() + gap * last
+  out.reserve(@cells.size / @widths.size * (padded_width + @widths[last] + 1))
   var start: Size = 0
   for row in @cells.chunks(@widths.size) {
     // The line starts as spaces, so only the cells have to be copied.
