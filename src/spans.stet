@@ -17,13 +17,17 @@ pub fn union(take spans: List<Span>) -> List<Span> {
   joined
 }
 
-// Passes `use` each stretch of `within` that isn't in the set, from left to right.
-pub inline fn each_gap(set: [Span], within: Span, use: fn(Span)) {
-  var start = within.start, next = set.partition_point(span => span.end <= within.start)
-  while start < within.end {
-    span = set.get(next) else Span { start: within.end, end: within.end }
-    if start < span.start { use(Span { start, end: min(span.start, within.end) }) }
-    start = span.end
-    next += 1
+// Passes `use` each stretch that isn't in the set, from left to right, with the position of the
+// region that it's part of. The regions have to be in order, and mustn't overlap.
+pub inline fn each_gap(set: [Span], regions: [Span], use: fn(Size, Span)) {
+  var next: Size = 0
+  for i, region in regions {
+    var start = region.start
+    while start < region.end {
+      while next < set.size and set[next].end <= start { next += 1 }
+      span = set.get(next) else Span { start: region.end, end: region.end }
+      if start < span.start { use(i, Span { start, end: min(span.start, region.end) }) }
+      start = span.end
+    }
   }
 }

@@ -9,8 +9,10 @@ test "the gaps have just the columns that no span has" (ends: List<(u8, u8)>, fr
   spans = ends.map(((start, end)) => span(start % 32, end % 32))
   within = span(from % 32, to % 32)
   var found = List<Int>(), expected = List<Int>()
-  each_gap(union(spans), within, gap => {
-    expect gap.start < gap.end
+  middle = (within.start + within.end) / 2
+  regions = [Span { ..within, end: middle }, Span { ..within, start: middle }]
+  each_gap(union(spans), regions, (i, gap) => {
+    expect regions[i].start <= gap.start < gap.end <= regions[i].end
     for x in gap.start..gap.end { found.push(x) }
   })
 

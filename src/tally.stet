@@ -94,8 +94,15 @@ pub simd fn scan(row: [u8], y: Position, columns: Span, edit tallies: Tallies) {
     while pending != 0 {
       single = first + pending.trailing_zeros()
       edit tally = tallies.of(row[single])
-      tally.add(1, single, single + 1)
-      tally.reach(y, y + 1)
+      tally.cells += 1
+      tally.rows.start = min(tally.rows.start, y)
+
+      // In noise, a color's box soon reaches its top and sides.
+      if not tally.columns.has(single) or y >= tally.rows.end {
+        tally.add(0, single, single + 1)
+        tally.reach(y, y + 1)
+      }
+
       pending = masks.clear_first_set_bit(pending)
     }
 

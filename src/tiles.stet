@@ -12,8 +12,9 @@ import ./tally { Position, Span, Tallies, block_bits, block_size }
 // AVX-512 has 32 registers, so a tile takes half of them.
 pub const band_height = 16
 
-// A tile with more colors than this is quicker to scan a row at a time.
+// A tile is quicker to scan a row at a time if it has more colors than this, or more of them end.
 const max_colors = 16
+const max_endings = 8
 
 // How many bands under such a tile are scanned that way before tiles are tried again.
 const noisy_bands = 15
@@ -67,13 +68,12 @@ simd fn scan(band: Band, columns: Span, edit tracks: [Track], edit tallies: Tall
   while x < columns.end {
     stretch = Span { start: x, end: min(x - x % block_size + block_size, columns.end) }
     edit track = tracks[next_track]
-    if track.bottom != band.top { track.stop(edit tallies) }
+    if track.bottom != band.top or track.bands_to_skip > 0 { track.stop(edit tallies) }
     if track.bands_to_skip > 0 {
       track.bands_to_skip -= 1
       scan_rows(band, stretch, edit tallies)
     } else if not scan_tile(band, stretch, edit track, edit tallies) {
       finish_by_rows(band, stretch, track.colors, edit tallies)
-      track.bands_to_skip = noisy_bands
     }
 
     track.bottom = u32(band.top - band_height)
@@ -135,6 +135,7 @@ inline fn scan_tile(band: Band, stretch: Span, edit track: Track, edit tallies: 
   }
 
   if unfinished != 0 { ended = block_bits(0, max_colors) }
+  if ended.count_ones() > max_endings { track.bands_to_skip = noisy_bands }
   while ended != 0 {
     i = ended.bit_width() - 1
     ended ^= u64(1) << i
@@ -191,7 +192,7 @@ inline fn is_flat(tile: Tile, lanes: u64, color: u8) -> Bool {
 
 // Adds the color's cells to its total, and how many each lane has to `seen`.
 inline fn count(tile: Tile, lanes: u64, color: u8, edit seen: Block, edit total: Total) {
-  // An addition under a mask takes three cycles, so four sums take turns. No lane passes 16.
+  // An addition under a mask takes three cycles, so four sums take turns. They can't wrap.
   var sums = [[u8(0); block_size]; 4]
   for row in 0..band_height {
     for k in 0..block_size {

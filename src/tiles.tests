@@ -56,6 +56,12 @@ test "tiles with about as many colors as are compared" {
   expect_same_tallies(cells, 64, Span { start: 0, end: 64 })
 }
 
+test "a color that outlasts thin stripes ends in the right row" {
+  last_row = each(band_height - 1, band_height, band_height + 5)
+  cells = picture(64, 3, (x, row) => if x == 0 and row <= last_row { 200 } else { row * 3 / 4 })
+  expect_same_tallies(cells, 64, Span { start: 0, end: 64 })
+}
+
 test "tiles are used again after noise has ended" {
   cells = picture(64, noisy_bands + 3, (x, row) => if row < band_height { x } else { x / 40 })
   expect_same_tallies(cells, 64, Span { start: 0, end: 64 })

@@ -16,6 +16,7 @@ pub data Wall {
   up: Axis,
   windows: Windows,
   bays: List<Numbered>,
+  bay_columns: List<Span>,
   lifts: List<Numbered>,
   color_values: List<u8>,
 }
@@ -23,11 +24,13 @@ pub data Wall {
 pub fn Wall.new(job: Job, columns: Side, rows: Side) -> Wall {
   across = Axis { length: job.width, cells: columns }
   up = Axis { length: job.height, cells: rows }
+  bays = numbered_with_cells(across.strips(job.bay_width))
   Wall {
     across,
     up,
     windows: Windows.new(job.outlines, across, up),
-    bays: numbered_with_cells(across.strips(job.bay_width)),
+    bay_columns: bays.map(bay => bay.strip.cells),
+    bays,
     lifts: numbered_with_cells(up.strips(job.lift_height)).reversed(),
     color_values: job.colors.map(color => color.value),
   }
@@ -62,7 +65,7 @@ pub fn Wall.batch_rows(self) -> Side {
 pub type Counter { bays: List<Scanner> }
 
 pub fn Counter.new(wall: Wall) -> Counter {
-  Counter { bays: wall.bays.map(bay => Scanner.new(bay.strip.cells)) }
+  Counter { bays: wall.bay_columns.map(columns => Scanner.new(columns)) }
 }
 
 // Returns each bay's tallies, and starts again.
@@ -96,9 +99,7 @@ fn Counter.add_band(edit self, wall: Wall, band: Band) {
   var courses = List<Course>()
   each_course(wall, band, course => courses.push(course))
   broken = spans.union(courses.flat_map(course => course.windows))
-  for i, bay in wall.bays {
-    spans.each_gap(broken, bay.strip.cells, gap => @bays[i].add(band, gap))
-  }
+  spans.each_gap(broken, wall.bay_columns, (bay, gap) => @bays[bay].add(band, gap))
 
   if courses.size == 1 { return }
   for course in courses { @add_rows(wall, band, course, broken) }
@@ -106,20 +107,20 @@ fn Counter.add_band(edit self, wall: Wall, band: Band) {
 
 // Adds the course's cells that are in `columns` and aren't windows.
 fn Counter.add_rows(edit self, wall: Wall, band: Band, course: Course, columns: [Span]) {
-  for within in columns {
-    spans.each_gap(course.windows, within, gap => {
-      for i in wall.bays.partition_point(bay => bay.strip.cells.end <= gap.start)..wall.bays.size {
-        bay = wall.bays[i].strip.cells
-        if bay.start >= gap.end { break }
-
-        stretch = Span { start: max(bay.start, gap.start), end: min(bay.end, gap.end) }
-        for y in course.rows.start..course.rows.end {
-          row = band.cells[(band.top - 1 - y) * band.width..][..band.width]
-          tally.scan(row, y, stretch, edit @bays[i].tallies)
-        }
+  var bay: Size = 0
+  spans.each_gap(course.windows, columns, (_, gap) => {
+    var start = gap.start
+    while start < gap.end {
+      while wall.bay_columns[bay].end <= start { bay += 1 }
+      stretch = Span { start, end: min(wall.bay_columns[bay].end, gap.end) }
+      for y in course.rows.start..course.rows.end {
+        row = band.cells[(band.top - 1 - y) * band.width..][..band.width]
+        tally.scan(row, y, stretch, edit @bays[bay].tallies)
       }
-    })
-  }
+
+      start = stretch.end
+    }
+  })
 }
 
 fn each_course(wall: Wall, band: Band, use: fn(Course)) {
