@@ -35,13 +35,16 @@ fn survey_in_pieces(job: Job, path: Path?, sizes: PieceSizes) -> Survey {
 
 fn survey_binary_file(wall: Wall, stored: Stored, least_piece: Size) -> Survey {
   missing_rows = max(wall.up.cells - stored.size / wall.across.cells, 0)
-  surveyor = cores.fold(
-    pieces_of(wall, missing_rows, least_piece.ceil_div(wall.across.cells), cores.count()),
-    :in_order,
-    Surveyor.new(wall),
-    rows => (count_piece(wall, stored, rows), rows.end - rows.start),
-    (edit surveyor, take counted) => surveyor.add_counted(wall, counted.0, counted.1),
-  )
+  pieces = pieces_of(wall, missing_rows, least_piece.ceil_div(wall.across.cells), cores.count())
+  surveyor = with Spares = Shelf {} {
+    cores.fold(
+      pieces,
+      :in_order,
+      Surveyor.new(wall),
+      rows => (count_piece(wall, stored, rows), rows.end - rows.start),
+      (edit surveyor, take counted) => surveyor.add_counted(wall, counted.0, counted.1),
+    )
+  }
 
   if missing_rows > 0 { fail InvalidGrid.cut_short }
   if stored.size > wall.up.cells * wall.across.cells { fail InvalidGrid.trailing_data }
@@ -69,18 +72,34 @@ fn pieces_of(wall: Wall, bottom: Int, least_rows: Int, core_count: Int) -> List<
   pieces
 }
 
+// What a core needs to count a piece. Making one for each piece would leave freed buffers resident,
+// so they're handed on.
+data Workspace { counter: Counter, buffer: List<u8> }
+
+type Shelf { spares: List<Workspace> = [] }
+
+fn Shelf.borrow(edit self) -> Workspace? { @spares.pop() }
+fn Shelf.give_back(edit self, take spare: Workspace) { @spares.push(spare) }
+
+locked port Spares = Shelf { borrow, give_back }
+
 fn count_piece(wall: Wall, stored: Stored, rows: Span) -> List<Tallies> {
   width = wall.across.cells
-  batch_rows = min(wall.batch_rows(), rows.end - rows.start)
-  var counter = Counter.new(wall), buffer = List.filled(batch_rows * width, u8(0)), top = rows.end
+  batch_rows = min(wall.batch_rows(), wall.up.cells)
+  var workspace = Spares.borrow()
+    else Workspace { counter: Counter.new(wall), buffer: List.filled(batch_rows * width, 0) }
+  var top = rows.end
   while top > rows.start {
     count = min(batch_rows, top - rows.start)
-    stored.read((wall.up.cells - top) * width, edit buffer[..count * width])
-    counter.add(wall, buffer[..count * width], top)
+    edit cells = workspace.buffer[..count * width]
+    stored.read((wall.up.cells - top) * width, edit cells)
+    workspace.counter.add(wall, cells, top)
     top -= count
   }
 
-  counter.take_tallies()
+  tallies = workspace.counter.take_tallies()
+  Spares.give_back(workspace)
+  tallies
 }
 
 // A piece of a text grid, from offset `start` up to `end`. Its `head` goes up to its first space,

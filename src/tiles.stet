@@ -9,8 +9,9 @@ import arrays
 import masks
 import ./tally { Position, Span, Tallies, block_bits, block_size }
 
-// AVX-512 has 32 registers, so a tile takes half of them.
-pub const band_height = 16
+// A tile has to fit in AVX-512's 32 registers, and a band in a core's cache. Bands of 16 rows were
+// no faster, and those of 12 or 8 were slower on dithering.
+pub const band_height = 14
 
 // A tile is quicker to scan a row at a time if it has more colors than this, or more of them end.
 const max_colors = 16
