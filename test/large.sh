@@ -1,9 +1,9 @@
 #!/bin/sh
-# Plans a wall of 104 by 30 m in cells of 2 mm, which is 780 million of them. Unlike the other tests,
+# Plans a wall of 104 by 30 m in cells of 2 mm, which is 780 million of them. Unlike the tests in src/,
 # this runs the processor's real vector instructions.
 set -e
 
-# The top half has stripes of the 13 values in "ABCDEFGHIJKL\n", more than are compared in a block.
+# The top half has stripes of the 13 values in "ABCDEFGHIJKL\n", which are all in every tile.
 # The bottom half is all 0.
 design() {
   printf 'P5 52000 15000 255\n'
