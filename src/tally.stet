@@ -3,7 +3,6 @@
 //
 // A cell is one byte, the value of its color. Its x counts from the left of the wall, and its y
 // counts up from the ground.
-import hint
 import masks
 
 // A limit on each side of the grid, which keeps all the geometry exact in 128 bits.
@@ -35,7 +34,6 @@ pub fn Tallies.get(self, value: u8) -> Tally { @found.get(@slots[value]) else Ta
 
 pub inline fn Tallies.of(edit self, value: u8) -> edit Tally {
   if @slots[value] >= @found.size {
-    hint.cold_path()
     @slots[value] = u16(@found.size)
     @found.push(Tally {})
   }

@@ -5,7 +5,6 @@
 // compared with each of its colors. Those are nearly always the colors that reached the bottom of
 // the tile above, so they're tried first, and the tile is only searched for others if cells are
 // left over.
-import arrays
 import masks
 import ./tally { Position, Span, Tallies, block_bits, block_size }
 
@@ -249,7 +248,7 @@ inline fn rows_through(tile: Tile, lanes: u64, color: u8) -> Int {
 
 // Scans a stretch in which some colors have been counted already. They keep those counts.
 fn finish_by_rows(band: Band, stretch: Span, counted: [u8; max_colors], edit tallies: Tallies) {
-  counts = arrays.map(counted, color => tallies.get(color).cells)
+  counts = counted.map(color => tallies.get(color).cells)
   scan_rows(band, stretch, edit tallies)
   for i, color in counted { tallies.of(color).cells = counts[i] }
 }
