@@ -37,8 +37,22 @@ The design is a PGM image, binary (P5) or text (P2), that's stretched over the w
 is a number from 0 to 255 that stands for a color. It can be up to 10,000,000 cells on a side. Give
 `-` to read it from standard input.
 
-It's read a row at a time, and SIMD comparisons count and bound the colors 64 cells at once. A binary
-grid of 750 million cells took 0.5 s and under 15 MB for areas of flat color, and 5 s for pure noise.
+It's read a few rows at a time, and SIMD comparisons count and bound the colors in tiles of 64 by 14
+cells. A file is shared out among all the cores, or as many as `STET_CORES` says. A pipe is read on
+one, so name the file if you can.
+
+These times are for a wall of 60 by 18 m with 216 sections, 60 windows and 48 colors, in curved
+shapes about 300 cells across. They were taken on four cores with AVX-512, with the files in the
+system's cache. Each run took under 10 MB.
+
+| Grid | Time |
+|-|-|
+| Binary, 60,000 by 18,000, flat shapes | 76 ms |
+| The same, with a quarter of the shapes dithered in four colors | 80 ms |
+| The same, with all of them dithered | 93 ms |
+| Text, 6,000 by 1,800, flat shapes | 13 ms |
+
+Half or more of a binary grid's time goes to reading its file. Pure noise is about 20 times slower.
 
 ## The job
 The rest is a JSON file, like [example/job.json](example/job.json). Lengths are in meters and cans
@@ -74,8 +88,12 @@ These are proved for every input on which the program finishes:
 These are only tested:
 - The SIMD counts and bounds match a plain scan, and windows take no paint. Random walls, outlines
   and grids are compared with a model that looks at each cell by itself.
+- A file that's shared out among cores gives the same plan, or the same mistake, as one that's read
+  in order.
 - The scan lists every section that has something to paint, and no color is mixed twice in a day.
-- Reading the job and the grid, which includes refusing mistakes and reducing recipes.
+- Reading the job and the grid, which includes refusing mistakes and reducing recipes. The SIMD
+  decoder for text grids is compared with one that takes a byte at a time.
 - Printing. A test reads random plans back, and checks that following them paints the whole wall.
+  They're also compared with those of a plain printer.
 
 Overflow and indexes are checked at run time where they aren't proved.

@@ -126,7 +126,8 @@ pub inline fn Tally.reach(edit self, start: Position, end: Position) {
   @rows = Span { start: min(@rows.start, start), end: max(@rows.end, end) }
 }
 
-// What `scan` has to do. It shares no code with `scan`, so that one slip can't change both.
+// What `scan` has to do. It shares only the lookup of a tally with `scan`, so that one slip in the
+// counting can't change both.
 pub fn plain_scan(row: [u8], y: Position, columns: Span, edit tallies: Tallies) {
   require y < max_side, columns.end <= row.size
 

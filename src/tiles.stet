@@ -26,8 +26,8 @@ type Tile = [Block; band_height]
 pub data Band { cells: [u8], width: Position, top: Position }
 
 // Follows `size` different colors down a column of tiles. All of them are in the row `bottom`.
-// Their tallies have their top rows already, and get the rest from `cells` and `lanes` when they
-// end. A bit of `lanes` stands for a column, counting from `left`.
+// Their tallies have their top rows already, and get the rest from `totals` when they end. A bit
+// of a total's `lanes` stands for a column, counting from `left`.
 data Track {
   colors: [u8; max_colors] = [0; max_colors],
   size: u8 = 0,
