@@ -37,22 +37,37 @@ spec fn follows_recipe(batch: Batch, color: Color) -> Bool {
   }
 }
 
-// Whether each color that the day's sections have gets a batch that's true to its recipe, and is
-// enough for them.
+// Whether the batch is true to its recipe, and is the least that's enough for its cells: a
+// milliliter less for each part wouldn't be.
+spec fn is_well_sized(job: Job, survey: Survey, batch: Batch) -> Bool {
+  job.colors.get(batch.color) is some(color)
+    and follows_recipe(batch, color)
+    and covers(job, survey, color, batch.cells, volume(batch))
+    and not covers(
+      job,
+      survey,
+      color,
+      batch.cells,
+      volume(batch) - color.recipe.sum(ingredient => ingredient.parts),
+    )
+}
+
+// Whether the day has one batch of each color that its sections have, and none of any other. Each
+// has to be sized for just those sections' cells.
 spec fn is_supplied(job: Job, survey: Survey, day: Day) -> Bool {
-  every position, color in job.colors {
-    cells_in(day.sections, position) == 0 or any batch in day.batches {
-      batch.color == position
-        and follows_recipe(batch, color)
-        and covers(job, survey, color, cells_in(day.sections, position), volume(batch))
+  (every color in 0..job.colors.size {
+    day.batches.count(batch => batch.color == color) == Int(cells_in(day.sections, color) > 0)
+  })
+    and every batch in day.batches {
+      batch.cells == cells_in(day.sections, batch.color) and is_well_sized(job, survey, batch)
     }
-  }
 }
 
 pub fn schedule(job: Job, survey: Survey) -> List<Day> {
   // Each section is painted on one day, and they stay in order.
   claim result.flat_map(day => day.sections) == survey.sections
   claim every day in result { 1 <= day.sections.size <= job.sections_per_day }
+  claim every i in 0..result.size - 1 { result[i].sections.size == job.sections_per_day }
   claim every day in result { is_supplied(job, survey, day) }
 
   var days = List<Day>(), done: Size = 0
@@ -71,6 +86,11 @@ fn plan_day(job: Job, survey: Survey, sections: [Section]) -> Day {
 
   var batches = List<Batch>()
   for position, cells in cells_by_color(sections, job.colors.size) {
+    invariant every color in 0..job.colors.size {
+      batches.count(batch => batch.color == color)
+        == Int(color < position and cells_in(sections, color) > 0)
+    }
+
     if cells > 0 { batches.push(mix(job, survey, position, cells)) }
   }
 
@@ -105,19 +125,8 @@ fn cells_by_color(sections: [Section], color_count: Size) -> List<Size> {
 // a part instead.
 fn mix(job: Job, survey: Survey, position: Size, cells: Size) -> Batch {
   require position < job.colors.size
-  spec wanted = job.colors[position]
   claim result.color == position and result.cells == cells
-  claim follows_recipe(result, wanted)
-  claim covers(job, survey, wanted, cells, volume(result))
-
-  // Nothing is wasted: a milliliter less for each part wouldn't be enough.
-  claim not covers(
-    job,
-    survey,
-    wanted,
-    cells,
-    volume(result) - wanted.recipe.sum(ingredient => ingredient.parts),
-  )
+  claim is_well_sized(job, survey, result)
 
   color = job.colors[position]
   all_parts = color.recipe.sum(ingredient => ingredient.parts)
