@@ -68,6 +68,8 @@ pub fn Axis.strips(self, size: Length) -> List<Strip> {
 // Returns where some cells start and end on the wall, rounded outward to whole millimeters.
 pub fn Axis.extent(self, cells: Span) -> (Millimeters, Millimeters) {
   require cells.start <= cells.end <= @cells
+  claim result.0 * @cells <= cells.start * @length < (result.0 + 1) * @cells
+  claim (result.1 - 1) * @cells < cells.end * @length <= result.1 * @cells
 
   (cells.start * @length / @cells, (cells.end * @length).ceil_div(@cells))
 }

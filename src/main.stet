@@ -21,6 +21,21 @@ const invalid_input: u8 = 1
 const unreadable_input: u8 = 2
 const lost_output: u8 = 3
 
+// Nothing is printed until both inputs have been read to their ends and accepted.
+claim before io.with_stdout(_) { read_inputs returned _ }
+claim never uses Stdout except [io.with_stdout, cli.read, cli.report]
+
+// The plan that's printed is the one that was worked out from those inputs.
+claim before report.write(mural, survey, days, purchases, _) {
+  (any read_inputs(_) returned inputs { identical(inputs, (mural, survey)) })
+    and (any mixing.schedule(its_job, its_survey) returned scheduled {
+      identical(its_job, mural) and identical(its_survey, survey) and identical(scheduled, days)
+    })
+    and (any order.order_paint(its_job, its_days) returned ordered {
+      identical(its_job, mural) and identical(its_days, days) and ordered == purchases
+    })
+}
+
 fn main() -> u8 {
   options = cli.read<Options>("mural") catch e { return cli.report(e) }
   (mural, survey) = read_inputs(options) catch e {

@@ -23,6 +23,17 @@ pub fn order_paint(job: Job, days: [Day]) -> List<Purchase> {
   claim result.size == job.stocks.size
   claim every i, purchase in result { purchase.poured == poured_in(days, i) }
 
+  // The figure with the reserve is the least whole number of milliliters that's enough.
+  claim every purchase in result {
+    is_enough(purchase.with_reserve, purchase.poured, job.reserve_percent)
+      and not is_enough(purchase.with_reserve - 1, purchase.poured, job.reserve_percent)
+  }
+
+  // Nobody reads that they need more than the cans on the same line hold.
+  claim every i, stock in job.stocks {
+    result[i].poured <= result[i].with_reserve <= result[i].cans * stock.can_milliliters
+  }
+
   // The cans cover the mixing lists and the reserve, and one can fewer wouldn't.
   claim every i, stock in job.stocks {
     is_enough(result[i].cans * stock.can_milliliters, poured_in(days, i), job.reserve_percent)

@@ -78,6 +78,31 @@ fn write_summary(edit out: List<u8>, job: Job, survey: Survey) {
 }
 
 fn write_order(edit out: List<u8>, job: Job, purchases: [Purchase]) {
+  rows = order_rows(job, purchases)
+  out.extend("\nCANS TO BUY, with a reserve of {job.reserve_percent}%\n")
+  for line in unicode.format_table(rows, [:left, :right, :right, :right, :right]).lines() {
+    out.extend("  {line}\n")
+  }
+}
+
+// Whether the table has this text in the row, under the heading.
+spec fn shows(rows: [List<Text>], row: Int, heading: Str, text: [u8]) -> Bool {
+  0 < row < rows.size and any column, title in rows[0] {
+    title == heading and rows[row].get(column) is some(cell) and cell == text
+  }
+}
+
+fn order_rows(job: Job, purchases: [Purchase]) -> List<List<Text>> {
+  require purchases.size == job.stocks.size
+  claim result.size == 1 + job.stocks.size
+  claim every i, stock in job.stocks {
+    shows(result, i + 1, "Stock paint", stock.name)
+      and shows(result, i + 1, "Cans", decimal_with_commas(purchases[i].cans))
+      and shows(result, i + 1, "Can (ml)", decimal_with_commas(stock.can_milliliters))
+      and shows(result, i + 1, "To mix (ml)", decimal_with_commas(purchases[i].poured))
+      and shows(result, i + 1, "With reserve (ml)", decimal_with_commas(purchases[i].with_reserve))
+  }
+
   var rows: List<List<Text>> = [
     ["Stock paint", "Cans", "Can (ml)", "To mix (ml)", "With reserve (ml)"],
   ]
@@ -92,10 +117,7 @@ fn write_order(edit out: List<u8>, job: Job, purchases: [Purchase]) {
     ])
   }
 
-  out.extend("\nCANS TO BUY, with a reserve of {job.reserve_percent}%\n")
-  for line in unicode.format_table(rows, [:left, :right, :right, :right, :right]).lines() {
-    out.extend("  {line}\n")
-  }
+  rows
 }
 
 fn write_mixing_list(edit out: List<u8>, job: Job, survey: Survey, names: [Label], day: Day) {
