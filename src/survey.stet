@@ -92,12 +92,13 @@ fn Surveyor.move_down(edit self, wall: Wall, rows: Size) {
 }
 
 fn lowest_unknown(wall: Wall, tallies: Tallies) -> u8? {
-  var lowest: u8? = none
-  tallies.each((value, _) => {
-    if lowest is none and not wall.color_values.has(value) { lowest = value }
-  })
+  for value in 0..256 {
+    if tallies.get(u8(value)).cells > 0 and not wall.color_values.has(u8(value)) {
+      return u8(value)
+    }
+  }
 
-  lowest
+  none
 }
 
 fn patches_of(wall: Wall, tallies: Tallies) -> List<Patch> {

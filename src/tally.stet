@@ -3,7 +3,10 @@
 //
 // A cell is one byte, the value of its color. Its x counts from the left of the wall, and its y
 // counts up from the ground.
+part proofs/tally
+
 import masks
+import ./plain { Figure }
 
 // A limit on each side of the grid, which keeps all the geometry exact in 128 bits.
 pub const max_side = 10_000_000
@@ -16,6 +19,11 @@ pub data Span { start: Position, end: Position }
 
 pub fn Span.has(self, cell: Int) -> Bool { @start <= cell < @end }
 
+// Returns the smallest span that holds both.
+pub inline fn Span.around(self, other: Span) -> Span {
+  Span { start: min(@start, other.start), end: max(@end, other.end) }
+}
+
 // How many cells have one color, and the smallest box that holds them. While there are none, the
 // box is inside out, so that the first cell replaces it.
 pub data Tally {
@@ -27,32 +35,94 @@ pub data Tally {
 // A tally for each value that has been met. A wall can have many bays with few colors in each, so
 // `slots` says where a value's tally is in `found`, or is past its end.
 pub type Tallies { slots: [u16; 256] = [256; 256], found: List<Tally> = [] }
+  claim @found.size <= 256
+  claim every slot in @slots { slot < @found.size or slot == 256 }
+  // No two values share a tally.
+  claim every a, slot in @slots {
+    every b in 0..a { slot == 256 or slot != @slots[b] }
+  }
 
-pub fn Tallies.new() -> Tallies { Tallies {} }
+pub fn Tallies.new() -> Tallies {
+  claim every figure: Figure { result.figure(figure) == 0 }
+
+  Tallies {}
+}
 
 pub fn Tallies.get(self, value: u8) -> Tally { @found.get(@slots[value]) else Tally {} }
 
-pub inline fn Tallies.of(edit self, value: u8) -> edit Tally {
+pub spec fn Tallies.figure(self, figure: Figure) -> Int {
+  opaque
+
+  claim result >= 0
+
+  figure.of(@get(figure.value))
+}
+
+inline fn Tallies.of(edit self, value: u8) -> edit Tally {
   if @slots[value] >= @found.size {
-    @slots[value] = u16(@found.size)
+    @slots[value] = u8(@found.size)
     @found.push(Tally {})
   }
 
   @found[@slots[value]]
 }
 
-pub fn Tallies.include(edit self, other: Tallies) {
-  other.each((value, more) => {
-    edit total = @of(value)
-    total.add(more.cells, more.columns.start, more.columns.end)
-    total.reach(more.rows.start, more.rows.end)
-  })
+// Adds more cells of one color.
+pub inline fn Tallies.add(edit self, value: u8, more: Tally) {
+  claim every figure: Figure {
+    @figure(figure) == figure.join((old self).figure(figure), figure.of_color(value, more))
+  }
+
+  edit tally = @of(value)
+  tally.cells += more.cells
+  tally.columns = tally.columns.around(more.columns)
+  tally.rows = tally.rows.around(more.rows)
 }
 
-// Passes `use` each value that has any cells, from the lowest up.
-pub inline fn Tallies.each(self, use: fn(u8, Tally)) {
-  for value, slot in @slots {
-    if @found.get(slot) is some(tally) and tally.cells > 0 { use(u8(value), tally) }
+inline fn Tallies.add_cell(edit self, value: u8, x: Position, y: Position) {
+  require x < max_side, y < max_side
+  claim every figure: Figure {
+    @figure(figure) == figure.join(
+      (old self).figure(figure),
+      if figure.value == value { figure.at(x, y) } else { 0 },
+    )
+  }
+
+  edit tally = @of(value)
+  tally.cells += 1
+  tally.rows.start = min(tally.rows.start, y)
+
+  // In noise, a color's box soon reaches its top and sides.
+  if not tally.columns.has(x) or y >= tally.rows.end {
+    tally.columns = tally.columns.around(Span { start: x, end: x + 1 })
+    tally.rows.end = max(tally.rows.end, y + 1)
+  }
+}
+
+// Changes a color's count, and leaves its box as it is.
+pub fn Tallies.set_cells(edit self, value: u8, cells: Size) {
+  claim every figure: Figure {
+    @figure(figure)
+      == if figure == Figure { value, measure: :cells } { cells } else { (old self).figure(figure) }
+  }
+
+  @of(value).cells = cells
+}
+
+pub fn Tallies.include(edit self, other: Tallies) {
+  claim every figure: Figure {
+    @figure(figure) == figure.join((old self).figure(figure), other.figure(figure))
+  }
+
+  for value, slot in other.slots {
+    invariant every figure: Figure {
+      @figure(figure) == figure.join(
+        (old self).figure(figure),
+        if figure.value < value { other.figure(figure) } else { 0 },
+      )
+    }
+
+    if other.found.get(slot) is some(more) { @add(u8(value), more) }
   }
 }
 
@@ -63,75 +133,138 @@ pub const block_size = 64
 // paying in a block of noise.
 const max_comparisons = 8
 
+// What a plain scan finds in the columns from `start` up to `end` of row y.
+pub spec fn in_row(figure: Figure, row: [u8], y: Int, start: Int, end: Int) -> Int {
+  figure.in_box(start, end, y, y + 1, (x, _) => row.get(x))
+}
+
 // Adds the cells of `row` that are in `columns` to their colors' tallies.
 pub simd fn scan(row: [u8], y: Position, columns: Span, edit tallies: Tallies) {
   require y < max_side, columns.end <= row.size
-  tested claim same as plain_scan
+  claim every figure: Figure {
+    tallies.figure(figure) == figure.join(
+      (old tallies).figure(figure),
+      in_row(figure, row, y, columns.start, columns.end),
+    )
+  }
 
   var x = columns.start
   while x < columns.end {
-    first = x - x % block_size
-    end = min(first + block_size, columns.end)
-    var pending = block_bits(x - first, end - first)
-
-    // Each pass takes the color of the first pending cell, and tallies all the cells that have it.
-    // The row's last block may be too short to compare.
-    if first + block_size <= row.size {
-      block = row[first..first + block_size]
-      for _ in 0..max_comparisons {
-        if pending == 0 { break }
-        color = block[pending.trailing_zeros()]
-        same = pending & masks.bitmask_x64(k => block[k] == color)
-        edit tally = tallies.of(color)
-        tally.add(same.count_ones(), first + same.trailing_zeros(), first + same.bit_width())
-        tally.reach(y, y + 1)
-        pending ^= same
-      }
+    invariant x == columns.start or columns.start <= x <= columns.end
+    invariant every figure: Figure {
+      tallies.figure(figure)
+        == figure.join((old tallies).figure(figure), in_row(figure, row, y, columns.start, x))
     }
 
-    while pending != 0 {
-      single = first + pending.trailing_zeros()
-      edit tally = tallies.of(row[single])
-      tally.cells += 1
-      tally.rows.start = min(tally.rows.start, y)
-
-      // In noise, a color's box soon reaches its top and sides.
-      if not tally.columns.has(single) or y >= tally.rows.end {
-        tally.add(0, single, single + 1)
-        tally.reach(y, y + 1)
-      }
-
-      pending = masks.clear_first_set_bit(pending)
-    }
-
+    end = min(x - x % block_size + block_size, columns.end)
+    scan_block(row, y, Span { start: x, end }, edit tallies)
+    proof plain.side_by_side(columns.start, x, end, y, y + 1, (at, _) => row.get(at))
     x = end
   }
+}
+
+inline fn scan_block(row: [u8], y: Position, columns: Span, edit tallies: Tallies) {
+  proved require y < max_side, columns.start < columns.end <= row.size
+  proved require columns.end <= columns.start - columns.start % block_size + block_size
+  claim every figure: Figure {
+    tallies.figure(figure) == figure.join(
+      (old tallies).figure(figure),
+      in_row(figure, row, y, columns.start, columns.end),
+    )
+  }
+
+  first = columns.start - columns.start % block_size
+  var pending = block_bits(columns.start - first, columns.end - first)
+  proof all_are_pending(row, y, first, columns, pending)
+
+  // Each pass takes the color of the first pending cell, and tallies all the cells that have it.
+  // The row's last block may be too short to compare.
+  if first + block_size <= row.size {
+    block = row[first..first + block_size]
+    for _ in 0..max_comparisons {
+      invariant lies_in(pending, first, columns)
+      invariant every figure: Figure {
+        figure.join(tallies.figure(figure), in_mask(figure, row, y, first, pending)) == figure.join(
+          (old tallies).figure(figure),
+          in_row(figure, row, y, columns.start, columns.end),
+        )
+      }
+
+      if pending == 0 { break }
+      color = block[pending.trailing_zeros()]
+      same = pending & masks.bitmask_x64(k => block[k] == color)
+      proof plain.ends_of_mask(pending)
+      prove every k in 0..block_size {
+        has_bit(same, k) == (has_bit(pending, k) and row[first + k] == color)
+      }
+
+      prove has_bit(same, pending.trailing_zeros())
+      proof plain.ends_of_mask(same)
+      proof is_taken(row, y, first, pending, same, pending ^ same, color)
+      tallies.add(color, Tally {
+        cells: same.count_ones(),
+        columns: columns_of(same, first),
+        rows: Span { start: y, end: y + 1 },
+      })
+
+      pending ^= same
+    }
+  }
+
+  while pending != 0 {
+    invariant lies_in(pending, first, columns)
+    invariant every figure: Figure {
+      figure.join(tallies.figure(figure), in_mask(figure, row, y, first, pending)) == figure.join(
+        (old tallies).figure(figure),
+        in_row(figure, row, y, columns.start, columns.end),
+      )
+    }
+
+    single = first + pending.trailing_zeros()
+    proof plain.ends_of_mask(pending)
+    proof cell_is_taken(row, y, first, pending, masks.clear_first_set_bit(pending))
+    tallies.add_cell(row[single], single, y)
+    pending = masks.clear_first_set_bit(pending)
+  }
+
+  proof none_is_pending(row, y, first)
+}
+
+// Returns the columns from a mask's first bit to its last, where bit 0 is the column `first`.
+pub inline fn columns_of(mask: u64, first: Position) -> Span {
+  Span { start: first + mask.trailing_zeros(), end: first + mask.bit_width() }
 }
 
 // Returns a mask with the bits from `start` up to `end` set.
 pub inline fn block_bits(start: Int, end: Int) -> u64 {
   require 0 <= start < end <= block_size
+  claim every k in 0..block_size { has_bit(result, k) == (start <= k < end) }
 
   (u64.max_value() <<% start) & (u64.max_value() >> (block_size - end))
 }
 
-// Adds cells that lie in the columns from `start` up to `end`.
-pub inline fn Tally.add(edit self, cells: Size, start: Position, end: Position) {
-  @cells += cells
-  @columns = Span { start: min(@columns.start, start), end: max(@columns.end, end) }
-}
-
-// Stretches the box to hold the rows from `start` up to `end`.
-pub inline fn Tally.reach(edit self, start: Position, end: Position) {
-  @rows = Span { start: min(@rows.start, start), end: max(@rows.end, end) }
-}
-
-// What `scan` has to do. It shares only the lookup of a tally with `scan`, so that one slip in the
-// counting can't change both.
+// What `scan` has to do, for tests to compare with. It shares only the lookup of a tally with
+// `scan`, so that one slip in the counting can't change both.
 pub fn plain_scan(row: [u8], y: Position, columns: Span, edit tallies: Tallies) {
   require y < max_side, columns.end <= row.size
+  claim every figure: Figure {
+    tallies.figure(figure) == figure.join(
+      (old tallies).figure(figure),
+      in_row(figure, row, y, columns.start, columns.end),
+    )
+  }
 
   for x in columns.start..columns.end {
+    invariant every figure: Figure {
+      tallies.figure(figure)
+        == figure.join((old tallies).figure(figure), in_row(figure, row, y, columns.start, x))
+    }
+
+    prove every figure: Figure {
+      figure.in_column(x, y, y + 1, (at, _) => row.get(at))
+        == if figure.value == row[x] { figure.at(x, y) } else { 0 }
+    }
+
     edit tally = tallies.of(row[x])
     tally.cells += 1
     if x < tally.columns.start { tally.columns.start = x }

@@ -6,7 +6,7 @@
 // the tile above, so they're tried first, and the tile is only searched for others if cells are
 // left over.
 import masks
-import ./tally { Position, Span, Tallies, block_bits, block_size }
+import ./tally { Position, Span, Tallies, Tally, block_bits, block_size, columns_of }
 
 // A tile has to fit in AVX-512's 32 registers, and a band in a core's cache. Bands of 16 rows were
 // no faster, and those of 12 or 8 were slower on dithering.
@@ -131,7 +131,7 @@ inline fn scan_tile(band: Band, stretch: Span, edit track: Track, edit tallies: 
     unfinished = lanes & masks.bitmask_x64(k => seen[k] != band_height)
 
     first_y = band.top - 1 - rows_before(tile, lanes, color)
-    tallies.of(color).reach(first_y, first_y + 1)
+    tallies.add(color, Tally { rows: Span { start: first_y, end: first_y + 1 } })
   }
 
   if unfinished != 0 { ended = block_bits(0, max_colors) }
@@ -157,9 +157,12 @@ inline fn Total.add(edit self, cells: u32, lanes: u64) {
 // Adds the total of the track's color i, whose lowest row is `last_y`, to its tally.
 inline fn Track.hand_in(self, i: Size, last_y: Position, edit tallies: Tallies) {
   total = @totals[i]
-  edit tally = tallies.of(@colors[i])
-  tally.add(total.cells, @left + total.lanes.trailing_zeros(), @left + total.lanes.bit_width())
-  tally.reach(last_y, last_y + 1)
+  rows = Span { start: last_y, end: last_y + 1 }
+  tallies.add(@colors[i], Tally {
+    cells: total.cells,
+    columns: columns_of(total.lanes, @left),
+    rows,
+  })
 }
 
 fn Track.stop(edit self, edit tallies: Tallies) {
@@ -250,7 +253,7 @@ inline fn rows_through(tile: Tile, lanes: u64, color: u8) -> Int {
 fn finish_by_rows(band: Band, stretch: Span, counted: [u8; max_colors], edit tallies: Tallies) {
   counts = counted.map(color => tallies.get(color).cells)
   scan_rows(band, stretch, edit tallies)
-  for i, color in counted { tallies.of(color).cells = counts[i] }
+  for i, color in counted { tallies.set_cells(color, counts[i]) }
 }
 
 fn scan_rows(band: Band, stretch: Span, edit tallies: Tallies) {

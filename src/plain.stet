@@ -1,0 +1,81 @@
+// The plain scan that the counting is proved to match. It looks at one cell at a time, and is never
+// built into the program.
+//
+// A scan is given the wall as a function from x and y to the value that's painted there, if any.
+part proofs/plain
+
+import ./tally { Tally, max_side }
+
+// The five numbers that a scan finds for a color. Each side of its box is measured from the far
+// edge of the largest grid, so that a larger number is a larger box, and 0 means no cells.
+pub type Measure = cells | left | right | bottom | top
+
+// One of those numbers, for the color that has this value.
+pub data Figure { value: u8, measure: Measure }
+
+pub spec fn Figure.of(self, tally: Tally) -> Int {
+  match @measure {
+    :cells => tally.cells
+    :left => max_side - tally.columns.start
+    :right => tally.columns.end
+    :bottom => max_side - tally.rows.start
+    :top => tally.rows.end
+  }
+}
+
+// The same, for a tally of the color that has this value.
+pub spec fn Figure.of_color(self, value: u8, tally: Tally) -> Int {
+  if value == @value { @of(tally) } else { 0 }
+}
+
+// The figure for a single cell of the color.
+pub spec fn Figure.at(self, x: Int, y: Int) -> Int {
+  match @measure {
+    :cells => 1
+    :left => max_side - x
+    :right => x + 1
+    :bottom => max_side - y
+    :top => y + 1
+  }
+}
+
+// Combines the figures for two sets of cells that have none in common.
+pub spec fn Figure.join(self, a: Int, b: Int) -> Int {
+  if @measure is :cells { a + b } else { max(a, b) }
+}
+
+// Scans column x, from row `bottom` up to `top`.
+pub spec fn Figure.in_column(
+  self,
+  x: Int,
+  bottom: Int,
+  top: Int,
+  paint: fn(Int, Int) -> u8?,
+) -> Int {
+  opaque
+
+  decreases top - bottom
+  claim result >= 0
+
+  if top <= bottom { return 0 }
+  below = @in_column(x, bottom, top - 1, paint)
+  if paint(x, top - 1) == @value { @join(below, @at(x, top - 1)) } else { below }
+}
+
+// Scans the columns from `left` up to `right`, and the rows from `bottom` up to `top`.
+pub spec fn Figure.in_box(
+  self,
+  left: Int,
+  right: Int,
+  bottom: Int,
+  top: Int,
+  paint: fn(Int, Int) -> u8?,
+) -> Int {
+  opaque
+
+  decreases right - left
+  claim result >= 0
+
+  if right <= left { return 0 }
+  @join(@in_box(left, right - 1, bottom, top, paint), @in_column(right - 1, bottom, top, paint))
+}
