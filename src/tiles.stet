@@ -5,8 +5,11 @@
 // compared with each of its colors. Those are nearly always the colors that reached the bottom of
 // the tile above, so they're tried first, and the tile is only searched for others if cells are
 // left over.
+part proofs/tiles
+
 import masks
-import ./tally { Position, Span, Tallies, Tally, block_bits, block_size, columns_of }
+import ./plain { Figure }
+import ./tally { Position, Span, Tallies, Tally, block_bits, block_size, columns_of, max_side }
 
 // A tile has to fit in AVX-512's 32 registers, and a band in a core's cache. Bands of 16 rows were
 // no faster, and those of 12 or 8 were slower on dithering.
@@ -25,10 +28,27 @@ type Tile = [Block; band_height]
 // Whole rows of the grid, from the top one down. `top` is the y just above them.
 pub data Band { cells: [u8], width: Position, top: Position }
 
-// Follows `size` different colors down a column of tiles. All of them are in the row `bottom`.
-// Their tallies have their top rows already, and get the rest from `totals` when they end. A bit
-// of a total's `lanes` stands for a column, counting from `left`.
-data Track {
+pub spec fn Band.at(self, x: Int, y: Int) -> u8? {
+  opaque
+
+  @cells.get((@top - 1 - y) * @width + x)
+}
+
+// What a plain scan finds in the band's columns from `start` up to `end`.
+pub spec fn Band.figure(self, figure: Figure, start: Int, end: Int) -> Int {
+  figure.in_box(start, end, @top - band_height, @top, (x, y) => @at(x, y))
+}
+
+pub inline fn Band.row(self, y: Position) -> [u8] {
+  claim result.size == @width
+  claim every x in 0..@width { @at(x, y) == result[x] }
+
+  @cells[(@top - 1 - y) * @width..][..@width]
+}
+
+// Follows `size` different colors down a column of tiles. All of them are in the row `bottom`, and
+// their `totals` are added to their tallies when they end.
+type Track {
   colors: [u8; max_colors] = [0; max_colors],
   size: u8 = 0,
   bands_to_skip: u8 = 0,
@@ -36,128 +56,410 @@ data Track {
   bottom: u32 = 0,
   totals: [Total; max_colors] = [Total {}; max_colors],
 }
+  claim @size <= max_colors
+  claim every i in 0..@size { @totals[i].lanes != 0 and @totals[i].top > @bottom }
+  claim every i in 0..@size {
+    every j in 0..i { @colors[i] != @colors[j] }
+  }
 
-data Total { cells: u32 = 0, lanes: u64 = 0 }
+// `top` is the y just above the color's first row. A bit of `lanes` stands for a column, counting
+// from the track's `left`.
+data Total { cells: u32 = 0, top: u32 = 0, lanes: u64 = 0 }
 
-// `tallies` can be added to at any time, but only `take_tallies` gives all that was scanned.
-pub type Scanner { columns: Span, tracks: List<Track> = [], pub tallies: Tallies = Tallies.new() }
+pub type Scanner { columns: Span, tracks: List<Track> = [], tallies: Tallies = Tallies.new() }
 
-pub fn Scanner.new(columns: Span) -> Scanner { Scanner { columns } }
+// What has been added so far, whether it's in the tallies or still in the tracks.
+pub spec fn Scanner.figure(self, figure: Figure) -> Int {
+  opaque
+
+  claim result >= 0
+
+  figure.join(@tallies.figure(figure), in_tracks(figure, @tracks, @tracks.size))
+}
+
+pub fn Scanner.new(columns: Span) -> Scanner {
+  claim every figure: Figure { result.figure(figure) == 0 }
+
+  Scanner { columns }
+}
 
 // Adds the band's cells in `stretch`. It's quickest if each band is just under the one before.
 pub fn Scanner.add(edit self, band: Band, stretch: Span) {
   require @columns.start <= stretch.start, stretch.end <= @columns.end
+  claim every figure: Figure {
+    @figure(figure)
+      == figure.join((old self).figure(figure), band.figure(figure, stretch.start, stretch.end))
+  }
 
   first_block = @columns.start / block_size
   @tracks.grow_to(@columns.end.ceil_div(block_size) - first_block, Track {})
-  scan(band, stretch, edit @tracks[stretch.start / block_size - first_block..], edit @tallies)
+  proof new_tracks_are_empty((old self).tracks, @tracks, @tracks.size)
+  scan(band, stretch, first_block, edit @tracks, edit @tallies)
+}
+
+// Adds the cells of row y in `stretch`.
+pub inline fn Scanner.add_row(edit self, row: [u8], y: Position, stretch: Span) {
+  claim every figure: Figure {
+    @figure(figure) == figure.join(
+      (old self).figure(figure),
+      tally.in_row(figure, row, y, stretch.start, stretch.end),
+    )
+  }
+
+  tally.scan(row, y, stretch, edit @tallies)
+}
+
+// Adds cells that another scanner has counted.
+pub fn Scanner.include(edit self, other: Tallies) {
+  claim every figure: Figure {
+    @figure(figure) == figure.join((old self).figure(figure), other.figure(figure))
+  }
+
+  @tallies.include(other)
 }
 
 // Returns the tallies of all that was added, and starts again.
 pub fn Scanner.take_tallies(edit self) -> Tallies {
-  for edit track in @tracks { track.stop(edit @tallies) }
+  claim every figure: Figure { result.figure(figure) == (old self).figure(figure) }
+  claim every figure: Figure { @figure(figure) == 0 }
+
+  for i in 0..@tracks.size {
+    invariant @tracks.size == (old self).tracks.size
+    invariant every j in 0..i { @tracks[j].size == 0 }
+    invariant every j in i..@tracks.size { @tracks[j] == (old self).tracks[j] }
+    invariant every figure: Figure {
+      @tallies.figure(figure)
+        == figure.join((old self).tallies.figure(figure), in_tracks(figure, (old self).tracks, i))
+    }
+
+    @tracks[i].stop(edit @tallies)
+  }
+
+  proof new_tracks_are_empty([], @tracks, @tracks.size)
   replace(edit @tallies, Tallies.new())
 }
 
-// There is a track for each block that `columns` touches.
-simd fn scan(band: Band, columns: Span, edit tracks: [Track], edit tallies: Tallies) {
+// There is a track for each block, from `first_block` on.
+simd fn scan(
+  band: Band,
+  columns: Span,
+  first_block: Size,
+  edit tracks: [Track],
+  edit tallies: Tallies,
+) {
   require band.cells.size == band_height * band.width, band.top >= band_height
   require block_size <= band.width, columns.end <= band.width
+  claim every figure: Figure {
+    held(figure, tracks, tallies) == figure.join(
+      held(figure, old tracks, old tallies),
+      band.figure(figure, columns.start, columns.end),
+    )
+  }
 
-  var x = columns.start, next_track: Size = 0
+  var x = columns.start
   while x < columns.end {
-    stretch = Span { start: x, end: min(x - x % block_size + block_size, columns.end) }
-    edit track = tracks[next_track]
-    if track.bottom != band.top or track.bands_to_skip > 0 { track.stop(edit tallies) }
-    if track.bands_to_skip > 0 {
-      track.bands_to_skip -= 1
-      scan_rows(band, stretch, edit tallies)
-    } else if not scan_tile(band, stretch, edit track, edit tallies) {
-      finish_by_rows(band, stretch, track.colors, edit tallies)
+    invariant x == columns.start or columns.start <= x <= columns.end
+    invariant every figure: Figure {
+      held(figure, tracks, tallies)
+        == figure.join(held(figure, old tracks, old tallies), band.figure(figure, columns.start, x))
     }
 
-    track.bottom = u32(band.top - band_height)
+    stretch = Span { start: x, end: min(x - x % block_size + block_size, columns.end) }
+    i = x / block_size - first_block
+    spec (tracks_before, tallies_before) = (tracks, tallies)
+    scan_block(band, stretch, edit tracks[i], edit tallies)
+    proof one_track_changes(band, stretch, i, tracks_before, tallies_before, tracks, tallies)
+    proof plain.side_by_side(
+      columns.start,
+      x,
+      stretch.end,
+      band.top - band_height,
+      band.top,
+      (at, y) => band.at(at, y),
+    )
     x = stretch.end
-    next_track += 1
+  }
+}
+
+inline fn scan_block(band: Band, stretch: Span, edit track: Track, edit tallies: Tallies) {
+  proved require is_in_one_block(band, stretch)
+  claim every figure: Figure {
+    track.held(figure, tallies) == figure.join(
+      (old track).held(figure, old tallies),
+      band.figure(figure, stretch.start, stretch.end),
+    )
+  }
+
+  // The row's last block may be short, and its tile then starts further left.
+  left = min(stretch.start - stretch.start % block_size, band.width - block_size)
+  if track.bottom != band.top or track.left != left or track.bands_to_skip > 0 {
+    track.stop(edit tallies)
+  }
+
+  track.move_to(left, band.top - band_height)
+  if track.bands_to_skip > 0 {
+    track.bands_to_skip -= 1
+    scan_rows(band, stretch, edit tallies)
+  } else if not scan_tile(band, stretch, edit track, edit tallies) {
+    finish_by_rows(band, stretch, track.colors, edit tallies)
   }
 }
 
 // Returns false if the tile has too many colors. Only the track's have then been counted, and they
 // have been ended.
 inline fn scan_tile(band: Band, stretch: Span, edit track: Track, edit tallies: Tallies) -> Bool {
-  // The row's last block may be short, and its tile then starts further left.
-  left = min(stretch.start - stretch.start % block_size, band.width - block_size)
-  lanes = block_bits(stretch.start - left, stretch.end - left)
-  tile = load_tile(band, left)
+  proved require is_in_one_block(band, stretch), track.is_on(band), track.is_from_above()
+  proved require track.left <= stretch.start, stretch.end <= track.left + block_size
+  claim every figure: Figure {
+    track.held(figure, tallies) == figure.join(
+      figure.join((old tallies).figure(figure), (old track).figure(figure, band.top)),
+      if result or track.colors.has(figure.value) {
+        band.figure(figure, stretch.start, stretch.end)
+      } else {
+        0
+      },
+    )
+  }
+
+  lanes = block_bits(stretch.start - track.left, stretch.end - track.left)
+  tile = load_tile(band, track.left)
+  proof tile_is_stretch(band, stretch, tile, lanes, track.left)
   if track.size == 1 and is_flat(tile, lanes, track.colors[0]) {
-    track.totals[0].add(u32(band_height * (stretch.end - stretch.start)), lanes)
+    found = Total { cells: u32(band_height * (stretch.end - stretch.start)), lanes }
+    proof flat_is_found(
+      found,
+      tile,
+      lanes,
+      track.colors[0],
+      stretch.start - track.left,
+      stretch.end - track.left,
+    )
+    track.totals[0].add(found)
+    proof followed(old track, track, tile, lanes)
+    proof none_has_ended(track, tile, lanes)
+    proof all_are_known(track, tile, lanes)
     return true
   }
 
-  // `seen` counts each lane's cells, and `ended` has a bit for each color that isn't in the last
-  // row.
-  var seen = [u8(0); block_size], unseen_in_last_row = lanes, ended: u64 = 0, size = Int(track.size)
-  for i in 0..size {
-    count(tile, lanes, track.colors[i], edit seen, edit track.totals[i])
-    in_last_row = matches(tile[band_height - 1], lanes, track.colors[i])
-    unseen_in_last_row ^= in_last_row
-    ended |= u64(in_last_row == 0) << i
+  var search = Search.new(tile, lanes)
+  track.follow(tile, lanes, edit search)
+  proof followed(old track, track, tile, lanes)
+  if search.unfinished(tile, lanes) | search.ended == 0 {
+    proof none_has_ended(track, tile, lanes)
+    proof all_are_known(track, tile, lanes)
+    return true
   }
 
-  var unfinished = lanes & masks.bitmask_x64(k => seen[k] != band_height)
-  if unfinished | ended == 0 { return true }
+  is_finished = track.add_new_colors(band, tile, lanes, edit search)
+  spec full = track
+  proof if is_finished { all_are_known(track, tile, lanes) }
+  ended = if is_finished { search.ended } else { block_bits(0, max_colors) }
+  if ended.count_ones() > max_endings { track.bands_to_skip = noisy_bands }
+  track.end_colors(ended, tile, lanes, edit tallies)
+  proof none_has_ended(track, tile, lanes)
+  prove if not is_finished {
+    every value: u8 { track.colors.has(value) == full.has(value) }
+  }
 
-  track.left = u32(left)
-  while unfinished != 0 and size < max_colors {
-    // Most new colors are in the last row. The others have to be looked for.
-    var at = (band_height - 1) * band.width + left
-    if unseen_in_last_row != 0 {
-      at += unseen_in_last_row.trailing_zeros()
-    } else {
-      at += unfinished.trailing_zeros()
-      while masks.bitmask_x16(k => track.colors[k] == band.cells[at]).trailing_zeros() < size {
-        at -= band.width
-      }
+  is_finished
+}
 
-      ended |= u64(1) << size
+// What's known of a tile once it has been compared with some `colors`. `seen` counts each lane's
+// cells that have one of them, and `ended` has a bit for each that isn't in the last row.
+data Search { colors: ProofOnly<List<u8>>, seen: Block, unseen_in_last_row: u64, ended: u64 }
+
+inline fn Search.new(_tile: Tile, lanes: u64) -> Search {
+  claim result.colors == [] and result.is_of(_tile, lanes)
+
+  Search { colors: proof_only([]), seen: [0; block_size], unseen_in_last_row: lanes, ended: 0 }
+}
+
+// Compares the tile with its color i.
+inline fn Search.compare(edit self, tile: Tile, lanes: u64, i: Size, color: u8) -> Total {
+  proved require @is_of(tile, lanes), i == @colors.size, i < max_colors, not @colors.has(color)
+  claim @is_of(tile, lanes) and @colors == (old self).colors + [color]
+  claim is_found(result, tile, lanes, color)
+
+  found = count(tile, lanes, color, edit @seen)
+  in_last_row = matches(tile[band_height - 1], lanes, color)
+  @unseen_in_last_row ^= in_last_row
+  @ended |= u64(in_last_row == 0) << i
+  @colors = proof_only(@colors + [color])
+  proof compared(old self, self, tile, lanes, color, in_last_row)
+  found
+}
+
+// Returns the lanes that have a cell whose color hasn't been compared.
+inline fn Search.unfinished(self, _tile: Tile, lanes: u64) -> u64 {
+  proved require @is_of(_tile, lanes)
+  claim if result == 0 { has_only(_tile, lanes, @colors) }
+  claim every k in 0..block_size { has_bit(lanes, k) or not has_bit(result, k) }
+
+  unfinished = lanes & masks.bitmask_x64(k => @seen[k] != band_height)
+  proof if unfinished == 0 {
+    prove every k in 0..block_size { not has_bit(lanes, k) or @seen[k] == band_height } by {
+      prove not has_bit(unfinished, k)
     }
 
-    color = band.cells[at]
-    unseen_in_last_row ^= matches(tile[band_height - 1], lanes, color)
-    track.colors[size] = color
-    track.totals[size] = Total {}
-    count(tile, lanes, color, edit seen, edit track.totals[size])
-    size += 1
-    unfinished = lanes & masks.bitmask_x64(k => seen[k] != band_height)
-
-    first_y = band.top - 1 - rows_before(tile, lanes, color)
-    tallies.add(color, Tally { rows: Span { start: first_y, end: first_y + 1 } })
+    all_are_seen(self, _tile, lanes)
   }
 
-  if unfinished != 0 { ended = block_bits(0, max_colors) }
-  if ended.count_ones() > max_endings { track.bands_to_skip = noisy_bands }
-  while ended != 0 {
-    i = ended.bit_width() - 1
-    ended ^= u64(1) << i
-    track.hand_in(i, band.top - rows_through(tile, lanes, track.colors[i]), edit tallies)
-    size -= 1
-    track.colors[i] = track.colors[size]
-    track.totals[i] = track.totals[size]
+  unfinished
+}
+
+// Counts the colors that came from the tile above.
+inline fn Track.follow(edit self, tile: Tile, lanes: u64, edit search: Search) {
+  proved require search.is_of(tile, lanes), search.colors == []
+  claim search.is_of(tile, lanes) and search.colors == @colors[..@size]
+  claim @has_followed(old self, tile, lanes, @size)
+
+  for i in 0..@size {
+    invariant search.is_of(tile, lanes) and search.colors == @colors[..i]
+    invariant @has_followed(old self, tile, lanes, i)
+
+    found = search.compare(tile, lanes, i, @colors[i])
+    @totals[i].add(found)
+  }
+}
+
+// Counts the tile's other colors, and returns false if there isn't room for all of them.
+inline fn Track.add_new_colors(
+  edit self,
+  band: Band,
+  tile: Tile,
+  lanes: u64,
+  edit search: Search,
+) -> Bool {
+  proved require @is_on(band), is_loaded(tile, band, @left)
+  proved require search.is_of(tile, lanes), search.colors == @colors[..@size]
+  claim search.is_of(tile, lanes) and search.colors == @colors[..@size]
+  claim if result { has_only(tile, lanes, @colors[..@size]) } else { @size == max_colors }
+  claim @has_added(old self, tile, lanes)
+
+  var unfinished = search.unfinished(tile, lanes)
+  while unfinished != 0 and @size < max_colors {
+    invariant search.is_of(tile, lanes) and search.colors == @colors[..@size]
+    invariant if unfinished == 0 { has_only(tile, lanes, @colors[..@size]) }
+    invariant every k in 0..block_size { has_bit(lanes, k) or not has_bit(unfinished, k) }
+    invariant @has_added(old self, tile, lanes)
+
+    spec before = self
+    color = @new_color(band, tile, lanes, search, unfinished)
+    found = search.compare(tile, lanes, @size, color)
+    top = band.top - rows_before(tile, lanes, color)
+    proof color_is_found(found, tile, lanes, color)
+    @colors[@size] = color
+    @totals[@size] = Total { ..found, top: u32(top) }
+    @size += 1
+    proof added(old self, before, self, tile, lanes, found)
+    unfinished = search.unfinished(tile, lanes)
   }
 
-  track.size = u8(size)
   unfinished == 0
 }
 
-inline fn Total.add(edit self, cells: u32, lanes: u64) {
-  @cells += cells
-  @lanes |= lanes
+// Returns a color of the tile that the track doesn't have.
+inline fn Track.new_color(
+  self,
+  band: Band,
+  _tile: Tile,
+  _lanes: u64,
+  search: Search,
+  unfinished: u64,
+) -> u8 {
+  proved require @is_on(band), is_loaded(_tile, band, @left), unfinished != 0
+  proved require search.is_of(_tile, _lanes), search.colors == @colors[..@size]
+  proved require every k in 0..block_size { has_bit(_lanes, k) or not has_bit(unfinished, k) }
+  claim not @colors[..@size].has(result)
+  claim any row in 0..band_height { row_has(_tile[row], _lanes, result) }
+
+  // Most new colors are in the last row. The others have to be looked for.
+  var row = band_height - 1
+  if search.unseen_in_last_row != 0 {
+    lane = search.unseen_in_last_row.trailing_zeros()
+    proof plain.ends_of_mask(search.unseen_in_last_row)
+    color = band.cells[row * band.width + @left + lane]
+    prove _tile[row][lane] == color and row_has(_tile[row], _lanes, color)
+    return color
+  }
+
+  lane = unfinished.trailing_zeros()
+  proof plain.ends_of_mask(unfinished)
+  loop {
+    invariant row < band_height
+
+    color = band.cells[row * band.width + @left + lane]
+    if not @knows(color) {
+      prove row >= 0 and _tile[row][lane] == color and row_has(_tile[row], _lanes, color)
+      return color
+    }
+
+    row -= 1
+  }
+}
+
+inline fn Track.knows(self, color: u8) -> Bool {
+  claim result == @colors[..@size].has(color)
+
+  masks.bitmask_x16(k => @colors[k] == color).trailing_zeros() < @size
+}
+
+// Hands in the colors that have a bit in `which`, and drops them from the track.
+inline fn Track.end_colors(edit self, which: u64, tile: Tile, lanes: u64, edit tallies: Tallies) {
+  proved require @goes_on_without(which, tile, lanes), @fits()
+  spec is_all = every i in 0..(old self).size { has_bit(which, i) }
+  claim @goes_on_without(0, tile, lanes) and @left == old @left and @bottom == old @bottom
+  claim if is_all { @colors == old @colors }
+  claim every figure: Figure {
+    figure.join(tallies.figure(figure), @through(figure, tile, lanes))
+      == figure.join((old tallies).figure(figure), (old self).through(figure, tile, lanes))
+  }
+
+  var ended = which
+  while ended != 0 {
+    invariant @goes_on_without(ended, tile, lanes) and @left == old @left and @bottom == old @bottom
+    invariant if is_all {
+      @colors == old @colors and every i in 0..@size { has_bit(ended, i) }
+    }
+
+    invariant every figure: Figure {
+      figure.join(tallies.figure(figure), @through(figure, tile, lanes))
+        == figure.join((old tallies).figure(figure), (old self).through(figure, tile, lanes))
+    }
+
+    spec (before, ended_before) = (self, ended)
+    i = ended.bit_width() - 1
+    proof plain.ends_of_mask(ended)
+    prove if is_all { has_bit(ended, @size - 1) and i == @size - 1 }
+    ended ^= u64(1) << i
+    prove every k in 0..64 { has_bit(ended, k) == (has_bit(ended_before, k) and k != i) }
+    rows = rows_through(tile, lanes, @colors[i])
+    @hand_in(i, @bottom + band_height - rows, edit tallies)
+    last = @size - 1
+    @colors[i] = @colors[last]
+    @totals[i] = @totals[last]
+    @size = last
+    proof removed(before, self, i, tile, lanes, rows)
+  }
+}
+
+inline fn Total.add(edit self, more: Total) {
+  @cells += more.cells
+  @lanes |= more.lanes
 }
 
 // Adds the total of the track's color i, whose lowest row is `last_y`, to its tally.
 inline fn Track.hand_in(self, i: Size, last_y: Position, edit tallies: Tallies) {
+  proved require i < @size
+  claim every figure: Figure {
+    tallies.figure(figure) == figure.join(
+      (old tallies).figure(figure),
+      if figure.value == @colors[i] { @figure(figure, last_y) } else { 0 },
+    )
+  }
+
   total = @totals[i]
-  rows = Span { start: last_y, end: last_y + 1 }
+  rows = Span { start: last_y, end: total.top }
   tallies.add(@colors[i], Tally {
     cells: total.cells,
     columns: columns_of(total.lanes, @left),
@@ -166,11 +468,41 @@ inline fn Track.hand_in(self, i: Size, last_y: Position, edit tallies: Tallies) 
 }
 
 fn Track.stop(edit self, edit tallies: Tallies) {
-  for i in 0..@size { @hand_in(i, @bottom, edit tallies) }
+  claim @size == 0
+  claim every figure: Figure {
+    tallies.figure(figure) == (old self).held(figure, old tallies)
+  }
+
+  for i in 0..@size {
+    invariant every figure: Figure {
+      tallies.figure(figure) == figure.join(
+        (old tallies).figure(figure),
+        if position(@colors, @size, figure.value) < i { @figure(figure, @bottom) } else { 0 },
+      )
+    }
+
+    @hand_in(i, @bottom, edit tallies)
+  }
+
   @size = 0
 }
 
+// A track can only carry its colors to the tile just under it.
+inline fn Track.move_to(edit self, left: Position, bottom: Position) {
+  proved require @size == 0 or (@left == left and @bottom == bottom + band_height)
+  claim @left == left and @bottom == bottom and @is_from_above()
+  claim @size == old @size and @bands_to_skip == old @bands_to_skip
+  claim every figure: Figure {
+    @figure(figure, bottom + band_height) == (old self).figure(figure, old @bottom)
+  }
+
+  @left = u32(left)
+  @bottom = u32(bottom)
+}
+
 inline fn load_tile(band: Band, left: Position) -> Tile {
+  claim is_loaded(result, band, left)
+
   var tile = [[u8(0); block_size]; band_height]
   for row in 0..band_height {
     block = band.cells[row * band.width + left..row * band.width + left + block_size]
@@ -181,24 +513,55 @@ inline fn load_tile(band: Band, left: Position) -> Tile {
 }
 
 inline fn matches(block: Block, lanes: u64, color: u8) -> u64 {
+  claim every k in 0..block_size {
+    has_bit(result, k) == (has_bit(lanes, k) and block[k] == color)
+  }
+
   lanes & masks.bitmask_x64(k => block[k] == color)
 }
 
 inline fn is_flat(tile: Tile, lanes: u64, color: u8) -> Bool {
+  claim if result {
+    every row in 0..band_height {
+      every k in 0..block_size { not has_bit(lanes, k) or tile[row][k] == color }
+    }
+  }
+
   var differences = [u8(0); block_size]
   for row in 0..band_height {
-    for k in 0..block_size { differences[k] |= tile[row][k] ^ color }
+    invariant every k in 0..block_size {
+      every above in 0..row { differences[k] != 0 or tile[above][k] == color }
+    }
+
+    for k in 0..block_size {
+      invariant every j in 0..block_size {
+        every above in 0..row + Int(j < k) { differences[j] != 0 or tile[above][j] == color }
+      }
+
+      differences[k] |= tile[row][k] ^ color
+    }
   }
 
   matches(differences, lanes, 0) == lanes
 }
 
-// Adds the color's cells to its total, and how many each lane has to `seen`.
-inline fn count(tile: Tile, lanes: u64, color: u8, edit seen: Block, edit total: Total) {
+// Returns the color's cells and lanes, and adds how many each lane has to `seen`.
+inline fn count(tile: Tile, lanes: u64, color: u8, edit seen: Block) -> Total {
+  claim is_found(result, tile, lanes, color)
+  claim every k in 0..block_size {
+    seen[k] == ((old seen)[k] + in_lane(tile, lanes, color, k)) % 256
+  }
+
   // An addition under a mask takes three cycles, so four sums take turns. They can't wrap.
   var sums = [[u8(0); block_size]; 4]
   for row in 0..band_height {
+    invariant every j in 0..block_size { sum_of(sums, j) == hits(tile, color, j, row) }
+
     for k in 0..block_size {
+      invariant every j in 0..block_size {
+        sum_of(sums, j) == hits(tile, color, j, row + Int(j < k))
+      }
+
       sum = sums[row % 4][k]
       sums[row % 4][k] = if tile[row][k] == color { sum +% 1 } else { sum }
     }
@@ -206,20 +569,35 @@ inline fn count(tile: Tile, lanes: u64, color: u8, edit seen: Block, edit total:
 
   var counts = [u8(0); block_size], cells: u32 = 0
   for k in 0..block_size {
+    invariant every j in 0..k { counts[j] == in_lane(tile, lanes, color, j) }
+
     sum = (sums[0][k] +% sums[1][k]) +% (sums[2][k] +% sums[3][k])
     counts[k] = if (lanes >> k) & 1 == 1 { sum } else { 0 }
   }
 
   for k in 0..block_size { seen[k] = seen[k] +% counts[k] }
-  for k in 0..block_size { cells += u32(counts[k]) }
-  total.add(cells, masks.bitmask_x64(k => counts[k] != 0))
+  for k in 0..block_size {
+    invariant cells == in_lanes(tile, lanes, color, k)
+
+    cells += u32(counts[k])
+  }
+
+  Total { cells, lanes: masks.bitmask_x64(k => counts[k] != 0) }
 }
 
 // Returns how many of the tile's rows come before the first one that has the color.
 inline fn rows_before(tile: Tile, lanes: u64, color: u8) -> Int {
+  claim starts_after(tile, lanes, color, result)
+
   var by_lane = [u8(band_height); block_size], least = u8(band_height)
   for row in reverse 0..band_height {
+    invariant every j in 0..block_size { by_lane[j] == first_hit(tile, color, j, row) }
+
     for k in 0..block_size {
+      invariant every j in 0..block_size {
+        by_lane[j] == first_hit(tile, color, j, row + Int(j >= k))
+      }
+
       by_lane[k] = if tile[row][k] == color { u8(row) } else { by_lane[k] }
     }
   }
@@ -228,15 +606,33 @@ inline fn rows_before(tile: Tile, lanes: u64, color: u8) -> Int {
     by_lane[k] = if (lanes >> k) & 1 == 1 { by_lane[k] } else { band_height }
   }
 
-  for k in 0..block_size { least = min(least, by_lane[k]) }
+  prove every j in 0..block_size {
+    by_lane[j] == if has_bit(lanes, j) { first_hit(tile, color, j, 0) } else { band_height }
+  }
+
+  for k in 0..block_size {
+    invariant every j in 0..k { least <= by_lane[j] }
+    invariant least == band_height or any j in 0..k { least == by_lane[j] }
+
+    least = min(least, by_lane[k])
+  }
+
   least
 }
 
 // Returns how many rows there are down to the last one that has the color, or 0 if none has.
 inline fn rows_through(tile: Tile, lanes: u64, color: u8) -> Int {
+  claim ends_after(tile, lanes, color, result)
+
   var by_lane = [u8(0); block_size], most: u8 = 0
   for row in 0..band_height {
+    invariant every j in 0..block_size { by_lane[j] == last_hit(tile, color, j, row) }
+
     for k in 0..block_size {
+      invariant every j in 0..block_size {
+        by_lane[j] == last_hit(tile, color, j, row + Int(j < k))
+      }
+
       by_lane[k] = if tile[row][k] == color { u8(row + 1) } else { by_lane[k] }
     }
   }
@@ -245,24 +641,78 @@ inline fn rows_through(tile: Tile, lanes: u64, color: u8) -> Int {
     by_lane[k] = if (lanes >> k) & 1 == 1 { by_lane[k] } else { 0 }
   }
 
-  for k in 0..block_size { most = max(most, by_lane[k]) }
+  prove every j in 0..block_size {
+    by_lane[j] == if has_bit(lanes, j) { last_hit(tile, color, j, band_height) } else { 0 }
+  }
+
+  for k in 0..block_size {
+    invariant every j in 0..k { most >= by_lane[j] }
+    invariant most == 0 or any j in 0..k { most == by_lane[j] }
+
+    most = max(most, by_lane[k])
+  }
+
   most
 }
 
 // Scans a stretch in which some colors have been counted already. They keep those counts.
 fn finish_by_rows(band: Band, stretch: Span, counted: [u8; max_colors], edit tallies: Tallies) {
+  proved require is_in_one_block(band, stretch)
+  claim every figure: Figure {
+    tallies.figure(figure) == figure.join(
+      (old tallies).figure(figure),
+      if figure.measure is :cells and counted.has(figure.value) {
+        0
+      } else {
+        band.figure(figure, stretch.start, stretch.end)
+      },
+    )
+  }
+
   counts = counted.map(color => tallies.get(color).cells)
   scan_rows(band, stretch, edit tallies)
-  for i, color in counted { tallies.set_cells(color, counts[i]) }
+  spec scanned = tallies
+  for i, color in counted {
+    invariant every figure: Figure {
+      tallies.figure(figure)
+        == if figure.measure is :cells and counted[..i].has(figure.value) {
+          (old tallies).figure(figure)
+        } else {
+          scanned.figure(figure)
+        }
+    }
+
+    prove counts[i] == (old tallies).figure(Figure { value: color, measure: :cells })
+    tallies.set_cells(color, counts[i])
+  }
 }
 
 fn scan_rows(band: Band, stretch: Span, edit tallies: Tallies) {
-  for row in 0..band_height {
-    tally.scan(
-      band.cells[row * band.width..][..band.width],
-      band.top - 1 - row,
-      stretch,
-      edit tallies,
+  proved require is_in_one_block(band, stretch)
+  claim every figure: Figure {
+    tallies.figure(figure)
+      == figure.join((old tallies).figure(figure), band.figure(figure, stretch.start, stretch.end))
+  }
+
+  proof plain.unpainted(stretch.start, stretch.end, band.top, band.top, (x, at) => band.at(x, at))
+  for y in reverse band.top - band_height..band.top {
+    invariant every figure: Figure {
+      tallies.figure(figure) == figure.join(
+        (old tallies).figure(figure),
+        figure.in_box(stretch.start, stretch.end, y, band.top, (x, at) => band.at(x, at)),
+      )
+    }
+
+    row = band.row(y)
+    tally.scan(row, y, stretch, edit tallies)
+    proof plain.same_paint(
+      stretch.start,
+      stretch.end,
+      y,
+      y + 1,
+      (x, _) => row.get(x),
+      (x, at) => band.at(x, at),
     )
+    proof plain.stacked(stretch.start, stretch.end, y, y + 1, band.top, (x, at) => band.at(x, at))
   }
 }

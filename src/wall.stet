@@ -77,7 +77,7 @@ pub fn Counter.take_tallies(edit self) -> List<Tallies> {
 
 // Adds each bay's tallies of other rows.
 pub fn Counter.include(edit self, others: [Tallies]) {
-  for i, other in others { @bays[i].tallies.include(other) }
+  for i, other in others { @bays[i].include(other) }
 }
 
 // Adds whole rows of the grid, which go down from just under `top`, apart from their windows.
@@ -113,10 +113,7 @@ fn Counter.add_rows(edit self, wall: Wall, band: Band, course: Course, columns: 
     while start < gap.end {
       while wall.bay_columns[bay].end <= start { bay += 1 }
       stretch = Span { start, end: min(wall.bay_columns[bay].end, gap.end) }
-      for y in course.rows.start..course.rows.end {
-        row = band.cells[(band.top - 1 - y) * band.width..][..band.width]
-        tally.scan(row, y, stretch, edit @bays[bay].tallies)
-      }
+      for y in course.rows.start..course.rows.end { @bays[bay].add_row(band.row(y), y, stretch) }
 
       start = stretch.end
     }

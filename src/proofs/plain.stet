@@ -21,7 +21,13 @@ pub proof fn side_by_side(
   if middle < right { side_by_side(left, middle, right - 1, bottom, top, paint) }
 }
 
-proof fn stacked_in_column(x: Int, bottom: Int, middle: Int, top: Int, paint: fn(Int, Int) -> u8?) {
+pub proof fn stacked_in_column(
+  x: Int,
+  bottom: Int,
+  middle: Int,
+  top: Int,
+  paint: fn(Int, Int) -> u8?,
+) {
   require bottom <= middle <= top
   decreases top - middle
   claim every figure: Figure {
@@ -313,4 +319,20 @@ pub proof fn ends_of_mask(mask: u64) {
 
 pub proof fn ones_of_mask(mask: u64) {
   claim mask.count_ones() == range_list(0, 64).count(k => has_bit(mask, k))
+}
+
+pub proof fn holds_cell(
+  figure: Figure,
+  left: Int,
+  right: Int,
+  bottom: Int,
+  top: Int,
+  paint: fn(Int, Int) -> u8?,
+  x: Int,
+  y: Int,
+) {
+  require left <= x < right, bottom <= y < top, paint(x, y) == figure.value
+  claim figure.in_box(left, right, bottom, top, paint) >= figure.at(x, y)
+
+  bounds(figure, left, right, bottom, top, paint)
 }
