@@ -13,7 +13,7 @@ pub type Side = Int where 1 <= it <= max_side
 pub data Axis { length: Length, cells: Side }
 
 // Whether a cell's center is less than `numerator / denominator` millimeters along the axis.
-spec fn Axis.is_before(self, cell: Int, numerator: Int, denominator: Int) -> Bool {
+pub spec fn Axis.is_before(self, cell: Int, numerator: Int, denominator: Int) -> Bool {
   (2 * cell + 1) * @length * denominator < 2 * @cells * numerator
 }
 

@@ -268,8 +268,8 @@ inline fn scan_tile(band: Band, stretch: Span, edit track: Track, edit tallies: 
 // cells that have one of them, and `ended` has a bit for each that isn't in the last row.
 data Search { colors: ProofOnly<List<u8>>, seen: Block, unseen_in_last_row: u64, ended: u64 }
 
-inline fn Search.new(_tile: Tile, lanes: u64) -> Search {
-  claim result.colors == [] and result.is_of(_tile, lanes)
+inline fn Search.new(tile: Tile, lanes: u64) -> Search {
+  claim result.colors == [] and result.is_of(tile, lanes)
 
   Search { colors: proof_only([]), seen: [0; block_size], unseen_in_last_row: lanes, ended: 0 }
 }
@@ -290,9 +290,9 @@ inline fn Search.compare(edit self, tile: Tile, lanes: u64, i: Size, color: u8) 
 }
 
 // Returns the lanes that have a cell whose color hasn't been compared.
-inline fn Search.unfinished(self, _tile: Tile, lanes: u64) -> u64 {
-  proved require @is_of(_tile, lanes)
-  claim if result == 0 { has_only(_tile, lanes, @colors) }
+inline fn Search.unfinished(self, tile: Tile, lanes: u64) -> u64 {
+  proved require @is_of(tile, lanes)
+  claim if result == 0 { has_only(tile, lanes, @colors) }
   claim every k in 0..block_size { has_bit(lanes, k) or not has_bit(result, k) }
 
   unfinished = lanes & masks.bitmask_x64(k => @seen[k] != band_height)
@@ -301,7 +301,7 @@ inline fn Search.unfinished(self, _tile: Tile, lanes: u64) -> u64 {
       prove not has_bit(unfinished, k)
     }
 
-    all_are_seen(self, _tile, lanes)
+    all_are_seen(self, tile, lanes)
   }
 
   unfinished
@@ -362,16 +362,16 @@ inline fn Track.add_new_colors(
 inline fn Track.new_color(
   self,
   band: Band,
-  _tile: Tile,
-  _lanes: u64,
+  tile: Tile,
+  lanes: u64,
   search: Search,
   unfinished: u64,
 ) -> u8 {
-  proved require @is_on(band), is_loaded(_tile, band, @left), unfinished != 0
-  proved require search.is_of(_tile, _lanes), search.colors == @colors[..@size]
-  proved require every k in 0..block_size { has_bit(_lanes, k) or not has_bit(unfinished, k) }
+  proved require @is_on(band), is_loaded(tile, band, @left), unfinished != 0
+  proved require search.is_of(tile, lanes), search.colors == @colors[..@size]
+  proved require every k in 0..block_size { has_bit(lanes, k) or not has_bit(unfinished, k) }
   claim not @colors[..@size].has(result)
-  claim any row in 0..band_height { row_has(_tile[row], _lanes, result) }
+  claim any row in 0..band_height { row_has(tile[row], lanes, result) }
 
   // Most new colors are in the last row. The others have to be looked for.
   var row = band_height - 1
@@ -379,7 +379,7 @@ inline fn Track.new_color(
     lane = search.unseen_in_last_row.trailing_zeros()
     proof plain.ends_of_mask(search.unseen_in_last_row)
     color = band.cells[row * band.width + @left + lane]
-    prove _tile[row][lane] == color and row_has(_tile[row], _lanes, color)
+    prove tile[row][lane] == color and row_has(tile[row], lanes, color)
     return color
   }
 
@@ -390,7 +390,7 @@ inline fn Track.new_color(
 
     color = band.cells[row * band.width + @left + lane]
     if not @knows(color) {
-      prove row >= 0 and _tile[row][lane] == color and row_has(_tile[row], _lanes, color)
+      prove row >= 0 and tile[row][lane] == color and row_has(tile[row], lanes, color)
       return color
     }
 
