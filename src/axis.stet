@@ -30,19 +30,25 @@ pub fn Axis.cells_before(self, numerator: i128, denominator: Int = 1) -> Positio
 // A bay or a lift of the scaffold: where it is on the wall, and the cells that it has.
 pub data Strip { start: Millimeters, end: Millimeters, cells: Span }
 
-// Divides the axis into strips of one size, apart from the last, which ends with the wall.
-pub fn Axis.strips(self, size: Length) -> List<Strip> {
-  claim result.size == @length.ceil_div(size)
-  claim every i, strip in result {
-    strip.start == i * size and strip.end == min(strip.start + size, @length)
-  }
+// Whether this is the strip with that number, counting from 1, and has just the cells whose centers
+// are in it.
+pub spec fn Axis.has_strip(self, size: Length, number: Int, strip: Strip) -> Bool {
+  opaque
 
-  // A strip has just the cells whose centers are in it.
-  claim every strip in result {
-    every cell in 0..@cells {
+  strip.start == (number - 1) * size
+    and strip.end == min(strip.start + size, @length)
+    and every cell in 0..@cells {
       strip.cells.has(cell)
         == (not @is_before(cell, strip.start, 1) and @is_before(cell, strip.end, 1))
     }
+}
+
+// Divides the axis into strips of one size, apart from the last, which ends with the wall.
+pub fn Axis.strips(self, size: Length) -> List<Strip> {
+  claim result.size == @length.ceil_div(size)
+  claim every i, strip in result { @has_strip(size, i + 1, strip) }
+  claim every j, strip in result {
+    strip.cells.end <= @cells and every i in 0..j { result[i].cells.end <= strip.cells.start }
   }
 
   // No cell is left out, or painted from two places.
@@ -55,9 +61,12 @@ pub fn Axis.strips(self, size: Length) -> List<Strip> {
       strips.count(strip => strip.cells.has(cell)) == Int(cell < first_cell)
     }
 
+    invariant first_cell <= @cells and every strip in strips { strip.cells.end <= first_cell }
+
     start = i * size
     end = min(start + size, @length)
     cells = Span { start: first_cell, end: @cells_before(end) }
+    prove first_cell <= cells.end by { prove first_cell == 0 or @is_before(first_cell - 1, end, 1) }
     strips.push(Strip { start, end, cells })
     first_cell = cells.end
   }

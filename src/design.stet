@@ -93,7 +93,7 @@ fn count_piece(wall: Wall, stored: Stored, rows: Span) -> List<Tallies> {
     count = min(batch_rows, top - rows.start)
     edit cells = workspace.buffer[..count * width]
     stored.read((wall.up.cells - top) * width, edit cells)
-    workspace.counter.add(wall, cells, top)
+    workspace.counter.add(wall, cells, Span { start: top - count, end: top })
     top -= count
   }
 

@@ -4,7 +4,9 @@
 // A scan is given the wall as a function from x and y to the value that's painted there, if any.
 part proofs/plain
 
-import ./tally { Tally, max_side }
+import ./axis { Axis }
+import ./tally { Span, Tally, max_side }
+import ./windows { Point, is_window }
 
 // The five numbers that a scan finds for a color. Each side of its box is measured from the far
 // edge of the largest grid, so that a larger number is a larger box, and 0 means no cells.
@@ -78,4 +80,33 @@ pub spec fn Figure.in_box(
 
   if right <= left { return 0 }
   @join(@in_box(left, right - 1, bottom, top, paint), @in_column(right - 1, bottom, top, paint))
+}
+
+// Looks a cell up in whole rows of the grid, which go down from just under `top`.
+pub spec fn value_at(cells: [u8], width: Int, top: Int, x: Int, y: Int) -> u8? {
+  opaque
+
+  cells.get((top - 1 - y) * width + x)
+}
+
+// Such rows, on a wall that has windows.
+pub spec data Picture {
+  outlines: List<List<Point>>,
+  across: Axis,
+  up: Axis,
+  cells: List<u8>,
+  top: Int,
+}
+
+// Windows take no paint, whatever the design shows behind them.
+pub spec fn Picture.paint(self, x: Int, y: Int) -> u8? {
+  if is_window(@outlines, @across, @up, x, y) {
+    none
+  } else {
+    value_at(@cells, @across.cells, @top, x, y)
+  }
+}
+
+pub spec fn Picture.figure(self, figure: Figure, columns: Span, bottom: Int, top: Int) -> Int {
+  figure.in_box(columns.start, columns.end, bottom, top, (x, y) => @paint(x, y))
 }

@@ -37,17 +37,97 @@ pub fn union(take spans: List<Span>) -> List<Span> {
   joined
 }
 
-// Passes `use` each stretch that isn't in the set, from left to right, with the position of the
-// region that it's part of. The regions have to be in order, and mustn't overlap.
-pub inline fn each_gap(set: [Span], regions: [Span], use: fn(Size, Span)) {
-  var next: Size = 0
-  for i, region in regions {
-    var start = region.start
-    while start < region.end {
-      while next < set.size and set[next].end <= start { next += 1 }
-      span = set.get(next) else Span { start: region.end, end: region.end }
-      if start < span.start { use(i, Span { start, end: min(span.start, region.end) }) }
-      start = span.end
+// Returns the columns of `set` that aren't in `holes`.
+pub fn without(set: [Span], holes: [Span]) -> List<Span> {
+  proved require are_in_order(set), are_in_order(holes)
+  claim are_in_order(result)
+  claim every x: Int { has(result, x) == (has(set, x) and not has(holes, x)) }
+
+  var gaps = List<Span>(), next: Size = 0
+  gaps.reserve(set.size + holes.size)
+  for i, span in set {
+    invariant are_in_order(gaps) and next <= holes.size
+    invariant every x: Int { has(gaps, x) == (has(set[..i], x) and not has(holes, x)) }
+    invariant if i == 0 {
+      gaps.size == 0 and next == 0
+    } else {
+      (every gap in gaps { gap.end <= set[i - 1].end })
+        and every j in 0..next { holes[j].end <= set[i - 1].end }
+    }
+
+    var start = span.start
+    while start < span.end {
+      invariant are_in_order(gaps) and next <= holes.size and start >= span.start
+      invariant every gap in gaps { gap.end <= min(start, span.end) }
+      invariant every j in 0..next { holes[j].end <= min(start, span.end) }
+      invariant every x: Int {
+        has(gaps, x) == ((has(set[..i], x) or (span.has(x) and x < start)) and not has(holes, x))
+      }
+
+      while next < holes.size and holes[next].end <= start { next += 1 }
+      hole = holes.get(next) else Span { start: span.end, end: span.end }
+      prove every x in start..min(hole.end, span.end) { has(holes, x) == hole.has(x) }
+      if start < hole.start { gaps.push(Span { start, end: min(hole.start, span.end) }) }
+      start = hole.end
     }
   }
+
+  gaps
+}
+
+// A stretch of a set, with the position of the region that it's in.
+pub data Piece { region: Size, columns: Span }
+
+// Whether one of the first `size` pieces has column x, and is in that region.
+pub spec fn is_among(pieces: [Piece], size: Int, region: Int, x: Int) -> Bool {
+  require size <= pieces.size
+
+  any i in 0..size { pieces[i].region == region and pieces[i].columns.has(x) }
+}
+
+// Whether each region's pieces have just its columns that are in the set, and have each once.
+pub spec fn is_cut(pieces: [Piece], set: [Span], regions: [Span]) -> Bool {
+  (every j, piece in pieces {
+    regions.get(piece.region) is some(region)
+      and region.start <= piece.columns.start < piece.columns.end <= region.end
+      and every i in 0..j { pieces[i].columns.end <= piece.columns.start }
+  })
+    and every i, region in regions {
+      every x in region.start..region.end { is_among(pieces, pieces.size, i, x) == has(set, x) }
+    }
+}
+
+// Cuts the set where the regions meet.
+pub fn cut(set: [Span], regions: [Span]) -> List<Piece> {
+  proved require are_in_order(set), are_in_order(regions)
+  claim is_cut(result, set, regions)
+
+  var pieces = List<Piece>(), next: Size = 0, region: Size = 0
+  pieces.reserve(set.size + regions.size)
+  while next < set.size and region < regions.size {
+    invariant next <= set.size and region <= regions.size
+    invariant every j, piece in pieces {
+      regions.get(piece.region) is some(whole)
+        and whole.start <= piece.columns.start < piece.columns.end <= whole.end
+        and every i in 0..j { pieces[i].columns.end <= piece.columns.start }
+    }
+
+    invariant next == set.size or region == regions.size or every piece in pieces {
+      piece.columns.end <= max(set[next].start, regions[region].start)
+    }
+
+    invariant every i, whole in regions {
+      every x in whole.start..whole.end {
+        is_among(pieces, pieces.size, i, x)
+          == any j, span in set { span.has(x) and (j < next or i < region) }
+      }
+    }
+
+    (span, within) = (set[next], regions[region])
+    columns = Span { start: max(span.start, within.start), end: min(span.end, within.end) }
+    if columns.start < columns.end { pieces.push(Piece { region, columns }) }
+    if span.end <= within.end { next += 1 } else { region += 1 }
+  }
+
+  pieces
 }

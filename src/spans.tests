@@ -11,10 +11,11 @@ test "the gaps have just the columns that no span has" (ends: List<(u8, u8)>, fr
   var found = List<Int>(), expected = List<Int>()
   middle = (within.start + within.end) / 2
   regions = [Span { ..within, end: middle }, Span { ..within, start: middle }]
-  each_gap(union(spans), regions, (i, gap) => {
-    expect regions[i].start <= gap.start < gap.end <= regions[i].end
+  for piece in cut(without([span(0, 32)], union(spans)), regions) {
+    (region, gap) = (regions[piece.region], piece.columns)
+    expect region.start <= gap.start < gap.end <= region.end
     for x in gap.start..gap.end { found.push(x) }
-  })
+  }
 
   for x in within.start..within.end {
     if not spans.any(one => one.has(x)) { expected.push(x) }

@@ -1,6 +1,6 @@
 // Totals the grid's colors by scaffold section. A section is one bay wide and one lift high.
 import ./axis { Axis, Strip }
-import ./tally { Position, Tallies, Tally }
+import ./tally { Position, Span, Tallies, Tally }
 import ./wall { Counter, Wall }
 
 // The cells of one color in a section. `color` is a position in the job's colors.
@@ -36,15 +36,16 @@ pub fn Surveyor.add_cells(edit self, wall: Wall, cells: [u8]) {
   while not rest.is_empty() {
     rows = min(wall.batch_rows(), @top - wall.lifts[@lifts_done].strip.cells.start)
     batch_size = rows * wall.across.cells
+    batch = Span { start: @top - rows, end: @top }
     piece = rest.first_items(batch_size - @waiting.size)
     rest = rest[piece.size..]
     if piece.size == batch_size {
-      @counter.add(wall, piece, @top)
+      @counter.add(wall, piece, batch)
     } else {
       if @waiting.is_empty() { @waiting.reserve(batch_size) }
       @waiting.extend(piece)
       if @waiting.size < batch_size { return }
-      @counter.add(wall, @waiting, @top)
+      @counter.add(wall, @waiting, batch)
       @waiting.clear()
     }
 

@@ -28,18 +28,21 @@ type Tile = [Block; band_height]
 // Whole rows of the grid, from the top one down. `top` is the y just above them.
 pub data Band { cells: [u8], width: Position, top: Position }
 
-pub spec fn Band.at(self, x: Int, y: Int) -> u8? {
-  opaque
-
-  @cells.get((@top - 1 - y) * @width + x)
-}
+pub spec fn Band.at(self, x: Int, y: Int) -> u8? { plain.value_at(@cells, @width, @top, x, y) }
 
 // What a plain scan finds in the band's columns from `start` up to `end`.
 pub spec fn Band.figure(self, figure: Figure, start: Int, end: Int) -> Int {
   figure.in_box(start, end, @top - band_height, @top, (x, y) => @at(x, y))
 }
 
-pub inline fn Band.row(self, y: Position) -> [u8] {
+// The same, in the rows from `bottom` up to `top`.
+pub spec fn Band.part(self, figure: Figure, columns: Span, bottom: Int, top: Int) -> Int {
+  figure.in_box(columns.start, columns.end, bottom, top, (x, y) => @at(x, y))
+}
+
+inline fn Band.rows(self) -> Span { Span { start: @top - band_height, end: @top } }
+
+inline fn Band.row(self, y: Position) -> [u8] {
   claim result.size == @width
   claim every x in 0..@width { @at(x, y) == result[x] }
 
@@ -97,16 +100,15 @@ pub fn Scanner.add(edit self, band: Band, stretch: Span) {
   scan(band, stretch, first_block, edit @tracks, edit @tallies)
 }
 
-// Adds the cells of row y in `stretch`.
-pub inline fn Scanner.add_row(edit self, row: [u8], y: Position, stretch: Span) {
+// Adds the cells that are in some of a band's rows, a row at a time. The band may have any height.
+pub inline fn Scanner.add_rows(edit self, band: Band, rows: Span, stretch: Span) {
+  proved require rows.start <= rows.end
   claim every figure: Figure {
-    @figure(figure) == figure.join(
-      (old self).figure(figure),
-      tally.in_row(figure, row, y, stretch.start, stretch.end),
-    )
+    @figure(figure)
+      == figure.join((old self).figure(figure), band.part(figure, stretch, rows.start, rows.end))
   }
 
-  tally.scan(row, y, stretch, edit @tallies)
+  scan_rows(band, rows, stretch, edit @tallies)
 }
 
 // Adds cells that another scanner has counted.
@@ -199,7 +201,7 @@ inline fn scan_block(band: Band, stretch: Span, edit track: Track, edit tallies:
   track.move_to(left, band.top - band_height)
   if track.bands_to_skip > 0 {
     track.bands_to_skip -= 1
-    scan_rows(band, stretch, edit tallies)
+    scan_rows(band, band.rows(), stretch, edit tallies)
   } else if not scan_tile(band, stretch, edit track, edit tallies) {
     finish_by_rows(band, stretch, track.colors, edit tallies)
   }
@@ -670,7 +672,7 @@ fn finish_by_rows(band: Band, stretch: Span, counted: [u8; max_colors], edit tal
   }
 
   counts = counted.map(color => tallies.get(color).cells)
-  scan_rows(band, stretch, edit tallies)
+  scan_rows(band, band.rows(), stretch, edit tallies)
   spec scanned = tallies
   for i, color in counted {
     invariant every figure: Figure {
@@ -687,32 +689,22 @@ fn finish_by_rows(band: Band, stretch: Span, counted: [u8; max_colors], edit tal
   }
 }
 
-fn scan_rows(band: Band, stretch: Span, edit tallies: Tallies) {
-  proved require is_in_one_block(band, stretch)
+fn scan_rows(band: Band, rows: Span, stretch: Span, edit tallies: Tallies) {
+  proved require rows.start <= rows.end
   claim every figure: Figure {
     tallies.figure(figure)
-      == figure.join((old tallies).figure(figure), band.figure(figure, stretch.start, stretch.end))
+      == figure.join((old tallies).figure(figure), band.part(figure, stretch, rows.start, rows.end))
   }
 
-  proof plain.unpainted(stretch.start, stretch.end, band.top, band.top, (x, at) => band.at(x, at))
-  for y in reverse band.top - band_height..band.top {
+  proof plain.no_rows(stretch.start, stretch.end, rows.end, (x, y) => band.at(x, y))
+  for y in reverse rows.start..rows.end {
     invariant every figure: Figure {
-      tallies.figure(figure) == figure.join(
-        (old tallies).figure(figure),
-        figure.in_box(stretch.start, stretch.end, y, band.top, (x, at) => band.at(x, at)),
-      )
+      tallies.figure(figure)
+        == figure.join((old tallies).figure(figure), band.part(figure, stretch, y, rows.end))
     }
 
     row = band.row(y)
     tally.scan(row, y, stretch, edit tallies)
-    proof plain.same_paint(
-      stretch.start,
-      stretch.end,
-      y,
-      y + 1,
-      (x, _) => row.get(x),
-      (x, at) => band.at(x, at),
-    )
-    proof plain.stacked(stretch.start, stretch.end, y, y + 1, band.top, (x, at) => band.at(x, at))
+    proof row_is_added(band, row, stretch, y, rows.end)
   }
 }

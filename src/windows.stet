@@ -63,12 +63,17 @@ pub spec fn Windows.hide(self, x: Int, y: Int) -> Bool {
   any window in @windows { crossed(window.edges, @across, @up, x, y) % 2 == 1 }
 }
 
+pub spec fn Windows.are(self, outlines: [List<Point>], up: Axis) -> Bool {
+  opaque
+
+  every x: Int {
+    every y in 0..up.cells { @hide(x, y) == is_window(outlines, @across, up, x, y) }
+  }
+}
+
 // Each outline lists a polygon's corners in order, and all of them have to be on the wall.
 pub fn Windows.new(outlines: [List<Point>], across: Axis, up: Axis) -> Windows {
-  claim result.across == across
-  claim every x: Int {
-    every y in 0..up.cells { result.hide(x, y) == is_window(outlines, across, up, x, y) }
-  }
+  claim result.across == across and result.are(outlines, up)
 
   Windows { across, up, windows: outlines.map(corners => Window.new(corners, across, up)) }
 }

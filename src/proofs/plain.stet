@@ -336,3 +336,56 @@ pub proof fn holds_cell(
 
   bounds(figure, left, right, bottom, top, paint)
 }
+
+// Some of a picture's rows have the same figures by themselves.
+pub proof fn same_rows(part: Picture, whole: Picture, columns: Span, bottom: Int) {
+  spec width = Int(whole.across.cells)
+
+  require part.outlines == whole.outlines, part.across == whole.across, part.up == whole.up
+  require columns.end <= width,
+    part.top <= whole.top,
+    part.cells.size == (part.top - bottom) * width
+  require appears_at(whole.cells, part.cells, (whole.top - part.top) * width)
+
+  claim every figure: Figure {
+    part.figure(figure, columns, bottom, part.top)
+      == whole.figure(figure, columns, bottom, part.top)
+  }
+
+  prove every x in columns.start..columns.end {
+    every y in bottom..part.top {
+      value_at(part.cells, width, part.top, x, y) == value_at(whole.cells, width, whole.top, x, y)
+    }
+  } by {
+    spec at = (part.top - 1 - y) * width + x
+    prove 0 <= at < part.cells.size
+    prove part.cells[at] == whole.cells[(whole.top - part.top) * width + at]
+  }
+
+  same_paint(
+    columns.start,
+    columns.end,
+    bottom,
+    part.top,
+    (x, y) => part.paint(x, y),
+    (x, y) => whole.paint(x, y),
+  )
+}
+
+pub proof fn stacked_rows(picture: Picture, columns: Span, bottom: Int, middle: Int, top: Int) {
+  require bottom <= middle <= top
+  claim every figure: Figure {
+    picture.figure(figure, columns, bottom, top) == figure.join(
+      picture.figure(figure, columns, bottom, middle),
+      picture.figure(figure, columns, middle, top),
+    )
+  }
+
+  stacked(columns.start, columns.end, bottom, middle, top, (x, y) => picture.paint(x, y))
+}
+
+pub proof fn no_rows(left: Int, right: Int, y: Int, paint: fn(Int, Int) -> u8?) {
+  claim every figure: Figure { figure.in_box(left, right, y, y, paint) == 0 }
+
+  unpainted(left, right, y, y, paint)
+}

@@ -9,6 +9,26 @@ spec fn is_in_one_block(band: Band, stretch: Span) -> Bool {
     and stretch.end <= stretch.start - stretch.start % block_size + block_size
 }
 
+proof fn row_is_added(band: Band, row: [u8], stretch: Span, y: Int, top: Int) {
+  require y < top, stretch.end <= row.size, every x in 0..row.size { band.at(x, y) == row[x] }
+  claim every figure: Figure {
+    band.part(figure, stretch, y, top) == figure.join(
+      tally.in_row(figure, row, y, stretch.start, stretch.end),
+      band.part(figure, stretch, y + 1, top),
+    )
+  }
+
+  plain.same_paint(
+    stretch.start,
+    stretch.end,
+    y,
+    y + 1,
+    (x, _) => row.get(x),
+    (x, at) => band.at(x, at),
+  )
+  plain.stacked(stretch.start, stretch.end, y, y + 1, top, (x, at) => band.at(x, at))
+}
+
 // What a tile holds
 
 spec fn is_loaded(tile: Tile, band: Band, left: Int) -> Bool {
