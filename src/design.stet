@@ -4,7 +4,7 @@ import cores
 import ./decimals { Decoded }
 import ./grid { Grid, InvalidGrid, Progress, Stored }
 import ./job { Job }
-import ./survey { Survey, Surveyor }
+import ./survey { Counted, Survey, Surveyor }
 import ./tally { Span, Tallies }
 import ./tiles { band_height }
 import ./wall { Counter, Wall }
@@ -41,8 +41,8 @@ fn survey_binary_file(wall: Wall, stored: Stored, least_piece: Size) -> Survey {
       pieces,
       :in_order,
       Surveyor.new(wall),
-      rows => (count_piece(wall, stored, rows), rows.end - rows.start),
-      (edit surveyor, take counted) => surveyor.add_counted(wall, counted.0, counted.1),
+      rows => Counted { rows, tallies: count_piece(wall, stored, rows) },
+      (edit surveyor, take counted) => surveyor.add_counted(wall, counted),
     )
   }
 

@@ -1,7 +1,11 @@
 // Totals the grid's colors by scaffold section. A section is one bay wide and one lift high.
+part proofs/survey
+
 import ./axis { Axis, Strip }
+import ./job { Job }
+import ./plain { Figure, Measure, Picture }
 import ./tally { Position, Span, Tallies, Tally }
-import ./wall { Counter, Wall }
+import ./wall as walls { Counter, Numbered, Wall }
 
 // The cells of one color in a section. `color` is a position in the job's colors.
 pub data Patch { color: Size, tally: Tally }
@@ -13,8 +17,86 @@ pub data Section { bay: Size, lift: Size, across: Strip, up: Strip, patches: Lis
 // along each lift, and from the top lift down, so that drips don't land on finished work.
 pub data Survey { across: Axis, up: Axis, sections: List<Section> }
 
+// The rule for a whole survey, where `design` has the grid's cells from the top left.
+pub spec fn Survey.is_of(self, job: Job, design: [u8]) -> Bool {
+  opaque
+
+  picture = Picture {
+    outlines: job.outlines,
+    across: @across,
+    up: @up,
+    cells: design,
+    top: @up.cells,
+  }
+
+  @across.length == job.width
+    and @up.length == job.height
+    and design.size == @across.cells * @up.cells
+    and are_exact(@sections, job, picture)
+    and every x in 0..@across.cells {
+      every y in 0..@up.cells { is_listed(@sections, job, picture, x, y) }
+    }
+}
+
+// Whether each section is exact, and they're in the order for painting, with no cell in two.
+spec fn are_exact(sections: [Section], job: Job, picture: Picture) -> Bool {
+  every j, section in sections {
+    section.is_exact(job, picture) and every i in 0..j { sections[i].comes_before(section) }
+  }
+}
+
+spec fn Section.comes_before(self, later: Section) -> Bool {
+  later.up.cells.end <= @up.cells.start
+    or (later.up == @up and @across.cells.end <= later.across.cells.start)
+}
+
+// Whether the section is where its numbers say, and each patch has the count and the bounds that a
+// plain scan finds for its color. No color has two patches, and none has an empty one.
+spec fn Section.is_exact(self, job: Job, picture: Picture) -> Bool {
+  opaque
+
+  picture.across.has_strip(job.bay_width, @bay, @across)
+    and picture.up.has_strip(job.lift_height, @lift, @up)
+    and @patches.size > 0
+    and every j, patch in @patches {
+      job.colors.get(patch.color) is some(color)
+        and patch.tally.cells > 0
+        and (every i in 0..j { @patches[i].color < patch.color })
+        and every measure: Measure {
+          figure = Figure { value: color.value, measure }
+          figure.of(patch.tally)
+            == picture.figure(figure, @across.cells, @up.cells.start, @up.cells.end)
+        }
+    }
+}
+
+// Whether the cell takes no paint, or else is in a section that has a patch of its color.
+spec fn is_listed(sections: [Section], job: Job, picture: Picture, x: Int, y: Int) -> Bool {
+  value = picture.paint(x, y) else return true
+  any section in sections { section.has(x, y) and has_patch(section.patches, job, value) }
+}
+
+spec fn Section.has(self, x: Int, y: Int) -> Bool { @across.cells.has(x) and @up.cells.has(y) }
+
+spec fn has_patch(patches: [Patch], job: Job, value: u8) -> Bool {
+  any patch in patches {
+    job.colors.get(patch.color) is some(color) and color.value == value
+  }
+}
+
 // The grid has a value, outside the windows, that none of the job's colors has.
 pub data UnknownColor { value: u8, bay: Size, lift: Size }
+
+// Whether a design really has such a value.
+pub spec fn has_unknown_color(wall: Wall, design: [u8]) -> Bool {
+  opaque
+
+  any x in 0..wall.across.cells {
+    any y in 0..wall.up.cells {
+      wall.whole(design).paint(x, y) is some(value) and not wall.color_values.has(value)
+    }
+  }
+}
 
 // Builds a survey from the grid's cells, which it's given in order from the top left. The `counter`
 // has the rows of one lift that are above `top`, and `waiting` has the cells after those.
@@ -26,73 +108,249 @@ pub type Surveyor {
   waiting: List<u8> = [],
 }
 
+// How many cells it has been given.
+pub spec fn Surveyor.position(self, wall: Wall) -> Int {
+  opaque
+
+  (wall.up.cells - @top) * wall.across.cells + @waiting.size
+}
+
+// Whether all that it has found so far is true of this design.
+pub spec fn Surveyor.is_right(self, wall: Wall, design: [u8]) -> Bool {
+  opaque
+
+  appears_at(design, @waiting, (wall.up.cells - @top) * wall.across.cells)
+    and if wall.lifts.get(@lifts_done) is some(lift) {
+      @top > lift.strip.cells.start and @has_reached(wall, design, @top)
+    } else {
+      @top == 0 and lists_rows(@sections, wall, design, 0, wall.up.cells)
+    }
+}
+
+// What a step has to do: go on being right, or else fail for a real reason.
+pub spec fn Surveyor.has_kept_up(self, wall: Wall, design: [u8], has_failed: Bool) -> Bool {
+  if has_failed { has_unknown_color(wall, design) } else { @is_right(wall, design) }
+}
+
 pub fn Surveyor.new(wall: Wall) -> Surveyor {
-  Surveyor { counter: Counter.new(wall), top: wall.up.cells }
+  claim result.position(wall) == 0
+  claim every design: List<u8> { result.is_right(wall, design) }
+
+  surveyor = Surveyor { counter: Counter.new(wall), top: wall.up.cells }
+  prove every design: List<u8> { surveyor.is_right(wall, design) } by {
+    starts_lift(surveyor, wall, design)
+  }
+
+  surveyor
 }
 
 // Adds the next cells, which may start and end anywhere in a row.
 pub fn Surveyor.add_cells(edit self, wall: Wall, cells: [u8]) {
-  var rest = cells
-  while not rest.is_empty() {
-    rows = min(wall.batch_rows(), @top - wall.lifts[@lifts_done].strip.cells.start)
-    batch_size = rows * wall.across.cells
-    batch = Span { start: @top - rows, end: @top }
-    piece = rest.first_items(batch_size - @waiting.size)
-    rest = rest[piece.size..]
-    if piece.size == batch_size {
-      @counter.add(wall, piece, batch)
-    } else {
-      if @waiting.is_empty() { @waiting.reserve(batch_size) }
-      @waiting.extend(piece)
-      if @waiting.size < batch_size { return }
-      @counter.add(wall, @waiting, batch)
-      @waiting.clear()
+  spec start = (old self).position(wall)
+  claim if succeeds { @position(wall) == start + cells.size }
+  claim every design: List<u8> {
+    if (old self).is_right(wall, design) and appears_at(design, cells, start) {
+      @has_kept_up(wall, design, fails)
+    }
+  }
+
+  var done: Size = 0
+  while done < cells.size {
+    invariant done <= cells.size and @position(wall) == start + done
+    invariant every design: List<u8> {
+      if (old self).is_right(wall, design) and appears_at(design, cells, start) {
+        @is_right(wall, design)
+      }
     }
 
-    @move_down(wall, rows)
+    rows = min(wall.batch_rows(), @top - wall.lifts[@lifts_done].strip.cells.start)
+    batch_size = rows * wall.across.cells
+    piece = cells[done..].first_items(batch_size - @waiting.size)
+    prove every design: List<u8> {
+      if appears_at(design, cells, start) { appears_at(design, piece, @position(wall)) }
+    }
+
+    done += piece.size
+    if piece.size == batch_size and @waiting.is_empty() {
+      @add_rows(wall, piece, rows)
+    } else {
+      @add_waiting(wall, piece, rows)
+    }
   }
 }
 
-// Adds the next rows, which lie in one lift and have been counted already.
-pub fn Surveyor.add_counted(edit self, wall: Wall, counted: [Tallies], rows: Size) {
-  require @waiting.is_empty()
+// Holds cells back until there are enough for these rows.
+inline fn Surveyor.add_waiting(edit self, wall: Wall, cells: [u8], rows: Size) {
+  spec start = (old self).position(wall)
+  claim if succeeds { @position(wall) == start + cells.size }
+  claim every design: List<u8> {
+    if (old self).is_right(wall, design) and appears_at(design, cells, start) {
+      @has_kept_up(wall, design, fails)
+    }
+  }
 
-  @counter.include(counted)
+  batch_size = rows * wall.across.cells
+  if @waiting.is_empty() { @waiting.reserve(batch_size) }
+  @waiting.extend(cells)
+  proof has_waiting(old self, self, wall, cells)
+  if @waiting.size < batch_size { return }
+
+  spec full = self
+  var batch = replace(edit @waiting, [])
+  proof has_waiting(self, full, wall, batch)
+  @add_rows(wall, batch, rows)
+  batch.clear()
+  spec added = self
+  @waiting = batch
+  proof has_waiting(added, self, wall, [])
+}
+
+fn Surveyor.add_rows(edit self, wall: Wall, cells: [u8], count: Size) {
+  require @waiting.is_empty()
+  spec start = (old self).position(wall)
+  claim if succeeds {
+    @position(wall) == start + cells.size and @waiting.is_empty()
+  }
+
+  claim every design: List<u8> {
+    if (old self).is_right(wall, design) and appears_at(design, cells, start) {
+      @has_kept_up(wall, design, fails)
+    }
+  }
+
+  rows = Span { start: @top - count, end: @top }
+  @counter.add(wall, cells, rows)
+  proof has_rows(old self, self, wall, cells, rows)
   @move_down(wall, rows)
+}
+
+// Some rows of one lift, and each bay's tallies of them.
+pub data Counted { rows: Span, tallies: List<Tallies> }
+
+pub spec fn Counted.is_right(self, wall: Wall, design: [u8]) -> Bool {
+  opaque
+
+  (wall.up.cells - @rows.start) * wall.across.cells <= design.size
+    and wall.has_tallies(@tallies, wall.whole(design), @rows)
+}
+
+// Adds the next rows, which have been counted already.
+pub fn Surveyor.add_counted(edit self, wall: Wall, counted: Counted) {
+  require @waiting.is_empty()
+  claim every design: List<u8> {
+    if (old self).is_right(wall, design) and counted.is_right(wall, design) {
+      @has_kept_up(wall, design, fails)
+    }
+  }
+
+  @counter.include(counted.tallies)
+  proof has_counted(old self, self, wall, counted)
+  @move_down(wall, counted.rows)
 }
 
 pub fn Surveyor.finish(take self, wall: Wall) -> Survey {
   require @top == 0
+  claim result.across == wall.across and result.up == wall.up
+  claim every design: List<u8> {
+    if @is_right(wall, design) and design.size == wall.across.cells * wall.up.cells {
+      result.is_of(wall.job, design)
+    }
+  }
 
   Survey { across: wall.across, up: wall.up, sections: @sections }
 }
 
-fn Surveyor.move_down(edit self, wall: Wall, rows: Size) {
-  @top -= rows
+// Moves past rows that the counter has been given. They have to be the next ones, and lie in one
+// lift, so no row is left out, counted twice or counted in the wrong lift.
+fn Surveyor.move_down(edit self, wall: Wall, rows: Span) {
+  require @waiting.is_empty(), @lifts_done < wall.lifts.size
+  require wall.lifts[@lifts_done].strip.cells.start <= rows.start <= rows.end, rows.end == @top
+  claim @top == rows.start and @waiting.is_empty()
+  claim every design: List<u8> {
+    if (old self).has_reached(wall, design, rows.start) { @has_kept_up(wall, design, fails) }
+  }
+
+  @top = rows.start
   lift = wall.lifts[@lifts_done]
   if @top > lift.strip.cells.start { return }
 
-  for i, tallies in @counter.take_tallies() {
-    bay = wall.bays[i]
-    if lowest_unknown(wall, tallies) is some(value) {
+  tallies = @counter.take_tallies()
+  prove every design: List<u8> {
+    if (old self).has_reached(wall, design, rows.start) {
+      wall.has_tallies(tallies, wall.whole(design), lift.strip.cells)
+    }
+  }
+
+  sections = sections_of(wall, @lifts_done, tallies)
+  spec found = sections
+  @sections.append(sections)
+  @lifts_done += 1
+  prove every design: List<u8> {
+    if (old self).has_reached(wall, design, rows.start) { @is_right(wall, design) }
+  } by {
+    lists_more_rows(
+      (old self).sections,
+      found,
+      wall,
+      design,
+      lift.strip.cells.start,
+      lift.strip.cells.end,
+    )
+    starts_lift(self, wall, design)
+  }
+}
+
+// Lists the sections of one lift that have anything to paint.
+fn sections_of(wall: Wall, lift_position: Size, tallies: [Tallies]) -> List<Section> {
+  require lift_position < wall.lifts.size
+  spec rows = wall.lifts[lift_position].strip.cells
+  claim every design: List<u8> {
+    if wall.has_tallies(tallies, wall.whole(design), rows) {
+      if fails {
+        has_unknown_color(wall, design)
+      } else {
+        lists_rows(result, wall, design, rows.start, rows.end)
+      }
+    }
+  }
+
+  lift = wall.lifts[lift_position]
+  var sections = List<Section>()
+  for i, bay in wall.bays {
+    invariant every design: List<u8> {
+      if wall.has_tallies(tallies, wall.whole(design), rows) {
+        lists_bays(sections, wall, design, lift.strip, i)
+      }
+    }
+
+    if lowest_unknown(wall, tallies[i]) is some(value) {
+      proof is_unknown(wall, tallies, lift_position, i, value)
       fail UnknownColor { value, bay: bay.number, lift: lift.number }
     }
 
-    patches = patches_of(wall, tallies)
-    if patches.is_empty() { continue }
-    @sections.push(Section {
+    section = Section {
       bay: bay.number,
       lift: lift.number,
       across: bay.strip,
       up: lift.strip,
-      patches,
-    })
+      patches: patches_of(wall, tallies[i]),
+    }
+
+    proof lists_next_bay(sections, section, wall, tallies, lift_position, i)
+    if not section.patches.is_empty() { sections.push(section) }
   }
 
-  @lifts_done += 1
+  proof lists_all_bays(sections, wall, lift.strip)
+  sections
 }
 
 fn lowest_unknown(wall: Wall, tallies: Tallies) -> u8? {
+  claim if result is some(value) {
+    tallies.get(value).cells > 0 and not wall.color_values.has(value)
+  } else {
+    are_known(wall, tallies)
+  }
+
   for value in 0..256 {
     if tallies.get(u8(value)).cells > 0 and not wall.color_values.has(u8(value)) {
       return u8(value)
@@ -103,9 +361,13 @@ fn lowest_unknown(wall: Wall, tallies: Tallies) -> u8? {
 }
 
 fn patches_of(wall: Wall, tallies: Tallies) -> List<Patch> {
+  claim are_patches(result, wall, tallies, wall.color_values.size)
+
   var patches = List<Patch>()
   patches.reserve(wall.color_values.count(value => tallies.get(value).cells > 0))
   for position, value in wall.color_values {
+    invariant are_patches(patches, wall, tallies, position)
+
     tally = tallies.get(value)
     if tally.cells > 0 { patches.push(Patch { color: position, tally }) }
   }

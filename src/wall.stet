@@ -98,6 +98,8 @@ pub spec fn Wall.picture(self, cells: [u8], top: Int) -> Picture {
   Picture { outlines: @job.outlines, across: @across, up: @up, cells, top }
 }
 
+pub spec fn Wall.whole(self, design: [u8]) -> Picture { @picture(design, @up.cells) }
+
 // Rows are counted at least this many cells at a time, to make each read worthwhile.
 const least_batch_cells = 1 << 16
 
@@ -213,6 +215,28 @@ pub spec fn Counter.has_gained(
         before.figure(i, figure),
         picture.figure(figure, bay.strip.cells, bottom, top),
       )
+    }
+  }
+}
+
+// Whether each bay has just that.
+pub spec fn Counter.has(self, wall: Wall, picture: Picture, bottom: Int, top: Int) -> Bool {
+  opaque
+
+  every i, bay in wall.bays {
+    every figure: Figure {
+      @figure(i, figure) == picture.figure(figure, bay.strip.cells, bottom, top)
+    }
+  }
+}
+
+// The same, for a list of each bay's tallies.
+pub spec fn Wall.has_tallies(self, tallies: [Tallies], picture: Picture, rows: Span) -> Bool {
+  opaque
+
+  every i, bay in @bays {
+    every figure: Figure {
+      figure_in(tallies, i, figure) == picture.figure(figure, bay.strip.cells, rows.start, rows.end)
     }
   }
 }

@@ -478,3 +478,87 @@ pub proof fn rows_are_gained(
     plain.stacked_rows(picture, bay.strip.cells, bottom, middle, top)
   }
 }
+
+pub proof fn starts_empty(counter: Counter, wall: Wall, picture: Picture, top: Int) {
+  require counter.is_empty()
+  claim counter.has(wall, picture, top, top)
+
+  nothing_is_gained(counter, wall, picture, top)
+}
+
+// A counter that has the design's rows from `rows.end` up to `top` is given the next ones.
+pub proof fn has_more_rows(
+  before: Counter,
+  after: Counter,
+  wall: Wall,
+  design: [u8],
+  cells: [u8],
+  rows: Span,
+  top: Int,
+) {
+  spec picture = wall.picture(design, wall.up.cells)
+
+  require rows.start <= rows.end <= top <= wall.up.cells,
+    cells.size == (rows.end - rows.start) * wall.across.cells
+  require appears_at(design, cells, (wall.up.cells - rows.end) * wall.across.cells)
+  require before.has(wall, picture, rows.end, top)
+  require after.has_gained(before, wall, wall.picture(cells, rows.end), rows.start, rows.end)
+
+  claim after.has(wall, picture, rows.start, top)
+
+  spec empty = Counter { bays: [] }
+  prove before.has_gained(empty, wall, picture, rows.end, top)
+  rows_are_gained(
+    empty, before, after, wall, design, wall.up.cells, cells, rows.start, rows.end, top,
+  )
+}
+
+// The same, if they were counted elsewhere.
+pub proof fn has_more_tallies(
+  before: Counter,
+  after: Counter,
+  wall: Wall,
+  picture: Picture,
+  tallies: [Tallies],
+  rows: Span,
+  top: Int,
+) {
+  require rows.start <= rows.end <= top
+  require before.has(wall, picture, rows.end, top), wall.has_tallies(tallies, picture, rows)
+  require every bay: Int {
+    every figure: Figure {
+      after.figure(bay, figure)
+        == figure.join(before.figure(bay, figure), figure_in(tallies, bay, figure))
+    }
+  }
+
+  claim after.has(wall, picture, rows.start, top)
+
+  prove every i, bay in wall.bays {
+    every figure: Figure {
+      after.figure(i, figure) == picture.figure(figure, bay.strip.cells, rows.start, top)
+    }
+  } by {
+    plain.stacked_rows(picture, bay.strip.cells, rows.start, rows.end, top)
+  }
+}
+
+// Lift i starts where the one above it stops, and the last one stands on the ground.
+pub proof fn lifts_touch(wall: Wall, i: Int) {
+  require 0 <= i <= wall.lifts.size
+
+  spec above = if i == 0 { Int(wall.up.cells) } else { Int(wall.lifts[i - 1].strip.cells.start) }
+  spec below = if i == wall.lifts.size { 0 } else { Int(wall.lifts[i].strip.cells.end) }
+  claim above == below
+
+  if below < above {
+    prove any lift in wall.lifts { lift.strip.cells.has(below) }
+  }
+}
+
+pub proof fn bays_are_in_order(wall: Wall, i: Int, j: Int) {
+  require 0 <= i < j < wall.bays.size
+  claim wall.bays[i].strip.cells.end <= wall.bays[j].strip.cells.start
+
+  prove wall.bay_columns[i].end <= wall.bay_columns[j].start
+}
