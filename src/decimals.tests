@@ -1,5 +1,28 @@
 import random
 
+// What `decode` has to do. It shares no code with `decode`, so that one slip can't change both.
+fn plain_decode(before: State, text: [u8]) -> Decoded {
+  var cells = List<u8>(), state = before
+  for byte in text {
+    is_separator = byte.is_space() or byte == '#'
+    match state {
+      :bad => break
+      :comment => if byte == '\n' or byte == '\r' { state = :blank }
+      :blank | :number(_) if is_separator => {
+        if state is :number(value) { cells.push(value) }
+        state = if byte == '#' { :comment } else { :blank }
+      }
+      :blank => state = if byte.is_digit() { :number(byte - '0') } else { :bad }
+      :number(value) => {
+        longer = 10 * Int(value) + Int(byte) - '0'
+        state = if byte.is_digit() and longer <= 255 { :number(u8(longer)) } else { :bad }
+      }
+    }
+  }
+
+  Decoded { cells, state }
+}
+
 fn expect_same(before: State, text: [u8]) {
   expect decode(before, text) == plain_decode(before, text)
 }
