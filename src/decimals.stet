@@ -43,7 +43,8 @@ pub spec fn cells_at(before: State, text: [u8], size: Int) -> [u8] {
 
   require 0 <= size <= text.size
   decreases size
-  claim result.size <= size
+  claim result.size + Int(state_at(before, text, size) is :number(_))
+    <= size + Int(before is :number(_))
 
   if size == 0 { return [] }
   earlier = cells_at(before, text, size - 1)
@@ -53,6 +54,14 @@ pub spec fn cells_at(before: State, text: [u8], size: Int) -> [u8] {
   } else {
     earlier
   }
+}
+
+// All the numbers of a whole text, whose end also ends a number.
+pub spec fn numbers_in(text: [u8]) -> [u8] {
+  claim result.size <= text.size
+
+  cells_at(:blank, text, text.size)
+    + if state_at(:blank, text, text.size) is :number(last) { [last] } else { [] }
 }
 
 pub spec fn Decoded.is_of(self, before: State, text: [u8]) -> Bool {

@@ -12,7 +12,10 @@ const in_order = 1 << 40
 
 fn survey_of(job: Job, contents: [u8], least_piece: Size) -> Survey {
   io.save("grid.pgm", contents)
-  survey_in_pieces(job, "grid.pgm", PieceSizes { binary: least_piece, text: least_piece })
+  survey_in_pieces(job, Grid.open("grid.pgm"), PieceSizes {
+    binary: least_piece,
+    text: least_piece,
+  })
 }
 
 test "a binary file gives the same survey in pieces as in order" (seed: u32) {

@@ -1,6 +1,7 @@
 // Reads the design, which is a PGM image whose gray levels are the values of its colors. It's read
 // a piece at a time, so it can be larger than memory.
 import io
+import system
 import ./axis { Side }
 import ./decimals { Decoded }
 import ./tally { max_side }
@@ -23,9 +24,34 @@ pub unique type Grid {
   input: io.Reader,
   file: io.File?,
 }
+  claim @input.end == system.no_limit
+  claim if @file is some(file) { file.name == @input.name }
+
+// The file's name, and where its header ends.
+pub spec fn Grid.name(self) -> [u8] { @input.name }
+pub spec fn Grid.start(self) -> Int { @input.position() }
+
+// What follows the header, in a file that has these contents.
+pub spec fn body_of(contents: [u8], start: Int) -> [u8] {
+  contents[start.clamp(0, contents.size)..]
+}
+
+// The cells that such a body stands for.
+pub spec fn cells_in(body: [u8], is_text: Bool) -> [u8] {
+  claim result.size <= body.size
+
+  if is_text { decimals.numbers_in(body) } else { body }
+}
+
+// Whether it has nothing else but a text grid's spaces and comments.
+pub spec fn is_well_formed(body: [u8], is_text: Bool) -> Bool {
+  not is_text or decimals.state_at(:blank, body, body.size) is not :bad
+}
 
 // The bytes after a grid's header, in a file that can be read at any offset.
-pub type Stored { file: read io.File, start: Size, pub readonly size: Size }
+pub type Stored { file: read io.File, pub readonly start: Size, pub readonly size: Size }
+
+pub spec fn Stored.name(self) -> [u8] { @file.name }
 
 // Reads standard input if there's no path.
 pub fn Grid.open(path: Path?) -> Grid {
@@ -52,48 +78,57 @@ pub fn Grid.open(path: Path?) -> Grid {
 
 // Returns none for a stream, such as a pipe.
 pub fn Grid.stored(self) -> Stored? {
+  claim if succeeds and result is some(stored) {
+    stored.name() == @name() and stored.start == @start()
+  }
+
+  claim every contents: List<u8> {
+    if succeeds and result is some(stored) and io.holds(@input.name, contents) {
+      stored.start + stored.size == contents.size
+    }
+  }
+
+  file = try @file
+  if @input.size() is none { return none }
   start = @input.position()
-  Stored { file: try @file, start, size: try Size.of((try @input.size()) - start) }
+  Stored { file, start, size: try Size.of(file.size() - start) }
 }
+
+// Lends the reader of the bytes after the header. It only works while the grid keeps the file open.
+pub inline fn Grid.body(edit self) -> edit io.Reader { @input }
 
 // Fills `into` from offset `at`. It fails if the file has shrunk since it was opened.
 pub fn Stored.read(self, at: Size, edit into: [u8]) {
   require at + into.size <= @size
+  claim every contents: List<u8> {
+    if succeeds and io.holds(@file.name, contents) and into.size > 0 {
+      appears_at(body_of(contents, @start), into, at)
+    }
+  }
 
   if @file.read_at(@start + at, edit into) < into.size { fail @file.error(:busy) }
 }
 
 pub fn Stored.bytes(self, start: Size, end: Size) -> List<u8> {
   require start <= end <= @size
+  claim if succeeds { result.size == end - start }
+  claim every contents: List<u8> {
+    if succeeds and io.holds(@file.name, contents) and start < end {
+      appears_at(body_of(contents, @start), result, start)
+    }
+  }
 
   @file.read_exact(@start + start, end - start) else fail @file.error(:busy)
 }
 
-// Passes all the cells to `use` in order, a piece at a time, starting at the top left. It fails
-// unless they end with the input, since more would mean that the header is wrong.
-pub fn Grid.read_cells<E>(edit self, use: fn([u8]) fails E) {
-  var progress = Progress.new(@columns * @rows)
-  while @input.fill(1) > 0 {
-    piece = @input.buffered()
-    if @is_text {
-      progress.add_decoded(decimals.decode(progress.state, piece), use)
-    } else {
-      progress.add_cells(piece, use)
-    }
-
-    @input.skip(piece.size)
-  }
-
-  progress.finish(use)
-}
-
 // How far the reading of a grid has got. Its methods pass cells on to `use`, and fail at a mistake
-// only after passing on all the cells before it.
-pub type Progress { pub readonly state: decimals.State = :blank, cells_left: Size }
+// only after passing on all the cells before it. The cells have to end with the input, since more
+// would mean that the header is wrong.
+pub type Progress { pub readonly state: decimals.State = :blank, pub readonly cells_left: Size }
 
 pub fn Progress.new(cells: Size) -> Progress { Progress { cells_left: cells } }
 
-fn Progress.add_cells<E>(edit self, cells: [u8], use: fn([u8]) fails E) {
+pub fn Progress.add_cells<E>(edit self, cells: [u8], use: fn([u8]) fails E) {
   use(cells.first_items(@cells_left))
   if cells.size > @cells_left { fail InvalidGrid.trailing_data }
   @cells_left -= cells.size
@@ -108,7 +143,9 @@ pub fn Progress.add_decoded<E>(edit self, decoded: Decoded, use: fn([u8]) fails 
 
 // The end of the input ends a text grid's last number, as a space would.
 pub fn Progress.finish<E>(edit self, use: fn([u8]) fails E) {
-  @add_decoded(decimals.decode(@state, " "), use)
+  last = decimals.decode(@state, " ")
+  proof decimals.space_is_decoded(@state, last)
+  @add_decoded(last, use)
   if @cells_left > 0 { fail InvalidGrid.cut_short }
 }
 

@@ -5,7 +5,16 @@ with Fs, Disk, FileInfo, FileControl = FakeDisk.new()
 fn rows_of(contents: [u8]) -> List<List<u8>> {
   io.save("grid.pgm", contents)
   var grid = Grid.open("grid.pgm"), cells = List<u8>()
-  grid.read_cells(piece => cells.extend(piece))
+  var progress = Progress.new(grid.columns * grid.rows)
+  while grid.body().next() is some(bytes) {
+    if grid.is_text {
+      progress.add_decoded(decimals.decode(progress.state, bytes), piece => cells.extend(piece))
+    } else {
+      progress.add_cells(bytes, piece => cells.extend(piece))
+    }
+  }
+
+  progress.finish(piece => cells.extend(piece))
   cells.chunks(grid.columns).map(row => copy row)
 }
 

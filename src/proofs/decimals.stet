@@ -10,6 +10,42 @@ proof fn stays_bad(before: State, text: [u8], from: Int, to: Int) {
   if from < to { stays_bad(before, text, from, to - 1) }
 }
 
+proof fn carries_on(text: [u8], start: Int, piece: [u8], size: Int) {
+  require appears_at(text, piece, start), 0 <= size <= piece.size
+  decreases size
+
+  spec state = state_at(:blank, text, start)
+  claim state_at(:blank, text, start + size) == state_at(state, piece, size)
+  claim cells_at(:blank, text, start + size)
+    == cells_at(:blank, text, start) + cells_at(state, piece, size)
+
+  if size > 0 { carries_on(text, start, piece, size - 1) }
+}
+
+// A text gives the same numbers wherever it's cut.
+pub proof fn piece_is_decoded(text: [u8], start: Int, piece: [u8], decoded: Decoded) {
+  require appears_at(text, piece, start), decoded.is_of(state_at(:blank, text, start), piece)
+
+  spec end = start + piece.size
+  spec earlier = cells_at(:blank, text, start)
+  claim state_at(:blank, text, end) == decoded.state
+  claim cells_at(:blank, text, end).size == earlier.size + decoded.cells.size
+  claim appears_at(numbers_in(text), decoded.cells, earlier.size)
+
+  carries_on(text, start, piece, piece.size)
+  carries_on(text, end, text[end..], text.size - end)
+}
+
+pub proof fn space_is_decoded(state: State, decoded: Decoded) {
+  require decoded.is_of(state, " ")
+  claim decoded.cells == if state is :number(last) { [last] } else { [] }
+  claim (decoded.state is :bad) == (state is :bad)
+
+  unfold cells_at(state, " ", 1) 2
+  unfold state_at(state, " ", 1) 2
+  unfold next_state(state, ' ')
+}
+
 // Whether the text is decoded up to `at`, where no word or comment is open.
 spec fn is_between_words(before: State, text: [u8], at: Int, cells: [u8], count: Int) -> Bool {
   0 <= at <= text.size
