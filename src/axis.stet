@@ -36,6 +36,7 @@ pub spec fn Axis.has_strip(self, size: Length, number: Int, strip: Strip) -> Boo
   opaque
 
   strip.start == (number - 1) * size
+    and strip.cells.start <= strip.cells.end <= @cells
     and strip.end == min(strip.start + size, @length)
     and every cell in 0..@cells {
       strip.cells.has(cell)

@@ -26,6 +26,15 @@ pub data Job {
   colors: List<Color>,
 }
 
+// Otherwise a cell would be counted for two colors.
+pub spec fn Job.has_distinct_values(self) -> Bool { are_distinct(@colors) }
+
+spec fn are_distinct(colors: [Color]) -> Bool {
+  every j, color in colors {
+    every i in 0..j { colors[i].value != color.value }
+  }
+}
+
 pub data Stock { name: Text, can_milliliters: CanSize }
 
 // `value` is what stands for the color in the grid.
@@ -71,6 +80,8 @@ fn is_name(text: Str) -> Bool {
 }
 
 pub fn parse(source: [u8]) -> Job {
+  claim if succeeds { result.has_distinct_values() }
+
   file = json.decode_strict<JobFile>(source) catch e { fail InvalidJob { reason: "{e}" } }
   Job {
     width: file.wall.width.units,
@@ -101,6 +112,8 @@ fn corners_on(wall: WallEntry, outline: Outline) -> List<Point> {
 }
 
 fn colors_of(file: JobFile) -> List<Color> {
+  claim if succeeds { are_distinct(result) }
+
   var stock_positions = Map<Text, Size>()
   for position, stock in file.stocks {
     if stock_positions.has(stock.name) {
@@ -130,6 +143,14 @@ fn colors_of(file: JobFile) -> List<Color> {
 
 // Puts the recipe in its lowest terms, since a batch is a whole number of milliliters per part.
 fn recipe_of(color: ColorEntry, stock_positions: Map<Text, Size>) -> Recipe {
+  spec entries = color.recipe.entry_list()
+  claim if succeeds {
+    result.size == entries.size and every i, entry in entries {
+      stock_positions.get(entry.key) == result[i].stock
+        and result[i].parts * entries[0].value == result[0].parts * entry.value
+    }
+  }
+
   if color.recipe.is_empty() {
     fail InvalidJob { reason: "\"{color.name}\" has an empty recipe" }
   }

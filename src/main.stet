@@ -61,6 +61,11 @@ fn main() -> u8 {
 }
 
 fn read_inputs(options: Options) -> (Job, Survey) {
+  claim if succeeds {
+    (any job.parse(_) returned parsed { identical(parsed, result.0) })
+      and any design.survey_design(mural, _) returned survey { identical(result, (mural, survey)) }
+  }
+
   mural = job.parse(io.read(options.job.path()))
   survey = design.survey_design(mural, options.grid.path())
   (mural, survey)

@@ -1,6 +1,6 @@
 // Shares the sections out among days, and works out what to mix on each.
 import ./job { Color, Job }
-import ./survey { Section, Survey }
+import ./survey { Section, Survey, cells_in }
 
 // `stock` is a position in the job's stocks.
 pub data Pour { stock: Size, milliliters: Size }
@@ -16,14 +16,6 @@ spec fn covers(job: Job, survey: Survey, color: Color, cells: Int, milliliters: 
   square_millimeters_per_milliliter = 10 * job.square_meters_per_liter.units
   milliliters * square_millimeters_per_milliliter * 100 * survey.across.cells * survey.up.cells
     >= cells * job.width * job.height * color.coats * (100 + job.roughness_percent)
-}
-
-spec fn cells_in(sections: [Section], color: Int) -> Int {
-  sections.sum(section => section.patches.sum(patch => if patch.color == color {
-    patch.tally.cells
-  } else {
-    0
-  }))
 }
 
 spec fn volume(batch: Batch) -> Int { batch.pours.sum(pour => pour.milliliters) }

@@ -5,6 +5,7 @@ import ./axis { Axis, Strip }
 import ./job { Job }
 import ./plain { Figure, Measure, Picture }
 import ./tally { Position, Span, Tallies, Tally }
+import ./windows { is_window }
 import ./wall as walls { Counter, Numbered, Wall }
 
 // The cells of one color in a section. `color` is a position in the job's colors.
@@ -21,14 +22,7 @@ pub data Survey { across: Axis, up: Axis, sections: List<Section> }
 pub spec fn Survey.is_of(self, job: Job, design: [u8]) -> Bool {
   opaque
 
-  picture = Picture {
-    outlines: job.outlines,
-    across: @across,
-    up: @up,
-    cells: design,
-    top: @up.cells,
-  }
-
+  picture = @picture(job, design)
   @across.length == job.width
     and @up.length == job.height
     and design.size == @across.cells * @up.cells
@@ -36,6 +30,10 @@ pub spec fn Survey.is_of(self, job: Job, design: [u8]) -> Bool {
     and every x in 0..@across.cells {
       every y in 0..@up.cells { is_listed(@sections, job, picture, x, y) }
     }
+}
+
+spec fn Survey.picture(self, job: Job, design: [u8]) -> Picture {
+  Picture { outlines: job.outlines, across: @across, up: @up, cells: design, top: @up.cells }
 }
 
 // Whether each section is exact, and they're in the order for painting, with no cell in two.
@@ -82,6 +80,99 @@ spec fn has_patch(patches: [Patch], job: Job, value: u8) -> Bool {
   any patch in patches {
     job.colors.get(patch.color) is some(color) and color.value == value
   }
+}
+
+// How many cells of a color these sections have.
+pub spec fn cells_in(sections: [Section], color: Int) -> Int {
+  sections.sum(section => section.patches.sum(patch => if patch.color == color {
+    patch.tally.cells
+  } else {
+    0
+  }))
+}
+
+// What the rule means for the people who paint.
+
+// No cell is left bare, or painted from two sections.
+pub proof fn each_cell_has_one_section(survey: Survey, job: Job, design: [u8], x: Int, y: Int) {
+  require survey.is_of(job, design), 0 <= x < survey.across.cells, 0 <= y < survey.up.cells
+  require not is_window(job.outlines, survey.across, survey.up, x, y)
+  claim survey.sections.count(section => section.has(x, y)) == 1
+
+  has_one_section(survey, job, design, x, y)
+}
+
+// Between them, the sections count each of a color's cells once, and none that's behind a window.
+pub proof fn each_cell_is_counted_once(survey: Survey, job: Job, design: [u8], color: Int) {
+  require survey.is_of(job, design), job.has_distinct_values(), 0 <= color < job.colors.size
+
+  spec width = survey.across.cells
+  spec height = survey.up.cells
+  claim cells_in(survey.sections, color) == range_list(0, width).sum(
+    x => range_list(0, height).count(
+      y => design.get((height - 1 - y) * width + x) == job.colors[color].value
+        and not is_window(job.outlines, survey.across, survey.up, x, y)
+    )
+  )
+
+  counts_whole_wall(survey, job, design, color)
+  is_a_plain_count(survey, job, design, color, width)
+}
+
+// A painter who keeps to a patch's box misses none of its cells, and no smaller box would do.
+pub proof fn boxes_are_tight(
+  survey: Survey,
+  job: Job,
+  design: [u8],
+  section: Section,
+  patch: Patch,
+  box: Tally,
+) {
+  require survey.is_of(job, design), survey.sections.has(section), section.patches.has(patch)
+  claim holds_patch(patch.tally, survey.picture(job, design), job, section, patch)
+  claim if holds_patch(box, survey.picture(job, design), job, section, patch) {
+    box.columns.start <= patch.tally.columns.start
+      and patch.tally.columns.end <= box.columns.end
+      and box.rows.start <= patch.tally.rows.start
+      and patch.tally.rows.end <= box.rows.end
+  }
+
+  unfold survey.is_of(job, design)
+  is_tight(survey.picture(job, design), job, section, patch, box)
+}
+
+// Whether the tally's box holds all of the section's cells that have the patch's color.
+spec fn holds_patch(
+  box: Tally,
+  picture: Picture,
+  job: Job,
+  section: Section,
+  patch: Patch,
+) -> Bool {
+  job.colors.get(patch.color) is some(color)
+    and every x in section.across.cells.start..section.across.cells.end {
+      every y in section.up.cells.start..section.up.cells.end {
+        picture.paint(x, y) != color.value or (box.columns.has(x) and box.rows.has(y))
+      }
+    }
+}
+
+// The artist can put anything behind a window, and the survey stays the same.
+pub proof fn windows_take_no_paint(survey: Survey, job: Job, design: [u8], other: [u8]) {
+  spec width = survey.across.cells
+  spec height = survey.up.cells
+
+  require survey.is_of(job, design), other.size == design.size
+  require every x in 0..width {
+    every y in 0..height {
+      is_window(job.outlines, survey.across, survey.up, x, y)
+        or other.get((height - 1 - y) * width + x) == design.get((height - 1 - y) * width + x)
+    }
+  }
+
+  claim survey.is_of(job, other)
+
+  has_same_paint(survey, job, design, other)
 }
 
 // The grid has a value, outside the windows, that none of the job's colors has.

@@ -308,6 +308,34 @@ pub proof fn trimmed(
   same_paint(start, end, bottom, top, wide, narrow)
 }
 
+// The same, for a wall that's only painted in one box.
+pub proof fn framed(
+  width: Int,
+  height: Int,
+  columns: Span,
+  rows: Span,
+  wide: fn(Int, Int) -> u8?,
+  narrow: fn(Int, Int) -> u8?,
+) {
+  require columns.start <= columns.end <= width, rows.start <= rows.end <= height
+  require every x in 0..width {
+    every y in 0..height {
+      wide(x, y) == if columns.has(x) and rows.has(y) { narrow(x, y) } else { none }
+    }
+  }
+
+  claim every figure: Figure {
+    figure.in_box(0, width, 0, height, wide)
+      == figure.in_box(columns.start, columns.end, rows.start, rows.end, narrow)
+  }
+
+  stacked(0, width, 0, rows.start, height, wide)
+  stacked(0, width, rows.start, rows.end, height, wide)
+  unpainted(0, width, 0, rows.start, wide)
+  unpainted(0, width, rows.end, height, wide)
+  trimmed(0, columns.start, columns.end, width, rows.start, rows.end, wide, narrow)
+}
+
 // A mask's first and last bits are where the code takes them to be.
 pub proof fn ends_of_mask(mask: u64) {
   require mask != 0

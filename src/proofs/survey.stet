@@ -302,3 +302,311 @@ proof fn has_counted(before: Surveyor, after: Surveyor, wall: Wall, counted: Cou
     )
   }
 }
+
+// What follows from the rule
+
+proof fn in_one_at_most(sections: [Section], job: Job, picture: Picture, x: Int, y: Int) {
+  require are_exact(sections, job, picture)
+  decreases sections.size
+  claim sections.count(section => section.has(x, y)) <= 1
+
+  if sections.size > 0 {
+    in_one_at_most(sections[..sections.size - 1], job, picture, x, y)
+  }
+}
+
+proof fn has_one_section(survey: Survey, job: Job, design: [u8], x: Int, y: Int) {
+  require survey.is_of(job, design), 0 <= x < survey.across.cells, 0 <= y < survey.up.cells
+  require not is_window(job.outlines, survey.across, survey.up, x, y)
+  claim survey.sections.count(section => section.has(x, y)) == 1
+
+  spec picture = survey.picture(job, design)
+  unfold survey.is_of(job, design)
+  prove 0 <= (survey.up.cells - 1 - y) * survey.across.cells + x < design.size
+  prove picture.paint(x, y) is not none and is_listed(survey.sections, job, picture, x, y)
+  in_one_at_most(survey.sections, job, picture, x, y)
+}
+
+proof fn patches_add_up(patches: [Patch], color: Int, cells: Int) {
+  require every j, patch in patches {
+    (patch.color != color or patch.tally.cells == cells)
+      and every i in 0..j { patches[i].color < patch.color }
+  }
+
+  decreases patches.size
+  claim patches.sum(patch => if patch.color == color { patch.tally.cells } else { 0 })
+    == if any patch in patches { patch.color == color } { cells } else { 0 }
+
+  if patches.size > 0 { patches_add_up(patches[..patches.size - 1], color, cells) }
+}
+
+proof fn counts_section(survey: Survey, job: Job, design: [u8], color: Int, i: Int) {
+  require survey.is_of(job, design),
+    job.has_distinct_values(),
+    0 <= color < job.colors.size,
+    0 <= i < survey.sections.size
+
+  spec section = survey.sections[i]
+  spec figure = Figure { value: job.colors[color].value, measure: :cells }
+  spec cells = survey.picture(job, design)
+    .figure(figure, section.across.cells, section.up.cells.start, section.up.cells.end)
+  claim section.patches.sum(patch => if patch.color == color { patch.tally.cells } else { 0 })
+    == cells
+  claim section.across.cells.start <= section.across.cells.end <= survey.across.cells
+  claim section.up.cells.start <= section.up.cells.end <= survey.up.cells
+
+  spec (picture, columns, rows) =
+    (survey.picture(job, design), section.across.cells, section.up.cells)
+  unfold survey.is_of(job, design)
+  unfold section.is_exact(job, picture)
+  prove columns.end <= survey.across.cells and rows.end <= survey.up.cells
+  prove every patch in section.patches { patch.color != color or figure.of(patch.tally) == cells }
+  patches_add_up(section.patches, color, cells)
+  if not any patch in section.patches { patch.color == color } {
+    prove not has_patch(section.patches, job, figure.value)
+    prove every x in columns.start..columns.end {
+      every y in rows.start..rows.end { picture.paint(x, y) != figure.value }
+    } by {
+      prove is_listed(survey.sections, job, picture, x, y)
+      prove every j, other in survey.sections { j == i or not other.has(x, y) }
+    }
+
+    plain.absent(
+      figure,
+      columns.start,
+      columns.end,
+      rows.start,
+      rows.end,
+      (x, y) => picture.paint(x, y),
+    )
+  }
+}
+
+// The paint in the first `size` sections.
+spec fn paint_in(picture: Picture, sections: [Section], size: Int, x: Int, y: Int) -> u8? {
+  if size <= sections.size and any i in 0..size { sections[i].has(x, y) } {
+    picture.paint(x, y)
+  } else {
+    none
+  }
+}
+
+proof fn counts_sections(
+  survey: Survey,
+  job: Job,
+  design: [u8],
+  picture: Picture,
+  sections: [Section],
+  color: Int,
+  size: Int,
+) {
+  require survey.is_of(job, design), job.has_distinct_values(), 0 <= color < job.colors.size
+  require picture == survey.picture(job, design),
+    sections == survey.sections,
+    0 <= size <= sections.size
+  decreases size
+
+  spec figure = Figure { value: job.colors[color].value, measure: :cells }
+  spec width = survey.across.cells
+  spec height = survey.up.cells
+  claim cells_in(sections[..size], color)
+    == figure.in_box(0, width, 0, height, (x, y) => paint_in(picture, sections, size, x, y))
+
+  if size == 0 {
+    plain.absent(figure, 0, width, 0, height, (x, y) => paint_in(picture, sections, size, x, y))
+    return
+  }
+
+  spec done = size - 1
+  spec section = sections[done]
+  counts_sections(survey, job, design, picture, sections, color, done)
+  counts_section(survey, job, design, color, done)
+  prove every i in 0..done { sections[i].comes_before(section) } by {
+    unfold survey.is_of(job, design)
+  }
+
+  plain.layered(
+    0,
+    width,
+    0,
+    height,
+    (x, y) => paint_in(picture, sections, size, x, y),
+    (x, y) => paint_in(picture, sections, done, x, y),
+    (x, y) => if section.has(x, y) { picture.paint(x, y) } else { none },
+  )
+  plain.framed(
+    width,
+    height,
+    section.across.cells,
+    section.up.cells,
+    (x, y) => if section.has(x, y) { picture.paint(x, y) } else { none },
+    (x, y) => picture.paint(x, y),
+  )
+  prove cells_in(sections[..size], color)
+    == cells_in(sections[..done], color)
+      + section.patches.sum(patch => if patch.color == color { patch.tally.cells } else { 0 })
+}
+
+proof fn counts_whole_wall(survey: Survey, job: Job, design: [u8], color: Int) {
+  require survey.is_of(job, design), job.has_distinct_values(), 0 <= color < job.colors.size
+
+  spec figure = Figure { value: job.colors[color].value, measure: :cells }
+  claim cells_in(survey.sections, color) == survey.picture(job, design)
+    .figure(figure, Span { start: 0, end: survey.across.cells }, 0, survey.up.cells)
+
+  spec (picture, sections, size) =
+    (survey.picture(job, design), survey.sections, survey.sections.size)
+  counts_sections(survey, job, design, picture, sections, color, size)
+  unfold survey.is_of(job, design)
+  plain.same_paint(
+    0,
+    survey.across.cells,
+    0,
+    survey.up.cells,
+    (x, y) => paint_in(picture, sections, size, x, y),
+    (x, y) => picture.paint(x, y),
+  )
+}
+
+proof fn column_is_a_plain_count(
+  survey: Survey,
+  job: Job,
+  design: [u8],
+  picture: Picture,
+  color: Int,
+  x: Int,
+  size: Int,
+) {
+  require 0 <= color < job.colors.size, size >= 0, picture == survey.picture(job, design)
+  decreases size
+
+  spec width = survey.across.cells
+  spec height = survey.up.cells
+  claim Figure { value: job.colors[color].value, measure: :cells }.in_column(
+    x,
+    0,
+    size,
+    (at, y) => picture.paint(at, y),
+  )
+    == range_list(0, size).count(
+      y => design.get((height - 1 - y) * width + x) == job.colors[color].value
+        and not is_window(job.outlines, survey.across, survey.up, x, y)
+    )
+
+  if size > 0 {
+    column_is_a_plain_count(survey, job, design, picture, color, x, size - 1)
+  }
+}
+
+proof fn is_a_plain_count(survey: Survey, job: Job, design: [u8], color: Int, size: Position) {
+  require 0 <= color < job.colors.size
+  decreases size
+
+  spec width = survey.across.cells
+  spec height = survey.up.cells
+  spec figure = Figure { value: job.colors[color].value, measure: :cells }
+  claim survey.picture(job, design).figure(figure, Span { start: 0, end: size }, 0, height)
+    == range_list(0, size).sum(
+      x => range_list(0, height).count(
+        y => design.get((height - 1 - y) * width + x) == job.colors[color].value
+          and not is_window(job.outlines, survey.across, survey.up, x, y)
+      )
+    )
+
+  if size > 0 {
+    is_a_plain_count(survey, job, design, color, size - 1)
+    column_is_a_plain_count(
+      survey,
+      job,
+      design,
+      survey.picture(job, design),
+      color,
+      size - 1,
+      height,
+    )
+  }
+}
+
+proof fn has_same_paint(survey: Survey, job: Job, design: [u8], other: [u8]) {
+  require survey.is_of(job, design), other.size == design.size
+  require every x in 0..survey.across.cells {
+    every y in 0..survey.up.cells {
+      survey.picture(job, design).paint(x, y) == survey.picture(job, other).paint(x, y)
+    }
+  }
+
+  claim survey.is_of(job, other)
+
+  spec (a, b) = (survey.picture(job, design), survey.picture(job, other))
+  unfold survey.is_of(job, design)
+  prove every section in survey.sections { section.is_exact(job, b) } by {
+    spec (columns, rows) = (section.across.cells, section.up.cells)
+    unfold section.is_exact(job, a)
+    prove columns.end <= survey.across.cells and rows.end <= survey.up.cells
+    plain.same_paint(
+      columns.start,
+      columns.end,
+      rows.start,
+      rows.end,
+      (x, y) => a.paint(x, y),
+      (x, y) => b.paint(x, y),
+    )
+    unfold section.is_exact(job, b)
+  }
+
+  unfold survey.is_of(job, other)
+}
+
+proof fn side_is_tight(
+  picture: Picture,
+  job: Job,
+  section: Section,
+  patch: Patch,
+  box: Tally,
+  figure: Figure,
+) {
+  require section.is_exact(job, picture), section.patches.has(patch)
+  require patch.color < job.colors.size, figure.value == job.colors[patch.color].value
+  claim every x in section.across.cells.start..section.across.cells.end {
+    every y in section.up.cells.start..section.up.cells.end {
+      picture.paint(x, y) != figure.value or figure.at(x, y) <= figure.of(patch.tally)
+    }
+  }
+
+  claim if figure.measure is not :cells and holds_patch(box, picture, job, section, patch) {
+    figure.of(patch.tally) <= figure.of(box)
+  }
+
+  spec (columns, rows) = (section.across.cells, section.up.cells)
+  prove figure.of(patch.tally) == picture.figure(figure, columns, rows.start, rows.end) by {
+    unfold section.is_exact(job, picture)
+  }
+
+  plain.bounds(
+    figure,
+    columns.start,
+    columns.end,
+    rows.start,
+    rows.end,
+    (x, y) => picture.paint(x, y),
+  )
+}
+
+proof fn is_tight(picture: Picture, job: Job, section: Section, patch: Patch, box: Tally) {
+  require section.is_exact(job, picture), section.patches.has(patch)
+  claim holds_patch(patch.tally, picture, job, section, patch)
+  claim if holds_patch(box, picture, job, section, patch) {
+    box.columns.start <= patch.tally.columns.start
+      and patch.tally.columns.end <= box.columns.end
+      and box.rows.start <= patch.tally.rows.start
+      and patch.tally.rows.end <= box.rows.end
+  }
+
+  prove patch.color < job.colors.size by { unfold section.is_exact(job, picture) }
+
+  spec value = job.colors[patch.color].value
+  side_is_tight(picture, job, section, patch, box, Figure { value, measure: :left })
+  side_is_tight(picture, job, section, patch, box, Figure { value, measure: :right })
+  side_is_tight(picture, job, section, patch, box, Figure { value, measure: :bottom })
+  side_is_tight(picture, job, section, patch, box, Figure { value, measure: :top })
+}
