@@ -97,9 +97,13 @@ pub spec fn is_cut(pieces: [Piece], set: [Span], regions: [Span]) -> Bool {
     }
 }
 
-// Cuts the set where the regions meet.
+// Cuts the set where the regions meet. They have to be in order, but may be empty.
 pub fn cut(set: [Span], regions: [Span]) -> List<Piece> {
-  proved require are_in_order(set), are_in_order(regions)
+  proved require are_in_order(set)
+  proved require every j, later in regions {
+    every i in 0..j { regions[i].end <= later.start }
+  }
+
   claim is_cut(result, set, regions)
 
   var pieces = List<Piece>(), next: Size = 0, region: Size = 0
@@ -112,8 +116,8 @@ pub fn cut(set: [Span], regions: [Span]) -> List<Piece> {
         and every i in 0..j { pieces[i].columns.end <= piece.columns.start }
     }
 
-    invariant next == set.size or region == regions.size or every piece in pieces {
-      piece.columns.end <= max(set[next].start, regions[region].start)
+    invariant next == set.size or every piece in pieces {
+      piece.region < region or (piece.region == region and piece.columns.end <= set[next].start)
     }
 
     invariant every i, whole in regions {
