@@ -84,6 +84,37 @@ test "a text file's first mistake is the one that's reported" {
   }
 }
 
+// The cores share a shelf of workspaces, and their pieces end in any order.
+test "whatever the cores' order, a file gives the same survey" {
+  job = job_file.parse(example)
+  cells = List.filled_by(64 * 60, i => u8(i / 50 % 4))
+  (header, size) = ("64 60 3\n", each(1, 2000))
+  expected = survey_of(job, concat(["P5 ", header, cells]), in_order)
+  if size > 1 {
+    io.save("grid.pgm", "P2 {header}{cells.map(cell => "{cell}").join(" ")}")
+  }
+
+  simulate(only: [], () => {
+    sizes = PieceSizes { binary: size, text: size }
+    expect survey_in_pieces(job, Grid.open("grid.pgm"), sizes) == expected
+  })
+}
+
+test "a file that shrinks while it's read is refused" {
+  job = job_file.parse(example)
+  contents = each("P5 2 2 9\n\0\0\0\0", "P2 2 2 9 0 0 0 0")
+  io.save("grid.pgm", contents)
+  design = Grid.open("grid.pgm")
+  stored = design.stored() else panic("it's a file")
+  wall = Wall.new(job, 2, 2)
+  io.open_to_write("grid.pgm").resize(contents.size - 1)
+  if design.is_text {
+    expect survey_text_file(wall, stored, 2) fails io.Error { reason: :busy, .. }
+  } else {
+    expect survey_binary_file(wall, stored, 1) fails io.Error { reason: :busy, .. }
+  }
+}
+
 test "the pieces hold each row once, and each lies in one lift" (
   rows: u16,
   bottom: u8,

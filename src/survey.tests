@@ -1,5 +1,5 @@
 import random
-import ./job as job_file { Job }
+import ./job as job_file { Color, Job }
 import ./model
 import ./tally { Span }
 
@@ -35,12 +35,8 @@ fn span_of(positions: [Int]) -> Span {
   Span { start: in_order[0], end: in_order[in_order.size - 1] + 1 }
 }
 
-test "any wall's survey matches a plain scan of its cells" (seed: u32, is_tall: Bool) {
-  var rng = random.new(seed)
-  job = model.any_job(edit rng)
-  grid = if is_tall { model.any_tall_grid(edit rng, job) } else { model.any_grid(edit rng, job) }
-  sections = survey_of(job, grid, 1 + rng.below(5000)).sections
-
+fn expect_plain_survey(job: Job, grid: [List<u8>], piece_size: Size) {
+  sections = survey_of(job, grid, piece_size).sections
   var unclaimed = plain_cells(job, grid)
   for section in sections {
     expect not section.patches.is_empty()
@@ -56,6 +52,22 @@ test "any wall's survey matches a plain scan of its cells" (seed: u32, is_tall: 
   expect unclaimed.is_empty()
   order = sections.map(section => (-section.lift, Int(section.bay)))
   expect order.is_sorted() and Set.of(order).size == order.size
+}
+
+test "any wall's survey matches a plain scan of its cells" (seed: u32, is_tall: Bool) {
+  var rng = random.new(seed)
+  job = model.any_job(edit rng)
+  grid = if is_tall { model.any_tall_grid(edit rng, job) } else { model.any_grid(edit rng, job) }
+  expect_plain_survey(job, grid, 1 + rng.below(5000))
+}
+
+test "a section can have all 256 colors" {
+  plain_job = job_file.parse(example)
+  colors = List.filled_by(256, i => Color { ..plain_job.colors[0], value: u8(255 - i) })
+  job = Job { ..plain_job, bay_width: 8000, lift_height: 4000, colors }
+  grid = List.filled_by(30, y => List.filled_by(130, x => u8((x + 7 * y) % 256)))
+  expect survey_of(job, grid).sections[0].patches.size == 256
+  expect_plain_survey(job, grid, 1000)
 }
 
 test "a value that no color has is refused, unless it's behind a window" {

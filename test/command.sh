@@ -20,6 +20,16 @@ grep -Eqx '  blue +2 +1,000 +2,000 +2,000' plan
 cat design.pgm | "$PROGRAM" job.json - > piped
 cmp plan piped
 
+# A pipe that has a name can't be read at an offset either.
+mkfifo named
+cat design.pgm > named &
+"$PROGRAM" job.json named | cmp plan -
+wait
+
+# Standard input may be a file that has been partly read.
+{ echo title; cat design.pgm; } > titled
+{ read -r title; "$PROGRAM" job.json -; } < titled | cmp plan -
+
 # A plan that can't be saved isn't reported as a success.
 if [ -w /dev/full ]; then
   code=0
