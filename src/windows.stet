@@ -197,7 +197,13 @@ inline fn Windows.find_crossings(
     }
   }
 
-  crossings.sort()
+  // Most windows are crossed twice, and that isn't worth a call to sort.
+  if crossings.size != 2 {
+    crossings.sort()
+  } else if crossings[0] > crossings[1] {
+    crossings.swap(0, 1)
+  }
+
   lowest
 }
 
