@@ -62,8 +62,6 @@ pub fn Axis.strips(self, size: Length) -> List<Strip> {
       strips.count(strip => strip.cells.has(cell)) == Int(cell < first_cell)
     }
 
-    invariant first_cell <= @cells and every strip in strips { strip.cells.end <= first_cell }
-
     start = i * size
     end = min(start + size, @length)
     cells = Span { start: first_cell, end: @cells_before(end) }

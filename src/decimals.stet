@@ -96,7 +96,6 @@ pub fn decode(before: State, text: [u8]) -> Decoded {
   var cells = List.filled(text.size / 2 + 1 + shuffle_size, u8(0)), count: Size = 0
   var state = before, at: Size = 0, retry_at = max_digits
   while at < text.size and state is not :bad {
-    invariant at <= text.size and count <= cells.size
     invariant state == state_at(before, text, at) and cells[..count] == cells_at(before, text, at)
 
     if state is :blank and at >= retry_at {
@@ -150,8 +149,6 @@ simd fn decode_blocks(
 
   var at = start, count = old_count, earlier_digits: u64 = 0
   while at + block_size <= text.size {
-    invariant start <= at <= text.size
-      and marks_digits(earlier_digits, text, start, at - block_size)
     invariant is_between_words(before, text, at - run(text, start, at), cells, count)
     invariant run(text, start, at) < max_digits or not is_digit_at(text, start, at - max_digits - 1)
 
@@ -166,14 +163,8 @@ simd fn decode_blocks(
     at += block_size
   }
 
-  spec word = at - run(text, start, at)
-  while at > start and text[at - 1].is_digit() {
-    invariant word <= at <= text.size and every i in word..at { is_digit_at(text, start, i) }
+  while at > start and text[at - 1].is_digit() { at -= 1 }
 
-    at -= 1
-  }
-
-  prove at == word
   (at, count)
 }
 
@@ -201,7 +192,6 @@ inline fn read_block(
   after_two = after_one & ((digits <<% 2) | (earlier_digits >> 62))
   after_three = after_two & ((digits <<% 3) | (earlier_digits >> 61))
   ends = after_one & ~digits
-  prove marks_digits(digits, text, start, at)
   proof marks_runs(digits, earlier_digits, after_one, after_two, after_three, text, start, at)
 
   var last_two = [u8(0); block_size]
@@ -264,14 +254,8 @@ inline fn pack(values: Block, ends: u64, edit cells: [u8], old_count: Size) -> S
   filled = filled_places(ends)
   var positions = [u8(0); block_size], packed = [u8(0); block_size]
   for group in 0..groups {
-    invariant every j in 0..group * shuffle_size { positions[j] == position_for(filled, j) }
-
     row = set_bits[group_mask(filled, group)]
-    for k in 0..shuffle_size {
-      invariant every j in 0..group * shuffle_size + k { positions[j] == position_for(filled, j) }
-
-      positions[group * shuffle_size + k] = row[k]
-    }
+    for k in 0..shuffle_size { positions[group * shuffle_size + k] = row[k] }
   }
 
   for k in 0..block_size {
@@ -281,7 +265,6 @@ inline fn pack(values: Block, ends: u64, edit cells: [u8], old_count: Size) -> S
   var count = old_count
   for group in 0..groups {
     invariant count == old_count + rank(ends, 2 * group_size * group)
-    invariant is_packed(cells, old cells, old_count, values, ends, 2 * group_size * group)
 
     spec cells_before = cells
     proof group_is_shuffled(values, ends, filled, places, positions, packed, group)

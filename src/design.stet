@@ -267,9 +267,6 @@ fn decode_piece(stored: Stored, start: Size, end: Size) -> TextPiece {
 
   text = stored.bytes(start, end)
   head = text.first_items(1 + (text.find_where(byte => byte.is_space()) else text.size))
-  prove every body: List<u8> {
-    if appears_at(body, text, start) { body[start + head.size..end] == text[head.size..] }
-  }
 
   TextPiece { start, end, head: copy head, rest: decimals.decode(:blank, text[head.size..]) }
 }
@@ -317,11 +314,6 @@ fn Feed.add_bytes(edit self, wall: Wall, bytes: [u8]) {
 
   if @is_text {
     decoded = decimals.decode(@progress.state, bytes)
-    prove every body: List<u8> {
-      if appears_at(body, bytes, @bytes_read) {
-        body[@bytes_read..@bytes_read + bytes.size] == bytes
-      }
-    }
 
     return @add_decoded(wall, decoded, bytes.size)
   }

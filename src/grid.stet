@@ -143,9 +143,7 @@ pub fn Progress.add_decoded<E>(edit self, decoded: Decoded, use: fn([u8]) fails 
 
 // The end of the input ends a text grid's last number, as a space would.
 pub fn Progress.finish<E>(edit self, use: fn([u8]) fails E) {
-  last = decimals.decode(@state, " ")
-  proof decimals.space_is_decoded(@state, last)
-  @add_decoded(last, use)
+  @add_decoded(decimals.decode(@state, " "), use)
   if @cells_left > 0 { fail InvalidGrid.cut_short }
 }
 

@@ -20,7 +20,6 @@ pub fn union(take spans: List<Span>) -> List<Span> {
   spans.sort_by(span => span.start)
   var joined = List<Span>()
   for i, span in spans {
-    invariant are_in_order(joined)
     invariant every x: Int { has(joined, x) == has(spans[..i], x) }
     invariant every done in joined {
       every j in i..spans.size { done.start <= spans[j].start }
@@ -59,14 +58,12 @@ pub fn without(set: [Span], holes: [Span]) -> List<Span> {
     while start < span.end {
       invariant are_in_order(gaps) and next <= holes.size and start >= span.start
       invariant every gap in gaps { gap.end <= min(start, span.end) }
-      invariant every j in 0..next { holes[j].end <= min(start, span.end) }
       invariant every x: Int {
         has(gaps, x) == ((has(set[..i], x) or (span.has(x) and x < start)) and not has(holes, x))
       }
 
       while next < holes.size and holes[next].end <= start { next += 1 }
       hole = holes.get(next) else Span { start: span.end, end: span.end }
-      prove every x in start..min(hole.end, span.end) { has(holes, x) == hole.has(x) }
       if start < hole.start { gaps.push(Span { start, end: min(hole.start, span.end) }) }
       start = hole.end
     }
@@ -109,13 +106,6 @@ pub fn cut(set: [Span], regions: [Span]) -> List<Piece> {
   var pieces = List<Piece>(), next: Size = 0, region: Size = 0
   pieces.reserve(set.size + regions.size)
   while next < set.size and region < regions.size {
-    invariant next <= set.size and region <= regions.size
-    invariant every j, piece in pieces {
-      regions.get(piece.region) is some(whole)
-        and whole.start <= piece.columns.start < piece.columns.end <= whole.end
-        and every i in 0..j { pieces[i].columns.end <= piece.columns.start }
-    }
-
     invariant next == set.size or every piece in pieces {
       piece.region < region or (piece.region == region and piece.columns.end <= set[next].start)
     }

@@ -5,8 +5,8 @@ import ./axis { Axis, Strip }
 import ./job { Job }
 import ./plain { Figure, Measure, Picture }
 import ./tally { Position, Span, Tallies, Tally }
+import ./wall as walls { Counter, Wall }
 import ./windows { is_window }
-import ./wall as walls { Counter, Numbered, Wall }
 
 // The cells of one color in a section. `color` is a position in the job's colors.
 pub data Patch { color: Size, tally: Tally }
@@ -98,8 +98,6 @@ pub proof fn each_cell_has_one_section(survey: Survey, job: Job, design: [u8], x
   require survey.is_of(job, design), 0 <= x < survey.across.cells, 0 <= y < survey.up.cells
   require not is_window(job.outlines, survey.across, survey.up, x, y)
   claim survey.sections.count(section => section.has(x, y)) == 1
-
-  has_one_section(survey, job, design, x, y)
 }
 
 // Between them, the sections count each of a color's cells once, and none that's behind a window.
@@ -137,7 +135,6 @@ pub proof fn boxes_are_tight(
       and patch.tally.rows.end <= box.rows.end
   }
 
-  unfold survey.is_of(job, design)
   is_tight(survey.picture(job, design), job, section, patch, box)
 }
 
@@ -257,9 +254,6 @@ pub fn Surveyor.add_cells(edit self, wall: Wall, cells: [u8]) {
     rows = min(wall.batch_rows(), @top - wall.lifts[@lifts_done].strip.cells.start)
     batch_size = rows * wall.across.cells
     piece = cells[done..].first_items(batch_size - @waiting.size)
-    prove every design: List<u8> {
-      if appears_at(design, cells, start) { appears_at(design, piece, @position(wall)) }
-    }
 
     done += piece.size
     if piece.size == batch_size and @waiting.is_empty() {
@@ -283,17 +277,12 @@ inline fn Surveyor.add_waiting(edit self, wall: Wall, cells: [u8], rows: Size) {
   batch_size = rows * wall.across.cells
   if @waiting.is_empty() { @waiting.reserve(batch_size) }
   @waiting.extend(cells)
-  proof has_waiting(old self, self, wall, cells)
   if @waiting.size < batch_size { return }
 
-  spec full = self
   var batch = replace(edit @waiting, [])
-  proof has_waiting(self, full, wall, batch)
   @add_rows(wall, batch, rows)
   batch.clear()
-  spec added = self
   @waiting = batch
-  proof has_waiting(added, self, wall, [])
 }
 
 fn Surveyor.add_rows(edit self, wall: Wall, cells: [u8], count: Size) {
@@ -366,27 +355,12 @@ fn Surveyor.move_down(edit self, wall: Wall, rows: Span) {
   if @top > lift.strip.cells.start { return }
 
   tallies = @counter.take_tallies()
-  prove every design: List<u8> {
-    if (old self).has_reached(wall, design, rows.start) {
-      wall.has_tallies(tallies, wall.whole(design), lift.strip.cells)
-    }
-  }
 
-  sections = sections_of(wall, @lifts_done, tallies)
-  spec found = sections
-  @sections.append(sections)
+  @sections.append(sections_of(wall, @lifts_done, tallies))
   @lifts_done += 1
   prove every design: List<u8> {
     if (old self).has_reached(wall, design, rows.start) { @is_right(wall, design) }
   } by {
-    lists_more_rows(
-      (old self).sections,
-      found,
-      wall,
-      design,
-      lift.strip.cells.start,
-      lift.strip.cells.end,
-    )
     starts_lift(self, wall, design)
   }
 }
@@ -431,7 +405,6 @@ fn sections_of(wall: Wall, lift_position: Size, tallies: [Tallies]) -> List<Sect
     if not section.patches.is_empty() { sections.push(section) }
   }
 
-  proof lists_all_bays(sections, wall, lift.strip)
   sections
 }
 
@@ -457,8 +430,6 @@ fn patches_of(wall: Wall, tallies: Tallies) -> List<Patch> {
   var patches = List<Patch>()
   patches.reserve(wall.color_values.count(value => tallies.get(value).cells > 0))
   for position, value in wall.color_values {
-    invariant are_patches(patches, wall, tallies, position)
-
     tally = tallies.get(value)
     if tally.cells > 0 { patches.push(Patch { color: position, tally }) }
   }

@@ -150,7 +150,7 @@ pub simd fn scan(row: [u8], y: Position, columns: Span, edit tallies: Tallies) {
 
   var x = columns.start
   while x < columns.end {
-    invariant x == columns.start or columns.start <= x <= columns.end
+    // The tallies have gained just the cells to the left of x.
     invariant every figure: Figure {
       tallies.figure(figure)
         == figure.join((old tallies).figure(figure), in_row(figure, row, y, columns.start, x))

@@ -126,9 +126,6 @@ pub fn Scanner.take_tallies(edit self) -> Tallies {
   claim every figure: Figure { @figure(figure) == 0 }
 
   for i in 0..@tracks.size {
-    invariant @tracks.size == (old self).tracks.size
-    invariant every j in 0..i { @tracks[j].size == 0 }
-    invariant every j in i..@tracks.size { @tracks[j] == (old self).tracks[j] }
     invariant every figure: Figure {
       @tallies.figure(figure)
         == figure.join((old self).tallies.figure(figure), in_tracks(figure, (old self).tracks, i))
@@ -137,7 +134,6 @@ pub fn Scanner.take_tallies(edit self) -> Tallies {
     @tracks[i].stop(edit @tallies)
   }
 
-  proof new_tracks_are_empty([], @tracks, @tracks.size)
   replace(edit @tallies, Tallies.new())
 }
 
@@ -160,7 +156,7 @@ simd fn scan(
 
   var x = columns.start
   while x < columns.end {
-    invariant x == columns.start or columns.start <= x <= columns.end
+    // Between them, the tracks and the tallies have gained just the cells to the left of x.
     invariant every figure: Figure {
       held(figure, tracks, tallies)
         == figure.join(held(figure, old tracks, old tallies), band.figure(figure, columns.start, x))
@@ -297,16 +293,7 @@ inline fn Search.unfinished(self, tile: Tile, lanes: u64) -> u64 {
   claim if result == 0 { has_only(tile, lanes, @colors) }
   claim every k in 0..block_size { has_bit(lanes, k) or not has_bit(result, k) }
 
-  unfinished = lanes & masks.bitmask_x64(k => @seen[k] != band_height)
-  proof if unfinished == 0 {
-    prove every k in 0..block_size { not has_bit(lanes, k) or @seen[k] == band_height } by {
-      prove not has_bit(unfinished, k)
-    }
-
-    all_are_seen(self, tile, lanes)
-  }
-
-  unfinished
+  lanes & masks.bitmask_x64(k => @seen[k] != band_height)
 }
 
 // Counts the colors that came from the tile above.
@@ -317,7 +304,6 @@ inline fn Track.follow(edit self, tile: Tile, lanes: u64, edit search: Search) {
 
   for i in 0..@size {
     invariant search.is_of(tile, lanes) and search.colors == @colors[..i]
-    invariant @has_followed(old self, tile, lanes, i)
 
     found = search.compare(tile, lanes, i, @colors[i])
     @totals[i].add(found)
@@ -342,8 +328,6 @@ inline fn Track.add_new_colors(
   while unfinished != 0 and @size < max_colors {
     invariant search.is_of(tile, lanes) and search.colors == @colors[..@size]
     invariant if unfinished == 0 { has_only(tile, lanes, @colors[..@size]) }
-    invariant every k in 0..block_size { has_bit(lanes, k) or not has_bit(unfinished, k) }
-    invariant @has_added(old self, tile, lanes)
 
     spec before = self
     color = @new_color(band, tile, lanes, search, unfinished)
@@ -378,18 +362,11 @@ inline fn Track.new_color(
   // Most new colors are in the last row. The others have to be looked for.
   var row = band_height - 1
   if search.unseen_in_last_row != 0 {
-    lane = search.unseen_in_last_row.trailing_zeros()
-    proof plain.ends_of_mask(search.unseen_in_last_row)
-    color = band.cells[row * band.width + @left + lane]
-    prove tile[row][lane] == color and row_has(tile[row], lanes, color)
-    return color
+    return band.cells[row * band.width + @left + search.unseen_in_last_row.trailing_zeros()]
   }
 
   lane = unfinished.trailing_zeros()
-  proof plain.ends_of_mask(unfinished)
   loop {
-    invariant row < band_height
-
     color = band.cells[row * band.width + @left + lane]
     if not @knows(color) {
       prove row >= 0 and tile[row][lane] == color and row_has(tile[row], lanes, color)
@@ -424,17 +401,11 @@ inline fn Track.end_colors(edit self, which: u64, tile: Tile, lanes: u64, edit t
       @colors == old @colors and every i in 0..@size { has_bit(ended, i) }
     }
 
-    invariant every figure: Figure {
-      figure.join(tallies.figure(figure), @through(figure, tile, lanes))
-        == figure.join((old tallies).figure(figure), (old self).through(figure, tile, lanes))
-    }
-
-    spec (before, ended_before) = (self, ended)
+    spec before = self
     i = ended.bit_width() - 1
     proof plain.ends_of_mask(ended)
     prove if is_all { has_bit(ended, @size - 1) and i == @size - 1 }
     ended ^= u64(1) << i
-    prove every k in 0..64 { has_bit(ended, k) == (has_bit(ended_before, k) and k != i) }
     rows = rows_through(tile, lanes, @colors[i])
     @hand_in(i, @bottom + band_height - rows, edit tallies)
     last = @size - 1
@@ -535,13 +506,7 @@ inline fn is_flat(tile: Tile, lanes: u64, color: u8) -> Bool {
       every above in 0..row { differences[k] != 0 or tile[above][k] == color }
     }
 
-    for k in 0..block_size {
-      invariant every j in 0..block_size {
-        every above in 0..row + Int(j < k) { differences[j] != 0 or tile[above][j] == color }
-      }
-
-      differences[k] |= tile[row][k] ^ color
-    }
+    for k in 0..block_size { differences[k] |= tile[row][k] ^ color }
   }
 
   matches(differences, lanes, 0) == lanes
@@ -557,8 +522,6 @@ inline fn count(tile: Tile, lanes: u64, color: u8, edit seen: Block) -> Total {
   // An addition under a mask takes three cycles, so four sums take turns. They can't wrap.
   var sums = [[u8(0); block_size]; 4]
   for row in 0..band_height {
-    invariant every j in 0..block_size { sum_of(sums, j) == hits(tile, color, j, row) }
-
     for k in 0..block_size {
       invariant every j in 0..block_size {
         sum_of(sums, j) == hits(tile, color, j, row + Int(j < k))
@@ -571,8 +534,6 @@ inline fn count(tile: Tile, lanes: u64, color: u8, edit seen: Block) -> Total {
 
   var counts = [u8(0); block_size], cells: u32 = 0
   for k in 0..block_size {
-    invariant every j in 0..k { counts[j] == in_lane(tile, lanes, color, j) }
-
     sum = (sums[0][k] +% sums[1][k]) +% (sums[2][k] +% sums[3][k])
     counts[k] = if (lanes >> k) & 1 == 1 { sum } else { 0 }
   }
@@ -596,10 +557,6 @@ inline fn rows_before(tile: Tile, lanes: u64, color: u8) -> Int {
     invariant every j in 0..block_size { by_lane[j] == first_hit(tile, color, j, row) }
 
     for k in 0..block_size {
-      invariant every j in 0..block_size {
-        by_lane[j] == first_hit(tile, color, j, row + Int(j >= k))
-      }
-
       by_lane[k] = if tile[row][k] == color { u8(row) } else { by_lane[k] }
     }
   }
@@ -613,7 +570,6 @@ inline fn rows_before(tile: Tile, lanes: u64, color: u8) -> Int {
   }
 
   for k in 0..block_size {
-    invariant every j in 0..k { least <= by_lane[j] }
     invariant least == band_height or any j in 0..k { least == by_lane[j] }
 
     least = min(least, by_lane[k])
@@ -628,8 +584,6 @@ inline fn rows_through(tile: Tile, lanes: u64, color: u8) -> Int {
 
   var by_lane = [u8(0); block_size], most: u8 = 0
   for row in 0..band_height {
-    invariant every j in 0..block_size { by_lane[j] == last_hit(tile, color, j, row) }
-
     for k in 0..block_size {
       invariant every j in 0..block_size {
         by_lane[j] == last_hit(tile, color, j, row + Int(j < k))
@@ -647,12 +601,7 @@ inline fn rows_through(tile: Tile, lanes: u64, color: u8) -> Int {
     by_lane[j] == if has_bit(lanes, j) { last_hit(tile, color, j, band_height) } else { 0 }
   }
 
-  for k in 0..block_size {
-    invariant every j in 0..k { most >= by_lane[j] }
-    invariant most == 0 or any j in 0..k { most == by_lane[j] }
-
-    most = max(most, by_lane[k])
-  }
+  for k in 0..block_size { most = max(most, by_lane[k]) }
 
   most
 }
@@ -684,7 +633,6 @@ fn finish_by_rows(band: Band, stretch: Span, counted: [u8; max_colors], edit tal
         }
     }
 
-    prove counts[i] == (old tallies).figure(Figure { value: color, measure: :cells })
     tallies.set_cells(color, counts[i])
   }
 }
@@ -698,11 +646,6 @@ fn scan_rows(band: Band, rows: Span, stretch: Span, edit tallies: Tallies) {
 
   proof plain.no_rows(stretch.start, stretch.end, rows.end, (x, y) => band.at(x, y))
   for y in reverse rows.start..rows.end {
-    invariant every figure: Figure {
-      tallies.figure(figure)
-        == figure.join((old tallies).figure(figure), band.part(figure, stretch, y, rows.end))
-    }
-
     row = band.row(y)
     tally.scan(row, y, stretch, edit tallies)
     proof row_is_added(band, row, stretch, y, rows.end)

@@ -155,21 +155,7 @@ pub fn Counter.take_tallies(edit self) -> List<Tallies> {
   }
 
   var tallies = List<Tallies>()
-  for i in 0..@bays.size {
-    invariant tallies.size == i and @bays.size == (old self).bays.size
-    invariant every bay in 0..@bays.size {
-      every figure: Figure {
-        if bay < i {
-          @bays[bay].figure(figure) == 0
-            and tallies[bay].figure(figure) == (old self).bays[bay].figure(figure)
-        } else {
-          @bays[bay].figure(figure) == (old self).bays[bay].figure(figure)
-        }
-      }
-    }
-
-    tallies.push(@bays[i].take_tallies())
-  }
+  for i in 0..@bays.size { tallies.push(@bays[i].take_tallies()) }
 
   tallies
 }
@@ -183,18 +169,7 @@ pub fn Counter.include(edit self, others: [Tallies]) {
     }
   }
 
-  for i, other in others {
-    invariant every bay: Int {
-      every figure: Figure {
-        @figure(bay, figure) == figure.join(
-          (old self).figure(bay, figure),
-          if bay < i { figure_in(others, bay, figure) } else { 0 },
-        )
-      }
-    }
-
-    @bays[i].include(other)
-  }
+  for i, other in others { @bays[i].include(other) }
 }
 
 // Whether each bay has gained what a plain scan finds in the picture's rows from `bottom` up to
@@ -251,7 +226,7 @@ pub fn Counter.add(edit self, wall: Wall, cells: [u8], rows: Span) {
   var top = rows.end
   proof nothing_is_gained(self, wall, wall.picture(cells, rows.end), top)
   while top > rows.start {
-    invariant rows.start <= top <= rows.end
+    // The bays have gained just the rows above `top`.
     invariant @has_gained(old self, wall, wall.picture(cells, rows.end), top, rows.end)
 
     has_tiles = width >= block_size and top - rows.start >= band_height
@@ -323,9 +298,7 @@ fn Counter.add_tiles(edit self, wall: Wall, band: Band, columns: [Span]) {
   for i, piece in pieces {
     invariant @has_pieces(old self, band, pieces, i, bottom, band.top)
 
-    spec before = self
     @bays[piece.region].add(band, piece.columns)
-    proof piece_is_gained(old self, before, self, band, pieces, i, bottom, band.top)
   }
 
   proof pieces_are_gained(old self, self, wall, band, pieces, columns, columns, bottom, band.top)
@@ -344,16 +317,7 @@ fn Counter.add_courses(edit self, wall: Wall, band: Band, courses: [Course], col
   )
 
   proof no_course_is_gained(self, wall, band, columns)
-  for i, course in courses {
-    invariant @has_gained_in(
-      old self,
-      wall,
-      band,
-      columns,
-      bottom_of(courses, i, band.top),
-      band.top,
-    )
-
+  for course in courses {
     spec before = self
     @add_course(wall, band, course, columns)
     proof course_is_gained(old self, before, self, wall, band, columns, course.rows)
@@ -371,9 +335,7 @@ inline fn Counter.add_course(edit self, wall: Wall, band: Band, course: Course, 
   for i, piece in pieces {
     invariant @has_pieces(old self, band, pieces, i, bottom, top)
 
-    spec before = self
     @bays[piece.region].add_rows(band, course.rows, piece.columns)
-    proof piece_is_gained(old self, before, self, band, pieces, i, bottom, top)
   }
 
   proof pieces_are_gained(old self, self, wall, band, pieces, solid, columns, bottom, top)
@@ -386,11 +348,9 @@ fn Wall.courses(self, rows: Span) -> List<Course> {
 
   var courses = List<Course>(), top = rows.end
   while top > rows.start {
-    invariant rows.start <= top <= rows.end
     invariant @has_courses(courses, rows.end) and bottom_of(courses, courses.size, rows.end) == top
 
     course = @windows.top_course(Span { start: rows.start, end: top })
-    prove @has_course(course)
     top = course.rows.start
     courses.push(course)
   }

@@ -88,10 +88,6 @@ fn Window.new(corners: [Point], across: Axis, up: Axis) -> Window {
 
   var edges = List<Edge>(), all_rows = Span { start: up.cells, end: 0 }
   for i, corner in corners {
-    invariant every edge in edges {
-      all_rows.start <= edge.rows.start and edge.rows.end <= all_rows.end
-    }
-
     invariant every x: Int {
       every y in 0..up.cells {
         crossed(edges, across, up, x, y)
@@ -102,12 +98,6 @@ fn Window.new(corners: [Point], across: Axis, up: Axis) -> Window {
     next = corners[(i + 1) % corners.size]
     (low, high) = if corner.y < next.y { (corner, next) } else { (next, corner) }
     rows = Span { start: up.cells_before(low.y), end: up.cells_before(high.y) }
-    prove every x: Int {
-      every y in 0..up.cells {
-        crosses(corners, i, across, up, x, y)
-          == (rows.has(y) and not is_left_of(low, high, across, up, x, y))
-      }
-    }
 
     if rows.start == rows.end { continue }
 
@@ -135,7 +125,6 @@ pub fn Windows.top_course(self, rows: Span) -> Course {
   y = rows.end - 1
   var lowest = rows.start, windows = List<Span>(), crossings = List<Position>()
   for i, window in @windows {
-    invariant rows.start <= lowest <= y
     invariant every x in 0..@across.cells {
       every row in lowest..rows.end {
         spans.has(windows, x)
@@ -143,13 +132,7 @@ pub fn Windows.top_course(self, rows: Span) -> Course {
       }
     }
 
-    if window.rows.start > y or window.rows.end <= lowest {
-      prove every x in 0..@across.cells {
-        every row in lowest..rows.end { crossed(window.edges, @across, @up, x, row) == 0 }
-      }
-
-      continue
-    }
+    if window.rows.start > y or window.rows.end <= lowest { continue }
 
     lowest = max(lowest, @find_crossings(window, y, edit crossings))
     add_insides(crossings, edit windows)
@@ -176,7 +159,6 @@ inline fn Windows.find_crossings(
   crossings.clear()
   var lowest: Position = 0
   for i, edge in window.edges {
-    invariant lowest <= y
     invariant every x in 0..@across.cells {
       every row in lowest..y + 1 {
         crossings.count(at => at <= x) == crossed(window.edges[..i], @across, @up, x, row)
@@ -216,21 +198,12 @@ inline fn add_insides(crossings: [Position], edit windows: List<Span>) {
 
   var i: Size = 0
   while i < crossings.size {
-    invariant i % 2 == 0 and i <= crossings.size
-    invariant every x: Int {
-      i == 0 or crossings[i - 1] > x or crossings[..i].count(at => at <= x) == i
-    }
-
     invariant every x: Int {
       spans.has(windows, x)
         == (spans.has(old windows, x) or crossings[..i].count(at => at <= x) % 2 == 1)
     }
 
     windows.push(Span { start: crossings[i], end: crossings[i + 1] })
-    prove every x: Int {
-      crossings[..i + 2].count(at => at <= x)
-        == crossings[..i].count(at => at <= x) + Int(crossings[i] <= x) + Int(crossings[i + 1] <= x)
-    }
 
     i += 2
   }

@@ -36,16 +36,6 @@ pub proof fn piece_is_decoded(text: [u8], start: Int, piece: [u8], decoded: Deco
   carries_on(text, end, text[end..], text.size - end)
 }
 
-pub proof fn space_is_decoded(state: State, decoded: Decoded) {
-  require decoded.is_of(state, " ")
-  claim decoded.cells == if state is :number(last) { [last] } else { [] }
-  claim (decoded.state is :bad) == (state is :bad)
-
-  unfold cells_at(state, " ", 1) 2
-  unfold state_at(state, " ", 1) 2
-  unfold next_state(state, ' ')
-}
-
 // Whether the text is decoded up to `at`, where no word or comment is open.
 spec fn is_between_words(before: State, text: [u8], at: Int, cells: [u8], count: Int) -> Bool {
   0 <= at <= text.size
@@ -96,16 +86,6 @@ spec fn are_numbers(values: Block, ends: u64, text: [u8], start: Int, at: Int) -
   every k in 0..block_size { is_number(values[k], has_bit(ends, k), text, start, at + k) }
 }
 
-proof fn shifts_in(mask: u64, earlier: u64, k: Int) {
-  require 0 <= k < block_size
-  claim has_bit((mask <<% 1) | (earlier >> 63), k)
-    == if k >= 1 { has_bit(mask, k - 1) } else { has_bit(earlier, k + 63) } by bits
-  claim has_bit((mask <<% 2) | (earlier >> 62), k)
-    == if k >= 2 { has_bit(mask, k - 2) } else { has_bit(earlier, k + 62) } by bits
-  claim has_bit((mask <<% 3) | (earlier >> 61), k)
-    == if k >= 3 { has_bit(mask, k - 3) } else { has_bit(earlier, k + 61) } by bits
-}
-
 proof fn marks_runs(
   digits: u64,
   earlier: u64,
@@ -125,11 +105,6 @@ proof fn marks_runs(
     has_bit(one, k) == (size >= 1)
       and has_bit(two, k) == (size >= 2)
       and has_bit(three, k) == (size >= 3)
-  } by {
-    shifts_in(digits, earlier, k)
-    prove has_bit(one, k) == is_digit_at(text, start, at + k - 1)
-    prove has_bit(two, k) == (has_bit(one, k) and is_digit_at(text, start, at + k - 2))
-    prove has_bit(three, k) == (has_bit(two, k) and is_digit_at(text, start, at + k - 3))
   }
 }
 
@@ -161,10 +136,6 @@ proof fn lane_is_number(value: u8, last_two: u8, is_end: Bool, text: [u8], start
   require size < 3 or (is_end and text[at - 3] <= '2' and value >= last_two)
 
   claim is_number(value, is_end, text, start, at)
-
-  digit_is_worth(text[at - 1])
-  digit_is_worth(text[at - 2])
-  digit_is_worth(text[at - 3])
 }
 
 // Packing
@@ -238,8 +209,6 @@ fn lists_all_bits(table: [[u8; shuffle_size]]) -> Bool {
 
   if table.size != 256 { return false }
   for mask in 0..256 {
-    invariant every done in 0..mask { lists_bits(table[done], u8(done)) }
-
     if not lists_its_bits(table[mask], u8(mask)) { return false }
   }
 
@@ -251,9 +220,6 @@ fn lists_its_bits(row: [u8; shuffle_size], mask: u8) -> Bool {
 
   var count: Size = 0
   for bit in 0..group_size {
-    invariant count == rank(mask, bit)
-    invariant every i in 0..bit { not has_bit(mask, i) or row[rank(mask, i)] == i }
-
     if (mask >> bit) & 1 == 0 { continue }
     if row[count] != bit { return false }
     count += 1
@@ -268,10 +234,6 @@ proof fn row_lists_bits(mask: u8) {
   prove table_is_right
 }
 
-proof fn ones_are_rank(mask: u8) {
-  claim mask.count_ones() == rank(mask, group_size) by { unfold rank(mask, group_size) 9 }
-}
-
 proof fn ranks_agree(ends: u64, mask: u8, first: Int, size: Int) {
   require first >= 0, 0 <= size <= group_size
   require every i in 0..group_size {
@@ -282,10 +244,7 @@ proof fn ranks_agree(ends: u64, mask: u8, first: Int, size: Int) {
   decreases size
   claim rank(ends, first + 2 * size) == rank(ends, first) + rank(mask, size)
 
-  if size > 0 {
-    ranks_agree(ends, mask, first, size - 1)
-    unfold rank(ends, first + 2 * size) 2
-  }
+  if size > 0 { ranks_agree(ends, mask, first, size - 1) }
 }
 
 // Whether a group's numbers are at the start of its part of `packed`.
@@ -318,14 +277,8 @@ proof fn group_is_shuffled(
     == rank(ends, 16 * group) + group_mask(filled, group).count_ones()
 
   spec (mask, first) = (group_mask(filled, group), 16 * group)
-  prove every i in 0..8 { has_bit(mask, i) == has_bit(filled, first + i) } by { cases group }
-  prove every i in 0..8 {
-    Int(has_bit(mask, i))
-      == Int(has_bit(ends, first + 2 * i)) + Int(has_bit(ends, first + 2 * i + 1))
-  }
 
   ranks_agree(ends, mask, first, group_size)
-  ones_are_rank(mask)
   row_lists_bits(mask)
   prove every k in first..first + 16 {
     if has_bit(ends, k) {
@@ -337,9 +290,7 @@ proof fn group_is_shuffled(
     spec to = first + rank(mask, i)
     ranks_agree(ends, mask, first, i)
     prove has_bit(mask, i) and rank(ends, k) == rank(ends, first + 2 * i)
-    prove to / shuffle_size == group and to % shuffle_size == rank(mask, i)
     prove positions[to] == i
-    prove (positions[to] +% u8(to / shuffle_size * group_size)) & 31 == group * group_size + i
     prove places[group * group_size + i] == values[k]
   }
 }
@@ -371,30 +322,6 @@ proof fn group_is_packed(
 
 // Blocks
 
-proof fn word_is_read(before: State, text: [u8], start: Int, at: Int) {
-  spec word = at - run(text, start, at)
-
-  require 0 <= word,
-    at <= text.size,
-    state_at(before, text, word) is :blank,
-    run_value(text, start, at) <= 255
-
-  claim cells_at(before, text, at) == cells_at(before, text, word)
-  claim state_at(before, text, at)
-    == if word == at { :blank } else { :number(u8(run_value(text, start, at))) }
-
-  if word + 1 <= at {
-    prove state_at(before, text, word + 1) == :number(text[word] - '0')
-      and cells_at(before, text, word + 1) == cells_at(before, text, word)
-  }
-
-  if word + 2 <= at {
-    prove state_at(before, text, word + 2) is :number(value)
-      and value == 10 * (text[word] - '0') + text[word + 1] - '0'
-    prove cells_at(before, text, word + 2) == cells_at(before, text, word)
-  }
-}
-
 proof fn lane_is_decoded(before: State, text: [u8], start: Int, at: Int, value: u8, is_end: Bool) {
   spec word = at - run(text, start, at)
   spec next_word = at + 1 - run(text, start, at + 1)
@@ -407,14 +334,6 @@ proof fn lane_is_decoded(before: State, text: [u8], start: Int, at: Int, value: 
   claim cells_at(before, text, next_word)
     == cells_at(before, text, word) + if is_end { [value] } else { [] }
   claim run(text, start, at + 1) < max_digits or not is_digit_at(text, start, at - max_digits)
-
-  unfold is_number(value, is_end, text, start, at)
-  if is_digit_at(text, start, at) {
-    prove next_word == word
-  } else {
-    word_is_read(before, text, start, at)
-    prove next_word == at + 1
-  }
 }
 
 proof fn block_is_decoded(

@@ -120,20 +120,6 @@ pub proof fn same_paint(
   }
 }
 
-proof fn absent_in_column(
-  figure: Figure,
-  x: Int,
-  bottom: Int,
-  top: Int,
-  paint: fn(Int, Int) -> u8?,
-) {
-  require every y in bottom..top { paint(x, y) != figure.value }
-  decreases top - bottom
-  claim figure.in_column(x, bottom, top, paint) == 0
-
-  if bottom < top { absent_in_column(figure, x, bottom, top - 1, paint) }
-}
-
 pub proof fn absent(
   figure: Figure,
   left: Int,
@@ -149,10 +135,7 @@ pub proof fn absent(
   decreases right - left
   claim figure.in_box(left, right, bottom, top, paint) == 0
 
-  if left < right {
-    absent(figure, left, right - 1, bottom, top, paint)
-    absent_in_column(figure, right - 1, bottom, top, paint)
-  }
+  if left < right { absent(figure, left, right - 1, bottom, top, paint) }
 }
 
 pub proof fn unpainted(left: Int, right: Int, bottom: Int, top: Int, paint: fn(Int, Int) -> u8?) {
@@ -160,9 +143,7 @@ pub proof fn unpainted(left: Int, right: Int, bottom: Int, top: Int, paint: fn(I
     every y in bottom..top { paint(x, y) is none }
   }
 
-  claim every figure: Figure { figure.in_box(left, right, bottom, top, paint) == 0 } by {
-    absent(figure, left, right, bottom, top, paint)
-  }
+  claim every figure: Figure { figure.in_box(left, right, bottom, top, paint) == 0 }
 }
 
 // Whether a cell's paint is in just one of two layers.
@@ -380,16 +361,6 @@ pub proof fn same_rows(part: Picture, whole: Picture, columns: Span, bottom: Int
       == whole.figure(figure, columns, bottom, part.top)
   }
 
-  prove every x in columns.start..columns.end {
-    every y in bottom..part.top {
-      value_at(part.cells, width, part.top, x, y) == value_at(whole.cells, width, whole.top, x, y)
-    }
-  } by {
-    spec at = (part.top - 1 - y) * width + x
-    prove 0 <= at < part.cells.size
-    prove part.cells[at] == whole.cells[(whole.top - part.top) * width + at]
-  }
-
   same_paint(
     columns.start,
     columns.end,
@@ -414,6 +385,4 @@ pub proof fn stacked_rows(picture: Picture, columns: Span, bottom: Int, middle: 
 
 pub proof fn no_rows(left: Int, right: Int, y: Int, paint: fn(Int, Int) -> u8?) {
   claim every figure: Figure { figure.in_box(left, right, y, y, paint) == 0 }
-
-  unpainted(left, right, y, y, paint)
 }

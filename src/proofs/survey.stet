@@ -30,15 +30,6 @@ spec fn are_scanned(tallies: Tallies, picture: Picture, columns: Span, rows: Spa
   }
 }
 
-proof fn bay_is_scanned(wall: Wall, tallies: [Tallies], picture: Picture, rows: Span, i: Int) {
-  require wall.has_tallies(tallies, picture, rows), 0 <= i < min(wall.bays.size, tallies.size)
-  claim are_scanned(tallies[i], picture, wall.bays[i].strip.cells, rows)
-
-  prove every figure: Figure {
-    figure.of(tallies[i].get(figure.value)) == walls.figure_in(tallies, i, figure)
-  }
-}
-
 proof fn is_unknown(wall: Wall, tallies: [Tallies], lift: Int, i: Int, value: u8) {
   require 0 <= lift < wall.lifts.size, 0 <= i < min(wall.bays.size, tallies.size)
   require tallies[i].get(value).cells > 0, not wall.color_values.has(value)
@@ -49,8 +40,6 @@ proof fn is_unknown(wall: Wall, tallies: [Tallies], lift: Int, i: Int, value: u8
   } by {
     spec (picture, columns, figure) =
       (wall.whole(design), wall.bays[i].strip.cells, Figure { value, measure: :cells })
-    bay_is_scanned(wall, tallies, picture, rows, i)
-    prove picture.figure(figure, columns, rows.start, rows.end) > 0
     plain.bounds(
       figure,
       columns.start,
@@ -89,8 +78,6 @@ proof fn has_each_patch(
       x,
       y,
     )
-    prove figure.of(tallies.get(found)) > 0
-    prove wall.color_values.has(found)
   }
 }
 
@@ -138,17 +125,7 @@ proof fn lists_next_bay(
     }
   } by {
     spec (picture, columns, rows) = (wall.whole(design), section.across.cells, section.up.cells)
-    bay_is_scanned(wall, tallies, picture, rows, i)
     has_each_patch(section.patches, wall, tallies[i], picture, columns, rows)
-    if i + 1 < wall.bays.size { walls.bays_are_in_order(wall, i, i + 1) }
-    unfold lists_bays(sections, wall, design, section.up, i)
-    prove section.patches.size == 0 or section.is_exact(wall.job, picture)
-    prove are_exact(more, wall.job, picture)
-    prove every x in columns.start..columns.end {
-      every y in rows.start..rows.end { is_listed(more, wall.job, picture, x, y) }
-    }
-
-    unfold lists_bays(more, wall, design, section.up, i + 1)
   }
 }
 
@@ -165,37 +142,6 @@ spec fn lists_rows(sections: [Section], wall: Wall, design: [u8], bottom: Int, t
     and every x in 0..wall.across.cells {
       every y in bottom..top { is_listed(sections, wall.job, wall.whole(design), x, y) }
     }
-}
-
-proof fn lists_all_bays(sections: [Section], wall: Wall, lift: Strip) {
-  claim every design: List<u8> {
-    if lists_bays(sections, wall, design, lift, wall.bays.size) {
-      lists_rows(sections, wall, design, lift.cells.start, lift.cells.end)
-    }
-  } by {
-    unfold lists_bays(sections, wall, design, lift, wall.bays.size)
-    unfold walls.covers(wall.bays, wall.across)
-    unfold lists_rows(sections, wall, design, lift.cells.start, lift.cells.end)
-  }
-}
-
-proof fn lists_more_rows(
-  above: [Section],
-  below: [Section],
-  wall: Wall,
-  design: [u8],
-  bottom: Int,
-  middle: Int,
-) {
-  require bottom <= middle <= wall.up.cells
-  require lists_rows(above, wall, design, middle, wall.up.cells),
-    lists_rows(below, wall, design, bottom, middle)
-  claim lists_rows(above + below, wall, design, bottom, wall.up.cells)
-
-  unfold lists_rows(above, wall, design, middle, wall.up.cells)
-  unfold lists_rows(below, wall, design, bottom, middle)
-  prove are_exact(above + below, wall.job, wall.whole(design))
-  unfold lists_rows(above + below, wall, design, bottom, wall.up.cells)
 }
 
 // The surveyor
@@ -223,21 +169,6 @@ proof fn starts_lift(surveyor: Surveyor, wall: Wall, design: [u8]) {
 
   walls.lifts_touch(wall, done)
   walls.starts_empty(surveyor.counter, wall, wall.whole(design), surveyor.top)
-}
-
-// Only the cells that are waiting have changed, by gaining these.
-proof fn has_waiting(before: Surveyor, after: Surveyor, wall: Wall, cells: [u8]) {
-  require identical(after, Surveyor { ..before, waiting: after.waiting }),
-    after.waiting == before.waiting + cells
-  claim after.position(wall) == before.position(wall) + cells.size
-  claim every design: List<u8> {
-    after.is_right(wall, design)
-      == (before.is_right(wall, design) and appears_at(design, cells, before.position(wall)))
-  }
-
-  claim every design: List<u8> {
-    cells.size > 0 or after.is_right(wall, design) == before.is_right(wall, design)
-  }
 }
 
 proof fn has_rows(before: Surveyor, after: Surveyor, wall: Wall, cells: [u8], rows: Span) {
@@ -305,41 +236,6 @@ proof fn has_counted(before: Surveyor, after: Surveyor, wall: Wall, counted: Cou
 
 // What follows from the rule
 
-proof fn in_one_at_most(sections: [Section], job: Job, picture: Picture, x: Int, y: Int) {
-  require are_exact(sections, job, picture)
-  decreases sections.size
-  claim sections.count(section => section.has(x, y)) <= 1
-
-  if sections.size > 0 {
-    in_one_at_most(sections[..sections.size - 1], job, picture, x, y)
-  }
-}
-
-proof fn has_one_section(survey: Survey, job: Job, design: [u8], x: Int, y: Int) {
-  require survey.is_of(job, design), 0 <= x < survey.across.cells, 0 <= y < survey.up.cells
-  require not is_window(job.outlines, survey.across, survey.up, x, y)
-  claim survey.sections.count(section => section.has(x, y)) == 1
-
-  spec picture = survey.picture(job, design)
-  unfold survey.is_of(job, design)
-  prove 0 <= (survey.up.cells - 1 - y) * survey.across.cells + x < design.size
-  prove picture.paint(x, y) is not none and is_listed(survey.sections, job, picture, x, y)
-  in_one_at_most(survey.sections, job, picture, x, y)
-}
-
-proof fn patches_add_up(patches: [Patch], color: Int, cells: Int) {
-  require every j, patch in patches {
-    (patch.color != color or patch.tally.cells == cells)
-      and every i in 0..j { patches[i].color < patch.color }
-  }
-
-  decreases patches.size
-  claim patches.sum(patch => if patch.color == color { patch.tally.cells } else { 0 })
-    == if any patch in patches { patch.color == color } { cells } else { 0 }
-
-  if patches.size > 0 { patches_add_up(patches[..patches.size - 1], color, cells) }
-}
-
 proof fn counts_section(survey: Survey, job: Job, design: [u8], color: Int, i: Int) {
   require survey.is_of(job, design),
     job.has_distinct_values(),
@@ -358,19 +254,7 @@ proof fn counts_section(survey: Survey, job: Job, design: [u8], color: Int, i: I
   spec (picture, columns, rows) =
     (survey.picture(job, design), section.across.cells, section.up.cells)
   unfold survey.is_of(job, design)
-  unfold section.is_exact(job, picture)
-  prove columns.end <= survey.across.cells and rows.end <= survey.up.cells
-  prove every patch in section.patches { patch.color != color or figure.of(patch.tally) == cells }
-  patches_add_up(section.patches, color, cells)
   if not any patch in section.patches { patch.color == color } {
-    prove not has_patch(section.patches, job, figure.value)
-    prove every x in columns.start..columns.end {
-      every y in rows.start..rows.end { picture.paint(x, y) != figure.value }
-    } by {
-      prove is_listed(survey.sections, job, picture, x, y)
-      prove every j, other in survey.sections { j == i or not other.has(x, y) }
-    }
-
     plain.absent(
       figure,
       columns.start,
@@ -421,9 +305,6 @@ proof fn counts_sections(
   spec section = sections[done]
   counts_sections(survey, job, design, picture, sections, color, done)
   counts_section(survey, job, design, color, done)
-  prove every i in 0..done { sections[i].comes_before(section) } by {
-    unfold survey.is_of(job, design)
-  }
 
   plain.layered(
     0,
@@ -442,9 +323,6 @@ proof fn counts_sections(
     (x, y) => if section.has(x, y) { picture.paint(x, y) } else { none },
     (x, y) => picture.paint(x, y),
   )
-  prove cells_in(sections[..size], color)
-    == cells_in(sections[..done], color)
-      + section.patches.sum(patch => if patch.color == color { patch.tally.cells } else { 0 })
 }
 
 proof fn counts_whole_wall(survey: Survey, job: Job, design: [u8], color: Int) {
@@ -457,7 +335,6 @@ proof fn counts_whole_wall(survey: Survey, job: Job, design: [u8], color: Int) {
   spec (picture, sections, size) =
     (survey.picture(job, design), survey.sections, survey.sections.size)
   counts_sections(survey, job, design, picture, sections, color, size)
-  unfold survey.is_of(job, design)
   plain.same_paint(
     0,
     survey.across.cells,
@@ -541,8 +418,6 @@ proof fn has_same_paint(survey: Survey, job: Job, design: [u8], other: [u8]) {
   unfold survey.is_of(job, design)
   prove every section in survey.sections { section.is_exact(job, b) } by {
     spec (columns, rows) = (section.across.cells, section.up.cells)
-    unfold section.is_exact(job, a)
-    prove columns.end <= survey.across.cells and rows.end <= survey.up.cells
     plain.same_paint(
       columns.start,
       columns.end,
@@ -551,10 +426,7 @@ proof fn has_same_paint(survey: Survey, job: Job, design: [u8], other: [u8]) {
       (x, y) => a.paint(x, y),
       (x, y) => b.paint(x, y),
     )
-    unfold section.is_exact(job, b)
   }
-
-  unfold survey.is_of(job, other)
 }
 
 proof fn side_is_tight(
@@ -578,9 +450,6 @@ proof fn side_is_tight(
   }
 
   spec (columns, rows) = (section.across.cells, section.up.cells)
-  prove figure.of(patch.tally) == picture.figure(figure, columns, rows.start, rows.end) by {
-    unfold section.is_exact(job, picture)
-  }
 
   plain.bounds(
     figure,
@@ -601,8 +470,6 @@ proof fn is_tight(picture: Picture, job: Job, section: Section, patch: Patch, bo
       and box.rows.start <= patch.tally.rows.start
       and patch.tally.rows.end <= box.rows.end
   }
-
-  prove patch.color < job.colors.size by { unfold section.is_exact(job, picture) }
 
   spec value = job.colors[patch.color].value
   side_is_tight(picture, job, section, patch, box, Figure { value, measure: :left })

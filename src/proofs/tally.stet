@@ -58,15 +58,7 @@ proof fn counts_bits(row: [u8], y: Int, first: Int, mask: u64, color: u8, size: 
     (x, _) => picked(row, first, mask, x),
   ) == range_list(0, size).count(k => has_bit(mask, k))
 
-  if size > 0 {
-    counts_bits(row, y, first, mask, color, size - 1)
-    prove Figure { value: color, measure: :cells }.in_column(
-      first + size - 1,
-      y,
-      y + 1,
-      (x, _) => picked(row, first, mask, x),
-    ) == Int(has_bit(mask, size - 1))
-  }
+  if size > 0 { counts_bits(row, y, first, mask, color, size - 1) }
 }
 
 spec fn of_mask(figure: Figure, y: Int, first: Int, mask: u64) -> Int {

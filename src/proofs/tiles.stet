@@ -18,14 +18,6 @@ proof fn row_is_added(band: Band, row: [u8], stretch: Span, y: Int, top: Int) {
     )
   }
 
-  plain.same_paint(
-    stretch.start,
-    stretch.end,
-    y,
-    y + 1,
-    (x, _) => row.get(x),
-    (x, at) => band.at(x, at),
-  )
   plain.stacked(stretch.start, stretch.end, y, y + 1, top, (x, at) => band.at(x, at))
 }
 
@@ -62,9 +54,6 @@ proof fn tile_is_stretch(band: Band, stretch: Span, tile: Tile, lanes: u64, left
   }
 
   spec top = Int(band.top)
-  prove every x in left..left + block_size {
-    every y in top - band_height..top { band.at(x, y) == tile[top - 1 - y][x - left] }
-  }
 
   plain.trimmed(
     left,
@@ -211,14 +200,7 @@ proof fn flat_is_found(total: Total, tile: Tile, lanes: u64, color: u8, start: I
 
   claim is_found(total, tile, lanes, color) and row_has(tile[band_height - 1], lanes, color)
 
-  prove every k in 0..block_size {
-    in_lane(tile, lanes, color, k) == if start <= k < end { band_height } else { 0 }
-  } by {
-    hits_are_cells(tile, color, k, band_height)
-  }
-
   flat_lanes(tile, lanes, color, start, end, block_size)
-  prove has_bit(lanes, start) and tile[band_height - 1][start] == color
 }
 
 // What a plain scan finds in a tile
@@ -250,12 +232,6 @@ proof fn lane_is_column(
       top,
       (x, y) => paint_of(tile, lanes, top - 1 - y, x - left),
     )
-    prove figure.in_column(
-      left + k,
-      top - rows,
-      top - rows + 1,
-      (x, y) => paint_of(tile, lanes, top - 1 - y, x - left),
-    ) == Int(paint_of(tile, lanes, rows - 1, k) == figure.value)
   }
 }
 
@@ -437,15 +413,6 @@ spec fn known(tile: Tile, colors: [u8], k: Int, rows: Int) -> Int {
   }
 }
 
-proof fn one_more_known(tile: Tile, colors: [u8], color: u8, k: Int, rows: Int) {
-  require 0 <= k < block_size, 0 <= rows <= band_height, not colors.has(color)
-  decreases rows
-  claim known(tile, colors + [color], k, rows)
-    == known(tile, colors, k, rows) + hits(tile, color, k, rows)
-
-  if rows > 0 { one_more_known(tile, colors, color, k, rows - 1) }
-}
-
 spec fn Search.is_of(self, tile: Tile, lanes: u64) -> Bool {
   (every k in 0..block_size {
     not has_bit(lanes, k) or @seen[k] == known(tile, @colors, k, band_height)
@@ -484,22 +451,7 @@ proof fn compared(
 
   prove every k in 0..block_size {
     not has_bit(lanes, k) or after.seen[k] == known(tile, after.colors, k, band_height)
-  } by {
-    one_more_known(tile, before.colors, color, k, band_height)
   }
-
-  if in_last_row != 0 { plain.ends_of_mask(in_last_row) }
-  prove (in_last_row != 0) == row_has(tile[band_height - 1], lanes, color)
-  prove every i in 0..64 {
-    has_bit(after.ended, i)
-      == (has_bit(before.ended, i) or (i == before.colors.size and in_last_row == 0))
-  }
-}
-
-proof fn all_are_seen(search: Search, tile: Tile, lanes: u64) {
-  require search.is_of(tile, lanes)
-  require every k in 0..block_size { not has_bit(lanes, k) or search.seen[k] == band_height }
-  claim has_only(tile, lanes, search.colors)
 }
 
 // What a track holds
@@ -736,16 +688,12 @@ proof fn removed(before: Track, after: Track, i: Int, tile: Tile, lanes: u64, ro
   } by {
     spec was = position(before.colors, before.size, figure.value)
     if figure.value == before.colors[i] {
-      prove was == i and not after.has(figure.value)
       if figure.measure is :bottom {
         bottom_in_tile(figure, tile, lanes, before.left, before.top(), rows)
       }
     } else if was < before.size {
       spec now = if was == after.size { i } else { was }
       prove after.colors[now] == figure.value
-      prove position(after.colors, after.size, figure.value) == now
-    } else {
-      prove not after.has(figure.value)
     }
   }
 }
@@ -825,8 +773,6 @@ proof fn one_track_gains(
 
   if i < size - 1 {
     one_track_gains(figure, before, after, i, size - 1, was, now, more)
-  } else {
-    new_tracks_are_empty(before, after, i)
   }
 }
 

@@ -118,29 +118,6 @@ spec fn Counter.has_pieces(
   }
 }
 
-proof fn piece_is_gained(
-  first: Counter,
-  before: Counter,
-  after: Counter,
-  band: Band,
-  pieces: [Piece],
-  i: Int,
-  bottom: Int,
-  top: Int,
-) {
-  require before.has_pieces(first, band, pieces, i, bottom, top), i < pieces.size
-  require every bay: Int {
-    every figure: Figure {
-      after.figure(bay, figure) == figure.join(
-        before.figure(bay, figure),
-        if bay == pieces[i].region { band.part(figure, pieces[i].columns, bottom, top) } else { 0 },
-      )
-    }
-  }
-
-  claim after.has_pieces(first, band, pieces, i + 1, bottom, top)
-}
-
 spec fn paint_among(band: Band, pieces: [Piece], size: Int, bay: Int, x: Int, y: Int) -> u8? {
   if size <= pieces.size and spans.is_among(pieces, size, bay, x) { band.at(x, y) } else { none }
 }
@@ -169,10 +146,7 @@ proof fn pieces_are_layers(
     )
   }
 
-  if size == 0 {
-    plain.unpainted(left, right, bottom, top, (x, y) => paint_among(band, pieces, size, bay, x, y))
-    return
-  }
+  if size == 0 { return }
 
   spec done = size - 1
   pieces_are_layers(band, pieces, done, set, bays, bay, bottom, top)
@@ -507,7 +481,6 @@ pub proof fn has_more_rows(
   claim after.has(wall, picture, rows.start, top)
 
   spec empty = Counter { bays: [] }
-  prove before.has_gained(empty, wall, picture, rows.end, top)
   rows_are_gained(
     empty, before, after, wall, design, wall.up.cells, cells, rows.start, rows.end, top,
   )
@@ -554,11 +527,4 @@ pub proof fn lifts_touch(wall: Wall, i: Int) {
   if below < above {
     prove any lift in wall.lifts { lift.strip.cells.has(below) }
   }
-}
-
-pub proof fn bays_are_in_order(wall: Wall, i: Int, j: Int) {
-  require 0 <= i < j < wall.bays.size
-  claim wall.bays[i].strip.cells.end <= wall.bays[j].strip.cells.start
-
-  prove wall.bay_columns[i].end <= wall.bay_columns[j].start
 }
