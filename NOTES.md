@@ -14,6 +14,7 @@ SPEC.md is a short brief, so these were decided here. The owner may want others.
 2. Every cell that gets paint belongs to one section, and each such section is painted on one day.
 3. Windows take no paint, whatever the design shows behind them.
 4. Nobody runs out of a color during the day: each batch covers its area, with coats and roughness.
+   Nothing else is mixed: a day has one batch of each of its colors, and the least that will do.
 5. A color is the same on every day: each batch has exactly its recipe's proportions.
 6. The cans cover all that the mixing lists pour, plus the reserve, and one can fewer wouldn't.
 7. A mistake in the job or the grid is refused with a reason, and no part of a plan is printed.
@@ -28,6 +29,7 @@ SPEC.md is a short brief, so these were decided here. The owner may want others.
 - A value that no color has is refused, unless it's behind a window.
 - A grid's values aren't scaled by, or checked against, the maximum in its header.
 - A grid with anything after its last cell is refused, apart from a text grid's spaces and comments.
+- A grid's file that shrinks while the cores are reading it is reported as busy, with exit code 2.
 - An unknown field in the job is refused, and so is a repeated color value, color name or stock name.
 - A recipe is put in its lowest terms, so 60 parts to 40 is mixed as 3 to 2.
 - A stock paint that isn't used is listed with 0 cans.

@@ -76,24 +76,41 @@ day's batch is rounded up to a whole number of milliliters per part, so its prop
 That adds less than 1 ml for each part of the recipe, so keep the parts small.
 
 ## What's proved, and what's tested
-These are proved for every input on which the program finishes:
-- Each column of the grid is in exactly one bay, and each row in exactly one lift: the one that
-  holds its center. So every cell belongs to one section.
-- Each section that the scan lists is on exactly one day, and no day has more than the job allows.
-- Each day has a batch of every color that the scan counted in its sections. The batch has exactly
-  the recipe's proportions, and is enough for those cells, with coats and roughness.
+These are proved for every run that prints a plan. They start from the job as it was parsed and the
+bytes after the grid's header, and suppose that the grid's file doesn't change while it's read.
+- **Counts and bounds match a plain scan.** In each section, each color has exactly the count and
+  the smallest box that looking at one cell at a time finds. That holds for a binary or a text grid,
+  from a pipe or shared out among cores, and it covers the SIMD code.
+- **Every cell that gets paint belongs to one section,** the one that holds its center, and is
+  counted once. No section is listed twice, or with nothing to paint.
+- **Windows take no paint.** A cell is left out just when its center is inside an outline, and
+  its value then makes no difference to the counts or the bounds.
+- **A bad grid gives no plan.** That's one with too few or too many cells, a word that isn't a
+  number from 0 to 255, or a painted cell whose value no color has. No part of a plan is printed
+  until both inputs have been accepted.
+- Each section is on exactly one day. Every day but the last has as many as the job allows, and
+  none has more.
+- Each day has one batch of each color in its sections, and no other batch. It has exactly the
+  recipe's proportions, and is enough for those cells, with coats and roughness. A milliliter less
+  for each part wouldn't be.
 - For each stock paint, the cans cover everything in the mixing lists plus the reserve, and one can
-  fewer wouldn't.
+  fewer wouldn't. "With reserve" is that amount rounded up to a milliliter, and each figure of the
+  order is put under its own heading.
+
+The plain scan is in [src/plain.stet](src/plain.stet), and the rule for a survey is `Survey.is_of`
+in [src/survey.stet](src/survey.stet).
+
+These are checked on every run, which would stop before it printed a plan:
+- The pieces that the cores count come back in order, leave nothing out, and each lie in one lift.
+- Overflow and indexes, where they aren't proved. These are checked while printing too.
 
 These are only tested:
-- The SIMD counts and bounds match a plain scan, and windows take no paint. Random walls, outlines
-  and grids are compared with a model that looks at each cell by itself.
-- A file that's shared out among cores gives the same plan, or the same mistake, as one that's read
-  in order.
-- The scan lists every section that has something to paint, and no color is mixed twice in a day.
-- Reading the job and the grid, which includes refusing mistakes and reducing recipes. The SIMD
-  decoder for text grids is compared with one that takes a byte at a time.
-- Printing. A test reads random plans back, and checks that following them paints the whole wall.
+- That a valid job and grid are accepted, and that the program finishes without a panic. Random
+  walls, outlines and grids are compared with a model that shares none of the code, and scripts run
+  the widest, the tallest and a very large grid.
+- That a refusal gives the right reason, which is the same from a file as from a pipe.
+- Reading the grid's header, and reading the job, which includes refusing its mistakes. It's proved
+  only that no two colors share a value, and that reducing a recipe keeps its proportions.
+- Printing: laying out the order's table, and all of the summary, the mixing lists and the sections'
+  tables. A test reads random plans back, and checks that following them paints the whole wall.
   They're also compared with those of a plain printer.
-
-Overflow and indexes are checked at run time where they aren't proved.
