@@ -1,4 +1,6 @@
 // These tests run the real main on a simulated machine.
+import sim
+import tasks
 import server/scenarios { CommandResult, run_command, start_command, write_file }
 
 const example_job: Str = embed "../example/job.json"
@@ -99,3 +101,27 @@ test "a wall that's all window takes no paint and no days" with scenarios {
       """
   })
 }
+
+test "a grid that's saved again during a run doesn't give a plan for part of each" with scenarios {
+  with_example(() => {
+    (before, after) = (flat_grid(0), flat_grid(1))
+    plans = [before, after].map(grid => run_command("job.json -", input: grid))
+    write_file("design.pgm", before)
+    operation = each(1..=30)
+    (result, saved) = sim.pause_at_file_operation(
+      operation,
+      1m,
+      () => run_command("job.json design.pgm"),
+      _ => {
+        _ = tasks.sleep(1s)
+        write_file("design.pgm", after)
+      },
+    )
+
+    if operation == 30 { expect saved is none }  // So no operation was left out.
+    expect plans.has(result)
+      or result == refused(2, `"design.pgm": it has changed since it was read`)
+  })
+}
+
+fn flat_grid(value: u8) -> List<u8> { concat(["P5 128 128 255\n", List.filled(128 * 128, value)]) }
