@@ -1,6 +1,7 @@
 import io
 import random
 import system { FakeDisk }
+import tasks
 import ./job as job_file
 import ./model
 import ./survey { UnknownColor }
@@ -113,6 +114,18 @@ test "a file that shrinks while it's read is refused" {
   } else {
     expect survey_binary_file(wall, stored, 1) fails io.Error { reason: :busy, .. }
   }
+}
+
+test "a file that's written to once it's open is refused, however it's read" {
+  job = job_file.parse(example)
+  contents = each("P5 2 2 9\n\0\0\0\0", "P2 2 2 9 0 0 0 0")
+  size = each(1, in_order)
+  io.save("grid.pgm", contents)
+  design = Grid.open("grid.pgm")
+  _ = tasks.sleep(1s)
+  io.open_to_write("grid.pgm").write_at(contents.size - each(0, 1), each("\u{1}", "1"))
+  sizes = PieceSizes { binary: size, text: size }
+  expect survey_in_pieces(job, design, sizes) fails io.Error { reason: :changed, .. }
 }
 
 test "the pieces hold each row once, and each lies in one lift" (
