@@ -29,7 +29,8 @@ SPEC.md is a short brief, so these were decided here. The owner may want others.
 - A value that no color has is refused, unless it's behind a window.
 - A grid's values aren't scaled by, or checked against, the maximum in its header.
 - A grid with anything after its last cell is refused, apart from a text grid's spaces and comments.
-- A grid's file that shrinks while the cores are reading it is reported as busy, with exit code 2.
+- A grid's file whose size or time changes while it's read is refused, with exit code 2, even if its
+  cells stay the same. If another file is renamed over it, the plan is for the one that was opened.
 - An unknown field in the job is refused, and so is a repeated color value, color name or stock name.
 - A recipe is put in its lowest terms, so 60 parts to 40 is mixed as 3 to 2.
 - A stock paint that isn't used is listed with 0 cans.

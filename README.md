@@ -30,7 +30,7 @@ day and where each color goes.
       cloud     23  1.44  0.5-2.75       2.75-3.5    2-10     2-4
 
 It exits with 1 for a mistake in the job or the grid, 2 for a wrong argument or a file that can't be
-read, and 3 if the plan can't be written.
+read or changes while it's read, and 3 if the plan can't be written.
 
 ## The grid
 The design is a PGM image, binary (P5) or text (P2), that's stretched over the whole wall. Each cell

@@ -51,6 +51,26 @@ fn survey_in_pieces(job: Job, take design: Grid, sizes: PieceSizes) -> Survey {
   }
 
   wall = Wall.new(job, design.columns, design.rows)
+
+  // A file that changed may have given part of each design, which can also look like a mistake.
+  survey = survey_body(wall, edit design, sizes) catch e {
+    design.fail_if_changed()
+    fail e
+  }
+
+  design.fail_if_changed()
+  survey
+}
+
+fn survey_body(wall: Wall, edit design: Grid, sizes: PieceSizes) -> Survey {
+  spec opened = old design
+  claim if succeeds { result.across == wall.across and result.up == wall.up }
+  claim every contents: List<u8> {
+    if succeeds and io.holds(opened.name(), contents) {
+      is_survey_of(result, wall.job, body_of(contents, opened.start()), opened.is_text)
+    }
+  }
+
   is_text = design.is_text
   if design.stored() is some(stored) {
     if is_text and stored.size > sizes.text { return survey_text_file(wall, stored, sizes.text) }

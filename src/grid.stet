@@ -23,6 +23,7 @@ pub unique type Grid {
   pub readonly is_text: Bool,
   input: io.Reader,
   file: io.File?,
+  when_opened: io.Stat?,
 }
   claim @input.end == system.no_limit
   claim if @file is some(file) { file.name == @input.name }
@@ -56,6 +57,7 @@ pub spec fn Stored.name(self) -> [u8] { @file.name }
 // Reads standard input if there's no path.
 pub fn Grid.open(path: Path?) -> Grid {
   file = if path is some(name) { io.open(name) } else { io.open_stdin() }
+  when_opened = file?.stat()
   var input = if file is some(opened) { opened.reader() } else { io.stdin() }
   if input.fill(2) < 2 { fail InvalidGrid.not_pgm }
   is_text = input.buffered().starts_with("P2")
@@ -73,7 +75,16 @@ pub fn Grid.open(path: Path?) -> Grid {
     input.skip(1)
   }
 
-  Grid { columns, rows, is_text, input, file }
+  Grid { columns, rows, is_text, input, file, when_opened }
+}
+
+// Judges by the file's size and time. A named pipe is let off, since writing it changes its time.
+pub fn Grid.fail_if_changed(self) {
+  (some(file), some(before)) = (@file, @when_opened) else return
+  now = file.stat()
+  if before.kind is :file and (now.size != before.size or now.modified != before.modified) {
+    fail file.error(:changed)
+  }
 }
 
 // Returns none for a stream, such as a pipe.
