@@ -65,3 +65,10 @@ test "refuses names and recipes that would make the plan unclear" {
   expect refusal(`"red": 1`, `"rose": 1`)
     == `the recipe for "sun" has "rose", which isn't a stock paint`
 }
+
+test "refuses names that only differ in what can't be seen" {
+  expect refusal(`"cloud"`, `"sky "`) == `two colors are named "sky "`
+  expect refusal(`"name": "red"`, `"name": "blue "`) == `two stock paints are named "blue "`
+  expect refusal(`"cloud"`, `"\u00ad"`)
+    == `"colors[3].name": can't be blank or have control characters`
+}
