@@ -32,6 +32,8 @@ SPEC.md is a short brief, so these were decided here. The owner may want others.
 - A grid's file whose size or time changes while it's read is refused, with exit code 2, even if its
   cells stay the same. If another file is renamed over it, the plan is for the one that was opened.
 - An unknown field in the job is refused, and so is a repeated color value, color name or stock name.
+- Names are the same if they differ only in spacing around words, invisible characters or how an
+  accent was typed. Case counts. A recipe has to spell a stock's name exactly.
 - A recipe is put in its lowest terms, so 60 parts to 40 is mixed as 3 to 2.
 - A stock paint that isn't used is listed with 0 cans.
 - Columns and rows are numbered from 0 at the top left, as in an image editor, and a range includes

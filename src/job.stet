@@ -2,6 +2,7 @@
 // it. Lengths and volumes are written in meters and liters, and kept in millimeters and
 // milliliters.
 import json { Json }
+import unicode
 import ./axis { Length }
 import ./windows { Point }
 
@@ -76,7 +77,18 @@ data StockEntry { name: Name, can_liters: Liters where 0.001 <= it <= 10_000 }
 data ColorEntry { value: u8, name: Name, recipe: Map<Text, Parts>, coats: Coats? }
 
 fn is_name(text: Str) -> Bool {
-  not text.is_blank() and not text.char_list().any(c => c < ' ' or c.is_unsafe_to_print())
+  not as_read(text).is_blank() and not text.char_list().any(c => c < ' ' or c.is_unsafe_to_print())
+}
+
+// Leaves out what a reader of the plan can't see: invisible characters, the spacing around words
+// and how an accent was typed. Case can be seen, so this isn't `unicode.name_key`.
+fn as_read(name: Str) -> Text {
+  var visible = ""
+  for c in name.chars {
+    if not unicode.is_default_ignorable(c) { visible.push_char(c) }
+  }
+
+  unicode.nfc(unicode.words(visible).join(" "))
 }
 
 pub fn parse(source: [u8]) -> Job {
@@ -114,22 +126,22 @@ fn corners_on(wall: WallEntry, outline: Outline) -> List<Point> {
 fn colors_of(file: JobFile) -> List<Color> {
   claim if succeeds { are_distinct(result) }
 
-  var stock_positions = Map<Text, Size>()
+  var stock_positions = Map<Text, Size>(), stock_names = Set<Text>()
   for position, stock in file.stocks {
-    if stock_positions.has(stock.name) {
+    if not stock_names.add(as_read(stock.name)) {
       fail InvalidJob { reason: "two stock paints are named \"{stock.name}\"" }
     }
 
     stock_positions[stock.name] = position
   }
 
-  var colors = List<Color>()
+  var colors = List<Color>(), color_names = Set<Text>()
   for entry in file.colors {
     if colors.any(color => color.value == entry.value) {
       fail InvalidJob { reason: "two colors have the value {entry.value}" }
     }
 
-    if colors.any(color => color.name == entry.name) {
+    if not color_names.add(as_read(entry.name)) {
       fail InvalidJob { reason: "two colors are named \"{entry.name}\"" }
     }
 
