@@ -5,7 +5,10 @@ SPEC.md is a short brief, so these were decided here. The owner may want others.
 - **How long does a section take?** The job says how many sections are painted in a day, and a
   section gets all of its coats on that day.
 - **What about a cell that's partly window, or that lies across two sections?** Its center decides.
-  So the areas are only as fine as the grid.
+  So the areas are only as fine as the grid, and a coarse one can order too little with no warning.
+- **Should a likely slip be refused,** such as an outline that crosses itself, a grid that's on its
+  side, or a text grid that ends inside its last number? They're all accepted. REVIEWS.md has the
+  cases and the alternatives.
 - **Does the reserve get mixed?** No. It's added to the order, and stays in its cans.
 - **Can a stock paint come in several sizes of can?** No. Each has one size, and there are no prices.
 

@@ -76,15 +76,17 @@ day's batch is rounded up to a whole number of milliliters per part, so its prop
 That adds less than 1 ml for each part of the recipe, so keep the parts small.
 
 ## What's proved, and what's tested
-These are proved for every run that prints a plan. They start from the job as it was parsed and the
-bytes after the grid's header, and suppose that the grid's file doesn't change while it's read.
+These are proved for every run that prints a plan. They cover working the plan out, from the job as
+it was parsed and the bytes after the grid's header. Reading the job and the header, and printing
+the figures, are only tested. The proofs suppose that the grid doesn't change while it's read.
 - **Counts and bounds match a plain scan.** In each section, each color has exactly the count and
   the smallest box that looking at one cell at a time finds. That holds for a binary or a text grid,
   from a pipe or shared out among cores, and it covers the SIMD code.
 - **Every cell that gets paint belongs to one section,** the one that holds its center, and is
   counted once. No section is listed twice, or with nothing to paint.
 - **Windows take no paint.** A cell is left out just when its center is inside an outline, and
-  its value then makes no difference to the counts or the bounds.
+  its value then makes no difference to the counts or the bounds. So areas, and the paint for them,
+  are only as accurate as the grid is fine.
 - **A bad grid gives no plan.** That's one with too few or too many cells, a word that isn't a
   number from 0 to 255, or a painted cell whose value no color has. No part of a plan is printed
   until both inputs have been accepted.
@@ -94,8 +96,7 @@ bytes after the grid's header, and suppose that the grid's file doesn't change w
   recipe's proportions, and is enough for those cells, with coats and roughness. A milliliter less
   for each part wouldn't be.
 - For each stock paint, the cans cover everything in the mixing lists plus the reserve, and one can
-  fewer wouldn't. "With reserve" is that amount rounded up to a milliliter, and each figure of the
-  order is put under its own heading.
+  fewer wouldn't. "With reserve" is that amount rounded up to a milliliter.
 
 The plain scan is in [src/plain.stet](src/plain.stet), and the rule for a survey is `Survey.is_of`
 in [src/survey.stet](src/survey.stet).
@@ -109,8 +110,11 @@ These are only tested:
   walls, outlines and grids are compared with a model that shares none of the code, and scripts run
   the widest, the tallest and a very large grid.
 - That a refusal gives the right reason, which is the same from a file as from a pipe.
+- That a grid's file is refused if it changes while it's read. That goes by its size and time, so it
+  misses a change that keeps both. Standard input is only checked if it's a file that's read from
+  its start.
 - Reading the grid's header, and reading the job, which includes refusing its mistakes. It's proved
   only that no two colors share a value, and that reducing a recipe keeps its proportions.
-- Printing: laying out the order's table, and all of the summary, the mixing lists and the sections'
-  tables. A test reads random plans back, and checks that following them paints the whole wall.
-  They're also compared with those of a plain printer.
+- Printing the summary, the order, the mixing lists and the sections' tables. A test reads random
+  plans back, and checks that following them paints the whole wall. They're also compared with those
+  of a plain printer.

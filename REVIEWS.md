@@ -13,8 +13,10 @@
 - A grid that was renamed over, rewritten, grown or cut short during a run.
 - A billion cells with 12,000 round windows, with one outline of 100,000 corners, and with 200,000
   sections. Each took under a second.
+- What README.md calls proved, against the claims. Printing the order's figures beside the wrong
+  stock paints passes every proof, so README.md now says that all printing is only tested.
 
-### Bugs
+### Bugs, both now fixed
 1. **A grid that's saved again during a run gives a plan for part of each design.** `old.pgm` and
    `new.pgm` are 20,000 by 18,000 cells, all of one color and all of another. Start a run on
    `old.pgm`, suspend it, run `cp new.pgm old.pgm` and resume it. It should plan one of the designs,
@@ -44,3 +46,5 @@ Each of these was tried, and does what NOTES.md or README.md says. The first fou
   if that makes a value that no color has.
 - **Two rare kinds of PGM are refused:** a binary one with a comment straight after its maximum, as
   in `255#`, and one that uses a vertical tab as a space. The reason blames the nearest number.
+- **Names that only look alike are accepted,** such as one with a Latin "a" and one with a Cyrillic
+  one. So are "Sea" and "sea", since a palette may use both.
