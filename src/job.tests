@@ -1,4 +1,5 @@
 import random
+import ./model
 
 const example: Str = embed "../example/job.json"
 
@@ -53,6 +54,22 @@ test "refuses an outline that isn't a polygon on the wall" {
   expect refusal(`[2, 2]`, `[2, 4.001]`) == "a window's corner at [2.000, 4.001] is off the wall"
   expect refusal(`[2, 2]`, `[-1, 2]`) == "a window's corner at [-1.000, 2.000] is off the wall"
   expect refusal(`[2, 2]`, `[8, 4]`) == "accepted"
+}
+
+test "a job is refused just when an outline crosses itself, and the first is named" (seed: u32) {
+  var rng = random.new(seed)
+  outlines = List.filled_by(1 + rng.below(3), _ => model.any_tangled_outline(edit rng, 8000, 4000))
+  listed = outlines.map(corners => {
+    "[{corners.map(at => "[{Meters.units(at.x)}, {Meters.units(at.y)}]").join(", ")}]"
+  })
+
+  door = "[[1, 0], [2, 0], [2, 2], [1, 2]]"
+  if outlines.find_where(model.crosses_itself) is some(first) {
+    expect refusal(door, listed.join(", "))
+      == "\"windows[{first}]\": the outline crosses itself; list its corners in order"
+  } else {
+    expect parse(example.replace(door, listed.join(", "))).outlines[..outlines.size] == outlines
+  }
 }
 
 test "refuses names and recipes that would make the plan unclear" {

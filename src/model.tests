@@ -27,6 +27,40 @@ pub fn is_window(outlines: [List<Point>], across: Axis, up: Axis, x: Int, y: Int
   })
 }
 
+// Whether two edges meet at a single point that's an end of neither. For each pair, it solves for
+// how far along each edge their lines meet, as a fraction of `whole`.
+pub fn crosses_itself(corners: [Point]) -> Bool {
+  for i, a in corners {
+    for j, c in corners {
+      (b, d) = (corners[(i + 1) % corners.size], corners[(j + 1) % corners.size])
+      whole = (b.x - a.x) * (d.y - c.y) - (b.y - a.y) * (d.x - c.x)
+      along_first = (c.x - a.x) * (d.y - c.y) - (c.y - a.y) * (d.x - c.x)
+      along_second = (c.x - a.x) * (b.y - a.y) - (c.y - a.y) * (b.x - a.x)
+      if 0 < along_first < whole and 0 < along_second < whole { return true }
+    }
+  }
+
+  false
+}
+
+// Makes an outline on a small lattice, so that it often touches itself, repeats a corner or runs
+// back along an edge. Only its last corner may make it cross itself, so a crossing is easy to miss.
+pub fn any_tangled_outline(edit rng: random.Rng, width: Int, height: Int) -> List<Point> {
+  steps = 2 + rng.below(7)
+  var corners = List<Point>()
+  for tries_left in reverse 0..3 + rng.below(60) {
+    corner = Point {
+      x: rng.below(steps + 1) * (width / steps),
+      y: rng.below(steps + 1) * (height / steps),
+    }
+
+    corners.push(corner)
+    if tries_left > 0 and crosses_itself(corners) { _ = corners.pop() }
+  }
+
+  corners
+}
+
 // Makes up to three outlines, which may overlap or cross themselves. Many of their sides are
 // upright.
 pub fn any_outlines(edit rng: random.Rng, width: Int, height: Int) -> List<List<Point>> {
