@@ -6,9 +6,8 @@ SPEC.md is a short brief, so these were decided here. The owner may want others.
   section gets all of its coats on that day.
 - **What about a cell that's partly window, or that lies across two sections?** Its center decides.
   So the areas are only as fine as the grid, and a coarse one can order too little with no warning.
-- **Should a likely slip be refused,** such as an outline that crosses itself, a grid that's on its
-  side, or a text grid that ends inside its last number? They're all accepted. REVIEWS.md has the
-  cases and the alternatives.
+- **Should a likely slip be refused,** such as a grid that's on its side, or a text grid that ends
+  inside its last number? They're both accepted. REVIEWS.md has the cases and the alternatives.
 - **Does the reserve get mixed?** No. It's added to the order, and stays in its cans.
 - **Can a stock paint come in several sizes of can?** No. Each has one size, and there are no prices.
 
@@ -21,6 +20,8 @@ SPEC.md is a short brief, so these were decided here. The owner may want others.
 5. A color is the same on every day: each batch has exactly its recipe's proportions.
 6. The cans cover all that the mixing lists pour, plus the reserve, and one can fewer wouldn't.
 7. A mistake in the job or the grid is refused with a reason, and no part of a plan is printed.
+8. No plan is printed for a job with an outline that crosses itself, which is when two of its edges
+   cross at a single point that's an end of neither. No other outline is refused for its shape.
 
 ## Other rules
 - Sections are painted from the top lift down, and from left to right. A day may span two lifts.
@@ -29,6 +30,7 @@ SPEC.md is a short brief, so these were decided here. The owner may want others.
 - A center that's on the line between two sections goes to the right or upper one.
 - A center on an outline's left or bottom edge is window, and one on its right or top edge is wall.
 - Outlines may overlap. Where one outline overlaps itself, what it encloses twice is wall.
+- A crossed outline is reported after any other mistake in the job, and before the grid is opened.
 - A value that no color has is refused, unless it's behind a window.
 - A grid's values aren't scaled by, or checked against, the maximum in its header.
 - A grid with anything after its last cell is refused, apart from a text grid's spaces and comments.

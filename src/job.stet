@@ -4,6 +4,7 @@
 import json { Json }
 import unicode
 import ./axis { Length }
+import ./crossing { crosses_itself }
 import ./windows { Point }
 
 // These ranges are far beyond any real mural. They keep the arithmetic exact.
@@ -95,7 +96,7 @@ pub fn parse(source: [u8]) -> Job {
   claim if succeeds { result.has_distinct_values() }
 
   file = json.decode_strict<JobFile>(source) catch e { fail InvalidJob { reason: "{e}" } }
-  Job {
+  job = Job {
     width: file.wall.width.units,
     height: file.wall.height.units,
     roughness_percent: file.wall.roughness_percent,
@@ -111,6 +112,14 @@ pub fn parse(source: [u8]) -> Job {
     }),
     colors: colors_of(file),
   }
+
+  if job.outlines.find_where(crosses_itself) is some(first) {
+    fail InvalidJob {
+      reason: "\"windows[{first}]\": the outline crosses itself; list its corners in order",
+    }
+  }
+
+  job
 }
 
 fn corners_on(wall: WallEntry, outline: Outline) -> List<Point> {
