@@ -4,7 +4,7 @@
 import json { Json }
 import unicode
 import ./axis { Length }
-import ./crossing { crosses_itself }
+import ./crossing { crosses_itself, is_crossed }
 import ./windows { Point }
 
 // These ranges are far beyond any real mural. They keep the arithmetic exact.
@@ -35,6 +35,10 @@ spec fn are_distinct(colors: [Color]) -> Bool {
   every j, color in colors {
     every i in 0..j { colors[i].value != color.value }
   }
+}
+
+pub spec fn Job.has_crossed_outline(self) -> Bool {
+  any corners in @outlines { is_crossed(corners) }
 }
 
 pub data Stock { name: Text, can_milliliters: CanSize }
@@ -94,6 +98,7 @@ fn as_read(name: Str) -> Text {
 
 pub fn parse(source: [u8]) -> Job {
   claim if succeeds { result.has_distinct_values() }
+  claim if succeeds { not result.has_crossed_outline() }
 
   file = json.decode_strict<JobFile>(source) catch e { fail InvalidJob { reason: "{e}" } }
   job = Job {
@@ -113,13 +118,20 @@ pub fn parse(source: [u8]) -> Job {
     colors: colors_of(file),
   }
 
-  if job.outlines.find_where(crosses_itself) is some(first) {
-    fail InvalidJob {
-      reason: "\"windows[{first}]\": the outline crosses itself; list its corners in order",
+  refuse_crossed(job.outlines)
+  job
+}
+
+fn refuse_crossed(outlines: [List<Point>]) {
+  claim fails == any corners in outlines { is_crossed(corners) }
+
+  for i, corners in outlines {
+    if crosses_itself(corners) {
+      fail InvalidJob {
+        reason: "\"windows[{i}]\": the outline crosses itself; list its corners in order",
+      }
     }
   }
-
-  job
 }
 
 fn corners_on(wall: WallEntry, outline: Outline) -> List<Point> {

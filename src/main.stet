@@ -36,6 +36,8 @@ claim before report.write(mural, survey, days, purchases, _) {
     })
 }
 
+claim before report.write(mural, _, _, _, _) { not mural.has_crossed_outline() }
+
 fn main() -> u8 {
   options = cli.read<Options>("mural") catch e { return cli.report(e) }
   (mural, survey) = read_inputs(options) catch e {
@@ -61,6 +63,7 @@ fn main() -> u8 {
 }
 
 fn read_inputs(options: Options) -> (Job, Survey) {
+  claim if succeeds { not result.0.has_crossed_outline() }
   claim if succeeds {
     (any job.parse(_) returned parsed { identical(parsed, result.0) })
       and any design.survey_design(mural, _) returned survey { identical(result, (mural, survey)) }
