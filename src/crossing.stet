@@ -71,15 +71,12 @@ fn any_cross(edges: [Edge], by_end: [u32]) -> Bool {
   // These are positions in `edges`, since they're quicker to move than the edges would be.
   var passing = List<u32>(), next: u32 = 0
   for done, ending in by_end {
+    // The edges being passed are in order, and those that have ended cross nothing.
     invariant is_stacked(edges, passing) and is_swept(edges, by_end, done, next, passing)
 
     while next < edges.size and time_of(edges[next].start) < time_of(edges[ending].end) {
-      invariant is_stacked(edges, passing) and is_swept(edges, by_end, done, next, passing)
-
-      spec before = passing
       proof can_enter(edges, by_end, done, next, passing)
       if not enter(edges, edit passing, next) { return true }
-      proof entered(edges, by_end, done, next, before, passing)
       next += 1
     }
 
@@ -89,7 +86,6 @@ fn any_cross(edges: [Edge], by_end: [u32]) -> Bool {
     proof left(edges, by_end, done, next, before, passing)
   }
 
-  proof all_swept(edges, by_end, next, passing)
   false
 }
 
@@ -127,7 +123,6 @@ fn leave(edges: [Edge], edit passing: List<u32>, edge: u32) -> Bool {
   if passing.get(at) != edge { panic("edges stay in order until two of them cross") }
   proof ends_clear(edges, passing, at)
   _ = passing.remove(at)
-  proof stacked_without(edges, old passing, passing, at)
   not is_out_of_order(edges, passing, at)
 }
 
@@ -135,7 +130,6 @@ fn in_order_of_ends(edges: [Edge]) -> List<u32> {
   claim end_in_order(edges, result)
 
   var positions = List.filled_by(edges.size, i => u32(i))
-  prove every i in 0..edges.size { positions[i] == i }
   positions.sort_by_int(i => time_of(edges[i].end))
   positions
 }

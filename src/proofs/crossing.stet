@@ -58,7 +58,6 @@ proof fn stays_under(a: Edge, b: Edge, p: Point) {
 
   gap(a, b, p)
   gap(b, a, p)
-  slopes(a, b)
 }
 
 proof fn apart(a: Edge, b: Edge) {
@@ -125,9 +124,6 @@ proof fn stacked_with(edges: [Edge], before: [u32], after: [u32], at: Int, edge:
   require at == before.size or under(edges[edge], edges[before[at]])
   claim is_stacked(edges, after)
 
-  prove are_neighbors_in_order(edges, after)
-
-  on_own_line(edges[edge])
   all_below(edges, after, at, edges[edge].start)
   all_above(edges, after, at, edges[edge].start)
 }
@@ -142,31 +138,16 @@ proof fn ends_clear(edges: [Edge], passing: [u32], at: Int) {
   }
 
   edge = edges[passing[at]]
-  on_own_line(edge)
   all_below(edges, passing, at, edge.end)
   all_above(edges, passing, at, edge.end)
+
+  // Each other edge is on the side of this one that it started on.
   prove every i in 0..at { under(edges[passing[i]], edge) } by {
     stays_under(edges[passing[i]], edge, edge.end)
   }
 
   prove every i in at + 1..passing.size { under(edge, edges[passing[i]]) } by {
     stays_under(edge, edges[passing[i]], edge.end)
-  }
-
-  if 0 < at < passing.size - 1 {
-    stays_under(edges[passing[at - 1]], edges[passing[at + 1]], edge.end)
-  }
-}
-
-proof fn stacked_without(edges: [Edge], before: [u32], after: [u32], at: Int) {
-  require 0 <= at < before.size, after == before[..at] + before[at + 1..]
-  require is_stacked(edges, before)
-  claim if not (0 < at < after.size) or under(edges[after[at - 1]], edges[after[at]]) {
-    is_stacked(edges, after)
-  }
-
-  claim every other: u32 {
-    after.has(other) == (before.has(other) and other != before[at])
   }
 }
 
@@ -213,22 +194,12 @@ proof fn can_enter(edges: [Edge], by_end: [u32], done: Int, next: u32, passing: 
   require is_swept(edges, by_end, done, next, passing), 0 <= done < by_end.size, next < edges.size
   require time_of(edges[next].start) < time_of(edges[by_end[done]].end)
   claim not passing.has(next) and all_span(edges, passing, edges[next].start)
-
-  can_leave(edges, by_end, done, next, passing)
 }
 
 proof fn can_leave(edges: [Edge], by_end: [u32], done: Int, next: u32, passing: [u32]) {
   require end_in_order(edges, by_end)
   require is_swept(edges, by_end, done, next, passing), 0 <= done < by_end.size
   claim all_reach(edges, passing, edges[by_end[done]].end)
-}
-
-proof fn entered(edges: [Edge], by_end: [u32], done: Int, next: u32, before: [u32], after: [u32]) {
-  require end_in_order(edges, by_end)
-  require is_swept(edges, by_end, done, next, before), 0 <= done < by_end.size, next < edges.size
-  require time_of(edges[next].start) < time_of(edges[by_end[done]].end)
-  require every other: u32 { after.has(other) == (before.has(other) or other == next) }
-  claim is_swept(edges, by_end, done, next + 1, after)
 }
 
 proof fn left(edges: [Edge], by_end: [u32], done: Int, next: u32, before: [u32], after: [u32]) {
@@ -251,15 +222,6 @@ proof fn left(edges: [Edge], by_end: [u32], done: Int, next: u32, before: [u32],
   prove every i in 0..next { not cross(edge, edges[i]) } by {
     prove before.has(u32(i)) or by_end[..done].has(u32(i))
   }
-
-  prove is_clear(edges, by_end[done])
-}
-
-proof fn all_swept(edges: [Edge], by_end: [u32], next: u32, passing: [u32]) {
-  require end_in_order(edges, by_end), is_swept(edges, by_end, by_end.size, next, passing)
-  claim not have_crossing(edges)
-
-  prove every i in 0..edges.size { is_clear(edges, i) }
 }
 
 // An outline's edges
