@@ -1,15 +1,7 @@
 # Notes
 
 ## Open questions
-SPEC.md is a short brief, so these were decided here. The owner may want others.
-- **How long does a section take?** The job says how many sections are painted in a day, and a
-  section gets all of its coats on that day.
-- **What about a cell that's partly window, or that lies across two sections?** Its center decides.
-  So the areas are only as fine as the grid, and a coarse one can order too little with no warning.
-- **Should a likely slip be refused,** such as a grid that's on its side, or a text grid that ends
-  inside its last number? They're both accepted. REVIEWS.md has the cases and the alternatives.
-- **Does the reserve get mixed?** No. It's added to the order, and stays in its cans.
-- **Can a stock paint come in several sizes of can?** No. Each has one size, and there are no prices.
+None.
 
 ## Rules that must always hold
 1. Each color's count and bounds in a section are exactly what a plain scan, cell by cell, finds.
@@ -22,8 +14,17 @@ SPEC.md is a short brief, so these were decided here. The owner may want others.
 7. A mistake in the job or the grid is refused with a reason, and no part of a plan is printed.
 8. No plan is printed for a job with an outline that crosses itself, which is when two of its edges
    cross at a single point that's an end of neither. No other outline is refused for its shape.
+9. The grid is called coarse just when the job has an outline and a cell is more than 0.25 m wide or
+   high. The design is called stretched just when a cell's longer side is more than 1.1 times its
+   shorter side. Both are compared exactly.
+10. A warning never changes the plan or the exit code. It comes only once the whole plan has been
+    written, so a run that fails gives only its error.
 
 ## Other rules
+- A day is the job's number of sections, and a section gets all of its coats on that day.
+- A cell's center decides all of it, if it's partly window or lies across two sections.
+- The reserve isn't mixed. It's added to the order, and stays in its cans.
+- A stock paint has one size of can, and there are no prices.
 - Sections are painted from the top lift down, and from left to right. A day may span two lifts.
 - A section with nothing to paint isn't listed, and takes none of a day.
 - The last bay and the top lift end with the wall, so they may be smaller than the others.
@@ -33,12 +34,16 @@ SPEC.md is a short brief, so these were decided here. The owner may want others.
 - A crossed outline is reported after any other mistake in the job, and before the grid is opened.
 - A value that no color has is refused, unless it's behind a window.
 - A grid's values aren't scaled by, or checked against, the maximum in its header.
+- A text grid that ends inside its last number is accepted, with the digits that are there.
+- A binary grid with a comment straight after its maximum, as in `255#`, is refused. So is a grid
+  that uses a vertical tab as a space.
 - A grid with anything after its last cell is refused, apart from a text grid's spaces and comments.
 - A grid's file whose size or time changes while it's read is refused, with exit code 2, even if its
   cells stay the same. If another file is renamed over it, the plan is for the one that was opened.
 - An unknown field in the job is refused, and so is a repeated color value, color name or stock name.
 - Names are the same if they differ only in spacing around words, invisible characters or how an
-  accent was typed. Case counts. A recipe has to spell a stock's name exactly.
+  accent was typed. Case counts, and names that only look alike, as with a Latin and a Cyrillic "a",
+  are different. A recipe has to spell a stock's name exactly.
 - A recipe is put in its lowest terms, so 60 parts to 40 is mixed as 3 to 2.
 - A stock paint that isn't used is listed with 0 cans.
 - Columns and rows are numbered from 0 at the top left, as in an image editor, and a range includes
