@@ -8,6 +8,7 @@ import ./mixing
 import ./order
 import ./report
 import ./survey { Survey, UnknownColor }
+import ./warnings
 
 // Plans a mural's paint: the cans to buy, what to mix each day and where each color goes.
 data Options {
@@ -38,7 +39,17 @@ claim before report.write(mural, survey, days, purchases, _) {
 
 claim before report.write(mural, _, _, _, _) { not mural.has_crossed_outline() }
 
+// A warning comes after the whole plan, and is about that plan's job and grid.
+claim before warn(mural, survey) {
+  (io.with_stdout returned _)
+    and any read_inputs(_) returned inputs { identical(inputs, (mural, survey)) }
+}
+
 fn main() -> u8 {
+  // Every plan that's written is checked for warnings, and exits with 0 whatever they are.
+  claim after io.with_stdout(_) returned _ { warn called }
+  claim warn never called or result == 0
+
   options = cli.read<Options>("mural") catch e { return cli.report(e) }
   (mural, survey) = read_inputs(options) catch e {
     return match e {
@@ -59,7 +70,14 @@ fn main() -> u8 {
     return io.report(lost_output, "mural: output was lost: {e}")
   }
 
+  warn(mural, survey)
   0
+}
+
+fn warn(mural: Job, survey: Survey) {
+  for warning in warnings.find(mural, survey) {
+    io.print_error("mural: warning: {report.warning_text(warning)}")
+  }
 }
 
 fn read_inputs(options: Options) -> (Job, Survey) {

@@ -233,3 +233,79 @@ test "outlines may close, overlap, run back along an edge or touch themselves" w
     expect plan_wall("3", "1", windows, cloudy_grid(12, 4)) == CommandResult { stdout: plan }
   })
 }
+
+fn coarse(cells: Str) -> Text {
+  "mural: warning: the grid is coarse, so the areas around windows may be wrong; use at least {cells} cells\n"
+}
+
+test "a coarse grid gets its plan, and a warning" with scenarios {
+  plan = """
+    Wall: 8 x 4 m, in 2 x 1 cells
+    To paint: 16.00 m², in 1 section
+    Windows: 16.00 m²
+
+    CANS TO BUY, with a reserve of 10%
+      Stock paint  Cans  Can (ml)  To mix (ml)  With reserve (ml)
+      white           2     3,785        5,000              5,500
+      blue            0       946            0                  0
+
+    DAY 1 OF 1
+      Mix       m²  Coats  Batch (ml)  Pour
+      cloud  16.00      2       5,000  5,000 ml white
+
+    Lift 2, bay 3: 6-8 m from the left, 2-4 m high
+      Color  Cells     m²  From left (m)  Height (m)  Columns  Rows
+      cloud      1  16.00  4-8            0-4         1-1      0-0
+
+    """
+  with_example(() => {
+    vent = "[[1.9, 1.9], [2.1, 1.9], [2.1, 2.1], [1.9, 2.1]]"
+    expect plan_wall("8", "4", vent, "P2 2 1 255 0 1")
+      == CommandResult { stdout: plan, stderr: coarse("32 x 16") }
+  })
+}
+
+test "a grid is coarse if there's an outline, and a cell is just over 0.25 m" with scenarios {
+  plan = """
+    Wall: 2.001 x 1 m, in 8 x 4 cells
+    To paint: 1.63 m², in 1 section
+    Windows: 0.38 m²
+
+    CANS TO BUY, with a reserve of 10%
+      Stock paint  Cans  Can (ml)  To mix (ml)  With reserve (ml)
+      white           1     3,785          441                486
+      blue            1       946           71                 79
+
+    DAY 1 OF 1
+      Mix      m²  Coats  Batch (ml)  Pour
+      sky    1.13      2         355  284 ml white + 71 ml blue
+      cloud  0.50      2         157  157 ml white
+
+    Lift 1, bay 1: 0-2.001 m from the left, 0-1 m high
+      Color  Cells    m²  From left (m)  Height (m)  Columns  Rows
+      sky       18  1.13  0-2.001        0-1         0-7      0-3
+      cloud      8  0.50  1-2.001        0.5-1       4-7      0-1
+
+    """
+  with_example(() => {
+    grid = cloudy_grid(8, 4)
+    expect plan_wall("2.001", "1", door, grid)
+      == CommandResult { stdout: plan, stderr: coarse("9 x 4") }
+    expect plan_wall("2", "1.001", door, grid).stderr == coarse("8 x 5")
+    expect plan_wall("2", "1", door, grid).stderr == ""
+    expect plan_wall("2000", "1000", "", grid).stderr == ""
+    expect plan_wall("2000", "1000", door, grid).stderr == coarse("8000 x 4000")
+  })
+}
+
+test "a run that fails gives no warning" with scenarios {
+  with_example(() => {
+    expect plan_wall("8", "2", door, "P2 2 1 255 0 7")
+      == refused(1, "bad grid: no color has the value 7, in lift 1, bay 3")
+
+    write_file("design.pgm", "P2 1 1 255 0")
+    process = start_command("job.json design.pgm")
+    process.close_output()
+    expect process.wait_for_exit(1m) == 141 and process.stderr() == ""
+  })
+}

@@ -8,6 +8,7 @@ import ./order { Purchase }
 import ./survey { Section, Survey }
 import ./table { Label, Table }
 import ./tally { Span }
+import ./warnings { Warning }
 
 // The tables are laid out on all cores, this many at a time.
 const parts_at_once = 32
@@ -38,6 +39,12 @@ pub fn write<E>(
         add(text)
       }
     }
+  }
+}
+
+pub fn warning_text(warning: Warning) -> Text {
+  match warning {
+    :coarse(columns, rows) => "the grid is coarse, so the areas around windows may be wrong; use at least {columns} x {rows} cells"
   }
 }
 

@@ -42,3 +42,29 @@ if [ -w /dev/full ]; then
   [ "$code" = 3 ]
   grep -q 'output was lost' error
 fi
+
+# With a window, this grid is too coarse. The warning follows the whole plan.
+sed 's/"stocks"/"windows": [[[0, 0], [0.1, 0], [0, 0.1]]], &/' job.json > vent.json
+"$PROGRAM" vent.json design.pgm > both 2>&1
+sed '$d' both | cmp plan -
+tail -n 1 both | grep -q '^mural: warning: the grid is coarse'
+
+# A warning that can't be written changes nothing, even if its pipe has lost its reader.
+"$PROGRAM" vent.json design.pgm 2>&- > warned
+cmp plan warned
+: < named &
+exec 3> named
+wait
+"$PROGRAM" vent.json design.pgm 2>&3 > warned
+cmp plan warned
+
+if [ -w /dev/full ]; then
+  "$PROGRAM" vent.json design.pgm 2> /dev/full > warned
+  cmp plan warned
+
+  # A plan that was lost gets no warning.
+  code=0
+  "$PROGRAM" vent.json design.pgm > /dev/full 2> error || code=$?
+  [ "$code" = 3 ]
+  [ "$(grep -c 'warning' error)" = 0 ]
+fi
