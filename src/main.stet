@@ -76,7 +76,7 @@ fn main() -> u8 {
 
 fn warn(mural: Job, survey: Survey) {
   for warning in warnings.find(mural, survey) {
-    io.print_error("mural: warning: {report.warning_text(warning)}")
+    io.print_error("mural: warning: {report.warning_text(survey, warning)}")
   }
 }
 

@@ -309,3 +309,77 @@ test "a run that fails gives no warning" with scenarios {
     expect process.wait_for_exit(1m) == 141 and process.stderr() == ""
   })
 }
+
+fn stretched(cells: Str, wall: Str) -> Text {
+  "mural: warning: the design is stretched, from {cells} cells to {wall} m; is it on its side?\n"
+}
+
+test "a design on its side gets its plan, and a warning" with scenarios {
+  plan = """
+    Wall: 2 x 1 m, in 4 x 8 cells
+    To paint: 2.00 m², in 1 section
+    Windows: 0.00 m²
+
+    CANS TO BUY, with a reserve of 10%
+      Stock paint  Cans  Can (ml)  To mix (ml)  With reserve (ml)
+      white           1     3,785          533                587
+      blue            1       946           94                104
+
+    DAY 1 OF 1
+      Mix      m²  Coats  Batch (ml)  Pour
+      sky    1.50      2         470  376 ml white + 94 ml blue
+      cloud  0.50      2         157  157 ml white
+
+    Lift 1, bay 1: 0-2 m from the left, 0-1 m high
+      Color  Cells    m²  From left (m)  Height (m)  Columns  Rows
+      sky       24  1.50  0-2            0-1         0-3      0-7
+      cloud      8  0.50  1-2            0.5-1       2-3      0-3
+
+    """
+  with_example(() => {
+    expect plan_wall("2", "1", "", cloudy_grid(4, 8))
+      == CommandResult { stdout: plan, stderr: stretched("4 x 8", "2 x 1") }
+  })
+}
+
+test "a design is stretched if a cell is just over 1.1 to 1, either way" with scenarios {
+  plan = """
+    Wall: 2.201 x 1 m, in 4 x 2 cells
+    To paint: 2.20 m², in 1 section
+    Windows: 0.00 m²
+
+    CANS TO BUY, with a reserve of 10%
+      Stock paint  Cans  Can (ml)  To mix (ml)  With reserve (ml)
+      white           1     3,785          588                647
+      blue            1       946          104                115
+
+    DAY 1 OF 1
+      Mix      m²  Coats  Batch (ml)  Pour
+      sky    1.65      2         520  416 ml white + 104 ml blue
+      cloud  0.55      2         172  172 ml white
+
+    Lift 1, bay 1: 0-2.201 m from the left, 0-1 m high
+      Color  Cells    m²  From left (m)  Height (m)  Columns  Rows
+      sky        6  1.65  0-2.201        0-1         0-3      0-1
+      cloud      2  0.55  1.1-2.201      0.5-1       2-3      0-0
+
+    """
+  with_example(() => {
+    grid = cloudy_grid(4, 2)
+    expect plan_wall("2.201", "1", "", grid)
+      == CommandResult { stdout: plan, stderr: stretched("4 x 2", "2.201 x 1") }
+    expect plan_wall("2.2", "1", "", grid).stderr == ""
+    expect plan_wall("2", "1.1", "", grid).stderr == ""
+    expect plan_wall("2", "1.101", "", grid).stderr == stretched("4 x 2", "2 x 1.101")
+    expect plan_wall("1200.5", "0.05", "", cloudy_grid(1000, 2)).stderr
+      == stretched("1000 x 2", "1200.5 x 0.05")
+  })
+}
+
+test "a grid that's coarse and stretched gets both warnings, in that order" with scenarios {
+  with_example(() => {
+    result = run_command("job.json -", input: cloudy_grid(16, 32))
+    expect result.exit_code == 0
+    expect result.stderr == coarse("32 x 16") + stretched("16 x 32", "8 x 4")
+  })
+}

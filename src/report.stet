@@ -42,10 +42,21 @@ pub fn write<E>(
   }
 }
 
-pub fn warning_text(warning: Warning) -> Text {
+pub fn warning_text(survey: Survey, warning: Warning) -> Text {
   match warning {
     :coarse(columns, rows) => "the grid is coarse, so the areas around windows may be wrong; use at least {columns} x {rows} cells"
+    :stretched => {
+      cells = "{survey.across.cells} x {survey.up.cells}"
+      wall = "{meters(survey.across.length)} x {meters(survey.up.length)}"
+      "the design is stretched, from {cells} cells to {wall} m; is it on its side?"
+    }
   }
+}
+
+fn meters(length: Millimeters) -> Text {
+  var out = List<u8>()
+  write_meters(edit out, length)
+  out.into_text() else panic("a number is text")
 }
 
 fn parts_of(days: [Day]) -> List<Part> {

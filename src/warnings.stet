@@ -7,13 +7,18 @@ import ./survey { Survey }
 const largest_cell = 250
 
 // `coarse` has the fewest columns and rows that would do.
-pub type Warning = coarse(columns: Int, rows: Int)
+pub type Warning = coarse(columns: Int, rows: Int) | stretched
 
 // Whether that many cells along the axis would each be at most a quarter of a meter.
 spec fn are_fine(axis: Axis, cells: Int) -> Bool { 4 * axis.length <= 1000 * cells }
 
 spec fn are_fewest(axis: Axis, cells: Int) -> Bool {
   are_fine(axis, cells) and not are_fine(axis, cells - 1)
+}
+
+// Whether a cell's side along one axis is more than 1.1 times its side along the other.
+spec fn is_longer(axis: Axis, other: Axis) -> Bool {
+  10 * axis.length * other.cells > 11 * other.length * axis.cells
 }
 
 // Lists the warnings in the order that they're printed.
@@ -24,7 +29,11 @@ pub fn find(job: Job, survey: Survey) -> List<Warning> {
         and are_fine(survey.up, survey.up.cells))
   )
 
-  // Following the advice ends the warning, and no smaller grid would.
+  claim result.count(warning => warning is :stretched)
+    == Int(is_longer(survey.across, survey.up) or is_longer(survey.up, survey.across))
+  claim result.size < 2 or result[0] is :coarse(_, _)
+
+  // Following the advice gives a grid that isn't coarse, and no smaller one would do.
   claim every warning in result {
     if warning is :coarse(columns, rows) {
       are_fewest(survey.across, columns) and are_fewest(survey.up, rows)
@@ -37,6 +46,10 @@ pub fn find(job: Job, survey: Survey) -> List<Warning> {
   if not job.outlines.is_empty() and (across.cells < columns or up.cells < rows) {
     warnings.push(:coarse(columns, rows))
   }
+
+  // A cell's sides, both multiplied by the number of cells to make them whole.
+  (width, height) = (across.length * up.cells, up.length * across.cells)
+  if 10 * max(width, height) > 11 * min(width, height) { warnings.push(:stretched) }
 
   warnings
 }
