@@ -31,3 +31,10 @@ test "tangled outlines match a test of each pair of edges" (seed: u32) {
     expect crosses_itself(corners) == model.crosses_itself(corners)
   }
 }
+
+// That the sweep can find each edge again isn't proved, so this also gives it many crossings.
+test "two tangles joined into one outline match a test of each pair of edges" (seed: u32) {
+  var rng = random.new(seed)
+  corners = model.any_tangled_outline(edit rng, 8, 8) + model.any_tangled_outline(edit rng, 8, 8)
+  expect crosses_itself(corners) == model.crosses_itself(corners)
+}
