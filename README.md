@@ -67,13 +67,41 @@ in liters, with up to three decimal places.
 | `paint.square_meters_per_liter` | What one coat covers on a smooth wall | 0.01 to 1,000 |
 | `paint.coats` | How many coats a color gets | 1 to 100 |
 | `paint.reserve_percent` | How much more to buy than is mixed | 0 to 1,000, whole |
-| `windows` | Optional. Outlines of what's not painted, each a list of corners `[from left, height]` | 3 or more corners, on the wall |
+| `windows` | Optional. Outlines of what's not painted, each a list of corners `[from left, height]` | 3 or more corners, on the wall and in order |
 | `stocks` | Each stock paint's `name` and `can_liters` | 0.001 to 10,000 |
 | `colors` | Each color's `value` in the grid, `name`, `recipe` in parts of stock paints, and optionally its own `coats` | 1 to 10,000 parts, whole |
 
 A color needs `area × coats × (100 + roughness_percent)% ÷ square_meters_per_liter` liters. Each
 day's batch is rounded up to a whole number of milliliters per part, so its proportions are exact.
 That adds less than 1 ml for each part of the recipe, so keep the parts small.
+
+## Slips that it catches
+**An outline that crosses itself is refused,** and the first one is named. That's when two of its
+edges cross at a single point that's an end of neither, whatever the grid. An outline may go either
+way round, repeat a corner, touch itself, run back along its own edge or overlap another outline.
+
+    mural: bad job: "windows[0]": the outline crosses itself; list its corners in order
+
+**A coarse grid gets a warning,** if the job has an outline and a cell is more than 0.25 m wide or
+high. It gives the fewest columns and rows that make a cell at most 0.25 m each way.
+
+    mural: warning: the grid is coarse, so the areas around windows may be wrong; use at least 32 x 16 cells
+
+**A stretched design gets a warning,** if a cell's longer side is more than 1.1 times its shorter.
+
+    mural: warning: the design is stretched, from 16 x 32 cells to 8 x 4 m; is it on its side?
+
+Both limits are exact, so a cell of just 0.25 m, or of just 1.1 to 1, gives no warning. Warnings go
+to standard error once the whole plan has been written, the coarse one first. They never change the
+plan or the exit code, and a run that fails gives only its error.
+
+These go unnoticed:
+- An outline that passes through itself exactly at a corner.
+- A design that's upside down.
+- A design that's on its side on a nearly square wall.
+
+A round window of 100,000 corners is checked in about 10 ms. A comb of as many, with all its teeth
+one above another, takes up to a second, and that grows with the square of their number.
 
 ## What's proved, and what's tested
 These are proved for every run that prints a plan. They cover working the plan out, from the job as
@@ -90,6 +118,11 @@ the figures, are only tested. The proofs suppose that the grid doesn't change wh
 - **A bad grid gives no plan.** That's one with too few or too many cells, a word that isn't a
   number from 0 to 255, or a painted cell whose value no color has. No part of a plan is printed
   until both inputs have been accepted.
+- **No plan is printed for a job with an outline that crosses itself.** The check for that refuses
+  no other outline.
+- **Each warning is chosen just when its rule says,** and the coarse one comes first, with the fewest
+  columns and rows that would do. They're chosen only after the plan has been written, and the exit
+  code is then 0.
 - Each section is on exactly one day. Every day but the last has as many as the job allows, and
   none has more.
 - Each day has one batch of each color in its sections, and no other batch. It has exactly the
@@ -99,22 +132,27 @@ the figures, are only tested. The proofs suppose that the grid doesn't change wh
   fewer wouldn't. "With reserve" is that amount rounded up to a milliliter.
 
 The plain scan is in [src/plain.stet](src/plain.stet), and the rule for a survey is `Survey.is_of`
-in [src/survey.stet](src/survey.stet).
+in [src/survey.stet](src/survey.stet). The rule for an outline is `is_crossed` in
+[src/crossing.stet](src/crossing.stet).
 
 These are checked on every run, which would stop before it printed a plan:
 - The pieces that the cores count come back in order, leave nothing out, and each lie in one lift.
+- The check for crossings finds each edge where it expects to, in its list.
 - Overflow and indexes, where they aren't proved. These are checked while printing too.
 
 These are only tested:
 - That a valid job and grid are accepted, and that the program finishes without a panic. Random
   walls, outlines and grids are compared with a model that shares none of the code, and scripts run
   the widest, the tallest and a very large grid.
-- That a refusal gives the right reason, which is the same from a file as from a pipe.
+- That a refusal gives the right reason, which is the same from a file as from a pipe, and names
+  the first crossed outline.
 - That a grid's file is refused if it changes while it's read. That goes by its size and time, so it
   misses a change that keeps both. Standard input is only checked if it's a file that's read from
   its start.
 - Reading the grid's header, and reading the job, which includes refusing its mistakes. It's proved
-  only that no two colors share a value, and that reducing a recipe keeps its proportions.
+  only that no outline crosses itself, that no two colors share a value, and that reducing a recipe
+  keeps its proportions.
+- Wording and printing the warnings, and that one which can't be written changes nothing.
 - Printing the summary, the order, the mixing lists and the sections' tables. A test reads random
   plans back, and checks that following them paints the whole wall. They're also compared with those
   of a plain printer.

@@ -28,7 +28,8 @@
    mix goes where. A name that prints as nothing, such as `"\u00ad"`, was accepted too.
 
 ### For the owner to decide
-Each of these was tried, and does what NOTES.md or README.md says. The first four give no warning.
+The owner has since decided these: the first and third get a warning, the second is refused, and the
+rest stay. This is what the review found, when the first four gave no warning.
 - **A coarse grid can order too little.** A cell's center decides all of it. On the example's wall
   with a grid of 2 by 1, a vent of 0.04 m² over a center took 16 m² out of the order. Without the
   vent, the example's 3 m² of windows were painted, and a section of 4 m² was given 16. The
