@@ -7,10 +7,12 @@ None.
 1. Each color's count and bounds in a section are exactly what a plain scan, cell by cell, finds.
 2. Every cell that gets paint belongs to one section, and each such section is painted on one day.
 3. Windows take no paint, whatever the design shows behind them.
-4. Nobody runs out of a color during the day: each batch covers its area, with coats and roughness.
-   Nothing else is mixed: a day has one batch of each of its colors, and the least that will do.
+4. Nobody runs out of a color during the day: what's kept and what's mixed cover its area, with coats
+   and roughness. Nothing else is mixed. Without `mixing`, a day has one batch of each of its colors,
+   and the least that will do. With it, a color is mixed only when what's kept is too little, in the
+   fewest batches for that day, and of the least size that also covers the following days that fit.
 5. A color is the same on every day: each batch has exactly its recipe's proportions.
-6. The cans cover all that the mixing lists pour, plus the reserve, and one can fewer wouldn't.
+6. The cans cover all that every batch pours, plus the reserve, and one can fewer wouldn't.
 7. A mistake in the job or the grid is refused with a reason, and no part of a plan is printed.
 8. No plan is printed for a job with an outline that crosses itself, which is when two of its edges
    cross at a single point that's an end of neither. No other outline is refused for its shape.
@@ -19,10 +21,19 @@ None.
    shorter side. Both are compared exactly.
 10. A warning never changes the plan or the exit code. It comes only once the whole plan has been
     written, so a run that fails gives only its error.
+11. With `mixing`, every batch is poured in whole steps, is at least `smallest_ml` and fits the
+    bucket. A job is refused if any of its colors, used or not, has no such batch.
+12. With `mixing`, nobody paints with paint that's past its last good day, and every milliliter
+    that's mixed is either painted or thrown out, once.
 
 ## Other rules
 - A day is the job's number of sections, and a section gets all of its coats on that day.
 - A cell's center decides all of it, if it's partly window or lies across two sections.
+- `keeps_days` counts the plan's days, which are taken to follow one another with no days off.
+- A day that doesn't paint a color doesn't end the run of days that a batch of it covers.
+- A count of batches has commas between thousands, and so does the size in the bucket's refusal.
+  Days, bays, lifts, columns and rows are numbered without them, with or without `mixing`.
+- A field of `mixing` can't be null. `"mixing": null` is the same as leaving it out.
 - The reserve isn't mixed. It's added to the order, and stays in its cans.
 - A stock paint has one size of can, and there are no prices.
 - Sections are painted from the top lift down, and from left to right. A day may span two lifts.
