@@ -6,9 +6,10 @@ import ./survey { Section, Survey, cells_in }
 pub data Pour { stock: Size, milliliters: Size }
 
 // One day's supply of a color, for `cells` of the grid. `color` is a position in the job's colors.
-pub data Batch { color: Size, cells: Size, pours: List<Pour> }
+// `pours` are for one of the batches.
+pub data Supply { color: Size, cells: Size, batches: Size, pours: List<Pour> }
 
-pub data Day { sections: [Section], batches: List<Batch> }
+pub data Day { sections: [Section], supplies: List<Supply> }
 
 // Whether this much of a color is enough for these cells, with all of its coats and the wall's
 // roughness. Each side is 100 times an area in square millimeters, times the grid's cell count.
@@ -18,29 +19,30 @@ spec fn covers(job: Job, survey: Survey, color: Color, cells: Int, milliliters: 
     >= cells * job.width * job.height * color.coats * (100 + job.roughness_percent)
 }
 
-spec fn volume(batch: Batch) -> Int { batch.pours.sum(pour => pour.milliliters) }
+spec fn volume(supply: Supply) -> Int { supply.pours.sum(pour => pour.milliliters) }
 
 // Whether the batch has its recipe's stock paints, with the same amount of paint for each part.
-spec fn follows_recipe(batch: Batch, color: Color) -> Bool {
-  batch.pours.size == color.recipe.size and every i, ingredient in color.recipe {
-    batch.pours[i].stock == ingredient.stock
-      and batch.pours[i].milliliters * color.recipe[0].parts
-        == batch.pours[0].milliliters * ingredient.parts
+spec fn follows_recipe(supply: Supply, color: Color) -> Bool {
+  supply.pours.size == color.recipe.size and every i, ingredient in color.recipe {
+    supply.pours[i].stock == ingredient.stock
+      and supply.pours[i].milliliters * color.recipe[0].parts
+        == supply.pours[0].milliliters * ingredient.parts
   }
 }
 
 // Whether the batch is true to its recipe, and is the least that's enough for its cells: a
 // milliliter less for each part wouldn't be.
-spec fn is_well_sized(job: Job, survey: Survey, batch: Batch) -> Bool {
-  job.colors.get(batch.color) is some(color)
-    and follows_recipe(batch, color)
-    and covers(job, survey, color, batch.cells, volume(batch))
+spec fn is_well_sized(job: Job, survey: Survey, supply: Supply) -> Bool {
+  job.colors.get(supply.color) is some(color)
+    and supply.batches == 1
+    and follows_recipe(supply, color)
+    and covers(job, survey, color, supply.cells, volume(supply))
     and not covers(
       job,
       survey,
       color,
-      batch.cells,
-      volume(batch) - color.recipe.sum(ingredient => ingredient.parts),
+      supply.cells,
+      volume(supply) - color.recipe.sum(ingredient => ingredient.parts),
     )
 }
 
@@ -48,10 +50,10 @@ spec fn is_well_sized(job: Job, survey: Survey, batch: Batch) -> Bool {
 // has to be sized for just those sections' cells.
 spec fn is_supplied(job: Job, survey: Survey, day: Day) -> Bool {
   (every color in 0..job.colors.size {
-    day.batches.count(batch => batch.color == color) == Int(cells_in(day.sections, color) > 0)
+    day.supplies.count(supply => supply.color == color) == Int(cells_in(day.sections, color) > 0)
   })
-    and every batch in day.batches {
-      batch.cells == cells_in(day.sections, batch.color) and is_well_sized(job, survey, batch)
+    and every supply in day.supplies {
+      supply.cells == cells_in(day.sections, supply.color) and is_well_sized(job, survey, supply)
     }
 }
 
@@ -76,17 +78,17 @@ fn plan_day(job: Job, survey: Survey, sections: [Section]) -> Day {
   claim result.sections == sections
   claim is_supplied(job, survey, result)
 
-  var batches = List<Batch>()
+  var supplies = List<Supply>()
   for position, cells in cells_by_color(sections, job.colors.size) {
     invariant every color in 0..job.colors.size {
-      batches.count(batch => batch.color == color)
+      supplies.count(supply => supply.color == color)
         == Int(color < position and cells_in(sections, color) > 0)
     }
 
-    if cells > 0 { batches.push(mix(job, survey, position, cells)) }
+    if cells > 0 { supplies.push(mix(job, survey, position, cells)) }
   }
 
-  Day { sections, batches }
+  Day { sections, supplies: supplies }
 }
 
 fn cells_by_color(sections: [Section], color_count: Size) -> List<Size> {
@@ -115,7 +117,7 @@ fn cells_by_color(sections: [Section], color_count: Size) -> List<Size> {
 
 // Rounding each pour by itself would shift the color of a small batch, so this rounds the size of
 // a part instead.
-fn mix(job: Job, survey: Survey, position: Size, cells: Size) -> Batch {
+fn mix(job: Job, survey: Survey, position: Size, cells: Size) -> Supply {
   require position < job.colors.size
   claim result.color == position and result.cells == cells
   claim is_well_sized(job, survey, result)
@@ -128,7 +130,7 @@ fn mix(job: Job, survey: Survey, position: Size, cells: Size) -> Batch {
     milliliters: ingredient.parts * part_size,
   })
 
-  Batch { color: position, cells, pours }
+  Supply { color: position, cells, batches: 1, pours }
 }
 
 fn milliliters_needed(job: Job, survey: Survey, color: Color, cells: Size) -> Size {

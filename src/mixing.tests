@@ -21,13 +21,13 @@ fn survey_with(sections: [List<(Int, Int)>]) -> Survey {
   }
 }
 
-fn amounts(batch: Batch) -> List<Int> { batch.pours.map(pour => pour.milliliters) }
+fn amounts(supply: Supply) -> List<Int> { supply.pours.map(pour => pour.milliliters) }
 
 test "a batch allows for coats and roughness" {
   // At 8 m² a liter and 25% more for roughness, a coat of 6.4 m² takes one liter.
   survey = survey_with([[(sky, 64_000), (sun, 64_000)]])
   days = schedule(job_file.parse(example), survey)
-  expect days[0].batches.map(amounts) == [[1600, 400], [2700, 300]]
+  expect days[0].supplies.map(amounts) == [[1600, 400], [2700, 300]]
 }
 
 test "one cell more takes a milliliter more of each part" {
@@ -42,7 +42,7 @@ test "a day has one batch for each color of its sections" {
   survey = survey_with([[(sun, 5)], [(sky, 7), (sun, 1)], [(sky, 2)], [(sun, 4)]])
   days = schedule(job_file.parse(example), survey)
   expect days.map(day => day.sections.map(section => section.bay)) == [[1, 2, 3], [4]]
-  expect days.map(day => day.batches.map(batch => (Int(batch.color), Int(batch.cells))))
+  expect days.map(day => day.supplies.map(supply => (Int(supply.color), Int(supply.cells))))
     == [[(sky, 9), (sun, 6)], [(sun, 4)]]
 }
 

@@ -1,17 +1,17 @@
 // Works out the cans to buy. It adds up the mixing lists as they're printed, and not the wall's
 // area, so the order also covers what rounding adds to each batch.
 import ./job { Job, Percent, Stock }
-import ./mixing { Day, Pour }
+import ./mixing { Day, Supply }
 
 // What's needed of one stock paint. The first two are in milliliters.
 pub data Purchase { poured: Size, with_reserve: Int, cans: Int }
 
 spec fn poured_in(days: [Day], stock: Int) -> Int {
-  days.sum(day => day.batches.sum(batch => poured_into(batch.pours, stock)))
+  days.sum(day => day.supplies.sum(supply => poured_for(supply, stock)))
 }
 
-spec fn poured_into(pours: [Pour], stock: Int) -> Int {
-  pours.sum(pour => if pour.stock == stock { pour.milliliters } else { 0 })
+spec fn poured_for(supply: Supply, stock: Int) -> Int {
+  supply.pours.sum(pour => if pour.stock == stock { supply.batches * pour.milliliters } else { 0 })
 }
 
 spec fn is_enough(milliliters: Int, poured: Int, reserve: Percent) -> Bool {
@@ -62,24 +62,23 @@ fn poured_by_stock(days: [Day], stock_count: Size) -> List<Size> {
 
   var totals = List.filled(stock_count, Size(0))
   for i, day in days {
-    for j, batch in day.batches {
+    for j, supply in day.supplies {
       invariant every stock, poured in totals {
         poured
-          == poured_in(days[..i], stock)
-            + day.batches[..j].sum(done => poured_into(done.pours, stock))
+          == poured_in(days[..i], stock) + day.supplies[..j].sum(done => poured_for(done, stock))
       }
 
-      add_pours(batch.pours, edit totals)
+      add_pours(supply, edit totals)
     }
   }
 
   totals
 }
 
-fn add_pours(pours: [Pour], edit totals: [Size]) {
-  claim every stock, poured in totals { poured == (old totals)[stock] + poured_into(pours, stock) }
+fn add_pours(supply: Supply, edit totals: [Size]) {
+  claim every stock, poured in totals { poured == (old totals)[stock] + poured_for(supply, stock) }
 
-  for pour in pours { totals[pour.stock] += pour.milliliters }
+  for pour in supply.pours { totals[pour.stock] += supply.batches * pour.milliliters }
 }
 
 fn purchase_of(stock: Stock, poured: Size, reserve: Percent) -> Purchase {

@@ -1,18 +1,19 @@
 import ./job as job_file
-import ./mixing { Batch }
+import ./mixing { Pour }
 
 const example: Str = embed "../example/job.json"
 const white = 0
 const blue = 1
 
-fn day_pouring(pours: [(Int, Int)]) -> Day {
-  batches = pours.map(((stock, milliliters)) => Batch {
+fn day_pouring(pours: [(Int, Int)], batches: Size = 1) -> Day {
+  supplies = pours.map(((stock, milliliters)) => Supply {
     color: 0,
     cells: 1,
+    batches,
     pours: [Pour { stock, milliliters }],
   })
 
-  Day { sections: [], batches }
+  Day { sections: [], supplies: supplies }
 }
 
 test "adds up each stock over all the days, and buys none of one that isn't used" {
@@ -23,6 +24,12 @@ test "adds up each stock over all the days, and buys none of one that isn't used
     Purchase { poured: 0, with_reserve: 0, cans: 0 },
     Purchase { poured: 0, with_reserve: 0, cans: 0 },
   ]
+}
+
+test "counts the pours of every batch" {
+  days = [day_pouring([(white, 1200)], batches: 3), day_pouring([(white, 100)])]
+  expect order_paint(job_file.parse(example), days)[white]
+    == Purchase { poured: 3700, with_reserve: 4070, cans: 2 }
 }
 
 test "a can that's exactly enough will do, and a fraction of a milliliter more takes another" {

@@ -53,15 +53,15 @@ fn order_table(job: Job, purchases: [Purchase]) -> Text {
 
 fn mixing_table(job: Job, survey: Survey, day: Day) -> Text {
   var rows: List<List<Text>> = [["Mix", "m²", "Coats", "Batch (ml)", "Pour"]]
-  for batch in day.batches {
-    color = job.colors[batch.color]
+  for supply in day.supplies {
+    color = job.colors[supply.color]
     pours =
-      batch.pours.map(pour => "{pour.milliliters.with_commas()} ml {job.stocks[pour.stock].name}")
+      supply.pours.map(pour => "{pour.milliliters.with_commas()} ml {job.stocks[pour.stock].name}")
     rows.push([
       color.name,
-      area(survey, batch.cells),
+      area(survey, supply.cells),
       "{color.coats}",
-      batch.pours.sum(pour => pour.milliliters).with_commas(),
+      supply.pours.sum(pour => pour.milliliters).with_commas(),
       pours.join(" + "),
     ])
   }

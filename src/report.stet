@@ -141,15 +141,15 @@ fn order_rows(job: Job, purchases: [Purchase]) -> List<List<Text>> {
 fn write_mixing_list(edit out: List<u8>, job: Job, survey: Survey, names: [Label], day: Day) {
   var table = Table.new(
     [("Mix", :left), ("m²", :right), ("Coats", :right), ("Batch (ml)", :right), ("Pour", :left)],
-    day.batches.size,
+    day.supplies.size,
   )
-  for batch in day.batches {
-    table.add_label(names[batch.color])
-    table.add((edit cell) => write_area(edit cell, survey, batch.cells))
-    table.add((edit cell) => write_count(edit cell, job.colors[batch.color].coats))
-    table.add((edit cell) => write_count(edit cell, batch.pours.sum(pour => pour.milliliters)))
+  for supply in day.supplies {
+    table.add_label(names[supply.color])
+    table.add((edit cell) => write_area(edit cell, survey, supply.cells))
+    table.add((edit cell) => write_count(edit cell, job.colors[supply.color].coats))
+    table.add((edit cell) => write_count(edit cell, supply.pours.sum(pour => pour.milliliters)))
     table.add((edit cell) => {
-      for i, pour in batch.pours {
+      for i, pour in supply.pours {
         if i > 0 { cell.extend(" + ") }
         write_count(edit cell, pour.milliliters)
         cell.extend(" ml ")
