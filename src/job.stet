@@ -12,6 +12,7 @@ pub type Percent = Int where 0 <= it <= 1000
 pub type Coats = Int where 1 <= it <= 100
 pub type Parts = Int where 1 <= it <= 10_000
 pub type CanSize = Int where 1 <= it <= 10_000_000
+pub type BatchSize = Int where 1 <= it <= 1_000_000
 pub type Coverage = Decimal(2) where 0.01 <= it <= 1000
 
 pub data Job {
@@ -26,7 +27,11 @@ pub data Job {
   outlines: List<List<Point>>,
   stocks: List<Stock>,
   colors: List<Color>,
+  mixing: Mixing?,
 }
+
+// How the crew measures its batches. The defaults give the batches of a job without `mixing`.
+pub data Mixing is Json { step_ml: Int where 1 <= it <= 1000 = 1, smallest_ml: BatchSize = 1 }
 
 // Otherwise a cell would be counted for two colors.
 pub spec fn Job.has_distinct_values(self) -> Bool { are_distinct(@colors) }
@@ -67,6 +72,7 @@ data JobFile is Json {
   windows: List<Outline> = [],
   stocks: List<StockEntry>,
   colors: List<ColorEntry>,
+  mixing: Mixing?,
 }
 
 data WallEntry { width: WallSide, height: WallSide, roughness_percent: Percent }
@@ -116,6 +122,7 @@ pub fn parse(source: [u8]) -> Job {
       can_milliliters: stock.can_liters.units,
     }),
     colors: colors_of(file),
+    mixing: file.mixing,
   }
 
   refuse_crossed(job.outlines)

@@ -43,9 +43,24 @@ test "refuses numbers that are out of range" {
   expect refusal(`"value": 3`, `"value": 256`) == `"colors[3].value": must be 0 to 255`
 }
 
+// Returns why the example is refused once it has a `mixing` with these fields.
+fn mixing_refusal(fields: Str) -> Text {
+  refusal(`"stocks"`, "\"mixing\": \{{fields}}, \"stocks\"")
+}
+
+test "each field of `mixing` is a whole number in its range" {
+  (field, least, most) = each(("step_ml", 1, 1000), ("smallest_ml", 1, 1_000_000))
+  expect mixing_refusal("\"{field}\": {each(least - 1, most + 1)}")
+    == "\"mixing.{field}\": must be {least} to {most}"
+  expect mixing_refusal("\"{field}\": {each(least, most)}") == "accepted"
+  expect mixing_refusal("\"{field}\": {each("10.5", `"10"`, "null")}")
+    .starts_with("\"mixing.{field}\": ")
+}
+
 test "refuses a misspelled or missing field" {
   expect refusal(`"windows"`, `"window"`)
     == `line 5: window isn't allowed here. Did you mean windows?`
+  expect mixing_refusal(`"step": 10`).ends_with("isn't allowed here. Did you mean step_ml?")
   expect refusal(`, "reserve_percent": 10`, "") == `"paint.reserve_percent": is needed`
 }
 

@@ -383,3 +383,79 @@ test "a grid that's coarse and stretched gets both warnings, in that order" with
     expect result.stderr == coarse("32 x 16") + stretched("16 x 32", "8 x 4")
   })
 }
+
+const sky = `{ "value": 0, "name": "sky", "recipe": { "white": 4, "blue": 1 } }`
+const sea = `{ "value": 1, "name": "sea", "recipe": { "blue": 60, "white": 40 } }`
+
+// A wall that's 1 m high, of which 1 m is painted each day. `colors` and `mixing` are JSON.
+data Fence {
+  width: Int,
+  roughness_percent: Int = 0,
+  square_meters_per_liter: Int = 10,
+  colors: List<Str>,
+  mixing: Str,
+}
+
+fn Fence.plan(self, design: Str) -> CommandResult {
+  source = """
+    \{
+      "wall": \{ "width": {@width}, "height": 1, "roughness_percent": {@roughness_percent} },
+      "scaffold": \{ "bay_width": 1, "lift_height": 1, "sections_per_day": 1 },
+      "paint": \{
+        "square_meters_per_liter": {@square_meters_per_liter}, "coats": 2, "reserve_percent": 10
+      },
+      "mixing": {@mixing},
+      "stocks": [\{ "name": "white", "can_liters": 1 }, \{ "name": "blue", "can_liters": 0.25 }],
+      "colors": [{@colors.join(", ")}]
+    }
+    """
+  write_file("fence.json", source)
+  run_command("fence.json -", input: design)
+}
+
+test "even an empty `mixing` shows what's needed, left and thrown out" with scenarios {
+  fence = Fence { width: 2, roughness_percent: 13, colors: [sky, sea], mixing: `{}` }
+  plan = """
+    Wall: 2 x 1 m, in 4 x 2 cells
+    To paint: 2.00 m², in 2 sections
+    Windows: 0.00 m²
+    To mix: 460 ml in 3 batches, with 7 ml thrown out
+
+    CANS TO BUY, with a reserve of 10%
+      Stock paint  Cans  Can (ml)  To mix (ml)  With reserve (ml)
+      white           1     1,000          344                379
+      blue            1       250          116                128
+
+    DAY 1 OF 2
+      Mix    m²  Coats  Need (ml)  Kept (ml)  Batch (ml)  Left (ml)  Pour
+      sky  1.00      2        226          0         230          4  184 ml white + 46 ml blue
+      Throw out tonight: 4 ml sky
+
+    Lift 1, bay 1: 0-1 m from the left, 0-1 m high
+      Color  Cells    m²  From left (m)  Height (m)  Columns  Rows
+      sky        4  1.00  0-1            0-1         0-1      0-1
+
+    DAY 2 OF 2
+      Mix    m²  Coats  Need (ml)  Kept (ml)  Batch (ml)  Left (ml)  Pour
+      sky  0.75      2        170          0         170          0  136 ml white + 34 ml blue
+      sea  0.25      2         57          0          60          3  36 ml blue + 24 ml white
+      Throw out tonight: 3 ml sea
+
+    Lift 1, bay 2: 1-2 m from the left, 0-1 m high
+      Color  Cells    m²  From left (m)  Height (m)  Columns  Rows
+      sky        3  0.75  1-2            0-1         2-3      0-1
+      sea        1  0.25  1.5-2          0-0.5       3-3      1-1
+
+    """
+  with_example(() => {
+    expect fence.plan("P2 4 2 255  0 0 0 0  0 0 0 1") == CommandResult { stdout: plan }
+  })
+}
+
+test "a step of 0 is refused" with scenarios {
+  fence = Fence { width: 1, colors: [sky], mixing: `{ "step_ml": 0 }` }
+  with_example(() => {
+    expect fence.plan("P2 2 2 255  0 0  0 0")
+      == refused(1, `bad job: "mixing.step_ml": must be 1 to 1000`)
+  })
+}

@@ -1,15 +1,30 @@
 // Shares the sections out among days, and works out what to mix on each.
-import ./job { Color, Job }
+import ./batches { Sizes }
+import ./job { Color, Job, Mixing }
 import ./survey { Section, Survey, cells_in }
 
 // `stock` is a position in the job's stocks.
 pub data Pour { stock: Size, milliliters: Size }
 
 // One day's supply of a color, for `cells` of the grid. `color` is a position in the job's colors.
-// `pours` are for one of the batches.
-pub data Supply { color: Size, cells: Size, batches: Size, pours: List<Pour> }
+// `pours` are for one of the batches. `need`, `kept` and `left` are in milliliters.
+pub data Supply {
+  color: Size,
+  cells: Size,
+  need: Size,
+  kept: Size,  // what's there in the morning
+  batches: Size,
+  pours: List<Pour>,
+  left: Size,  // what's there after painting
+}
 
-pub data Day { sections: [Section], supplies: List<Supply> }
+// Returns the milliliters in one of the batches.
+pub fn Supply.batch_size(self) -> Int { @pours.sum(pour => pour.milliliters) }
+
+pub data Leftover { color: Size, milliliters: Size }
+
+// Both lists are in the job's order of colors.
+pub data Day { sections: [Section], supplies: List<Supply>, thrown_out: List<Leftover> }
 
 // Whether this much of a color is enough for these cells, with all of its coats and the wall's
 // roughness. Each side is 100 times an area in square millimeters, times the grid's cell count.
@@ -62,7 +77,9 @@ pub fn schedule(job: Job, survey: Survey) -> List<Day> {
   claim result.flat_map(day => day.sections) == survey.sections
   claim every day in result { 1 <= day.sections.size <= job.sections_per_day }
   claim every i in 0..result.size - 1 { result[i].sections.size == job.sections_per_day }
-  claim every day in result { is_supplied(job, survey, day) }
+  claim if job.mixing is none {
+    every day in result { is_supplied(job, survey, day) }
+  }
 
   var days = List<Day>(), done: Size = 0
   while done < survey.sections.size {
@@ -76,19 +93,25 @@ pub fn schedule(job: Job, survey: Survey) -> List<Day> {
 
 fn plan_day(job: Job, survey: Survey, sections: [Section]) -> Day {
   claim result.sections == sections
-  claim is_supplied(job, survey, result)
+  claim if job.mixing is none { is_supplied(job, survey, result) }
 
-  var supplies = List<Supply>()
+  var supplies = List<Supply>(), thrown_out = List<Leftover>()
   for position, cells in cells_by_color(sections, job.colors.size) {
     invariant every color in 0..job.colors.size {
       supplies.count(supply => supply.color == color)
         == Int(color < position and cells_in(sections, color) > 0)
     }
 
-    if cells > 0 { supplies.push(mix(job, survey, position, cells)) }
+    if cells == 0 { continue }
+    supply = mix(job, survey, position, cells)
+    if supply.left > 0 {
+      thrown_out.push(Leftover { color: position, milliliters: supply.left })
+    }
+
+    supplies.push(supply)
   }
 
-  Day { sections, supplies: supplies }
+  Day { sections, supplies, thrown_out }
 }
 
 fn cells_by_color(sections: [Section], color_count: Size) -> List<Size> {
@@ -120,17 +143,18 @@ fn cells_by_color(sections: [Section], color_count: Size) -> List<Size> {
 fn mix(job: Job, survey: Survey, position: Size, cells: Size) -> Supply {
   require position < job.colors.size
   claim result.color == position and result.cells == cells
-  claim is_well_sized(job, survey, result)
+  claim if job.mixing is none { is_well_sized(job, survey, result) }
 
   color = job.colors[position]
-  all_parts = color.recipe.sum(ingredient => ingredient.parts)
-  part_size = milliliters_needed(job, survey, color, cells).ceil_div(all_parts)
+  need = milliliters_needed(job, survey, color, cells)
+  size = Sizes(job.mixing else Mixing {}, color.recipe).least_for(need)
+  part_size = size / color.recipe.sum(ingredient => ingredient.parts)
   pours = color.recipe.map(ingredient => Pour {
     stock: ingredient.stock,
     milliliters: ingredient.parts * part_size,
   })
 
-  Supply { color: position, cells, batches: 1, pours }
+  Supply { color: position, cells, need, kept: 0, batches: 1, pours, left: size - need }
 }
 
 fn milliliters_needed(job: Job, survey: Survey, color: Color, cells: Size) -> Size {

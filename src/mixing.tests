@@ -38,6 +38,14 @@ test "the smallest batch still has the recipe's proportions" {
   expect amounts(mix(job_file.parse(example), survey_with([]), sun, 1)) == [9, 1]
 }
 
+test "a batch is poured in whole steps, and isn't under the smallest size" {
+  job = Job { ..job_file.parse(example), mixing: Mixing { step_ml: 10, smallest_ml: 501 } }
+  days = schedule(job, survey_with([[(sky, 64_001), (sun, 1)]]))
+  expect days[0].supplies.map(amounts) == [[1640, 410], [540, 60]]
+  expect days[0].thrown_out
+    == [Leftover { color: sky, milliliters: 49 }, Leftover { color: sun, milliliters: 599 }]
+}
+
 test "a day has one batch for each color of its sections" {
   survey = survey_with([[(sun, 5)], [(sky, 7), (sun, 1)], [(sky, 2)], [(sun, 4)]])
   days = schedule(job_file.parse(example), survey)

@@ -120,6 +120,7 @@ pub fn any_job(edit rng: random.Rng) -> Job {
     outlines: any_outlines(edit rng, width, height),
     stocks,
     colors,
+    mixing: none,
   }
 }
 

@@ -9,11 +9,14 @@ fn day_pouring(pours: [(Int, Int)], batches: Size = 1) -> Day {
   supplies = pours.map(((stock, milliliters)) => Supply {
     color: 0,
     cells: 1,
+    need: 1,
+    kept: 0,
     batches,
     pours: [Pour { stock, milliliters }],
+    left: batches * milliliters - 1,
   })
 
-  Day { sections: [], supplies: supplies }
+  Day { sections: [], supplies, thrown_out: [] }
 }
 
 test "adds up each stock over all the days, and buys none of one that isn't used" {

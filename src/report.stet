@@ -3,7 +3,7 @@ import parallel
 import unicode
 import ./axis { Millimeters }
 import ./job { Job }
-import ./mixing { Day }
+import ./mixing { Day, Supply }
 import ./order { Purchase }
 import ./survey { Section, Survey }
 import ./table { Label, Table }
@@ -26,6 +26,7 @@ pub fn write<E>(
 ) {
   var out = List<u8>()
   write_summary(edit out, job, survey)
+  if job.mixing is not none { write_mixing_totals(edit out, days) }
   write_order(edit out, job, purchases)
   add(out)
 
@@ -75,6 +76,7 @@ fn part_text(job: Job, survey: Survey, days: [Day], names: [Label], part: Part) 
     :mixing_list(day) => {
       out.extend("\nDAY {day + 1} OF {days.size}\n")
       write_mixing_list(edit out, job, survey, names, days[day])
+      if job.mixing is not none { write_thrown_out(edit out, job, days[day]) }
     }
     :section(day, section) => write_section(edit out, survey, names, days[day].sections[section])
   }
@@ -93,6 +95,18 @@ fn write_summary(edit out: List<u8>, job: Job, survey: Survey) {
   out.extend(" m², in {survey.sections.size.with_noun("section", "sections")}\nWindows: ")
   write_area(edit out, survey, survey.across.cells * survey.up.cells - painted)
   out.extend(" m²\n")
+}
+
+fn write_mixing_totals(edit out: List<u8>, days: [Day]) {
+  var mixed = 0, batches = 0, thrown_out = 0
+  for day in days {
+    mixed += day.supplies.sum(supply => supply.batches * supply.batch_size())
+    batches += day.supplies.sum(supply => supply.batches)
+    thrown_out += day.thrown_out.sum(leftover => leftover.milliliters)
+  }
+
+  out.extend("To mix: {mixed.with_commas()} ml in {batches.with_noun("batch", "batches")}")
+  out.extend(", with {thrown_out.with_commas()} ml thrown out\n")
 }
 
 fn write_order(edit out: List<u8>, job: Job, purchases: [Purchase]) {
@@ -138,27 +152,72 @@ fn order_rows(job: Job, purchases: [Purchase]) -> List<List<Text>> {
   rows
 }
 
+const mixing_columns: List<(Str, unicode.Align)> = [
+  ("Mix", :left),
+  ("m²", :right),
+  ("Coats", :right),
+  ("Batch (ml)", :right),
+  ("Pour", :left),
+]
+
+// For a job with `mixing`.
+const keeping_columns: List<(Str, unicode.Align)> = [
+  ("Mix", :left),
+  ("m²", :right),
+  ("Coats", :right),
+  ("Need (ml)", :right),
+  ("Kept (ml)", :right),
+  ("Batch (ml)", :right),
+  ("Left (ml)", :right),
+  ("Pour", :left),
+]
+
 fn write_mixing_list(edit out: List<u8>, job: Job, survey: Survey, names: [Label], day: Day) {
-  var table = Table.new(
-    [("Mix", :left), ("m²", :right), ("Coats", :right), ("Batch (ml)", :right), ("Pour", :left)],
-    day.supplies.size,
-  )
+  is_keeping = job.mixing is not none
+  var table =
+    Table.new(if is_keeping { keeping_columns[..] } else { mixing_columns[..] }, day.supplies.size)
   for supply in day.supplies {
     table.add_label(names[supply.color])
     table.add((edit cell) => write_area(edit cell, survey, supply.cells))
     table.add((edit cell) => write_count(edit cell, job.colors[supply.color].coats))
-    table.add((edit cell) => write_count(edit cell, supply.pours.sum(pour => pour.milliliters)))
-    table.add((edit cell) => {
-      for i, pour in supply.pours {
-        if i > 0 { cell.extend(" + ") }
-        write_count(edit cell, pour.milliliters)
-        cell.extend(" ml ")
-        cell.extend(job.stocks[pour.stock].name)
-      }
-    })
+    if is_keeping {
+      table.add((edit cell) => write_count(edit cell, supply.need))
+      table.add((edit cell) => write_count(edit cell, supply.kept))
+    }
+
+    table.add((edit cell) => write_count(edit cell, supply.batch_size()))
+    if is_keeping {
+      table.add((edit cell) => write_count(edit cell, supply.left))
+    }
+
+    table.add((edit cell) => write_pours(edit cell, job, supply))
   }
 
   table.write(edit out)
+}
+
+fn write_pours(edit out: List<u8>, job: Job, supply: Supply) {
+  for i, pour in supply.pours {
+    if i > 0 { out.extend(" + ") }
+    write_paint(edit out, pour.milliliters, job.stocks[pour.stock].name)
+  }
+}
+
+fn write_thrown_out(edit out: List<u8>, job: Job, day: Day) {
+  if day.thrown_out.is_empty() { return }
+  out.extend("  Throw out tonight: ")
+  for i, leftover in day.thrown_out {
+    if i > 0 { out.extend(", ") }
+    write_paint(edit out, leftover.milliliters, job.colors[leftover.color].name)
+  }
+
+  out.push('\n')
+}
+
+fn write_paint(edit out: List<u8>, milliliters: Size, name: Str) {
+  write_count(edit out, milliliters)
+  out.extend(" ml ")
+  out.extend(name)
 }
 
 fn write_section(edit out: List<u8>, survey: Survey, names: [Label], section: Section) {
