@@ -4,6 +4,7 @@
 import json { Json }
 import unicode
 import ./axis { Length }
+import ./batches { Sizes }
 import ./crossing { crosses_itself, is_crossed }
 import ./windows { Point }
 
@@ -31,7 +32,13 @@ pub data Job {
 }
 
 // How the crew measures its batches. The defaults give the batches of a job without `mixing`.
-pub data Mixing is Json { step_ml: Int where 1 <= it <= 1000 = 1, smallest_ml: BatchSize = 1 }
+pub data Mixing {
+  step_ml: Int where 1 <= it <= 1000 = 1,
+  smallest_ml: BatchSize = 1,
+  bucket_ml: BatchSize? = none,
+}
+
+Mixing is Json { null_is_none = false }
 
 // Otherwise a cell would be counted for two colors.
 pub spec fn Job.has_distinct_values(self) -> Bool { are_distinct(@colors) }
@@ -125,8 +132,21 @@ pub fn parse(source: [u8]) -> Job {
     mixing: file.mixing,
   }
 
+  if job.mixing is some(mixing) { refuse_unmixable(mixing, job.colors) }
   refuse_crossed(job.outlines)
   job
+}
+
+fn refuse_unmixable(mixing: Mixing, colors: [Color]) {
+  for color in colors {
+    sizes = Sizes(mixing, color.recipe)
+    if sizes.is_empty() {
+      least = sizes.least.with_commas()
+      fail InvalidJob {
+        reason: "the least batch of \"{color.name}\" is {least} ml, which doesn't fit the bucket",
+      }
+    }
+  }
 }
 
 fn refuse_crossed(outlines: [List<Point>]) {

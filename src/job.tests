@@ -48,13 +48,35 @@ fn mixing_refusal(fields: Str) -> Text {
   refusal(`"stocks"`, "\"mixing\": \{{fields}}, \"stocks\"")
 }
 
+fn too_large(color: Str, milliliters: Str) -> Text {
+  "the least batch of \"{color}\" is {milliliters} ml, which doesn't fit the bucket"
+}
+
 test "each field of `mixing` is a whole number in its range" {
-  (field, least, most) = each(("step_ml", 1, 1000), ("smallest_ml", 1, 1_000_000))
+  (field, least, most) =
+    each(("step_ml", 1, 1000), ("smallest_ml", 1, 1_000_000), ("bucket_ml", 1, 1_000_000))
   expect mixing_refusal("\"{field}\": {each(least - 1, most + 1)}")
     == "\"mixing.{field}\": must be {least} to {most}"
-  expect mixing_refusal("\"{field}\": {each(least, most)}") == "accepted"
+  expect mixing_refusal("\"{field}\": {most}") == "accepted"
+  expect mixing_refusal("\"{field}\": {least}")
+    == if field == "bucket_ml" { too_large("sky", "5") } else { "accepted" }
   expect mixing_refusal("\"{field}\": {each("10.5", `"10"`, "null")}")
     .starts_with("\"mixing.{field}\": ")
+}
+
+test "refuses the first color that has no batch that fits the bucket" {
+  expect mixing_refusal(`"step_ml": 100, "bucket_ml": 1000`) == "accepted"
+  expect mixing_refusal(`"step_ml": 100, "bucket_ml": 999`) == too_large("sun", "1,000")
+  expect mixing_refusal(`"step_ml": 100, "bucket_ml": 499`) == too_large("sky", "500")
+  expect mixing_refusal(`"smallest_ml": 100, "bucket_ml": 101`) == too_large("hill", "102")
+  expect mixing_refusal(`"smallest_ml": 200, "bucket_ml": 100`) == too_large("sky", "200")
+}
+
+test "a bucket that's too small is reported before a crossed outline" {
+  source = example
+    .replace("[2, 2], [1, 2]", "[1, 2], [2, 2]")
+    .replace(`"stocks"`, `"mixing": { "bucket_ml": 4 }, "stocks"`)
+  expect parse(source) fails InvalidJob { reason } and reason == too_large("sky", "5")
 }
 
 test "refuses a misspelled or missing field" {

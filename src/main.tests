@@ -77,6 +77,13 @@ test "the largest numbers that a job allows don't overflow" with scenarios {
     write_file("largest.json", largest)
     plan = run_command("largest.json -", input: "P2 1 1 1 0").stdout
     expect plan.contains("  white        121,000,000,000,000,000  ")
+
+    smallest_bucket = `"mixing": { "bucket_ml": 1 }, "stocks"`
+    write_file("largest.json", largest.replace(`"stocks"`, smallest_bucket))
+    in_drops = run_command("largest.json -", input: "P2 1 1 1 0").stdout
+    expect in_drops.contains("  white        121,000,000,000,000,000  ")
+    expect in_drops.contains(" ml in 11,000,000,000,000,000 batches, with 0 ml thrown out\n")
+    expect in_drops.contains("  11,000,000,000,000,000 x 1  ")
   })
 }
 
@@ -386,6 +393,7 @@ test "a grid that's coarse and stretched gets both warnings, in that order" with
 
 const sky = `{ "value": 0, "name": "sky", "recipe": { "white": 4, "blue": 1 } }`
 const sea = `{ "value": 1, "name": "sea", "recipe": { "blue": 60, "white": 40 } }`
+const cloud = `{ "value": 2, "name": "cloud", "recipe": { "white": 1 } }`
 
 // A wall that's 1 m high, of which 1 m is painted each day. `colors` and `mixing` are JSON.
 data Fence {
@@ -457,5 +465,14 @@ test "a step of 0 is refused" with scenarios {
   with_example(() => {
     expect fence.plan("P2 2 2 255  0 0  0 0")
       == refused(1, `bad job: "mixing.step_ml": must be 1 to 1000`)
+  })
+}
+
+test "a color that doesn't fit the bucket is refused, even if it isn't used" with scenarios {
+  mixing = `{ "step_ml": 25, "smallest_ml": 400, "bucket_ml": 499 }`
+  fence = Fence { width: 1, colors: [cloud, sky, sea], mixing }
+  with_example(() => {
+    expect fence.plan("P2 2 2 255  2 2  2 2")
+      == refused(1, `bad job: the least batch of "sky" is 500 ml, which doesn't fit the bucket`)
   })
 }

@@ -147,14 +147,16 @@ fn mix(job: Job, survey: Survey, position: Size, cells: Size) -> Supply {
 
   color = job.colors[position]
   need = milliliters_needed(job, survey, color, cells)
-  size = Sizes(job.mixing else Mixing {}, color.recipe).least_for(need)
+  sizes = Sizes(job.mixing else Mixing {}, color.recipe)
+  batches = sizes.fewest_for(need)
+  size = sizes.least_for(batches, need)
   part_size = size / color.recipe.sum(ingredient => ingredient.parts)
   pours = color.recipe.map(ingredient => Pour {
     stock: ingredient.stock,
     milliliters: ingredient.parts * part_size,
   })
 
-  Supply { color: position, cells, need, kept: 0, batches: 1, pours, left: size - need }
+  Supply { color: position, cells, need, kept: 0, batches, pours, left: batches * size - need }
 }
 
 fn milliliters_needed(job: Job, survey: Survey, color: Color, cells: Size) -> Size {

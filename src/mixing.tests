@@ -46,6 +46,14 @@ test "a batch is poured in whole steps, and isn't under the smallest size" {
     == [Leftover { color: sky, milliliters: 49 }, Leftover { color: sun, milliliters: 599 }]
 }
 
+test "a need that's too much for the bucket is split into the fewest equal batches" {
+  // The largest batch of sky in this bucket is 1,000 ml.
+  job = Job { ..job_file.parse(example), mixing: Mixing { step_ml: 10, bucket_ml: 1049 } }
+  (cells, batches, pours) = each((64_000, 2, [800, 200]), (64_001, 3, [560, 140]))
+  supply = schedule(job, survey_with([[(sky, cells)]]))[0].supplies[0]
+  expect supply.batches == batches and amounts(supply) == pours
+}
+
 test "a day has one batch for each color of its sections" {
   survey = survey_with([[(sun, 5)], [(sky, 7), (sun, 1)], [(sky, 2)], [(sun, 4)]])
   days = schedule(job_file.parse(example), survey)

@@ -185,7 +185,7 @@ fn write_mixing_list(edit out: List<u8>, job: Job, survey: Survey, names: [Label
       table.add((edit cell) => write_count(edit cell, supply.kept))
     }
 
-    table.add((edit cell) => write_count(edit cell, supply.batch_size()))
+    table.add((edit cell) => write_batches(edit cell, supply))
     if is_keeping {
       table.add((edit cell) => write_count(edit cell, supply.left))
     }
@@ -194,6 +194,15 @@ fn write_mixing_list(edit out: List<u8>, job: Job, survey: Survey, names: [Label
   }
 
   table.write(edit out)
+}
+
+fn write_batches(edit out: List<u8>, supply: Supply) {
+  if supply.batches > 1 {
+    write_count(edit out, supply.batches)
+    out.extend(" x ")
+  }
+
+  write_count(edit out, supply.batch_size())
 }
 
 fn write_pours(edit out: List<u8>, job: Job, supply: Supply) {
