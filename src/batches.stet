@@ -16,6 +16,12 @@ pub fn Sizes.new(mixing: Mixing, recipe: Recipe) -> Sizes {
 
 pub fn Sizes.is_empty(self) -> Bool { @largest is some(largest) and largest < @least }
 
+pub fn Sizes.can_hold(self, batches: Size, amount: Size) -> Bool {
+  require batches > 0
+
+  if @largest is some(largest) { amount <= batches * largest } else { true }
+}
+
 // Returns the fewest batches that can hold the amount.
 pub fn Sizes.fewest_for(self, amount: Size) -> Size {
   require amount > 0, not @is_empty()

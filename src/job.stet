@@ -31,14 +31,18 @@ pub data Job {
   mixing: Mixing?,
 }
 
-// How the crew measures its batches. The defaults give the batches of a job without `mixing`.
+// How the crew measures its batches, and how long they keep.
 pub data Mixing {
   step_ml: Int where 1 <= it <= 1000 = 1,
   smallest_ml: BatchSize = 1,
   bucket_ml: BatchSize? = none,
+  keeps_days: Int where 0 <= it <= 365 = 0,
 }
 
 Mixing is Json { null_is_none = false }
+
+// The defaults give a job without `mixing` one batch of each color for each day.
+pub fn Job.mixing_rules(self) -> Mixing { @mixing else Mixing {} }
 
 // Otherwise a cell would be counted for two colors.
 pub spec fn Job.has_distinct_values(self) -> Bool { are_distinct(@colors) }

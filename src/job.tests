@@ -53,8 +53,12 @@ fn too_large(color: Str, milliliters: Str) -> Text {
 }
 
 test "each field of `mixing` is a whole number in its range" {
-  (field, least, most) =
-    each(("step_ml", 1, 1000), ("smallest_ml", 1, 1_000_000), ("bucket_ml", 1, 1_000_000))
+  (field, least, most) = each(
+    ("step_ml", 1, 1000),
+    ("smallest_ml", 1, 1_000_000),
+    ("bucket_ml", 1, 1_000_000),
+    ("keeps_days", 0, 365),
+  )
   expect mixing_refusal("\"{field}\": {each(least - 1, most + 1)}")
     == "\"mixing.{field}\": must be {least} to {most}"
   expect mixing_refusal("\"{field}\": {most}") == "accepted"

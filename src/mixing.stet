@@ -1,13 +1,14 @@
-// Shares the sections out among days, and works out what to mix on each.
+// Shares the sections out among days, and works out what to mix, keep and throw out on each.
 import ./batches { Sizes }
-import ./job { Color, Job, Mixing }
+import ./job { Color, Job, Recipe }
 import ./survey { Section, Survey, cells_in }
 
 // `stock` is a position in the job's stocks.
 pub data Pour { stock: Size, milliliters: Size }
 
 // One day's supply of a color, for `cells` of the grid. `color` is a position in the job's colors.
-// `pours` are for one of the batches. `need`, `kept` and `left` are in milliliters.
+// `pours` are for one of the batches, if there are any. `need`, `kept` and `left` are in
+// milliliters.
 pub data Supply {
   color: Size,
   cells: Size,
@@ -25,6 +26,13 @@ pub data Leftover { color: Size, milliliters: Size }
 
 // Both lists are in the job's order of colors.
 pub data Day { sections: [Section], supplies: List<Supply>, thrown_out: List<Leftover> }
+
+// What's left of a color, and the position of the day on whose night it's thrown out. More is only
+// mixed on a day that uses all of this up, so it's always of one age.
+data Kept { milliliters: Size = 0, last_day: Size = 0 }
+
+// For today and each later day that today's paint would be good for, the cells of each color.
+type Outlook = Deque<List<Size>>
 
 // Whether this much of a color is enough for these cells, with all of its coats and the wall's
 // roughness. Each side is 100 times an area in square millimeters, times the grid's cell count.
@@ -81,34 +89,60 @@ pub fn schedule(job: Job, survey: Survey) -> List<Day> {
     every day in result { is_supplied(job, survey, day) }
   }
 
-  var days = List<Day>(), done: Size = 0
-  while done < survey.sections.size {
-    sections = survey.sections[done..].first_items(job.sections_per_day)
-    days.push(plan_day(job, survey, sections))
-    done += sections.size
+  shifts = share_out(survey.sections, job.sections_per_day)
+  keeps_days = job.mixing_rules().keeps_days
+  var days = List<Day>(), shelf = List.filled(job.colors.size, Kept {}), outlook: Outlook = Deque()
+  for today, sections in shifts {
+    while outlook.size <= keeps_days and today + outlook.size < shifts.size {
+      outlook.push_back(cells_by_color(shifts[today + outlook.size], job.colors.size))
+    }
+
+    days.push(plan_day(job, survey, today, sections, outlook, edit shelf))
+    outlook.pop_front()
   }
 
   days
 }
 
-fn plan_day(job: Job, survey: Survey, sections: [Section]) -> Day {
-  claim result.sections == sections
-  claim if job.mixing is none { is_supplied(job, survey, result) }
+// Returns each day's sections.
+fn share_out(sections: [Section], per_day: Int) -> List<[Section]> {
+  require per_day >= 1
+
+  var shifts = List<[Section]>(), done: Size = 0
+  while done < sections.size {
+    shift = sections[done..].first_items(per_day)
+    shifts.push(shift)
+    done += shift.size
+  }
+
+  shifts
+}
+
+// Takes the shelf from this morning to the next.
+fn plan_day(
+  job: Job,
+  survey: Survey,
+  today: Size,
+  sections: [Section],
+  outlook: Outlook,
+  edit shelf: [Kept],
+) -> Day {
+  from sections
 
   var supplies = List<Supply>(), thrown_out = List<Leftover>()
-  for position, cells in cells_by_color(sections, job.colors.size) {
-    invariant every color in 0..job.colors.size {
-      supplies.count(supply => supply.color == color)
-        == Int(color < position and cells_in(sections, color) > 0)
+  for position, cells in outlook[0] {
+    edit kept = shelf[position]
+    if cells > 0 {
+      supply = supply_color(job, survey, position, kept.milliliters, outlook)
+      kept.milliliters = supply.left
+      if supply.batches > 0 { kept.last_day = today + outlook.size - 1 }
+      supplies.push(supply)
     }
 
-    if cells == 0 { continue }
-    supply = mix(job, survey, position, cells)
-    if supply.left > 0 {
-      thrown_out.push(Leftover { color: position, milliliters: supply.left })
+    if kept.last_day == today and kept.milliliters > 0 {
+      thrown_out.push(Leftover { color: position, milliliters: kept.milliliters })
+      kept.milliliters = 0
     }
-
-    supplies.push(supply)
   }
 
   Day { sections, supplies, thrown_out }
@@ -138,25 +172,40 @@ fn cells_by_color(sections: [Section], color_count: Size) -> List<Size> {
   totals
 }
 
-// Rounding each pour by itself would shift the color of a small batch, so this rounds the size of
-// a part instead.
-fn mix(job: Job, survey: Survey, position: Size, cells: Size) -> Supply {
-  require position < job.colors.size
-  claim result.color == position and result.cells == cells
-  claim if job.mixing is none { is_well_sized(job, survey, result) }
-
+fn supply_color(job: Job, survey: Survey, position: Size, kept: Size, outlook: Outlook) -> Supply {
   color = job.colors[position]
+  cells = outlook[0][position]
   need = milliliters_needed(job, survey, color, cells)
-  sizes = Sizes(job.mixing else Mixing {}, color.recipe)
-  batches = sizes.fewest_for(need)
-  size = sizes.least_for(batches, need)
-  part_size = size / color.recipe.sum(ingredient => ingredient.parts)
-  pours = color.recipe.map(ingredient => Pour {
+  if kept >= need {
+    return Supply { color: position, cells, need, kept, batches: 0, pours: [], left: kept - need }
+  }
+
+  sizes = Sizes(job.mixing_rules(), color.recipe)
+  batches = sizes.fewest_for(need - kept)
+
+  // No more is mixed on the days that this passes, so it looks at each day about once.
+  var amount: Size = need - kept
+  for later in 1..outlook.size {
+    later_cells = outlook[later][position]
+    if later_cells == 0 { continue }
+    later_need = milliliters_needed(job, survey, color, later_cells)
+    if not sizes.can_hold(batches, amount + later_need) { break }
+    amount += later_need
+  }
+
+  size = sizes.least_for(batches, amount)
+  left = kept + batches * size - need
+  Supply { color: position, cells, need, kept, batches, pours: pours_for(color.recipe, size), left }
+}
+
+// Rounding each pour by itself would shift the color of a small batch, so the size has to be a
+// whole number of milliliters for each part.
+fn pours_for(recipe: Recipe, size: Size) -> List<Pour> {
+  part_size = size / recipe.sum(ingredient => ingredient.parts)
+  recipe.map(ingredient => Pour {
     stock: ingredient.stock,
     milliliters: ingredient.parts * part_size,
   })
-
-  Supply { color: position, cells, need, kept: 0, batches, pours, left: batches * size - need }
 }
 
 fn milliliters_needed(job: Job, survey: Survey, color: Color, cells: Size) -> Size {

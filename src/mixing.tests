@@ -1,5 +1,5 @@
 import ./axis { Axis, Strip }
-import ./job as job_file
+import ./job as job_file { Mixing }
 import ./survey { Patch }
 import ./tally { Span, Tally }
 
@@ -31,11 +31,13 @@ test "a batch allows for coats and roughness" {
 }
 
 test "one cell more takes a milliliter more of each part" {
-  expect amounts(mix(job_file.parse(example), survey_with([]), sky, 64_001)) == [1604, 401]
+  days = schedule(job_file.parse(example), survey_with([[(sky, 64_001)]]))
+  expect days[0].supplies.map(amounts) == [[1604, 401]]
 }
 
 test "the smallest batch still has the recipe's proportions" {
-  expect amounts(mix(job_file.parse(example), survey_with([]), sun, 1)) == [9, 1]
+  days = schedule(job_file.parse(example), survey_with([[(sun, 1)]]))
+  expect days[0].supplies.map(amounts) == [[9, 1]]
 }
 
 test "a batch is poured in whole steps, and isn't under the smallest size" {
@@ -60,6 +62,14 @@ test "a day has one batch for each color of its sections" {
   expect days.map(day => day.sections.map(section => section.bay)) == [[1, 2, 3], [4]]
   expect days.map(day => day.supplies.map(supply => (Int(supply.color), Int(supply.cells))))
     == [[(sky, 9), (sun, 6)], [(sun, 4)]]
+}
+
+test "a batch covers days without its color, but stops at the first that doesn't fit" {
+  // 3,200 cells of sky take 100 ml.
+  mixing = Mixing { bucket_ml: 350, keeps_days: 9 }
+  job = Job { ..job_file.parse(example), sections_per_day: 1, mixing }
+  survey = survey_with([[(sky, 3200)], [(sun, 1)], [(sky, 3200)], [(sky, 6400)], [(sky, 3200)]])
+  expect schedule(job, survey).map(day => day.supplies[0].batch_size()) == [200, 10, 0, 300, 0]
 }
 
 test "a wall with nothing to paint takes no days" {

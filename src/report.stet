@@ -206,6 +206,7 @@ fn write_batches(edit out: List<u8>, supply: Supply) {
 }
 
 fn write_pours(edit out: List<u8>, job: Job, supply: Supply) {
+  if supply.batches == 0 { return out.extend("nothing") }
   for i, pour in supply.pours {
     if i > 0 { out.extend(" + ") }
     write_paint(edit out, pour.milliliters, job.stocks[pour.stock].name)
