@@ -130,6 +130,7 @@ fn plan_day(
   from sections
 
   var supplies = List<Supply>(), thrown_out = List<Leftover>()
+  supplies.reserve(outlook[0].count(cells => cells > 0))
   for position, cells in outlook[0] {
     edit kept = shelf[position]
     if cells > 0 {
