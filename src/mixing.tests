@@ -1,5 +1,9 @@
+import json
+import random
 import ./axis { Axis, Strip }
 import ./job as job_file { Mixing }
+import ./model
+import ./plain_mixing { Entry }
 import ./survey { Patch }
 import ./tally { Span, Tally }
 
@@ -74,4 +78,66 @@ test "a batch covers days without its color, but stops at the first that doesn't
 
 test "a wall with nothing to paint takes no days" {
   expect schedule(job_file.parse(example), survey_with([])).is_empty()
+}
+
+// Makes up to 30 sections, in which some colors are rare. Round numbers of cells often use up
+// what's kept, or fill the bucket, exactly.
+fn any_sections(edit rng: random.Rng, color_count: Size) -> List<List<(Int, Int)>> {
+  step = [1, 1600][rng.below(2)]
+  var sections = List<List<(Int, Int)>>()
+  for _ in 0..rng.below(31) {
+    var patches = List<(Int, Int)>()
+    for color in 0..color_count {
+      if rng.below(1 + color) == 0 { patches.push((color, (1 + rng.below(8000)).round_up(step))) }
+    }
+
+    sections.push(patches)
+  }
+
+  sections
+}
+
+// Returns the example's job with these rules, as it would be written.
+fn example_with(mixing: Mixing) -> Text {
+  example.replace(`"stocks"`, "\"mixing\": {json.encode(mixing)}, \"stocks\"")
+}
+
+test "each color is mixed, kept and thrown out as the plain rules say" (seed: u32) {
+  var rng = random.new(seed)
+  mixing = model.any_mixing(edit rng)
+  colors = job_file.parse(example).colors
+  if colors.any(color => plain_mixing.least_size(mixing, color.recipe, 1, 1) is none) {
+    expect job_file.parse(example_with(mixing)) fails job_file.InvalidJob { .. }
+    return
+  }
+
+  job = Job { ..job_file.parse(example_with(mixing)), sections_per_day: 1 + rng.below(3) }
+  sections = any_sections(edit rng, job.colors.size)
+  days = schedule(job, survey_with(sections))
+  for position, color in job.colors {
+    // A coat of 64 cells takes a milliliter.
+    needs = sections.chunks(job.sections_per_day).map(day => {
+      cells = day.flatten().sum(((painted, count)) => if painted == position { count } else { 0 })
+      (cells * color.coats).ceil_div(64)
+    })
+
+    for i, entry in plain_mixing.entries(mixing, color.recipe, needs) {
+      expect_day(days[i], position, entry)
+    }
+  }
+}
+
+fn expect_day(day: Day, color: Size, entry: Entry) {
+  supplies = day.supplies.filter(supply => supply.color == color).map(supply => Entry {
+    need: supply.need,
+    kept: supply.kept,
+    batches: supply.batches,
+    size: supply.batch_size(),
+    left: supply.left,
+    thrown_out: entry.thrown_out,
+  })
+
+  expect supplies == [entry].filter(it => it.need > 0)
+  expect day.thrown_out.filter(leftover => leftover.color == color)
+    == [Leftover { color, milliliters: entry.thrown_out }].filter(it => it.milliliters > 0)
 }

@@ -2,7 +2,7 @@
 // to compare them on.
 import random
 import ./axis { Axis }
-import ./job { Color, Coverage, Ingredient, Job, Stock }
+import ./job { Color, Coverage, Ingredient, Job, Mixing, Stock }
 import ./windows { Point }
 
 // Whether the cell's center is inside an outline: a ray from it to the right crosses an odd number
@@ -121,6 +121,16 @@ pub fn any_job(edit rng: random.Rng) -> Job {
     stocks,
     colors,
     mixing: none,
+  }
+}
+
+// Makes rules whose bucket, if they have one, may be too small for some recipes.
+pub fn any_mixing(edit rng: random.Rng) -> Mixing {
+  Mixing {
+    step_ml: [1, 2, 5, 6, 10, 25][rng.below(6)],
+    smallest_ml: if rng.below(2) == 0 { 1 } else { 1 + rng.below(400) },
+    bucket_ml: if rng.below(4) == 0 { none } else { 50 * (1 + rng.below(16)) - rng.below(2) },
+    keeps_days: [0, 1, 2, 3, 7, 365][rng.below(6)],
   }
 }
 
