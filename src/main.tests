@@ -461,6 +461,15 @@ test "even an empty `mixing` shows what's needed, left and thrown out" with scen
   })
 }
 
+test "a wall that's all window has no batches" with scenarios {
+  with_example(() => {
+    glass = example_job.replace("[1, 0], [2, 0], [2, 2], [1, 2]", "[0, 0], [8, 0], [8, 4], [0, 4]")
+    write_file("glass.json", glass.replace(`"stocks"`, `"mixing": { "keeps_days": 7 }, "stocks"`))
+    expect run_command("glass.json design.pgm").stdout.lines()[3]
+      == "To mix: 0 ml in 0 batches, with 0 ml thrown out"
+  })
+}
+
 test "a step of 0 is refused" with scenarios {
   fence = Fence { width: 1, colors: [sky], mixing: `{ "step_ml": 0 }` }
   with_example(() => {

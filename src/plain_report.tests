@@ -11,11 +11,17 @@ type SquareMeters = Decimal(2)
 
 pub fn text(job: Job, survey: Survey, days: [Day], purchases: [Purchase]) -> Text {
   var plan = summary(job, survey)
+  if job.mixing is not none { plan.add(mixing_totals(days)) }
   plan.add("\nCANS TO BUY, with a reserve of {job.reserve_percent}%\n")
   plan.add(order_table(job, purchases))
   for i, day in days {
     plan.add("\nDAY {i + 1} OF {days.size}\n")
-    plan.add(mixing_table(job, survey, day))
+    if job.mixing is none {
+      plan.add(mixing_table(job, survey, day))
+    } else {
+      plan.add(keeping_table(job, survey, day) + thrown_out_line(job, day))
+    }
+
     for section in day.sections { plan.add(section_text(job, survey, section)) }
   }
 
@@ -31,6 +37,15 @@ fn summary(job: Job, survey: Survey) -> Text {
     Windows: {area(survey, windows)} m²
 
     """
+}
+
+fn mixing_totals(days: [Day]) -> Text {
+  supplies = days.flat_map(day => day.supplies)
+  mixed = supplies.sum(supply => supply.pours.sum(pour => supply.batches * pour.milliliters))
+  count = supplies.sum(supply => supply.batches)
+  batches = if count == 1 { "1 batch" } else { "{count.with_commas()} batches" }
+  unpainted = mixed - supplies.sum(supply => supply.need)
+  "To mix: {mixed.with_commas()} ml in {batches}, with {unpainted.with_commas()} ml thrown out\n"
 }
 
 fn order_table(job: Job, purchases: [Purchase]) -> Text {
@@ -67,6 +82,42 @@ fn mixing_table(job: Job, survey: Survey, day: Day) -> Text {
   }
 
   indented_table(rows, [:left, :right, :right, :right])
+}
+
+fn keeping_table(job: Job, survey: Survey, day: Day) -> Text {
+  var rows: List<List<Text>> = [
+    ["Mix", "m²", "Coats", "Need (ml)", "Kept (ml)", "Batch (ml)", "Left (ml)", "Pour"],
+  ]
+  for supply in day.supplies {
+    color = job.colors[supply.color]
+    size = supply.pours.sum(pour => pour.milliliters).with_commas()
+    pours =
+      supply.pours.map(pour => "{pour.milliliters.with_commas()} ml {job.stocks[pour.stock].name}")
+    rows.push([
+      color.name,
+      area(survey, supply.cells),
+      "{color.coats}",
+      supply.need.with_commas(),
+      supply.kept.with_commas(),
+      match supply.batches {
+        0 => "0"
+        1 => size
+        else => "{supply.batches.with_commas()} x {size}"
+      },
+      supply.left.with_commas(),
+      if supply.batches == 0 { "nothing" } else { pours.join(" + ") },
+    ])
+  }
+
+  indented_table(rows, [:left, :right, :right, :right, :right, :right, :right])
+}
+
+fn thrown_out_line(job: Job, day: Day) -> Text {
+  leftovers = day.thrown_out.map(leftover => {
+    "{leftover.milliliters.with_commas()} ml {job.colors[leftover.color].name}"
+  })
+
+  if leftovers.is_empty() { "" } else { "  Throw out tonight: {leftovers.join(", ")}\n" }
 }
 
 fn section_text(job: Job, survey: Survey, section: Section) -> Text {

@@ -1,5 +1,6 @@
 import random
 import ./axis { Axis }
+import ./job { Color, Mixing }
 import ./mixing
 import ./model
 import ./order
@@ -82,6 +83,94 @@ test "following the printed plan paints the whole wall and leaves the reserve" (
   }
 }
 
+// Makes rules with a bucket that's large enough for each of the job's recipes.
+fn any_mixing_for(edit rng: random.Rng, job: Job) -> Mixing {
+  var rules = model.any_mixing(edit rng)
+  if edit rules.bucket_ml is some(bucket) {
+    for color in job.colors {
+      step = rules.step_ml * color.recipe.sum(ingredient => ingredient.parts)
+      bucket = max(bucket, rules.smallest_ml.round_up(step))
+    }
+  }
+
+  rules
+}
+
+data Tin { color: Text, milliliters: Int, mixed_on: Int }
+
+// A crew that does what the plan's words say. It has its tins from the oldest to the newest.
+data Crew { today: Int = 0, tins: List<Tin> = [], poured: Map<Text, Int> = Map() }
+
+fn Crew.has(self, color: Str) -> Int {
+  @tins.sum(tin => if tin.color == color { tin.milliliters } else { 0 })
+}
+
+// Follows a row of a mixing list, from its "Need" on.
+fn Crew.mix_and_paint(edit self, job: Job, rules: Mixing, color: Color, words: [Str]) {
+  (need, kept) = (number(words[0]), number(words[1]))
+  (batches, rest) = if words[3] == "x" { (number(words[2]), words[4..]) } else { (1, words[2..]) }
+  (size, left, pours) = (number(rest[0]), number(rest[1]), rest[2..])
+  expect kept == @has(color.name) and (size == 0) == (kept >= need)
+  if size > 0 {
+    expect rules.smallest_ml <= size <= (rules.bucket_ml else size)
+    expect pours.size == 4 * color.recipe.size - 1
+    all_parts = color.recipe.sum(ingredient => ingredient.parts)
+    for i, ingredient in color.recipe {
+      (pour, stock) = (number(pours[4 * i]), pours[4 * i + 2])
+      expect stock == job.stocks[ingredient.stock].name
+      expect pour % rules.step_ml == 0 and pour * all_parts == size * ingredient.parts
+      @poured.get_or_insert(stock, 0) += batches * pour
+    }
+
+    @tins.push(Tin { color: color.name, milliliters: batches * size, mixed_on: @today })
+  }
+
+  var unpainted = need
+  for edit tin in @tins {
+    if tin.color != color.name { continue }
+    used = min(tin.milliliters, unpainted)
+    tin.milliliters -= used
+    unpainted -= used
+  }
+
+  @tins.retain(tin => tin.milliliters > 0)
+  expect unpainted == 0 and left == @has(color.name)
+}
+
+test "a crew that follows the plan never runs out, or keeps paint for too long" (seed: u32) {
+  var rng = random.new(seed), job = model.any_job(edit rng)
+  rules = any_mixing_for(edit rng, job)
+  job.mixing = rules
+
+  var crew = Crew {}, bought = Map<Text, Int>()
+  for line in printed_plan(job, model.any_grid(edit rng, job)).lines() {
+    words = line.words().list()
+    first = words.first() else continue
+    if first.starts_with("stock") {
+      bought[first] = number(words[1]) * number(words[2])
+    } else if first == "DAY" {
+      crew.today += 1
+      expect crew.tins.all(tin => crew.today <= tin.mixed_on + rules.keeps_days)
+    } else if first == "Throw" {
+      for at in 3..words.size by 3 {
+        name = words[at + 2].trim_suffix(",")
+        expect number(words[at]) == crew.has(name)
+        crew.tins.retain(tin => tin.color != name)
+      }
+    } else if line.contains(" ml ") or line.ends_with("nothing") {
+      color = job.colors.first_where(color => color.name == first) else continue
+      crew.mix_and_paint(job, rules, color, words[3..])
+    }
+  }
+
+  expect crew.tins.is_empty()
+  for stock in job.stocks {
+    hundredths_needed = (crew.poured.get(stock.name) else 0) * (100 + job.reserve_percent)
+    spare = 100 * (bought.get(stock.name) else panic("each stock is listed")) - hundredths_needed
+    expect 0 <= spare < 100 * stock.can_milliliters
+  }
+}
+
 test "names of any width line up, and so do large numbers" (seed: u32) {
   var rng = random.new(seed), job = model.any_job(edit rng)
   names = ["a", " b ", "crème", "e\u{301}", "青い空", "👩‍🎨", "\u{200b}", "long ".repeat(20)]
@@ -91,7 +180,11 @@ test "names of any width line up, and so do large numbers" (seed: u32) {
   scale = [1, 10, 2000][rng.below(3)]
   (job.width, job.bay_width) = (job.width * scale, job.bay_width * scale)
   (job.height, job.lift_height) = (job.height * scale, job.lift_height * scale)
-  expect printed_plan(job, model.any_grid(edit rng, job)).starts_with("Wall: ")
+  grid = model.any_grid(edit rng, job)
+  expect printed_plan(job, grid).starts_with("Wall: ")
+
+  job.mixing = any_mixing_for(edit rng, job)
+  expect printed_plan(job, grid).starts_with("Wall: ")
 }
 
 test "a plan with more tables than are laid out at once keeps them in order" {
