@@ -4,7 +4,7 @@
 import json { Json }
 import unicode
 import ./axis { Length }
-import ./batches { Sizes }
+import ./batches { Sizes, is_allowed }
 import ./crossing { crosses_itself, is_crossed }
 import ./windows { Point }
 
@@ -55,6 +55,13 @@ spec fn are_distinct(colors: [Color]) -> Bool {
 
 pub spec fn Job.has_crossed_outline(self) -> Bool {
   any corners in @outlines { is_crossed(corners) }
+}
+
+// Whether each color has some size of batch.
+spec fn can_mix(mixing: Mixing, colors: [Color]) -> Bool {
+  every color in colors {
+    any size: Int { is_allowed(mixing, color.recipe, size) }
+  }
 }
 
 pub data Stock { name: Text, can_milliliters: CanSize }
@@ -116,6 +123,7 @@ fn as_read(name: Str) -> Text {
 pub fn parse(source: [u8]) -> Job {
   claim if succeeds { result.has_distinct_values() }
   claim if succeeds { not result.has_crossed_outline() }
+  claim if succeeds and result.mixing is some(mixing) { can_mix(mixing, result.colors) }
 
   file = json.decode_strict<JobFile>(source) catch e { fail InvalidJob { reason: "{e}" } }
   job = Job {
@@ -142,6 +150,8 @@ pub fn parse(source: [u8]) -> Job {
 }
 
 fn refuse_unmixable(mixing: Mixing, colors: [Color]) {
+  claim succeeds == can_mix(mixing, colors)
+
   for color in colors {
     sizes = Sizes(mixing, color.recipe)
     if sizes.is_empty() {
