@@ -52,7 +52,7 @@ pub fn Sizes.can_hold(self, batches: Size, amount: Size) -> Bool {
     if @has(size) { batches * size < amount }
   }
 
-  if @largest is some(largest) { amount <= batches * largest } else { true }
+  if @largest is some(largest) { amount <= i128(batches) * largest } else { true }
 }
 
 // Returns the fewest batches that can hold the amount.

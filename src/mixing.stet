@@ -1,6 +1,8 @@
 // Shares the sections out among days, and works out what to mix, keep and throw out on each.
-import ./batches { Sizes }
-import ./job { Color, Job, Recipe }
+part mixing_rules, proofs/mixing
+
+import ./batches { Sizes, all_parts, is_allowed }
+import ./job { Color, Job, Mixing, Recipe }
 import ./survey { Section, Survey, cells_in }
 
 // `stock` is a position in the job's stocks.
@@ -34,52 +36,6 @@ data Kept { milliliters: Size = 0, last_day: Size = 0 }
 // For today and each later day that today's paint would be good for, the cells of each color.
 type Outlook = Deque<List<Size>>
 
-// Whether this much of a color is enough for these cells, with all of its coats and the wall's
-// roughness. Each side is 100 times an area in square millimeters, times the grid's cell count.
-spec fn covers(job: Job, survey: Survey, color: Color, cells: Int, milliliters: Int) -> Bool {
-  square_millimeters_per_milliliter = 10 * job.square_meters_per_liter.units
-  milliliters * square_millimeters_per_milliliter * 100 * survey.across.cells * survey.up.cells
-    >= cells * job.width * job.height * color.coats * (100 + job.roughness_percent)
-}
-
-spec fn volume(supply: Supply) -> Int { supply.pours.sum(pour => pour.milliliters) }
-
-// Whether the batch has its recipe's stock paints, with the same amount of paint for each part.
-spec fn follows_recipe(supply: Supply, color: Color) -> Bool {
-  supply.pours.size == color.recipe.size and every i, ingredient in color.recipe {
-    supply.pours[i].stock == ingredient.stock
-      and supply.pours[i].milliliters * color.recipe[0].parts
-        == supply.pours[0].milliliters * ingredient.parts
-  }
-}
-
-// Whether the batch is true to its recipe, and is the least that's enough for its cells: a
-// milliliter less for each part wouldn't be.
-spec fn is_well_sized(job: Job, survey: Survey, supply: Supply) -> Bool {
-  job.colors.get(supply.color) is some(color)
-    and supply.batches == 1
-    and follows_recipe(supply, color)
-    and covers(job, survey, color, supply.cells, volume(supply))
-    and not covers(
-      job,
-      survey,
-      color,
-      supply.cells,
-      volume(supply) - color.recipe.sum(ingredient => ingredient.parts),
-    )
-}
-
-// Whether the day has one batch of each color that its sections have, and none of any other. Each
-// has to be sized for just those sections' cells.
-spec fn is_supplied(job: Job, survey: Survey, day: Day) -> Bool {
-  (every color in 0..job.colors.size {
-    day.supplies.count(supply => supply.color == color) == Int(cells_in(day.sections, color) > 0)
-  })
-    and every supply in day.supplies {
-      supply.cells == cells_in(day.sections, supply.color) and is_well_sized(job, survey, supply)
-    }
-}
-
 pub fn schedule(job: Job, survey: Survey) -> List<Day> {
   // Each section is painted on one day, and they stay in order.
   claim result.flat_map(day => day.sections) == survey.sections
@@ -89,24 +45,42 @@ pub fn schedule(job: Job, survey: Survey) -> List<Day> {
     every day in result { is_supplied(job, survey, day) }
   }
 
+  claim follows_rules(job, survey, result)
+
   shifts = share_out(survey.sections, job.sections_per_day)
   keeps_days = job.mixing_rules().keeps_days
   var days = List<Day>(), shelf = List.filled(job.colors.size, Kept {}), outlook: Outlook = Deque()
   for today, sections in shifts {
+    invariant days.map(day => day.sections) == shifts[..today]
+    invariant outlook.size <= keeps_days + 1 and looks_at(job, outlook, shifts, today)
+    invariant shelf.size == job.colors.size
+    invariant every position, kept in shelf { is_current(job, kept, days, position, shifts.size) }
+    invariant go_well(job, survey, shifts, days)
+
     while outlook.size <= keeps_days and today + outlook.size < shifts.size {
+      invariant outlook.size <= keeps_days + 1 and looks_at(job, outlook, shifts, today)
+
       outlook.push_back(cells_by_color(shifts[today + outlook.size], job.colors.size))
     }
 
+    spec before = days
+    spec morning = shelf
     days.push(plan_day(job, survey, today, sections, outlook, edit shelf))
+    proof one_more_day(job, survey, shifts, before, days[today], outlook, morning, shelf)
     outlook.pop_front()
   }
 
+  prove days.map(day => day.sections) == shifts
+  proof has_daily_batches(job, survey, days)
   days
 }
 
 // Returns each day's sections.
 fn share_out(sections: [Section], per_day: Int) -> List<[Section]> {
   require per_day >= 1
+  claim result.flat_map(shift => shift) == sections
+  claim every shift in result { 1 <= shift.size <= per_day }
+  claim every i in 0..result.size - 1 { result[i].size == per_day }
 
   var shifts = List<[Section]>(), done: Size = 0
   while done < sections.size {
@@ -128,10 +102,67 @@ fn plan_day(
   edit shelf: [Kept],
 ) -> Day {
   from sections
+  require outlook.size > 0, outlook[0].size == job.colors.size, shelf.size == job.colors.size
+  proved require every position, cells in outlook[0] { cells == cells_in(sections, position) }
+  claim result.sections == sections
+  claim every supply in result.supplies { supply.color < job.colors.size }
+  claim every position, morning in old shelf {
+    is_listed(job, result, position, morning.milliliters, needs_in(job, survey, outlook, position))
+  }
+
+  claim every position, morning in old shelf {
+    passes(
+      morning,
+      shelf[position],
+      result.supplies,
+      result.thrown_out,
+      position,
+      today,
+      outlook.size,
+    )
+  }
 
   var supplies = List<Supply>(), thrown_out = List<Leftover>()
   supplies.reserve(outlook[0].count(cells => cells > 0))
   for position, cells in outlook[0] {
+    invariant every supply in supplies {
+      supply.color < position
+        and supply.cells == cells_in(sections, supply.color)
+        and supply.kept == (old shelf)[supply.color].milliliters
+        and is_well_mixed(
+          job.mixing_rules(),
+          job.colors[supply.color],
+          supply,
+          needs_in(job, survey, outlook, supply.color),
+        )
+    }
+
+    invariant every color in 0..job.colors.size {
+      supplies.count(supply => supply.color == color)
+        == Int(color < position and cells_in(sections, color) > 0)
+    }
+
+    invariant every color in 0..position {
+      painted_in(supplies, color)
+          == need_for(job, survey, job.colors[color], cells_in(sections, color))
+        and passes(
+          (old shelf)[color],
+          shelf[color],
+          supplies,
+          thrown_out,
+          color,
+          today,
+          outlook.size,
+        )
+    }
+
+    invariant every color in position..job.colors.size {
+      shelf[color] == (old shelf)[color]
+        and mixed_in(supplies, color) == 0
+        and painted_in(supplies, color) == 0
+        and thrown_out_in(thrown_out, color) == 0
+    }
+
     edit kept = shelf[position]
     if cells > 0 {
       supply = supply_color(job, survey, position, kept.milliliters, outlook)
@@ -174,6 +205,14 @@ fn cells_by_color(sections: [Section], color_count: Size) -> List<Size> {
 }
 
 fn supply_color(job: Job, survey: Survey, position: Size, kept: Size, outlook: Outlook) -> Supply {
+  require position < job.colors.size, outlook.size > 0, position < outlook[0].size
+  spec needs = needs_in(job, survey, outlook, position)
+  claim result.color == position and result.cells == outlook[0][position] and result.kept == kept
+  claim is_well_mixed(job.mixing_rules(), job.colors[position], result, needs)
+  claim result.need == need_for(job, survey, job.colors[position], result.cells)
+  claim result.left == kept + result.batches * volume(result) - result.need
+  claim (result.batches > 0) == (result.batches * volume(result) > 0)
+
   color = job.colors[position]
   cells = outlook[0][position]
   need = milliliters_needed(job, survey, color, cells)
@@ -183,25 +222,73 @@ fn supply_color(job: Job, survey: Survey, position: Size, kept: Size, outlook: O
 
   sizes = Sizes(job.mixing_rules(), color.recipe)
   batches = sizes.fewest_for(need - kept)
-
-  // No more is mixed on the days that this passes, so it looks at each day about once.
-  var amount: Size = need - kept
-  for later in 1..outlook.size {
-    later_cells = outlook[later][position]
-    if later_cells == 0 { continue }
-    later_need = milliliters_needed(job, survey, color, later_cells)
-    if not sizes.can_hold(batches, amount + later_need) { break }
-    amount += later_need
-  }
-
+  amount = amount_to_cover(job, survey, position, need - kept, outlook, sizes, batches)
   size = sizes.least_for(batches, amount)
   left = kept + batches * size - need
-  Supply { color: position, cells, need, kept, batches, pours: pours_for(color.recipe, size), left }
+  pours = pours_for(color.recipe, size)
+  supply = Supply { color: position, cells, need, kept, batches, pours, left }
+  proof parts_are_whole_steps(job.mixing_rules(), color.recipe, size)
+  prove volume(supply) == size
+  prove follows_recipe(supply, color)
+  prove every pour in supply.pours { pour.milliliters % job.mixing_rules().step_ml == 0 }
+  prove needs[0] == need
+  prove are_too_few(job.mixing_rules(), color, batches - 1, need - kept)
+  prove any days in 1..=needs.size { is_sized_for(job.mixing_rules(), color, supply, needs, days) }
+  supply
+}
+
+// Adds to today's shortfall the needs of as many days in a row as the batches can hold. No more is
+// mixed on those days, so a whole job looks ahead at each day about once.
+fn amount_to_cover(
+  job: Job,
+  survey: Survey,
+  position: Size,
+  shortfall: Size,
+  outlook: Outlook,
+  sizes: Sizes,
+  batches: Size,
+) -> Size {
+  require position < job.colors.size, outlook.size > 0
+  require batches > 0, sizes.can_hold(batches, shortfall)
+  spec needs = needs_in(job, survey, outlook, position)
+  claim result >= shortfall and sizes.can_hold(batches, result)
+  claim any days in 1..=needs.size {
+    result == shortfall - needs[0] + needs[..days].sum()
+      and if needs.get(days) is some(next) {
+        every size: Int {
+          if sizes.has(size) { batches * size < result + next }
+        }
+      }
+  }
+
+  var amount = shortfall
+  for day in 1..outlook.size {
+    invariant amount == shortfall - needs[0] + needs[..day].sum()
+    invariant amount >= shortfall and sizes.can_hold(batches, amount)
+
+    cells = outlook[day][position]
+    if cells == 0 { continue }
+    need = milliliters_needed(job, survey, job.colors[position], cells)
+    if not sizes.can_hold(batches, amount + need) { break }
+    amount += need
+  }
+
+  amount
 }
 
 // Rounding each pour by itself would shift the color of a small batch, so the size has to be a
 // whole number of milliliters for each part.
 fn pours_for(recipe: Recipe, size: Size) -> List<Pour> {
+  claim result.sum(pour => pour.milliliters) == size / all_parts(recipe) * all_parts(recipe)
+  claim every i, ingredient in recipe {
+    result[i].milliliters * recipe[0].parts == result[0].milliliters * ingredient.parts
+  }
+
+  claim result.size == recipe.size and every i, ingredient in recipe {
+    result[i].stock == ingredient.stock
+      and result[i].milliliters == ingredient.parts * (size / all_parts(recipe))
+  }
+
   part_size = size / recipe.sum(ingredient => ingredient.parts)
   recipe.map(ingredient => Pour {
     stock: ingredient.stock,
@@ -213,6 +300,8 @@ fn milliliters_needed(job: Job, survey: Survey, color: Color, cells: Size) -> Si
   claim every milliliters: Int {
     covers(job, survey, color, cells, milliliters) == (milliliters >= result)
   }
+
+  claim result == need_for(job, survey, color, cells)
 
   work = i128(cells) * job.width * job.height * color.coats * (100 + job.roughness_percent)
   per_milliliter =
