@@ -231,7 +231,6 @@ pub proof fn all_is_painted_or_thrown_out(job: Job, survey: Survey, days: [Day],
       + days.sum(day => thrown_out_in(day.thrown_out, position))
 
   if days.size > 0 { on_day(job, survey, days, days.size - 1, position) }
-  prove on_shelf(days, position) == 0
 }
 
 pub proof fn every_batch_can_be_mixed(

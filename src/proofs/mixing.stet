@@ -9,7 +9,6 @@ proof fn parts_are_whole_steps(mixing: Mixing, recipe: Recipe, size: Int) {
   claim every ingredient in recipe { ingredient.parts * part_size % mixing.step_ml == 0 }
 
   spec steps = size / (mixing.step_ml * all_parts(recipe))
-  prove size == steps * mixing.step_ml * all_parts(recipe)
   prove part_size == steps * mixing.step_ml
 }
 
@@ -26,10 +25,9 @@ proof fn is_least_without_mixing(job: Job, survey: Survey, supply: Supply, needs
 
   prove supply.need > 0
   prove is_allowed(Mixing {}, color.recipe, supply.need.round_up(all_parts(color.recipe)))
-  prove supply.batches == 1
+  prove supply.batches == 1  // There is no bucket, so a batch of that size holds it all.
   prove is_sized_for(Mixing {}, color, supply, needs, 1)
   spec smaller = volume(supply) - all_parts(color.recipe)
-  prove smaller <= 0 or is_allowed(Mixing {}, color.recipe, smaller)
   prove smaller < supply.need
 }
 
@@ -106,9 +104,6 @@ proof fn one_more_day(
   } by {
     one_more_day_of(job, survey, shifts, before, day, outlook, morning[position], kept, position)
   }
-
-  prove every i in 0..today { days[..i + 1] == before[..i + 1] }
-  prove days[..today + 1] == days
 }
 
 proof fn one_more_day_of(
@@ -138,11 +133,7 @@ proof fn one_more_day_of(
   claim ends_well(job, survey, shifts, days, position)
   claim is_current(job, next, days, position, shifts.size)
 
-  prove days[..today] == before
   prove needs == needs_on(job, survey, shifts[today..].first_items(keeps_days + 1), position)
-  prove mixed_in(day.supplies, position) >= 0 and painted_in(day.supplies, position) >= 0
-  prove last_mixed(days, position)
-    == if mixed_in(day.supplies, position) > 0 { today } else { last_mixed(before, position) }
 }
 
 proof fn has_daily_batches(job: Job, survey: Survey, days: [Day]) {
@@ -170,8 +161,6 @@ proof fn is_day_supplied(job: Job, survey: Survey, days: [Day], today: Int) {
   } by {
     on_day(job, survey, days, today, position)
     is_fresh(job, survey, days, today, position)
-    prove needs_from(job, survey, days, today, position)
-      == [need_for(job, survey, job.colors[position], cells_in(day.sections, position))]
   }
 
   prove every supply in day.supplies {
@@ -180,7 +169,6 @@ proof fn is_day_supplied(job: Job, survey: Survey, days: [Day], today: Int) {
     spec needs = [
       need_for(job, survey, job.colors[supply.color], cells_in(day.sections, supply.color)),
     ]
-    prove is_listed(job, day, supply.color, 0, needs)
     is_least_without_mixing(job, survey, supply, needs)
   }
 }
