@@ -42,7 +42,11 @@ pub data Mixing {
 Mixing is Json { null_is_none = false }
 
 // The defaults give a job without `mixing` one batch of each color for each day.
-pub fn Job.mixing_rules(self) -> Mixing { @mixing else Mixing {} }
+pub fn Job.mixing_rules(self) -> Mixing {
+  claim if @mixing is some(given) { result == given }
+
+  @mixing else Mixing {}
+}
 
 // Otherwise a cell would be counted for two colors.
 pub spec fn Job.has_distinct_values(self) -> Bool { are_distinct(@colors) }
