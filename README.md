@@ -70,10 +70,65 @@ in liters, with up to three decimal places.
 | `windows` | Optional. Outlines of what's not painted, each a list of corners `[from left, height]` | 3 or more corners, on the wall and in order |
 | `stocks` | Each stock paint's `name` and `can_liters` | 0.001 to 10,000 |
 | `colors` | Each color's `value` in the grid, `name`, `recipe` in parts of stock paints, and optionally its own `coats` | 1 to 10,000 parts, whole |
+| `mixing` | Optional. How batches are measured, and how long they keep | See below |
 
-A color needs `area × coats × (100 + roughness_percent)% ÷ square_meters_per_liter` liters. Each
-day's batch is rounded up to a whole number of milliliters per part, so its proportions are exact.
-That adds less than 1 ml for each part of the recipe, so keep the parts small.
+A color needs `area × coats × (100 + roughness_percent)% ÷ square_meters_per_liter` liters. Without
+`mixing`, each day has one batch of each of its colors. It's rounded up to a whole number of
+milliliters per part, so its proportions are exact. That adds less than 1 ml for each part of the
+recipe, so keep the parts small.
+
+## Batches that can be measured and kept
+With `mixing`, pours suit the crew's cups and bucket, and paint is kept for later days. Its fields
+are all optional whole numbers.
+
+    "mixing": { "step_ml": 10, "smallest_ml": 500, "bucket_ml": 3000, "keeps_days": 2 }
+
+| Field | Meaning | Range | If left out |
+|-|-|-|-|
+| `step_ml` | Every pour is a multiple of this | 1 to 1,000 | 1 |
+| `smallest_ml` | No batch is smaller | 1 to 1,000,000 | 1 |
+| `bucket_ml` | No batch is larger | 1 to 1,000,000 | No limit |
+| `keeps_days` | How many more days paint is good for, after the day that it's mixed | 0 to 365 | 0 |
+
+1. A color's need on a day is worked out as above, and rounded up to a milliliter.
+2. A batch has exactly its recipe's proportions, in whole steps. So with a step of 10 ml, a recipe
+   of 4 parts to 1 comes in multiples of 50 ml.
+3. Paint that's mixed on day D is good through day D + `keeps_days`. What's left is thrown out that
+   night, or on the job's last night if that's sooner. Only the plan's days count, so allow for any
+   days off.
+4. Kept paint is used first. A color is mixed only on a day when what's kept is less than its need.
+5. That day has the fewest batches that can cover its shortfall, all of the same size.
+6. They also cover the following days' needs, for as many whole days in a row as the paint keeps
+   for and that number of batches can hold. They're the least size that covers all this.
+7. The cans cover every batch's pours, plus the reserve.
+
+If any color in the job, used or not, has no batch that fits the bucket, the job is refused, and the
+first is named. A smaller step or smallest size, smaller parts or a larger bucket will mend that.
+
+    mural: bad job: the least batch of "sky" is 500 ml, which doesn't fit the bucket
+
+With `mixing`, even an empty one, the summary has another line and each day's list has three more
+columns. These are from [example/plan-with-mixing.txt](example/plan-with-mixing.txt), which is the
+example's plan with the values above:
+
+    To mix: 9,480 ml in 5 batches, with 180 ml thrown out
+
+    DAY 1 OF 2
+      Mix       m²  Coats  Need (ml)  Kept (ml)  Batch (ml)  Left (ml)  Pour
+      sky    12.06      2      3,770          0   2 x 2,950      2,130  2,360 ml white + 590 ml blue
+      sun     1.50      3        704          0         800         96  720 ml yellow + 80 ml red
+      cloud   1.44      2        450          0         500         50  500 ml white
+
+    DAY 2 OF 2
+      Mix     m²  Coats  Need (ml)  Kept (ml)  Batch (ml)  Left (ml)  Pour
+      sky   6.75      2      2,110      2,130           0         20  nothing
+      hill  7.25      2      2,266          0       2,280         14  1,140 ml yellow + 760 ml blue + 380 ml white
+      Throw out tonight: 20 ml sky, 96 ml sun, 14 ml hill, 50 ml cloud
+
+"Kept" is what's there that morning, and "Left" is what's there after painting. "Pour" is for one
+batch, so `2 x 2,950` means pouring it twice. What's thrown out is in the job's order of colors, and
+may include some that weren't painted that day. Sections, days and warnings are the same with or
+without `mixing`.
 
 ## Slips that it catches
 **An outline that crosses itself is refused,** and the first one is named. That's when two of its
@@ -125,15 +180,23 @@ the figures, are only tested. The proofs suppose that the grid doesn't change wh
   code is then 0.
 - Each section is on exactly one day. Every day but the last has as many as the job allows, and
   none has more.
-- Each day has one batch of each color in its sections, and no other batch. It has exactly the
-  recipe's proportions, and is enough for those cells, with coats and roughness. A milliliter less
-  for each part wouldn't be.
-- For each stock paint, the cans cover everything in the mixing lists plus the reserve, and one can
+- Without `mixing`, each day has one batch of each color in its sections, and no other batch. It has
+  exactly the recipe's proportions, and is enough for those cells, with coats and roughness. A
+  milliliter less for each part wouldn't be.
+- **With `mixing`, nobody runs out of a color or paints with any that's past its last good day.**
+  Every milliliter that's mixed is either painted or thrown out, once.
+- **Every batch has exactly its recipe's proportions,** is poured in whole steps, is at least the
+  smallest size and fits the bucket.
+- With `mixing`, each day's needs, batches and amounts kept, left and thrown out are just what rules
+  1 to 6 say. "Fewest" and "least" are among batches in which each part is a whole number of steps.
+  There are no others if the recipe is in its lowest terms, and putting it in them is only tested.
+- For each stock paint, the cans cover every batch in the mixing lists plus the reserve, and one can
   fewer wouldn't. "With reserve" is that amount rounded up to a milliliter.
 
 The plain scan is in [src/plain.stet](src/plain.stet), and the rule for a survey is `Survey.is_of`
 in [src/survey.stet](src/survey.stet). The rule for an outline is `is_crossed` in
-[src/crossing.stet](src/crossing.stet).
+[src/crossing.stet](src/crossing.stet), and the rule for the days is `follows_rules` in
+[src/mixing_rules.stet](src/mixing_rules.stet).
 
 These are checked on every run, which would stop before it printed a plan:
 - The pieces that the cores count come back in order, leave nothing out, and each lie in one lift.
@@ -143,16 +206,18 @@ These are checked on every run, which would stop before it printed a plan:
 These are only tested:
 - That a valid job and grid are accepted, and that the program finishes without a panic. Random
   walls, outlines and grids are compared with a model that shares none of the code, and scripts run
-  the widest, the tallest and a very large grid.
+  the widest, the tallest and a very large grid, and a job of 100,000 days. Random schedules are
+  compared with a model that tries every size of batch.
 - That a refusal gives the right reason, which is the same from a file as from a pipe, and names
-  the first crossed outline.
+  the first crossed outline, or the first color that doesn't fit the bucket.
 - That a grid's file is refused if it changes while it's read. That goes by its size and time, so it
   misses a change that keeps both. Standard input is only checked if it's a file that's read from
   its start.
 - Reading the grid's header, and reading the job, which includes refusing its mistakes. It's proved
-  only that no outline crosses itself, that no two colors share a value, and that reducing a recipe
-  keeps its proportions.
+  only that no outline crosses itself, that no two colors share a value, that reducing a recipe
+  keeps its proportions, and that the bucket's check refuses a job just when a color has no batch.
 - Wording and printing the warnings, and that one which can't be written changes nothing.
-- Printing the summary, the order, the mixing lists and the sections' tables. A test reads random
-  plans back, and checks that following them paints the whole wall. They're also compared with those
-  of a plain printer.
+- Printing the summary, the order, the mixing lists and the sections' tables. That includes adding
+  up the "To mix:" line, and the order of what's thrown out. Tests read random plans back, and check
+  that following them paints the whole wall and leaves no paint to go stale. They're also compared
+  with those of a plain printer.
