@@ -1,7 +1,11 @@
 # Notes
 
 ## Open questions
-None.
+- **Does paint age on the days when nobody comes?** The ticket for `calendar` doesn't mention
+  `keeps_days`, which counted the plan's days. Counted that way, a weekend crew would be told to use
+  Sunday's paint next Saturday, though it keeps for one day, and that breaks rule 12. So with
+  `calendar` it counts dates. Where there are days off, adding `calendar` to a job with `mixing` can
+  then change its batches, what's thrown out and the cans. Is that what's wanted?
 
 ## Rules that must always hold
 1. Each color's count and bounds in a section are exactly what a plain scan, cell by cell, finds.
@@ -24,16 +28,23 @@ None.
 11. With `mixing`, every batch is poured in whole steps, is at least `smallest_ml` and fits the
     bucket. A job is refused if any of its colors, used or not, has no such batch.
 12. With `mixing`, nobody paints with paint that's past its last good day, and every milliliter
-    that's mixed is either painted or thrown out, once.
+    that's mixed is either painted or thrown out, once. With `calendar` too, the last good day is
+    `keeps_days` after the date that it was mixed, whether or not anyone comes in between.
+13. With `calendar`, every day has a date of its own, in order, and never one that's before `start`
+    or when nobody comes. Between `start` and the last day, no date when they could paint is skipped.
+14. A job is refused if a day would fall after 9999-12-31.
 
 ## Other rules
 - A day is the job's number of sections, and a section gets all of its coats on that day.
 - A cell's center decides all of it, if it's partly window or lies across two sections.
-- `keeps_days` counts the plan's days, which are taken to follow one another with no days off.
+- Without `calendar`, the plan's days are taken to follow one another with no days off.
+- Paint whose last good day is a day off is thrown out on the crew's last night before it.
 - A day that doesn't paint a color doesn't end the run of days that a batch of it covers.
 - A count of batches has commas between thousands, and so does the size in the bucket's refusal.
   Days, bays, lifts, columns and rows are numbered without them, with or without `mixing`.
-- A field of `mixing` can't be null. `"mixing": null` is the same as leaving it out.
+- A field of `mixing` or `calendar` can't be null. Either of the two can be, which is the same as
+  leaving it out.
+- A mistake in `calendar` is refused even if there's nothing to paint.
 - The reserve isn't mixed. It's added to the order, and stays in its cans.
 - A stock paint has one size of can, and there are no prices.
 - Sections are painted from the top lift down, and from left to right. A day may span two lifts.
@@ -42,7 +53,9 @@ None.
 - A center that's on the line between two sections goes to the right or upper one.
 - A center on an outline's left or bottom edge is window, and one on its right or top edge is wall.
 - Outlines may overlap. Where one outline overlaps itself, what it encloses twice is wall.
-- A crossed outline is reported after any other mistake in the job, and before the grid is opened.
+- A crossed outline is reported after any other mistake in the job's file, and before the grid is
+  opened. A day after 9999-12-31 is reported after any mistake in the grid, which decides how many
+  days there are.
 - A value that no color has is refused, unless it's behind a window.
 - A grid's values aren't scaled by, or checked against, the maximum in its header.
 - A text grid that ends inside its last number is accepted, with the digits that are there.
