@@ -1,7 +1,9 @@
 // Slow and obvious versions of the program's rules, which call none of its code, and random inputs
 // to compare them on.
 import random
+import time { Date }
 import ./axis { Axis }
+import ./calendar { Calendar, Weekday }
 import ./job { Color, Coverage, Ingredient, Job, Mixing, Stock }
 import ./windows { Point }
 
@@ -132,6 +134,20 @@ pub fn any_mixing(edit rng: random.Rng) -> Mixing {
     bucket_ml: if rng.below(4) == 0 { none } else { 50 * (1 + rng.below(16)) - rng.below(2) },
     keeps_days: [0, 1, 2, 3, 7, 365][rng.below(6)],
   }
+}
+
+// Makes a calendar whose closed dates are near its start, on either side. One in eight starts in
+// the last year, so its dates may run out.
+pub fn any_calendar(edit rng: random.Rng) -> Calendar {
+  year = [2000, 2027, 2028, 2099, 2100, 2400, 2000 + rng.below(7999), 9999][rng.below(8)]
+  start = Date { year, month: 1 + rng.below(12), day: 1 + rng.below(28) }
+  var weekdays = Set<Weekday>(), closed = Set<Date>()
+  for _ in 0..1 + rng.below(12) { weekdays.add(Weekday.all[rng.below(7)]) }
+  for _ in 0..rng.below(20) {
+    if start.plus_days(rng.below(40) - 5) is some(date) and date.year >= 2000 { closed.add(date) }
+  }
+
+  Calendar { start, weekdays, closed }
 }
 
 // Makes the rows of a grid, from the top down, out of runs of the job's colors.
