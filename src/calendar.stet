@@ -11,6 +11,12 @@ pub table Weekday | label: Str {
   sunday          | "Sun"
 }
 
+pub Weekday is Shown, FromText {
+  misfit = "must be Mon, Tue, Wed, Thu, Fri, Sat or Sun"
+  fn text(self) -> Text { @label }
+  fn read(text: Str) -> Weekday? { Weekday.all.first_where(weekday => weekday.label == text) }
+}
+
 pub fn Weekday.of(date: Date) -> Weekday { Weekday.all[date.weekday() - 1] }
 
 pub data Calendar { start: Date, weekdays: Set<Weekday>, closed: Set<Date> }

@@ -11,7 +11,7 @@ fn first_dates(start: Str, weekdays: [Weekday], closed: [Str], count: Size) -> L
     closed: Set.of(closed.map(date)),
   }
 
-  calendar.first_dates(count).map(found => "{Weekday.of(found).label} {found}")
+  calendar.first_dates(count).map(found => "{Weekday.of(found)} {found}")
 }
 
 test "skips other weekdays and closed dates, even at the start" {

@@ -2,9 +2,11 @@
 // it. Lengths and volumes are written in meters and liters, and kept in millimeters and
 // milliliters.
 import json { Json }
+import time { Date }
 import unicode
 import ./axis { Length }
 import ./batches { Sizes, is_allowed }
+import ./calendar { Calendar, Weekday }
 import ./crossing { crosses_itself, is_crossed }
 import ./windows { Point }
 
@@ -29,6 +31,7 @@ pub data Job {
   stocks: List<Stock>,
   colors: List<Color>,
   mixing: Mixing?,
+  calendar: Calendar?,
 }
 
 // How the crew measures its batches, and how long they keep.
@@ -86,6 +89,8 @@ type Name = Text where is_name(it), "can't be blank or have control characters"
 type Outline = List<(Meters, Meters)> where it.size >= 3, "needs at least 3 corners"
 type WallSide = Meters where 0.001 <= it <= 10_000
 type ScaffoldSide = Meters where 0.1 <= it <= 10_000
+type JobDate = Date where it.year >= 2000, "must be from 2000-01-01 to 9999-12-31"
+type Weekdays = List<Weekday> where it.size > 0, "needs at least one weekday"
 
 data JobFile is Json {
   wall: WallEntry,
@@ -95,6 +100,7 @@ data JobFile is Json {
   stocks: List<StockEntry>,
   colors: List<ColorEntry>,
   mixing: Mixing?,
+  calendar: CalendarEntry?,
 }
 
 data WallEntry { width: WallSide, height: WallSide, roughness_percent: Percent }
@@ -108,6 +114,7 @@ data ScaffoldEntry {
 data PaintEntry { square_meters_per_liter: Coverage, coats: Coats, reserve_percent: Percent }
 data StockEntry { name: Name, can_liters: Liters where 0.001 <= it <= 10_000 }
 data ColorEntry { value: u8, name: Name, recipe: Map<Text, Parts>, coats: Coats? }
+data CalendarEntry { start: JobDate, weekdays: Weekdays = Weekday.all, closed: List<JobDate> = [] }
 
 fn is_name(text: Str) -> Bool {
   not as_read(text).is_blank() and not text.char_list().any(c => c < ' ' or c.is_unsafe_to_print())
@@ -146,6 +153,11 @@ pub fn parse(source: [u8]) -> Job {
     }),
     colors: colors_of(file),
     mixing: file.mixing,
+    calendar: file.calendar.map(entry => Calendar {
+      start: entry.start,
+      weekdays: Set.of(entry.weekdays),
+      closed: Set.of(entry.closed),
+    }),
   }
 
   if job.mixing is some(mixing) { refuse_unmixable(mixing, job.colors) }

@@ -83,6 +83,66 @@ test "a bucket that's too small is reported before a crossed outline" {
   expect parse(source) fails InvalidJob { reason } and reason == too_large("sky", "5")
 }
 
+fn with_calendar(fields: Str) -> Text { "\"calendar\": \{{fields}}, \"stocks\"" }
+
+// Returns why the example is refused once it has a `calendar` with these fields.
+fn calendar_refusal(fields: Str) -> Text { refusal(`"stocks"`, with_calendar(fields)) }
+
+const start = `"start": "2027-05-01"`
+
+test "a calendar has every weekday and no closed dates, unless it says otherwise" {
+  expect parse(example.replace(`"stocks"`, with_calendar(start))).calendar == Calendar {
+    start: Date { year: 2027, month: 5, day: 1 },
+    weekdays: Set.of(Weekday.all),
+    closed: Set(),
+  }
+
+  expect parse(example.replace(`"stocks"`, `"calendar": null, "stocks"`)).calendar is none
+}
+
+test "a calendar's lists may be in any order, and have repeats" {
+  lists = `"weekdays": ["Sun", "Tue", "Sun"], "closed": ["9999-12-31", "2000-01-01", "9999-12-31"]`
+  some(calendar) = parse(example.replace(`"stocks"`, with_calendar("{start}, {lists}"))).calendar
+    else panic("it has a calendar")
+  expect calendar.weekdays.keys() == [:sunday, :tuesday]
+  expect calendar.closed.map(date => "{date}") == ["9999-12-31", "2000-01-01"]
+}
+
+test "refuses a date that isn't real, isn't YYYY-MM-DD or is out of range" {
+  not_a_date = "must be a date, such as 2026-01-02"
+  (date, reason) = each(
+    (`"2027-02-29"`, not_a_date),
+    (`"2100-02-29"`, not_a_date),
+    (`"2027-04-31"`, not_a_date),
+    (`"2027-5-1"`, not_a_date),
+    (`" 2027-05-01"`, not_a_date),
+    (`"2027-05-01T00:00:00Z"`, not_a_date),
+    (`"10000-01-01"`, not_a_date),
+    (`"1999-12-31"`, "must be from 2000-01-01 to 9999-12-31"),
+    ("20270501", "must be a string"),
+    ("null", "is null"),
+  )
+  expect calendar_refusal("\"start\": {date}") == "\"calendar.start\": {reason}"
+  expect calendar_refusal("{start}, \"closed\": [\"2028-02-29\", {date}]")
+    == "\"calendar.closed[1]\": {reason}"
+}
+
+test "refuses a weekday that isn't spelled just so" {
+  misspelled = each("sat", "SAT", "Saturday", "saturday", "Sat ", "")
+  expect calendar_refusal("{start}, \"weekdays\": [\"Sun\", \"{misspelled}\"]")
+    == `"calendar.weekdays[1]": must be Mon, Tue, Wed, Thu, Fri, Sat or Sun`
+}
+
+test "refuses a calendar with no start or no weekdays, or with a null or unknown field" {
+  expect calendar_refusal("") == `"calendar.start": is needed`
+  expect calendar_refusal(start + `, "weekdays": []`)
+    == `"calendar.weekdays": needs at least one weekday`
+  expect calendar_refusal(start + `, "weekdays": null`) == `"calendar.weekdays": is null`
+  expect calendar_refusal(start + `, "closed": null`) == `"calendar.closed": is null`
+  expect calendar_refusal(start + `, "close": []`)
+    == `"calendar": line 9: close isn't allowed here. Did you mean closed?`
+}
+
 test "refuses a misspelled or missing field" {
   expect refusal(`"windows"`, `"window"`)
     == `line 5: window isn't allowed here. Did you mean windows?`

@@ -123,6 +123,7 @@ pub fn any_job(edit rng: random.Rng) -> Job {
     stocks,
     colors,
     mixing: none,
+    calendar: none,
   }
 }
 
