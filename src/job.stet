@@ -6,7 +6,7 @@ import time { Date }
 import unicode
 import ./axis { Length }
 import ./batches { Sizes, is_allowed }
-import ./calendar { Calendar, Weekday }
+import ./calendar { Calendar, Weekday, last_date }
 import ./crossing { crosses_itself, is_crossed }
 import ./windows { Point }
 
@@ -49,6 +49,17 @@ pub fn Job.mixing_rules(self) -> Mixing {
   claim if @mixing is some(given) { result == given }
 
   @mixing else Mixing {}
+}
+
+// Returns the date of each day, for a plan of so many days. Without `calendar`, each is none.
+pub fn Job.dates_for(self, days: Size) -> List<Date?> {
+  calendar = @calendar else return List.filled(days, none)
+  dates = calendar.first_dates(days)
+  if dates.size < days {
+    fail InvalidJob { reason: "the last day falls after {last_date}" }
+  }
+
+  dates.map(date => some(date))
 }
 
 // Otherwise a cell would be counted for two colors.

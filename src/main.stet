@@ -53,8 +53,7 @@ fn main() -> u8 {
   options = cli.read<Options>("mural") catch e { return cli.report(e) }
   (mural, survey) = read_inputs(options) catch e {
     return match e {
-      InvalidJob(invalid) =>
-        io.report(invalid_input, "mural: bad job: {system.unquoted_line(invalid.reason)}")
+      InvalidJob(invalid) => refuse_job(invalid)
       InvalidGrid(invalid) => io.report(invalid_input, "mural: bad grid: {invalid.message}")
       UnknownColor(unknown) => io.report(
         invalid_input,
@@ -64,7 +63,7 @@ fn main() -> u8 {
     }
   }
 
-  days = mixing.schedule(mural, survey)
+  days = mixing.schedule(mural, survey) catch e { return refuse_job(e) }
   purchases = order.order_paint(mural, days)
   io.with_stdout(add => report.write(mural, survey, days, purchases, add)) catch e {
     return io.report(lost_output, "mural: output was lost: {e}")
@@ -72,6 +71,10 @@ fn main() -> u8 {
 
   warn(mural, survey)
   0
+}
+
+fn refuse_job(invalid: InvalidJob) -> u8 {
+  io.report(invalid_input, "mural: bad job: {system.unquoted_line(invalid.reason)}")
 }
 
 fn warn(mural: Job, survey: Survey) {

@@ -730,3 +730,285 @@ test "a batch may just fill the bucket, and keeps only until the job ends" with 
     expect fence.plan("P2 4 2 255  0 0 0 0  0 0 0 0") == CommandResult { stdout: plan }
   })
 }
+
+// Plans four sections, of which the third is cloud. `calendar` and `mixing` are JSON.
+fn plan_dated(calendar: Str, sections_per_day: Int = 1, mixing: Str = "null") -> CommandResult {
+  source = """
+    \{
+      "wall": \{ "width": 4, "height": 1, "roughness_percent": 0 },
+      "scaffold": \{ "bay_width": 1, "lift_height": 1, "sections_per_day": {sections_per_day} },
+      "paint": \{ "square_meters_per_liter": 10, "coats": 2, "reserve_percent": 10 },
+      "mixing": {mixing},
+      "calendar": {calendar},
+      "stocks": [\{ "name": "white", "can_liters": 1 }, \{ "name": "blue", "can_liters": 0.5 }],
+      "colors": [{sky}, {cloud}]
+    }
+    """
+  write_file("dated.json", source)
+  run_command("dated.json -", input: "P2 4 1 255  0 0 2 0")
+}
+
+test "a weekend crew's days skip the week and a closed Sunday" with scenarios {
+  calendar = `{ "start": "2027-05-01", "weekdays": ["Sat", "Sun"], "closed": ["2027-05-09"] }`
+  plan = """
+    Wall: 4 x 1 m, in 4 x 1 cells
+    To paint: 4.00 m², in 4 sections
+    Windows: 0.00 m²
+
+    CANS TO BUY, with a reserve of 10%
+      Stock paint  Cans  Can (ml)  To mix (ml)  With reserve (ml)
+      white           1     1,000          680                748
+      blue            1       500          120                132
+
+    DAY 1 OF 4, Sat 2027-05-01
+      Mix    m²  Coats  Batch (ml)  Pour
+      sky  1.00      2         200  160 ml white + 40 ml blue
+
+    Lift 1, bay 1: 0-1 m from the left, 0-1 m high
+      Color  Cells    m²  From left (m)  Height (m)  Columns  Rows
+      sky        1  1.00  0-1            0-1         0-0      0-0
+
+    DAY 2 OF 4, Sun 2027-05-02
+      Mix    m²  Coats  Batch (ml)  Pour
+      sky  1.00      2         200  160 ml white + 40 ml blue
+
+    Lift 1, bay 2: 1-2 m from the left, 0-1 m high
+      Color  Cells    m²  From left (m)  Height (m)  Columns  Rows
+      sky        1  1.00  1-2            0-1         1-1      0-0
+
+    DAY 3 OF 4, Sat 2027-05-08
+      Mix      m²  Coats  Batch (ml)  Pour
+      cloud  1.00      2         200  200 ml white
+
+    Lift 1, bay 3: 2-3 m from the left, 0-1 m high
+      Color  Cells    m²  From left (m)  Height (m)  Columns  Rows
+      cloud      1  1.00  2-3            0-1         2-2      0-0
+
+    DAY 4 OF 4, Sat 2027-05-15
+      Mix    m²  Coats  Batch (ml)  Pour
+      sky  1.00      2         200  160 ml white + 40 ml blue
+
+    Lift 1, bay 4: 3-4 m from the left, 0-1 m high
+      Color  Cells    m²  From left (m)  Height (m)  Columns  Rows
+      sky        1  1.00  3-4            0-1         3-3      0-0
+
+    """
+  with_example(() => {
+    expect plan_dated(calendar) == CommandResult { stdout: plan }
+  })
+}
+
+test "a crew with no weekdays listed comes every day, even a leap day" with scenarios {
+  calendar = `{ "start": "2028-02-27" }`
+  plan = """
+    Wall: 4 x 1 m, in 4 x 1 cells
+    To paint: 4.00 m², in 4 sections
+    Windows: 0.00 m²
+
+    CANS TO BUY, with a reserve of 10%
+      Stock paint  Cans  Can (ml)  To mix (ml)  With reserve (ml)
+      white           1     1,000          680                748
+      blue            1       500          120                132
+
+    DAY 1 OF 4, Sun 2028-02-27
+      Mix    m²  Coats  Batch (ml)  Pour
+      sky  1.00      2         200  160 ml white + 40 ml blue
+
+    Lift 1, bay 1: 0-1 m from the left, 0-1 m high
+      Color  Cells    m²  From left (m)  Height (m)  Columns  Rows
+      sky        1  1.00  0-1            0-1         0-0      0-0
+
+    DAY 2 OF 4, Mon 2028-02-28
+      Mix    m²  Coats  Batch (ml)  Pour
+      sky  1.00      2         200  160 ml white + 40 ml blue
+
+    Lift 1, bay 2: 1-2 m from the left, 0-1 m high
+      Color  Cells    m²  From left (m)  Height (m)  Columns  Rows
+      sky        1  1.00  1-2            0-1         1-1      0-0
+
+    DAY 3 OF 4, Tue 2028-02-29
+      Mix      m²  Coats  Batch (ml)  Pour
+      cloud  1.00      2         200  200 ml white
+
+    Lift 1, bay 3: 2-3 m from the left, 0-1 m high
+      Color  Cells    m²  From left (m)  Height (m)  Columns  Rows
+      cloud      1  1.00  2-3            0-1         2-2      0-0
+
+    DAY 4 OF 4, Wed 2028-03-01
+      Mix    m²  Coats  Batch (ml)  Pour
+      sky  1.00      2         200  160 ml white + 40 ml blue
+
+    Lift 1, bay 4: 3-4 m from the left, 0-1 m high
+      Color  Cells    m²  From left (m)  Height (m)  Columns  Rows
+      sky        1  1.00  3-4            0-1         3-3      0-0
+
+    """
+  with_example(() => {
+    expect plan_dated(calendar) == CommandResult { stdout: plan }
+  })
+}
+
+test "closed dates may repeat, be in any order or be days off anyway" with scenarios {
+  calendar = """
+    \{
+      "start": "2027-12-28", "weekdays": ["Fri", "Mon", "Fri"],
+      "closed": ["2028-01-07", "2027-12-31", "2027-01-04", "2028-01-05", "2027-12-31"]
+    }
+    """
+  plan = """
+    Wall: 4 x 1 m, in 4 x 1 cells
+    To paint: 4.00 m², in 4 sections
+    Windows: 0.00 m²
+
+    CANS TO BUY, with a reserve of 10%
+      Stock paint  Cans  Can (ml)  To mix (ml)  With reserve (ml)
+      white           1     1,000          680                748
+      blue            1       500          120                132
+
+    DAY 1 OF 2, Mon 2028-01-03
+      Mix      m²  Coats  Batch (ml)  Pour
+      sky    2.00      2         400  320 ml white + 80 ml blue
+      cloud  1.00      2         200  200 ml white
+
+    Lift 1, bay 1: 0-1 m from the left, 0-1 m high
+      Color  Cells    m²  From left (m)  Height (m)  Columns  Rows
+      sky        1  1.00  0-1            0-1         0-0      0-0
+
+    Lift 1, bay 2: 1-2 m from the left, 0-1 m high
+      Color  Cells    m²  From left (m)  Height (m)  Columns  Rows
+      sky        1  1.00  1-2            0-1         1-1      0-0
+
+    Lift 1, bay 3: 2-3 m from the left, 0-1 m high
+      Color  Cells    m²  From left (m)  Height (m)  Columns  Rows
+      cloud      1  1.00  2-3            0-1         2-2      0-0
+
+    DAY 2 OF 2, Mon 2028-01-10
+      Mix    m²  Coats  Batch (ml)  Pour
+      sky  1.00      2         200  160 ml white + 40 ml blue
+
+    Lift 1, bay 4: 3-4 m from the left, 0-1 m high
+      Color  Cells    m²  From left (m)  Height (m)  Columns  Rows
+      sky        1  1.00  3-4            0-1         3-3      0-0
+
+    """
+  with_example(() => {
+    expect plan_dated(calendar, sections_per_day: 3) == CommandResult { stdout: plan }
+  })
+}
+
+test "paint is kept as before when the dates follow one another" with scenarios {
+  calendar = `{ "start": "2100-02-27", "closed": [] }`
+  mixing = `{ "step_ml": 10, "smallest_ml": 250, "keeps_days": 1 }`
+  plan = """
+    Wall: 4 x 1 m, in 4 x 1 cells
+    To paint: 4.00 m², in 4 sections
+    Windows: 0.00 m²
+    To mix: 900 ml in 3 batches, with 100 ml thrown out
+
+    CANS TO BUY, with a reserve of 10%
+      Stock paint  Cans  Can (ml)  To mix (ml)  With reserve (ml)
+      white           1     1,000          770                847
+      blue            1       500          130                143
+
+    DAY 1 OF 4, Sat 2100-02-27
+      Mix    m²  Coats  Need (ml)  Kept (ml)  Batch (ml)  Left (ml)  Pour
+      sky  1.00      2        200          0         400        200  320 ml white + 80 ml blue
+
+    Lift 1, bay 1: 0-1 m from the left, 0-1 m high
+      Color  Cells    m²  From left (m)  Height (m)  Columns  Rows
+      sky        1  1.00  0-1            0-1         0-0      0-0
+
+    DAY 2 OF 4, Sun 2100-02-28
+      Mix    m²  Coats  Need (ml)  Kept (ml)  Batch (ml)  Left (ml)  Pour
+      sky  1.00      2        200        200           0          0  nothing
+
+    Lift 1, bay 2: 1-2 m from the left, 0-1 m high
+      Color  Cells    m²  From left (m)  Height (m)  Columns  Rows
+      sky        1  1.00  1-2            0-1         1-1      0-0
+
+    DAY 3 OF 4, Mon 2100-03-01
+      Mix      m²  Coats  Need (ml)  Kept (ml)  Batch (ml)  Left (ml)  Pour
+      cloud  1.00      2        200          0         250         50  250 ml white
+
+    Lift 1, bay 3: 2-3 m from the left, 0-1 m high
+      Color  Cells    m²  From left (m)  Height (m)  Columns  Rows
+      cloud      1  1.00  2-3            0-1         2-2      0-0
+
+    DAY 4 OF 4, Tue 2100-03-02
+      Mix    m²  Coats  Need (ml)  Kept (ml)  Batch (ml)  Left (ml)  Pour
+      sky  1.00      2        200          0         250         50  200 ml white + 50 ml blue
+      Throw out tonight: 50 ml sky, 50 ml cloud
+
+    Lift 1, bay 4: 3-4 m from the left, 0-1 m high
+      Color  Cells    m²  From left (m)  Height (m)  Columns  Rows
+      sky        1  1.00  3-4            0-1         3-3      0-0
+
+    """
+  with_example(() => {
+    expect plan_dated(calendar, mixing: mixing) == CommandResult { stdout: plan }
+  })
+}
+
+test "the last day may be 9999-12-31, and no later" with scenarios {
+  calendar = `{ "start": "9999-12-30" }`
+  plan = """
+    Wall: 4 x 1 m, in 4 x 1 cells
+    To paint: 4.00 m², in 4 sections
+    Windows: 0.00 m²
+
+    CANS TO BUY, with a reserve of 10%
+      Stock paint  Cans  Can (ml)  To mix (ml)  With reserve (ml)
+      white           1     1,000          680                748
+      blue            1       500          120                132
+
+    DAY 1 OF 2, Thu 9999-12-30
+      Mix    m²  Coats  Batch (ml)  Pour
+      sky  2.00      2         400  320 ml white + 80 ml blue
+
+    Lift 1, bay 1: 0-1 m from the left, 0-1 m high
+      Color  Cells    m²  From left (m)  Height (m)  Columns  Rows
+      sky        1  1.00  0-1            0-1         0-0      0-0
+
+    Lift 1, bay 2: 1-2 m from the left, 0-1 m high
+      Color  Cells    m²  From left (m)  Height (m)  Columns  Rows
+      sky        1  1.00  1-2            0-1         1-1      0-0
+
+    DAY 2 OF 2, Fri 9999-12-31
+      Mix      m²  Coats  Batch (ml)  Pour
+      sky    1.00      2         200  160 ml white + 40 ml blue
+      cloud  1.00      2         200  200 ml white
+
+    Lift 1, bay 3: 2-3 m from the left, 0-1 m high
+      Color  Cells    m²  From left (m)  Height (m)  Columns  Rows
+      cloud      1  1.00  2-3            0-1         2-2      0-0
+
+    Lift 1, bay 4: 3-4 m from the left, 0-1 m high
+      Color  Cells    m²  From left (m)  Height (m)  Columns  Rows
+      sky        1  1.00  3-4            0-1         3-3      0-0
+
+    """
+  with_example(() => {
+    expect plan_dated(calendar, sections_per_day: 2) == CommandResult { stdout: plan }
+    expect plan_dated(calendar) == refused(1, "bad job: the last day falls after 9999-12-31")
+  })
+}
+
+test "a mistake in the calendar is refused, naming the field" with scenarios {
+  with_example(() => {
+    expect plan_dated(`{ "start": "2027-02-29" }`)
+      == refused(1, `bad job: "calendar.start": must be a date, such as 2026-01-02`)
+    expect plan_dated(`{ "start": "2027-05-01", "weekdays": [] }`)
+      == refused(1, `bad job: "calendar.weekdays": needs at least one weekday`)
+  })
+}
+
+test "a wall that's all window needs no dates, even if there are none to be had" with scenarios {
+  glass = example_job.replace("[1, 0], [2, 0], [2, 2], [1, 2]", "[0, 0], [8, 0], [8, 4], [0, 4]")
+  calendar = `"calendar": { "start": "9999-12-31", "closed": ["9999-12-31"] }, "stocks"`
+  with_example(() => {
+    write_file("glass.json", glass)
+    write_file("dated.json", glass.replace(`"stocks"`, calendar))
+    expect run_command("dated.json design.pgm")
+      == CommandResult { stdout: run_command("glass.json design.pgm").stdout }
+  })
+}

@@ -1,6 +1,7 @@
 // Shares the sections out among days, and works out what to mix, keep and throw out on each.
 part mixing_rules, proofs/mixing
 
+import time { Date }
 import ./batches { Sizes, all_parts, is_allowed }
 import ./job { Color, Job, Mixing, Recipe }
 import ./survey { Section, Survey, cells_in }
@@ -26,8 +27,13 @@ pub fn Supply.batch_size(self) -> Int { @pours.sum(pour => pour.milliliters) }
 
 pub data Leftover { color: Size, milliliters: Size }
 
-// Both lists are in the job's order of colors.
-pub data Day { sections: [Section], supplies: List<Supply>, thrown_out: List<Leftover> }
+// It has a date if the job has a calendar. Both lists are in the job's order of colors.
+pub data Day {
+  date: Date?,
+  sections: [Section],
+  supplies: List<Supply>,
+  thrown_out: List<Leftover>,
+}
 
 // What's left of a color, and the position of the day on whose night it's thrown out. More is only
 // mixed on a day that uses all of this up, so it's always of one age.
@@ -38,16 +44,20 @@ type Outlook = Deque<List<Size>>
 
 pub fn schedule(job: Job, survey: Survey) -> List<Day> {
   // Each section is painted on one day, and they stay in order.
-  claim result.flat_map(day => day.sections) == survey.sections
-  claim every day in result { 1 <= day.sections.size <= job.sections_per_day }
-  claim every i in 0..result.size - 1 { result[i].sections.size == job.sections_per_day }
-  claim if job.mixing is none {
+  claim if succeeds {
+    result.flat_map(day => day.sections) == survey.sections
+      and (every day in result { 1 <= day.sections.size <= job.sections_per_day })
+      and every i in 0..result.size - 1 { result[i].sections.size == job.sections_per_day }
+  }
+
+  claim if succeeds and job.mixing is none {
     every day in result { is_supplied(job, survey, day) }
   }
 
-  claim follows_rules(job, survey, result)
+  claim if succeeds { follows_rules(job, survey, result) }
 
   shifts = share_out(survey.sections, job.sections_per_day)
+  dates = job.dates_for(shifts.size)
   keeps_days = job.mixing_rules().keeps_days
   var days = List<Day>(), shelf = List.filled(job.colors.size, Kept {}), outlook: Outlook = Deque()
   for today, sections in shifts {
@@ -65,7 +75,7 @@ pub fn schedule(job: Job, survey: Survey) -> List<Day> {
 
     spec before = days
     spec morning = shelf
-    days.push(plan_day(job, survey, today, sections, outlook, edit shelf))
+    days.push(plan_day(job, survey, today, dates[today], sections, outlook, edit shelf))
     proof one_more_day(job, survey, shifts, before, days[today], outlook, morning, shelf)
     outlook.pop_front()
   }
@@ -97,6 +107,7 @@ fn plan_day(
   job: Job,
   survey: Survey,
   today: Size,
+  date: Date?,
   sections: [Section],
   outlook: Outlook,
   edit shelf: [Kept],
@@ -177,7 +188,7 @@ fn plan_day(
     }
   }
 
-  Day { sections, supplies, thrown_out }
+  Day { date, sections, supplies, thrown_out }
 }
 
 fn cells_by_color(sections: [Section], color_count: Size) -> List<Size> {

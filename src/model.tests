@@ -138,10 +138,15 @@ pub fn any_mixing(edit rng: random.Rng) -> Mixing {
 }
 
 // Makes a calendar whose closed dates are near its start, on either side. One in eight starts in
-// the last year, so its dates may run out.
+// the last week of 9999, so its dates may run out.
 pub fn any_calendar(edit rng: random.Rng) -> Calendar {
   year = [2000, 2027, 2028, 2099, 2100, 2400, 2000 + rng.below(7999), 9999][rng.below(8)]
-  start = Date { year, month: 1 + rng.below(12), day: 1 + rng.below(28) }
+  start = if year == 9999 {
+    Date { year, month: 12, day: 31 - rng.below(7) }
+  } else {
+    Date { year, month: 1 + rng.below(12), day: 1 + rng.below(28) }
+  }
+
   var weekdays = Set<Weekday>(), closed = Set<Date>()
   for _ in 0..1 + rng.below(12) { weekdays.add(Weekday.all[rng.below(7)]) }
   for _ in 0..rng.below(20) {

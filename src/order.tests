@@ -16,7 +16,7 @@ fn day_pouring(pours: [(Int, Int)], batches: Size = 1) -> Day {
     left: batches * milliliters - 1,
   })
 
-  Day { sections: [], supplies, thrown_out: [] }
+  Day { date: none, sections: [], supplies, thrown_out: [] }
 }
 
 test "adds up each stock over all the days, and buys none of one that isn't used" {

@@ -4,6 +4,7 @@ import ./axis { Axis, Millimeters }
 import ./job { Job, Meters }
 import ./mixing { Day }
 import ./order { Purchase }
+import ./plain_calendar
 import ./survey { Section, Survey }
 import ./tally { Span }
 
@@ -15,7 +16,7 @@ pub fn text(job: Job, survey: Survey, days: [Day], purchases: [Purchase]) -> Tex
   plan.add("\nCANS TO BUY, with a reserve of {job.reserve_percent}%\n")
   plan.add(order_table(job, purchases))
   for i, day in days {
-    plan.add("\nDAY {i + 1} OF {days.size}\n")
+    plan.add("\nDAY {i + 1} OF {days.size}{date_text(job, i)}\n")
     if job.mixing is none {
       plan.add(mixing_table(job, survey, day))
     } else {
@@ -26,6 +27,13 @@ pub fn text(job: Job, survey: Survey, days: [Day], purchases: [Purchase]) -> Tex
   }
 
   plan
+}
+
+fn date_text(job: Job, day: Size) -> Text {
+  calendar = job.calendar else return ""
+  dates = plain_calendar.dates(calendar, day + 1) else panic("a plan has a date for each day")
+  date = dates[day]
+  ", {plain_calendar.weekday_name(date)} {date.year}-{date.month.zero_pad(2)}-{date.day.zero_pad(2)}"
 }
 
 fn summary(job: Job, survey: Survey) -> Text {

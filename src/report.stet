@@ -2,6 +2,7 @@
 import parallel
 import unicode
 import ./axis { Millimeters }
+import ./calendar { Weekday }
 import ./job { Job }
 import ./mixing { Day, Supply }
 import ./order { Purchase }
@@ -74,7 +75,9 @@ fn part_text(job: Job, survey: Survey, days: [Day], names: [Label], part: Part) 
   var out = List<u8>()
   match part {
     :mixing_list(day) => {
-      out.extend("\nDAY {day + 1} OF {days.size}\n")
+      out.extend("\nDAY {day + 1} OF {days.size}")
+      if days[day].date is some(date) { out.extend(", {Weekday.of(date)} {date}") }
+      out.push('\n')
       write_mixing_list(edit out, job, survey, names, days[day])
       if job.mixing is not none { write_thrown_out(edit out, job, days[day]) }
     }

@@ -1,9 +1,10 @@
 import random
 import ./axis { Axis }
-import ./job { Color, Mixing }
+import ./job { Color, InvalidJob, Mixing }
 import ./mixing
 import ./model
 import ./order
+import ./plain_calendar
 import ./plain_report
 import ./survey { Surveyor }
 import ./wall { Wall }
@@ -81,6 +82,22 @@ test "following the printed plan paints the whole wall and leaves the reserve" (
     spare = 100 * (bought.get(stock.name) else panic("each stock is listed")) - hundredths_needed
     expect 0 <= spare < 100 * stock.can_milliliters
   }
+}
+
+test "a calendar only adds dates to a plan without `mixing`, or the job is refused" (seed: u32) {
+  var rng = random.new(seed)
+  job = model.any_job(edit rng)
+  grid = model.any_grid(edit rng, job)
+  calendar = model.any_calendar(edit rng)
+  undated = printed_plan(job, grid)
+  if plain_calendar.dates(calendar, undated.count("\nDAY ")) is none {
+    expect printed_plan(Job { ..job, calendar }, grid) fails InvalidJob { .. }
+    return
+  }
+
+  dated = printed_plan(Job { ..job, calendar }, grid)
+  expect dated.lines().map(line => if line.starts_with("DAY") { line.cut(',').0 } else { line })
+    == undated.lines()
 }
 
 // Makes rules with a bucket that's large enough for each of the job's recipes.
