@@ -67,7 +67,8 @@ pub fn schedule(job: Job, survey: Survey) -> List<Day> {
     invariant every position, kept in shelf { is_current(job, kept, days, position, shifts.size) }
     invariant go_well(job, survey, shifts, days)
 
-    while outlook.size <= keeps_days and today + outlook.size < shifts.size {
+    while today + outlook.size < shifts.size
+        and days_apart(dates, today, today + outlook.size) <= keeps_days {
       invariant outlook.size <= keeps_days + 1 and looks_at(job, outlook, shifts, today)
 
       outlook.push_back(cells_by_color(shifts[today + outlook.size], job.colors.size))
@@ -83,6 +84,12 @@ pub fn schedule(job: Job, survey: Survey) -> List<Day> {
   prove days.map(day => day.sections) == shifts
   proof has_daily_batches(job, survey, days)
   days
+}
+
+// Takes the positions of two days. Paint ages on days off too, but only dates can show those.
+fn days_apart(dates: [Date?], earlier: Size, later: Size) -> Int {
+  (some(since), some(to)) = (dates[earlier], dates[later]) else return later - earlier
+  time.days_between(since, to)
 }
 
 // Returns each day's sections.

@@ -1,8 +1,10 @@
 import json
 import random
 import ./axis { Axis, Strip }
+import ./calendar { Calendar }
 import ./job as job_file { Mixing }
 import ./model
+import ./plain_calendar
 import ./plain_mixing { Entry }
 import ./survey { Patch }
 import ./tally { Span, Tally }
@@ -76,6 +78,28 @@ test "a batch covers days without its color, but stops at the first that doesn't
   expect schedule(job, survey).map(day => day.supplies[0].batch_size()) == [200, 10, 0, 300, 0]
 }
 
+test "paint ages on days off, and is thrown out on the crew's last night before it goes bad" {
+  // The days are a Saturday, a Sunday and the next Saturday and Sunday, and each takes 100 ml.
+  calendar = Calendar {
+    start: Date { year: 2027, month: 5, day: 1 },
+    weekdays: Set.of([:saturday, :sunday]),
+    closed: Set(),
+  }
+
+  (keeps_days, mixed, thrown_out) = each(
+    (0, [250, 250, 250, 250], [150, 150, 150, 150]),
+    (1, [250, 0, 250, 0], [0, 50, 0, 50]),
+    (6, [250, 0, 250, 0], [0, 50, 0, 50]),
+    (7, [300, 0, 0, 250], [0, 0, 0, 150]),
+    (8, [400, 0, 0, 0], [0, 0, 0, 0]),
+  )
+  mixing = Mixing { smallest_ml: 250, keeps_days }
+  job = Job { ..job_file.parse(example), sections_per_day: 1, mixing, calendar }
+  days = schedule(job, survey_with(List.filled(4, [(sky, 3200)])))
+  expect days.map(day => day.supplies[0].batch_size()) == mixed
+  expect days.map(day => day.thrown_out.sum(leftover => leftover.milliliters)) == thrown_out
+}
+
 test "a wall with nothing to paint takes no days" {
   expect schedule(job_file.parse(example), survey_with([])).is_empty()
 }
@@ -113,6 +137,17 @@ test "each color is mixed, kept and thrown out as the plain rules say" (seed: u3
 
   job = Job { ..job_file.parse(example_with(mixing)), sections_per_day: 1 + rng.below(3) }
   sections = any_sections(edit rng, job.colors.size)
+  expect_plain_schedule(job, mixing, sections)
+
+  calendar = model.any_calendar(edit rng)
+  if plain_calendar.dates(calendar, sections.size.ceil_div(job.sections_per_day)) is none {
+    expect schedule(Job { ..job, calendar }, survey_with(sections)) fails job_file.InvalidJob { .. }
+  } else {
+    expect_plain_schedule(Job { ..job, calendar }, mixing, sections)
+  }
+}
+
+fn expect_plain_schedule(job: Job, mixing: Mixing, sections: [List<(Int, Int)>]) {
   days = schedule(job, survey_with(sections))
   for position, color in job.colors {
     // A coat of 64 cells takes a milliliter.
@@ -121,9 +156,13 @@ test "each color is mixed, kept and thrown out as the plain rules say" (seed: u3
       (cells * color.coats).ceil_div(64)
     })
 
-    for i, entry in plain_mixing.entries(mixing, color.recipe, needs) {
-      expect_day(days[i], position, entry)
+    entries = if job.calendar is some(calendar) {
+      plain_mixing.dated_entries(mixing, color.recipe, needs, calendar)
+    } else {
+      plain_mixing.entries(mixing, color.recipe, needs)
     }
+
+    for i, entry in entries { expect_day(days[i], position, entry) }
   }
 }
 

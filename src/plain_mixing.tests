@@ -1,6 +1,8 @@
 // The rules for a job with `mixing`, followed the slow and obvious way for one color. It tries
 // every size of batch, and calls none of the program's code.
+import ./calendar { Calendar }
 import ./job { Mixing, Recipe }
+import ./plain_calendar
 
 // What happens to the color on one day, in milliliters. `size` is 0 if nothing is mixed.
 pub data Entry { need: Int, kept: Int, batches: Int, size: Int, left: Int, thrown_out: Int }
@@ -50,6 +52,33 @@ pub fn entries(mixing: Mixing, recipe: Recipe, needs: [Int]) -> List<Entry> {
     tins.retain(tin => today < tin.mixed_on + mixing.keeps_days and today < needs.size - 1)
     thrown_out = left - tins.sum(tin => tin.milliliters)
     days.push(Entry { need, kept, batches, size, left, thrown_out })
+  }
+
+  days
+}
+
+// With a calendar, a date when nobody comes is a day that needs no paint. What would be thrown out
+// on it has to go on the crew's last night before it.
+pub fn dated_entries(
+  mixing: Mixing,
+  recipe: Recipe,
+  needs: [Int],
+  calendar: Calendar,
+) -> List<Entry> {
+  pages = plain_calendar.pages(calendar, needs.size) else panic("each day has a date")
+  var daily_needs = List<Int>(), painted = 0
+  for (_, is_open) in pages {
+    daily_needs.push(if is_open { needs[painted] } else { 0 })
+    if is_open { painted += 1 }
+  }
+
+  var days = List<Entry>()
+  for i, entry in entries(mixing, recipe, daily_needs) {
+    if pages[i].1 {
+      days.push(entry)
+    } else if entry.thrown_out > 0 {
+      days[days.size - 1].thrown_out += entry.thrown_out
+    }
   }
 
   days

@@ -1,4 +1,5 @@
 import random
+import time { Date }
 import ./axis { Axis }
 import ./job { Color, InvalidJob, Mixing }
 import ./mixing
@@ -115,7 +116,8 @@ fn any_mixing_for(edit rng: random.Rng, job: Job) -> Mixing {
 
 data Tin { color: Text, milliliters: Int, mixed_on: Int }
 
-// A crew that does what the plan's words say. It has its tins from the oldest to the newest.
+// A crew that does what the plan's words say. It has its tins from the oldest to the newest. If the
+// headings have dates, it goes by those.
 data Crew { today: Int = 0, tins: List<Tin> = [], poured: Map<Text, Int> = Map() }
 
 fn Crew.has(self, color: Str) -> Int {
@@ -158,15 +160,24 @@ test "a crew that follows the plan never runs out, or keeps paint for too long" 
   var rng = random.new(seed), job = model.any_job(edit rng)
   rules = any_mixing_for(edit rng, job)
   job.mixing = rules
+  grid = model.any_grid(edit rng, job)
+  follow_plan(job, rules, grid)
 
+  calendar = model.any_calendar(edit rng)
+  if plain_calendar.dates(calendar, printed_plan(job, grid).count("\nDAY ")) is not none {
+    follow_plan(Job { ..job, calendar }, rules, grid)
+  }
+}
+
+fn follow_plan(job: Job, rules: Mixing, grid: [List<u8>]) {
   var crew = Crew {}, bought = Map<Text, Int>()
-  for line in printed_plan(job, model.any_grid(edit rng, job)).lines() {
+  for line in printed_plan(job, grid).lines() {
     words = line.words().list()
     first = words.first() else continue
     if first.starts_with("stock") {
       bought[first] = number(words[1]) * number(words[2])
     } else if first == "DAY" {
-      crew.today += 1
+      crew.today = Date.parse(words[words.size - 1])?.day_number() else (crew.today + 1)
       expect crew.tins.all(tin => crew.today <= tin.mixed_on + rules.keeps_days)
     } else if first == "Throw" {
       for at in 3..words.size by 3 {
