@@ -23,12 +23,58 @@ pub data Calendar { start: Date, weekdays: Set<Weekday>, closed: Set<Date> }
 
 pub const last_date = Date { year: 9999, month: 12, day: 31 }
 
+// Whether the crew can paint on the date.
+pub spec fn Calendar.is_open(self, date: Date) -> Bool {
+  date.day_number() >= @start.day_number()
+    and (any weekday in @weekdays { Int(weekday) + 1 == date.weekday() })
+    and not @closed.has(date)
+}
+
+// The rule for a plan's dates: the crew can paint on each, they're in order with no repeats, and
+// none is skipped before the last.
+pub spec fn Calendar.begins_with(self, dates: [Date]) -> Bool {
+  (every date in dates { @is_open(date) })
+    and (every j, later in dates {
+      every i in 0..j { dates[i].day_number() < later.day_number() }
+    })
+    and every date: Date {
+      if @is_open(date) and dates.last() is some(last) and date.day_number() < last.day_number() {
+        dates.has(date)
+      }
+    }
+}
+
+// Whether there are fewer than so many dates on which the crew can paint.
+pub spec fn Calendar.has_fewer_than(self, count: Int) -> Bool {
+  any dates: [Date] {
+    dates.size < count and every date: Date {
+      if @is_open(date) { dates.has(date) }
+    }
+  }
+}
+
 // Returns the first dates on which the crew can paint. There are fewer if the dates run out.
 pub fn Calendar.first_dates(self, count: Size) -> List<Date> {
+  claim @begins_with(result) and result.size <= count
+  claim if result.size < count { @has_fewer_than(count) }
+
   var dates = List<Date>()
   for number in @start.day_number()..last_date.day_number() + 1 {
+    invariant @begins_with(dates) and dates.size <= count
+    invariant every date in dates { date.day_number() < number }
+    invariant every date: Date {
+      if @is_open(date) and date.day_number() < number { dates.has(date) }
+    }
+
     if dates.size == count { break }
     date = Date.from_day_number(number)
+    proof time.date_round_trip_from_day(number)
+    prove every other: Date {
+      if other.day_number() == number { other == date }
+    } by {
+      time.epoch_day_round_trip(other)
+    }
+
     if @weekdays.has(Weekday.of(date)) and not @closed.has(date) { dates.push(date) }
   }
 

@@ -51,8 +51,18 @@ pub fn Job.mixing_rules(self) -> Mixing {
   @mixing else Mixing {}
 }
 
+// Whether these are the right dates for the job's days.
+pub spec fn Job.has_dates(self, dates: [Date?]) -> Bool {
+  calendar = @calendar else return every date in dates { date is none }
+  (every date in dates { date is not none })
+    and calendar.begins_with(dates.filter_map(date => date))
+}
+
 // Returns the date of each day, for a plan of so many days. Without `calendar`, each is none.
 pub fn Job.dates_for(self, days: Size) -> List<Date?> {
+  claim if succeeds { result.size == days and @has_dates(result) }
+  claim if fails { @calendar is some(given) and given.has_fewer_than(days) }
+
   calendar = @calendar else return List.filled(days, none)
   dates = calendar.first_dates(days)
   if dates.size < days {
