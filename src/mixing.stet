@@ -55,33 +55,44 @@ pub fn schedule(job: Job, survey: Survey) -> List<Day> {
   }
 
   claim if succeeds { follows_rules(job, survey, result) }
+  claim if fails {
+    job.calendar is some(calendar)
+      and calendar.has_fewer_than(survey.sections.size.ceil_div(job.sections_per_day))
+  }
 
   shifts = share_out(survey.sections, job.sections_per_day)
   dates = job.dates_for(shifts.size)
+  proof are_ascending(job, dates)
   keeps_days = job.mixing_rules().keeps_days
   var days = List<Day>(), shelf = List.filled(job.colors.size, Kept {}), outlook: Outlook = Deque()
   for today, sections in shifts {
     invariant days.map(day => day.sections) == shifts[..today]
-    invariant outlook.size <= keeps_days + 1 and looks_at(job, outlook, shifts, today)
+    invariant days.map(day => day.date) == dates[..today]
+    invariant looks_at(job, outlook, shifts, today)
+    invariant outlook.size == 0 or is_good(job, dates, today, today + outlook.size - 1)
     invariant shelf.size == job.colors.size
-    invariant every position, kept in shelf { is_current(job, kept, days, position, shifts.size) }
-    invariant go_well(job, survey, shifts, days)
+    invariant every position, kept in shelf { is_current(job, kept, days, position, dates) }
+    invariant go_well(job, survey, shifts, dates, days)
 
     while today + outlook.size < shifts.size
         and days_apart(dates, today, today + outlook.size) <= keeps_days {
-      invariant outlook.size <= keeps_days + 1 and looks_at(job, outlook, shifts, today)
+      invariant looks_at(job, outlook, shifts, today)
+      invariant outlook.size == 0 or is_good(job, dates, today, today + outlook.size - 1)
 
       outlook.push_back(cells_by_color(shifts[today + outlook.size], job.colors.size))
     }
 
+    prove today + outlook.size - 1 == last_good_day(job, dates, today)
     spec before = days
     spec morning = shelf
     days.push(plan_day(job, survey, today, dates[today], sections, outlook, edit shelf))
-    proof one_more_day(job, survey, shifts, before, days[today], outlook, morning, shelf)
+    proof one_more_day(job, survey, shifts, dates, before, days[today], outlook, morning, shelf)
     outlook.pop_front()
   }
 
   prove days.map(day => day.sections) == shifts
+  prove days.flat_map(day => day.sections) == shifts.flat_map(shift => shift)
+  prove days.map(day => day.date) == dates
   proof has_daily_batches(job, survey, days)
   days
 }
@@ -96,11 +107,15 @@ fn days_apart(dates: [Date?], earlier: Size, later: Size) -> Int {
 fn share_out(sections: [Section], per_day: Int) -> List<[Section]> {
   require per_day >= 1
   claim result.flat_map(shift => shift) == sections
+  claim result.size == sections.size.ceil_div(per_day)
   claim every shift in result { 1 <= shift.size <= per_day }
   claim every i in 0..result.size - 1 { result[i].size == per_day }
 
   var shifts = List<[Section]>(), done: Size = 0
   while done < sections.size {
+    invariant (shifts.size - 1) * per_day < done
+      and done == min(shifts.size * per_day, sections.size)
+
     shift = sections[done..].first_items(per_day)
     shifts.push(shift)
     done += shift.size
@@ -122,7 +137,7 @@ fn plan_day(
   from sections
   require outlook.size > 0, outlook[0].size == job.colors.size, shelf.size == job.colors.size
   proved require every position, cells in outlook[0] { cells == cells_in(sections, position) }
-  claim result.sections == sections
+  claim result.date == date and result.sections == sections
   claim every supply in result.supplies { supply.color < job.colors.size }
   claim every position, morning in old shelf {
     is_listed(job, result, position, morning.milliliters, needs_in(job, survey, outlook, position))

@@ -127,12 +127,36 @@ spec fn needs_on(job: Job, survey: Survey, shifts: [[Section]], position: Int) -
   shifts.map(sections => need_for(job, survey, color, cells_in(sections, position)))
 }
 
-// Whether the last of these days treats a color rightly. `shifts` has the sections of all the
-// job's days.
+// Where a day falls in time. Days without dates are taken to follow one another.
+spec fn time_of(dates: [Date?], day: Int) -> Int {
+  if dates.get(day) is some(some(date)) { date.day_number() } else { day }
+}
+
+// Whether paint that's mixed on one day is still good on another.
+spec fn is_good(job: Job, dates: [Date?], mixed_on: Int, day: Int) -> Bool {
+  time_of(dates, day) <= time_of(dates, mixed_on) + job.mixing_rules().keeps_days
+}
+
+// The position of the last of the job's days on which that paint is good.
+spec fn last_good_day(job: Job, dates: [Date?], mixed_on: Int) -> Int {
+  opaque
+
+  claim if 0 <= mixed_on < dates.size {
+    mixed_on <= result < dates.size
+      and is_good(job, dates, mixed_on, result)
+      and every day in result + 1..dates.size { not is_good(job, dates, mixed_on, day) }
+  }
+
+  range_list(0, dates.size).find_last_where(day => is_good(job, dates, mixed_on, day)) else mixed_on
+}
+
+// Whether the last of these days treats a color rightly. `shifts` and `dates` have the sections
+// and the dates of all the job's days.
 spec fn ends_well(
   job: Job,
   survey: Survey,
   shifts: [[Section]],
+  dates: [Date?],
   days: [Day],
   position: Int,
 ) -> Bool {
@@ -140,17 +164,19 @@ spec fn ends_well(
 
   day = days.last() else return true
   today = days.size - 1
-  keeps_days = job.mixing_rules().keeps_days
+  good_days = last_good_day(job, dates, today) + 1 - today
   kept = on_shelf(days[..today], position)
   left = kept + mixed_in(day.supplies, position) - painted_in(day.supplies, position)
-  is_last_night = today == shifts.size - 1 or today == last_mixed(days, position) + keeps_days
+  is_last_night =
+    today == shifts.size - 1 or today == last_good_day(job, dates, last_mixed(days, position))
   today < shifts.size
+    and good_days > 0
     and is_listed(
       job,
       day,
       position,
       kept,
-      needs_on(job, survey, shifts[today..].first_items(keeps_days + 1), position),
+      needs_on(job, survey, shifts[today..].first_items(good_days), position),
     )
     and left >= 0
     and thrown_out_in(day.thrown_out, position) == if is_last_night { left } else { 0 }
@@ -158,15 +184,22 @@ spec fn ends_well(
 
 // The rule for a whole schedule.
 pub spec fn follows_rules(job: Job, survey: Survey, days: [Day]) -> Bool {
-  go_well(job, survey, days.map(day => day.sections), days)
+  dates = days.map(day => day.date)
+  job.has_dates(dates) and go_well(job, survey, days.map(day => day.sections), dates, days)
 }
 
 // `days` may be just the first few of the job's.
-spec fn go_well(job: Job, survey: Survey, shifts: [[Section]], days: [Day]) -> Bool {
+spec fn go_well(
+  job: Job,
+  survey: Survey,
+  shifts: [[Section]],
+  dates: [Date?],
+  days: [Day],
+) -> Bool {
   every i, day in days {
     (every supply in day.supplies { supply.color < job.colors.size })
       and every position in 0..job.colors.size {
-        ends_well(job, survey, shifts, days[..i + 1], position)
+        ends_well(job, survey, shifts, dates, days[..i + 1], position)
       }
   }
 }
@@ -217,10 +250,19 @@ pub proof fn no_paint_is_stale(job: Job, survey: Survey, days: [Day], today: Int
   require follows_rules(job, survey, days), 0 <= today < days.size, 0 <= position < job.colors.size
 
   spec kept = on_shelf(days[..today], position)
-  claim kept == 0 or any earlier in max(today - job.mixing_rules().keeps_days, 0)..today {
+  spec keeps_days = job.mixing_rules().keeps_days
+  claim kept == 0 or any earlier in 0..today {
     0 < kept <= mixed_in(days[earlier].supplies, position)
+      and if job.calendar is none {
+        today - earlier <= keeps_days
+      } else {
+        days[earlier].date is some(mixed_on)
+          and days[today].date is some(used_on)
+          and 0 < time.days_between(mixed_on, used_on) <= keeps_days
+      }
   }
 
+  are_ascending(job, days.map(day => day.date))
   is_fresh(job, survey, days, today, position)
 }
 

@@ -64,17 +64,26 @@ spec fn looks_at(job: Job, outlook: Outlook, shifts: [[Section]], today: Int) ->
   }
 }
 
-// Whether this is what these days leave of a color, in a job of `day_count` days.
-spec fn is_current(job: Job, kept: Kept, days: [Day], position: Int, day_count: Int) -> Bool {
-  last_day = min(last_mixed(days, position) + job.mixing_rules().keeps_days, day_count - 1)
+proof fn are_ascending(job: Job, dates: [Date?]) {
+  require job.has_dates(dates)
+  claim every later in 0..dates.size {
+    every earlier in 0..later { time_of(dates, earlier) < time_of(dates, later) }
+  }
+}
+
+// Whether this is what these days leave of a color. `dates` are those of all the job's days.
+spec fn is_current(job: Job, kept: Kept, days: [Day], position: Int, dates: [Date?]) -> Bool {
+  last_day = last_good_day(job, dates, last_mixed(days, position))
   kept.milliliters == on_shelf(days, position)
-    and (kept.milliliters == 0 or days.size <= kept.last_day == last_day)
+    and (kept.milliliters == 0
+      or (kept.last_day == last_day and days.size <= last_day < dates.size))
 }
 
 proof fn one_more_day(
   job: Job,
   survey: Survey,
   shifts: [[Section]],
+  dates: [Date?],
   before: [Day],
   day: Day,
   outlook: Outlook,
@@ -84,25 +93,36 @@ proof fn one_more_day(
   spec today = before.size
 
   require today < shifts.size, looks_at(job, outlook, shifts, today)
-  require outlook.size == min(job.mixing_rules().keeps_days + 1, shifts.size - today)
+  require dates.size == shifts.size, today + outlook.size - 1 == last_good_day(job, dates, today)
   require morning.size == job.colors.size, next.size == job.colors.size
-  require go_well(job, survey, shifts, before)
+  require go_well(job, survey, shifts, dates, before)
   require every supply in day.supplies { supply.color < job.colors.size }
   require every position, kept in morning {
-    is_current(job, kept, before, position, shifts.size)
+    is_current(job, kept, before, position, dates)
       and is_listed(job, day, position, kept.milliliters, needs_in(job, survey, outlook, position))
       and passes(kept, next[position], day.supplies, day.thrown_out, position, today, outlook.size)
   }
 
   spec days = before + [day]
-  claim go_well(job, survey, shifts, days)
-  claim every position, kept in next { is_current(job, kept, days, position, shifts.size) }
+  claim go_well(job, survey, shifts, dates, days)
+  claim every position, kept in next { is_current(job, kept, days, position, dates) }
 
   prove every position, kept in next {
-    ends_well(job, survey, shifts, days, position)
-      and is_current(job, kept, days, position, shifts.size)
+    ends_well(job, survey, shifts, dates, days, position)
+      and is_current(job, kept, days, position, dates)
   } by {
-    one_more_day_of(job, survey, shifts, before, day, outlook, morning[position], kept, position)
+    one_more_day_of(
+      job,
+      survey,
+      shifts,
+      dates,
+      before,
+      day,
+      outlook,
+      morning[position],
+      kept,
+      position,
+    )
   }
 }
 
@@ -110,6 +130,7 @@ proof fn one_more_day_of(
   job: Job,
   survey: Survey,
   shifts: [[Section]],
+  dates: [Date?],
   before: [Day],
   day: Day,
   outlook: Outlook,
@@ -118,22 +139,21 @@ proof fn one_more_day_of(
   position: Int,
 ) {
   spec today = before.size
-  spec keeps_days = job.mixing_rules().keeps_days
   spec needs = needs_in(job, survey, outlook, position)
 
   require 0 <= position < job.colors.size,
     today < shifts.size,
     looks_at(job, outlook, shifts, today)
-  require outlook.size == min(keeps_days + 1, shifts.size - today)
-  require is_current(job, morning, before, position, shifts.size)
+  require dates.size == shifts.size, today + outlook.size - 1 == last_good_day(job, dates, today)
+  require is_current(job, morning, before, position, dates)
   require is_listed(job, day, position, morning.milliliters, needs)
   require passes(morning, next, day.supplies, day.thrown_out, position, today, outlook.size)
 
   spec days = before + [day]
-  claim ends_well(job, survey, shifts, days, position)
-  claim is_current(job, next, days, position, shifts.size)
+  claim ends_well(job, survey, shifts, dates, days, position)
+  claim is_current(job, next, days, position, dates)
 
-  prove needs == needs_on(job, survey, shifts[today..].first_items(keeps_days + 1), position)
+  prove needs == needs_on(job, survey, shifts[today..].first_items(outlook.size), position)
 }
 
 proof fn has_daily_batches(job: Job, survey: Survey, days: [Day]) {
@@ -154,6 +174,9 @@ proof fn is_day_supplied(job: Job, survey: Survey, days: [Day], today: Int) {
   claim is_supplied(job, survey, days[today])
 
   spec day = days[today]
+  spec dates = days.map(each => each.date)
+  are_ascending(job, dates)
+  prove every i in 0..days.size { last_good_day(job, dates, i) == i }
   prove every position in 0..job.colors.size {
     is_listed(job, day, position, 0, [
       need_for(job, survey, job.colors[position], cells_in(day.sections, position)),
@@ -174,9 +197,10 @@ proof fn is_day_supplied(job: Job, survey: Survey, days: [Day], today: Int) {
 }
 
 spec fn needs_from(job: Job, survey: Survey, days: [Day], today: Int, position: Int) -> [Int] {
-  if not (0 <= today <= days.size) { return [] }
+  if not (0 <= today < days.size) { return [] }
   shifts = days.map(day => day.sections)
-  needs_on(job, survey, shifts[today..].first_items(job.mixing_rules().keeps_days + 1), position)
+  good_days = last_good_day(job, days.map(day => day.date), today) + 1 - today
+  needs_on(job, survey, shifts[today..].first_items(good_days), position)
 }
 
 // What the rule says of one color on one day.
@@ -188,7 +212,8 @@ proof fn on_day(job: Job, survey: Survey, days: [Day], today: Int, position: Int
   spec mixed = mixed_in(day.supplies, position)
   spec painted = painted_in(day.supplies, position)
   spec mixed_on = last_mixed(days[..today + 1], position)
-  spec is_last_night = today == days.size - 1 or today == mixed_on + job.mixing_rules().keeps_days
+  spec dates = days.map(each => each.date)
+  spec is_last_night = today == days.size - 1 or today == last_good_day(job, dates, mixed_on)
   claim is_listed(job, day, position, kept, needs_from(job, survey, days, today, position))
   claim painted == need_for(job, survey, job.colors[position], cells_in(day.sections, position))
   claim 0 <= painted <= kept + mixed and mixed >= 0
@@ -197,7 +222,7 @@ proof fn on_day(job: Job, survey: Survey, days: [Day], today: Int, position: Int
   claim on_shelf(days[..today + 1], position)
     == if is_last_night { 0 } else { kept + mixed - painted }
 
-  prove ends_well(job, survey, days.map(each => each.sections), days[..today + 1], position)
+  prove ends_well(job, survey, days.map(each => each.sections), dates, days[..today + 1], position)
   prove days[..today + 1][..today] == days[..today]
   prove is_listed(job, day, position, kept, needs_from(job, survey, days, today, position))
   prove every supply in day.supplies {
@@ -212,7 +237,7 @@ proof fn is_fresh(job: Job, survey: Survey, days: [Day], today: Int, position: I
   spec kept = on_shelf(days[..today], position)
   spec mixed_on = last_mixed(days[..today], position)
   claim kept == 0
-    or (0 <= mixed_on < today <= mixed_on + job.mixing_rules().keeps_days
+    or (0 <= mixed_on < today <= last_good_day(job, days.map(day => day.date), mixed_on)
       and 0 < kept <= mixed_in(days[mixed_on].supplies, position))
 
   if today > 0 {
