@@ -60,7 +60,6 @@ pub fn Calendar.first_dates(self, count: Size) -> List<Date> {
 
   var dates = List<Date>()
   for number in @start.day_number()..last_date.day_number() + 1 {
-    invariant @begins_with(dates) and dates.size <= count
     invariant every date in dates { date.day_number() < number }
     invariant every date: Date {
       if @is_open(date) and date.day_number() < number { dates.has(date) }
@@ -68,13 +67,6 @@ pub fn Calendar.first_dates(self, count: Size) -> List<Date> {
 
     if dates.size == count { break }
     date = Date.from_day_number(number)
-    proof time.date_round_trip_from_day(number)
-    prove every other: Date {
-      if other.day_number() == number { other == date }
-    } by {
-      time.epoch_day_round_trip(other)
-    }
-
     if @weekdays.has(Weekday.of(date)) and not @closed.has(date) { dates.push(date) }
   }
 

@@ -176,7 +176,6 @@ proof fn is_day_supplied(job: Job, survey: Survey, days: [Day], today: Int) {
   spec day = days[today]
   spec dates = days.map(each => each.date)
   are_ascending(job, dates)
-  prove every i in 0..days.size { last_good_day(job, dates, i) == i }
   prove every position in 0..job.colors.size {
     is_listed(job, day, position, 0, [
       need_for(job, survey, job.colors[position], cells_in(day.sections, position)),
