@@ -71,6 +71,7 @@ in liters, with up to three decimal places.
 | `stocks` | Each stock paint's `name` and `can_liters` | 0.001 to 10,000 |
 | `colors` | Each color's `value` in the grid, `name`, `recipe` in parts of stock paints, and optionally its own `coats` | 1 to 10,000 parts, whole |
 | `mixing` | Optional. How batches are measured, and how long they keep | See below |
+| `calendar` | Optional. The dates on which the crew paints | See below |
 
 A color needs `area × coats × (100 + roughness_percent)% ÷ square_meters_per_liter` liters. Without
 `mixing`, each day has one batch of each of its colors. It's rounded up to a whole number of
@@ -94,8 +95,8 @@ are all optional whole numbers.
 2. A batch has exactly its recipe's proportions, in whole steps. So with a step of 10 ml, a recipe
    of 4 parts to 1 comes in multiples of 50 ml.
 3. Paint that's mixed on day D is good through day D + `keeps_days`. What's left is thrown out that
-   night, or on the job's last night if that's sooner. Only the plan's days count, so allow for any
-   days off.
+   night, or on the job's last night if that's sooner. With `calendar`, days off count too. Without
+   it, only the plan's days count, so allow for any days off.
 4. Kept paint is used first. A color is mixed only on a day when what's kept is less than its need.
 5. That day has the fewest batches that can cover its shortfall, all of the same size.
 6. They also cover the following days' needs, for as many whole days in a row as the paint keeps
@@ -129,6 +130,33 @@ example's plan with the values above:
 batch, so `2 x 2,950` means pouring it twice. What's thrown out is in the job's order of colors, and
 may include some that weren't painted that day. Sections, days and warnings are the same with or
 without `mixing`.
+
+## Dates
+With `calendar`, each day's heading has its weekday and date.
+
+    "calendar": { "start": "2027-05-01", "weekdays": ["Sat", "Sun"], "closed": ["2027-05-09"] }
+
+    DAY 1 OF 2, Sat 2027-05-01
+
+| Field | Meaning | If left out |
+|-|-|-|
+| `start` | The earliest date to paint on | It's required |
+| `weekdays` | The days that the crew comes: one or more of `Mon`, `Tue`, `Wed`, `Thu`, `Fri`, `Sat` and `Sun`, spelled just so | All seven |
+| `closed` | Dates when nobody comes, such as holidays. It may have dates that are days off anyway | None |
+
+A date is written YYYY-MM-DD, and has to be a real one from 2000-01-01 to 9999-12-31. Either list
+may be in any order, and a repeat makes no difference.
+
+Day 1 is the first date, on or after `start`, that's one of the weekdays and isn't closed. Each later
+day is the next such date. A day has the same sections with or without `calendar`, and a job with
+nothing to paint shows no dates. If the dates run out, the job is refused:
+
+    mural: bad job: the last day falls after 9999-12-31
+
+**Kept paint ages on days off too.** With `mixing` and `calendar`, `keeps_days` counts dates, so
+Sunday's paint is only used on the next Saturday if it keeps for 6 days or more. Otherwise Sunday's
+batch isn't made larger for Saturday, and what's left is thrown out on Sunday night, before the crew
+goes. So days off can change the batches, what's thrown out and the cans to buy.
 
 ## Slips that it catches
 **An outline that crosses itself is refused,** and the first one is named. That's when two of its
@@ -180,11 +208,15 @@ the figures, are only tested. The proofs suppose that the grid doesn't change wh
   code is then 0.
 - Each section is on exactly one day. Every day but the last has as many as the job allows, and
   none has more.
+- **With `calendar`, every day has a date of its own, in order,** and never one that's before `start`
+  or when nobody comes. No date when they could paint is skipped before the last day. Without it,
+  no day has a date. Working out the days refuses a job only if there are too few dates for them.
 - Without `mixing`, each day has one batch of each color in its sections, and no other batch. It has
   exactly the recipe's proportions, and is enough for those cells, with coats and roughness. A
   milliliter less for each part wouldn't be.
 - **With `mixing`, nobody runs out of a color or paints with any that's past its last good day.**
-  Every milliliter that's mixed is either painted or thrown out, once.
+  With `calendar`, that goes by the dates. Every milliliter that's mixed is either painted or thrown
+  out, once.
 - **Every batch has exactly its recipe's proportions,** is poured in whole steps, is at least the
   smallest size and fits the bucket.
 - With `mixing`, each day's needs, batches and amounts kept, left and thrown out are just what rules
@@ -195,7 +227,8 @@ the figures, are only tested. The proofs suppose that the grid doesn't change wh
 
 The plain scan is in [src/plain.stet](src/plain.stet), and the rule for a survey is `Survey.is_of`
 in [src/survey.stet](src/survey.stet). The rule for an outline is `is_crossed` in
-[src/crossing.stet](src/crossing.stet), and the rule for the days is `follows_rules` in
+[src/crossing.stet](src/crossing.stet), the rule for the dates is `Calendar.begins_with` in
+[src/calendar.stet](src/calendar.stet), and the rule for the days is `follows_rules` in
 [src/mixing_rules.stet](src/mixing_rules.stet).
 
 These are checked on every run, which would stop before it printed a plan:
@@ -206,8 +239,8 @@ These are checked on every run, which would stop before it printed a plan:
 These are only tested:
 - That a valid job and grid are accepted, and that the program finishes without a panic. Random
   walls, outlines and grids are compared with a model that shares none of the code, and scripts run
-  the widest, the tallest and a very large grid, and a job of 100,000 days. Random schedules are
-  compared with a model that tries every size of batch.
+  the widest, the tallest and a very large grid, and jobs of 100,000 days. Random schedules are
+  compared with a model that tries every size of batch, and that goes through days off one by one.
 - That a refusal gives the right reason, which is the same from a file as from a pipe, and names
   the first crossed outline, or the first color that doesn't fit the bucket.
 - That a grid's file is refused if it changes while it's read. That goes by its size and time, so it
@@ -216,6 +249,8 @@ These are only tested:
 - Reading the grid's header, and reading the job, which includes refusing its mistakes. It's proved
   only that no outline crosses itself, that no two colors share a value, that reducing a recipe
   keeps its proportions, and that the bucket's check refuses a job just when a color has no batch.
+- Reading `calendar`, which includes the weekdays' names, and printing each day's weekday and date.
+  The headings are compared with a model that works out weekdays another way.
 - Wording and printing the warnings, and that one which can't be written changes nothing.
 - Printing the summary, the order, the mixing lists and the sections' tables. That includes adding
   up the "To mix:" line, and the order of what's thrown out. Tests read random plans back, and check
