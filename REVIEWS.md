@@ -49,3 +49,46 @@ rest stay. This is what the review found, when the first four gave no warning.
   in `255#`, and one that uses a vertical tab as a space. The reason blames the nearest number.
 - **Names that only look alike are accepted,** such as one with a Latin "a" and one with a Cyrillic
   one. So are "Sea" and "sea", since a palette may use both.
+
+## 2027-01-07, after `mixing` and `calendar`
+### What was tried
+- 6,000 random jobs, most with both `mixing` and `calendar`, with binary and text grids from files
+  and pipes. Their dates took in leap days, 2100, 2400 and the end of 9999. Apart from spacing, every
+  plan, warning and refusal matched a separate model in exact fractions.
+- About 100 odd jobs: dates and weekdays that are nearly right, null and repeated fields, numbers at
+  and past their limits, and names in other scripts.
+- Two million dated days that end on 9999-12-31, and the same a day later. Every date closed but
+  the last. A million days of 256 colors that keep for a year. 100,000 stock paints, and the widest
+  and the tallest grid. Each took under 5 s and 1 GB.
+- A grid that was rewritten, cut short or renamed over during a run, and one that was rewritten
+  behind a link or standard input. Doubled inputs, the plan piped back in, and full and closed outputs.
+- What README.md calls proved, against the claims. None said less than README.md does.
+
+### Bugs
+No bug was found in `mixing` or `calendar`. This one is rare, and is what's left of the first
+review's first.
+1. **A grid that's saved again during a run still gives a plan for part of each design, if it's on
+   a standard input that's open for writing too.** A shell's `<>` gives that, and so does a script
+   that passes on a file which it opened with `r+b`. `grid.pgm` and `sun.pgm` are binary grids of
+   20,000 by 10,000 cells, all 0 and all 1. Start `mural example/job.json - <> grid.pgm`, suspend it
+   halfway through the grid, run `cp sun.pgm grid.pgm` and resume it. NOTES.md says that a grid's file
+   whose time changes while it's read is refused with exit code 2, and with `< grid.pgm` it is. It
+   exited with 0 and no warning, and ordered 2 cans of white, 2 of blue, 7 of yellow and 2 of red.
+   The designs take 3, 3, 0 and 0, or 0, 0, 15 and 4.
+
+### For the owner to decide
+- **Paint ages on days off,** which is the open question in NOTES.md. With README.md's `mixing`, the
+  example has 5 batches and throws out 180 ml. For a weekend crew that starts on Sunday 2027-05-02,
+  it has 6 and throws out 230 ml. Without `calendar`, that crew is told to use Sunday's sky six days
+  later, though it keeps for two. So the present choice looks the safer one.
+- **Large parts and a step can waste most of the paint.** Give the example `"step_ml": 10` and no
+  bucket, and make its sky 801 parts to 199 in place of 4 to 1. Its least batch is then 10 liters. The
+  plan throws out 14,230 of 23,530 ml, and orders 11 cans of white and blue in place of 5. That follows
+  the rules, and the summary shows it, but it could get a warning.
+- **A closed date in the wrong year goes unnoticed.** With `"closed": ["2026-05-09"]` and a start of
+  2027-05-08, day 2 is on 2027-05-09. The ticket allows that. One that's before `start` could get a
+  warning.
+- **A grid that's rewritten with the same size and time isn't caught,** as README.md says. Naming
+  `grid.pgm` in the bug above, and putting its time back after the copy, gave the same wrong order.
+- **An unknown field isn't always named.** `"holidays"` in `calendar` gives `"calendar": line 21: the
+  name at column 35 isn't allowed here`. One that's nearly right, such as `"Closed"`, is named.
