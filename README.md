@@ -210,18 +210,18 @@ the figures, are only tested. The proofs suppose that the grid doesn't change wh
   none has more.
 - **With `calendar`, every day has a date of its own, in order,** and never one that's before `start`
   or when nobody comes. No date when they could paint is skipped before the last day. Without it,
-  no day has a date. Working out the days refuses a job only if there are too few dates for them.
+  no day has a date. A job is only refused for running past 9999-12-31 if it really would.
 - Without `mixing`, each day has one batch of each color in its sections, and no other batch. It has
   exactly the recipe's proportions, and is enough for those cells, with coats and roughness. A
   milliliter less for each part wouldn't be.
 - **With `mixing`, nobody runs out of a color or paints with any that's past its last good day.**
-  With `calendar`, that goes by the dates. Every milliliter that's mixed is either painted or thrown
-  out, once.
+  With `calendar`, that goes by the dates. Without it, paint is only sure to be good if the crew
+  takes no days off. Every milliliter that's mixed is either painted or thrown out, once.
 - **Every batch has exactly its recipe's proportions,** is poured in whole steps, is at least the
   smallest size and fits the bucket.
 - With `mixing`, each day's needs, batches and amounts kept, left and thrown out are just what rules
-  1 to 6 say. "Fewest" and "least" are among batches in which each part is a whole number of steps.
-  There are no others if the recipe is in its lowest terms, and putting it in them is only tested.
+  1 to 6 for batches say. That the batches are as few and as small as they can be also depends on
+  putting each recipe in its lowest terms, such as 3 to 2 for 60 to 40, and that's only tested.
 - For each stock paint, the cans cover every batch in the mixing lists plus the reserve, and one can
   fewer wouldn't. "With reserve" is that amount rounded up to a milliliter.
 
@@ -245,7 +245,7 @@ These are only tested:
   the first crossed outline, or the first color that doesn't fit the bucket.
 - That a grid's file is refused if it changes while it's read. That goes by its size and time, so it
   misses a change that keeps both. Standard input is only checked if it's a file that's read from
-  its start.
+  its start and isn't open for writing too. So `< design.pgm` is checked, but `<> design.pgm` isn't.
 - Reading the grid's header, and reading the job, which includes refusing its mistakes. It's proved
   only that no outline crosses itself, that no two colors share a value, that reducing a recipe
   keeps its proportions, and that the bucket's check refuses a job just when a color has no batch.
