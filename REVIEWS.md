@@ -92,3 +92,51 @@ review's first.
   `grid.pgm` in the bug above, and putting its time back after the copy, gave the same wrong order.
 - **An unknown field isn't always named.** `"holidays"` in `calendar` gives `"calendar": line 21: the
   name at column 35 isn't allowed here`. One that's nearly right, such as `"Closed"`, is named.
+
+## 2027-01-07, where the last review didn't look
+### What was tried
+- 150 valid grids of 4 to 9 million cells, with up to 256 colors, dithering, noise and star-shaped
+  windows. Each was read as binary and as text, from a file and a pipe, on 1 to 16 cores. The text
+  had mixed line endings, padded numbers and comments of up to 270 KB. A third were also run under
+  valgrind, which has no AVX-512. Every count and range of columns and rows matched a scan in C.
+- About 80 odd jobs: numbers with exponents, in quotes or with many digits, other encodings, a job
+  inside another, and blank, wide and right-to-left names. One had the most paint that the limits allow.
+- A job and a grid that came five minutes late through pipes, and a run that was suspended for 70 s.
+  A socket, a terminal, closed and non-blocking streams, odd file names, and a plan appended to its grid.
+- 4.5 billion cells of one color in one section. A billion cells with 300,000 holes, a jagged skyline
+  of 60,000 corners, or one outline 20,000 times. A recipe of 100,000 stock paints. Each took under 5 s.
+- The slips that README.md says go unnoticed, and a save that began before the run.
+
+### Bugs
+No bug was found in the counts or the order. The last review's bug is still open. This one is small
+and rare, and is what's left of the first review's second.
+1. **A name can still differ from another only by a blank character.** In the example, rename "sky"
+   to `"sun\u2800"`, which ends with the blank Braille pattern. NOTES.md says that names which differ
+   only in spacing or invisible characters are the same, so it should be refused, as `"sun\u3164"` is.
+   It exited with 0, and day 1 listed two mixes that both read "sun", one of white and blue and one
+   of yellow and red. The name `"\u2800"` alone is accepted too, and its mix has no name to read.
+
+### For the owner to decide
+- **A grid that's fine enough for no warning can still order too little.** Give the example ten
+  windows of 0.8 by 1.3 m in place of its own, with their left edges at 0.6, 2.1, 3.6, 5.1 and 6.6 m
+  and their sills at 0.35 and 2.35 m. They cover 10.4 m², but its cells of 0.25 m make that 15. It
+  orders one can of white, of 3,785 ml. The same design in cells of 0.05 m mixes 4,244 ml and orders
+  two. The coarse warning advises just this size of cell. It could compare the windows' cells with
+  their outlines' area as well.
+- **Hebrew or Arabic names scramble the figures,** in a viewer that lays out right-to-left text. With
+  Hebrew names, FriBidi shows the example's first purchase as `6,086  5,532  3,785  2  NAME` under
+  the usual headings, so the cans aren't under "Cans". A pour shows as `639 ml 71 + NAME ml NAME`.
+  The plan's bytes are right. Ending a name with a left-to-right mark, the usual cure, is refused.
+- **A save that's already under way isn't caught,** even with a named file, if it's one long write
+  in place. With the last review's grids, start `dd if=sun.pgm of=grid.pgm bs=300M conv=notrunc`, and
+  run `mural` once the file's time has changed. Five runs of five exited with 0 and ordered 2, 2, 2
+  and 1 cans, which suits neither design. The size and time stay the same during the run, so it's
+  the gap that README.md names, but nobody has to put the time back.
+- **A window whose corners are pasted twice in one outline is painted,** with no warning. Doing that
+  to the example's door gives 31 m² to paint in place of 29. So does an outline that's only a line.
+  A bow tie with a corner at its middle gives 30. These follow NOTES.md, but an outline that has no
+  cells could get a warning.
+- **A design that's upside down gets no warning,** and nor do windows that are measured from the top,
+  as an image editor does. The plan is then for the wrong places. On a wall of 8 by 7.7 m, a grid of
+  77 by 80 in place of 80 by 77 gets none either. README.md names the two slips in the design, and
+  there seems to be no way to catch them.
