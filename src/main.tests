@@ -392,6 +392,122 @@ test "a grid that's coarse and stretched gets both warnings, in that order" with
   })
 }
 
+fn short_order(left_out: Str, windows: Str) -> Text {
+  "mural: warning: the grid leaves out {left_out} m² for windows of {windows} m², so the order may be short; use a finer grid\n"
+}
+
+// Plans the example's design. `windows` is the inside of the job's list of outlines.
+fn plan_example_with(windows: Str) -> CommandResult {
+  lines = example_job.lines()
+  write_file("windows.json", "{lines[..5].join("\n")}{windows}{lines[7..].join("\n")}")
+  run_command("windows.json design.pgm")
+}
+
+test "windows that the grid makes too large get their plan, and a warning" with scenarios {
+  var windows = List<Text>()
+  for (left, right) in [(0.6, 1.4), (2.1, 2.9), (3.6, 4.4), (5.1, 5.9), (6.6, 7.4)] {
+    for (sill, top) in [(0.35, 1.65), (2.35, 3.65)] {
+      windows.push("[[{left}, {sill}], [{right}, {sill}], [{right}, {top}], [{left}, {top}]]")
+    }
+  }
+
+  plan = """
+    Wall: 8 x 4 m, in 32 x 16 cells
+    To paint: 17.00 m², in 6 sections
+    Windows: 15.00 m²
+
+    CANS TO BUY, with a reserve of 10%
+      Stock paint  Cans  Can (ml)  To mix (ml)  With reserve (ml)
+      white           1     3,785        3,382              3,721
+      blue            2       946        1,187              1,306
+      yellow          1       946          798                878
+      red             1       473           18                 20
+
+    DAY 1 OF 2
+      Mix      m²  Coats  Batch (ml)  Pour
+      sky    7.75      2       2,425  1,940 ml white + 485 ml blue
+      sun    0.38      3         180  162 ml yellow + 18 ml red
+      cloud  0.38      2         118  118 ml white
+
+    Lift 2, bay 1: 0-3 m from the left, 2-4 m high
+      Color  Cells    m²  From left (m)  Height (m)  Columns  Rows
+      sky       42  2.63  0-3            2-4         0-11     0-7
+      cloud      6  0.38  1.5-2          2.75-3.5    6-7      2-4
+
+    Lift 2, bay 2: 3-6 m from the left, 2-4 m high
+      Color  Cells    m²  From left (m)  Height (m)  Columns  Rows
+      sky       48  3.00  3-6            2-4         12-23    0-7
+
+    Lift 2, bay 3: 6-8 m from the left, 2-4 m high
+      Color  Cells    m²  From left (m)  Height (m)  Columns  Rows
+      sky       34  2.13  6-8            2-4         24-31    0-7
+      sun        6  0.38  6-6.5          2.5-3.5     24-25    2-5
+
+    DAY 2 OF 2
+      Mix     m²  Coats  Batch (ml)  Pour
+      sky   4.44      2       1,390  1,112 ml white + 278 ml blue
+      hill  4.06      2       1,272  636 ml yellow + 424 ml blue + 212 ml white
+
+    Lift 1, bay 1: 0-3 m from the left, 0-2 m high
+      Color  Cells    m²  From left (m)  Height (m)  Columns  Rows
+      sky       30  1.88  0-3            0.5-2       0-11     8-13
+      hill      18  1.13  0-3            0-0.75      0-11     13-15
+
+    Lift 1, bay 2: 3-6 m from the left, 0-2 m high
+      Color  Cells    m²  From left (m)  Height (m)  Columns  Rows
+      sky       18  1.13  3-6            1.25-2      12-23    8-10
+      hill      30  1.88  3-6            0-1.5       12-23    10-15
+
+    Lift 1, bay 3: 6-8 m from the left, 0-2 m high
+      Color  Cells    m²  From left (m)  Height (m)  Columns  Rows
+      sky       23  1.44  6-8            0.5-2       24-31    8-13
+      hill      17  1.06  6-8            0-1.25      24-31    11-15
+
+    """
+  with_example(() => {
+    expect plan_example_with(windows.join(", "))
+      == CommandResult { stdout: plan, stderr: short_order("15.00", "10.40") }
+  })
+}
+
+test "an order may be short if the excess is just over 1% of what's painted" with scenarios {
+  (top, warning) = each(("1.449", short_order("1.00", "0.95")), ("1.45", ""))
+  source = """
+    \{
+      "wall": \{ "width": 3, "height": 2, "roughness_percent": 0 },
+      "scaffold": \{ "bay_width": 3, "lift_height": 2, "sections_per_day": 1 },
+      "paint": \{ "square_meters_per_liter": 10, "coats": 2, "reserve_percent": 10 },
+      "windows": [[[1, 0.5], [1, {top}], [2, {top}], [2, 0.5]]],
+      "stocks": [\{ "name": "white", "can_liters": 1 }, \{ "name": "blue", "can_liters": 0.5 }],
+      "colors": [{sky}]
+    }
+    """
+  plan = """
+    Wall: 3 x 2 m, in 12 x 8 cells
+    To paint: 5.00 m², in 1 section
+    Windows: 1.00 m²
+
+    CANS TO BUY, with a reserve of 10%
+      Stock paint  Cans  Can (ml)  To mix (ml)  With reserve (ml)
+      white           1     1,000          800                880
+      blue            1       500          200                220
+
+    DAY 1 OF 1
+      Mix    m²  Coats  Batch (ml)  Pour
+      sky  5.00      2       1,000  800 ml white + 200 ml blue
+
+    Lift 1, bay 1: 0-3 m from the left, 0-2 m high
+      Color  Cells    m²  From left (m)  Height (m)  Columns  Rows
+      sky       80  5.00  0-3            0-2         0-11     0-7
+
+    """
+  with_example(() => {
+    write_file("limit.json", source)
+    expect run_command("limit.json -", input: "P2 12 8 255 {"0 ".repeat(96)}")
+      == CommandResult { stdout: plan, stderr: warning }
+  })
+}
+
 const sky = `{ "value": 0, "name": "sky", "recipe": { "white": 4, "blue": 1 } }`
 const sea = `{ "value": 1, "name": "sea", "recipe": { "blue": 60, "white": 40 } }`
 const cloud = `{ "value": 2, "name": "cloud", "recipe": { "white": 1 } }`
