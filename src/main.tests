@@ -1,7 +1,11 @@
 // These tests run the real main on a simulated machine.
+import random
 import sim
 import tasks
 import server/scenarios { CommandResult, run_command, start_command, write_file }
+import ./axis { Axis }
+import ./model
+import ./windows { Point }
 
 const example_job: Str = embed "../example/job.json"
 const example_design: Str = embed "../example/design.pgm"
@@ -505,6 +509,60 @@ test "an order may be short if the excess is just over 1% of what's painted" wit
     write_file("limit.json", source)
     expect run_command("limit.json -", input: "P2 12 8 255 {"0 ".repeat(96)}")
       == CommandResult { stdout: plan, stderr: warning }
+  })
+}
+
+data Facade { across: Axis, up: Axis, outlines: List<List<Point>> }
+
+// On a short wall, many centers fall exactly on an edge or a corner.
+fn any_facade(seed: u32) -> Facade {
+  var rng = random.new(seed)
+  longest = [12, 5000, 10_000_000][rng.below(3)]
+  across = Axis { length: 1 + rng.below(longest), cells: 1 + rng.below(30) }
+  up = Axis { length: 1 + rng.below(longest), cells: 1 + rng.below(12) }
+  var outlines = model.any_outlines(edit rng, across.length, up.length)
+  outlines.push(model.any_tangled_outline(edit rng, across.length, up.length))
+  Facade { across, up, outlines: outlines.filter(corners => not model.crosses_itself(corners)) }
+}
+
+// Plans it, and returns the warnings that have these words.
+fn Facade.warnings_with(self, words: Str) -> Text {
+  listed = @outlines.map(corners => {
+    "[{corners.map(at => "[{in_meters(at.x)}, {in_meters(at.y)}]").join(", ")}]"
+  })
+
+  cells = List.filled_by(@across.cells * @up.cells, i => "{i % 2}")
+  image = "P2 {@across.cells} {@up.cells} 1 {cells.join(" ")}"
+  result = plan_wall(in_meters(@across.length), in_meters(@up.length), listed.join(", "), image)
+  expect result.exit_code == 0
+  result.stderr.lines().filter(line => line.contains(words)).map(line => "{line}\n").join("")
+}
+
+fn in_meters(millimeters: Int) -> Text { "{job.Meters.units(millimeters)}" }
+
+// Takes a fraction of square millimeters.
+fn in_square_meters(numerator: i128, denominator: Int) -> Text {
+  hundredths = Int((numerator + 5000 * denominator) / (10_000 * denominator))
+  "{(hundredths / 100).with_commas()}.{(hundredths % 100).zero_pad(2)}"
+}
+
+test "a wall with over 1% more to paint than its plan has gets a warning" (seed: u32)
+    with scenarios {
+  facade = any_facade(seed)
+  (across, up) = (facade.across, facade.up)
+  var hidden = 0
+  for x in 0..across.cells {
+    for y in 0..up.cells {
+      hidden += Int(model.is_window(facade.outlines, across, up, x, y))
+    }
+  }
+
+  (wall, cells) = (i128(across.length * up.length), across.cells * up.cells)
+  glass = facade.outlines.sum(corners => model.doubled_area(corners))
+  is_short = 100 * (2 * wall - glass) * cells > 101 * 2 * wall * (cells - hidden)
+  warning = short_order(in_square_meters(wall * hidden, cells), in_square_meters(glass, 2))
+  with_example(() => {
+    expect facade.warnings_with("short") == if is_short { warning } else { "" }
   })
 }
 

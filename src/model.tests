@@ -45,6 +45,17 @@ pub fn crosses_itself(corners: [Point]) -> Bool {
   false
 }
 
+// Twice the outline's area, from the trapezoid between each edge and the ground.
+pub fn doubled_area(corners: [Point]) -> Int {
+  var total = 0, previous = corners[corners.size - 1]
+  for corner in corners {
+    total += (corner.x - previous.x) * (corner.y + previous.y)
+    previous = corner
+  }
+
+  total.abs()
+}
+
 // Makes an outline on a small lattice, so that it often touches itself, repeats a corner or runs
 // back along an edge. Only its last corner may make it cross itself, so a crossing is easy to miss.
 pub fn any_tangled_outline(edit rng: random.Rng, width: Int, height: Int) -> List<Point> {

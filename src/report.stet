@@ -52,6 +52,7 @@ pub fn warning_text(survey: Survey, warning: Warning) -> Text {
       wall = "{meters(survey.across.length)} x {meters(survey.up.length)}"
       "the design is stretched, from {cells} cells to {wall} m; is it on its side?"
     }
+    :short_order(_) => "the order may be short"
   }
 }
 

@@ -2,12 +2,23 @@
 import ./axis { Axis }
 import ./job { Job }
 import ./survey { Survey }
+import ./windows { Point }
 
 // The most that a cell can measure each way, in millimeters, and still follow a window well enough.
 const largest_cell = 250
 
-// `coarse` has the fewest columns and rows that would do.
-pub type Warning = coarse(columns: Int, rows: Int) | stretched
+// `coarse` has the fewest columns and rows that would do. `short_order` has twice the outlines'
+// area, which is a whole number of square millimeters.
+pub type Warning = coarse(columns: Int, rows: Int) | stretched | short_order(doubled_area: Size)
+
+// Where it comes among the warnings.
+spec fn Warning.rank(self) -> Int {
+  match self {
+    :coarse(_, _) => 1
+    :stretched => 2
+    :short_order(_) => 3
+  }
+}
 
 // Whether that many cells along the axis would each be at most a quarter of a meter.
 spec fn are_fine(axis: Axis, cells: Int) -> Bool { 4 * axis.length <= 1000 * cells }
@@ -21,6 +32,27 @@ spec fn is_longer(axis: Axis, other: Axis) -> Bool {
   10 * axis.length * other.cells > 11 * other.length * axis.cells
 }
 
+// Twice the outlines' area, adding up each one's by the shoelace formula without its sign.
+spec fn shoelace_total(outlines: [List<Point>]) -> Int {
+  outlines.sum(corners => range_list(0, corners.size).sum(i => lace(corners, i)).abs())
+}
+
+spec fn lace(corners: [Point], i: Int) -> Int {
+  a = corners.get(i) else return 0
+  b = corners[(i + 1) % corners.size]
+  a.x * b.y - b.x * a.y
+}
+
+// Whether the plan's "Windows" exceeds the outlines' area by more than 1% of its "To paint". Each
+// area is multiplied by twice the number of cells, to make it whole.
+spec fn leaves_out_too_much(job: Job, survey: Survey) -> Bool {
+  cells = survey.across.cells * survey.up.cells
+  wall = survey.across.length * survey.up.length
+  painted = survey.sections.sum(section => section.patches.sum(patch => patch.tally.cells))
+  (to_paint, left_out) = (2 * wall * painted, 2 * wall * (cells - painted))
+  100 * (left_out - cells * shoelace_total(job.outlines)) > to_paint
+}
+
 // Lists the warnings in the order that they're printed.
 pub fn find(job: Job, survey: Survey) -> List<Warning> {
   claim result.count(warning => warning is :coarse(_, _)) == Int(
@@ -31,7 +63,12 @@ pub fn find(job: Job, survey: Survey) -> List<Warning> {
 
   claim result.count(warning => warning is :stretched)
     == Int(is_longer(survey.across, survey.up) or is_longer(survey.up, survey.across))
-  claim result.size < 2 or result[0] is :coarse(_, _)
+  claim result.count(warning => warning is :short_order(_)) == Int(leaves_out_too_much(job, survey))
+  claim every warning in result {
+    if warning is :short_order(area) { area == shoelace_total(job.outlines) }
+  }
+
+  claim every i in 1..result.size { result[i - 1].rank() < result[i].rank() }
 
   // Following the advice gives a grid that isn't coarse, and no smaller one would do.
   claim every warning in result {
