@@ -33,6 +33,9 @@
 13. With `calendar`, every day has a date of its own, in order, and never one that's before `start`
     or when nobody comes. Between `start` and the last day, no date when they could paint is skipped.
 14. A job is refused if a day would fall after 9999-12-31.
+15. The order is called short just when the plan's "Windows" area exceeds the outlines' area by more
+    than 1% of its "To paint" area, compared exactly. The outlines' area is the sum of each one's by
+    the shoelace formula, without its sign, whether or not they overlap.
 
 ## Other rules
 - A day is the job's number of sections, and a section gets all of its coats on that day.

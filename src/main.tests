@@ -273,7 +273,7 @@ test "a coarse grid gets its plan, and a warning" with scenarios {
   with_example(() => {
     vent = "[[1.9, 1.9], [2.1, 1.9], [2.1, 2.1], [1.9, 2.1]]"
     expect plan_wall("8", "4", vent, "P2 2 1 255 0 1")
-      == CommandResult { stdout: plan, stderr: coarse("32 x 16") }
+      == CommandResult { stdout: plan, stderr: coarse("32 x 16") + short_order("16.00", "0.04") }
   })
 }
 

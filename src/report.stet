@@ -52,13 +52,20 @@ pub fn warning_text(survey: Survey, warning: Warning) -> Text {
       wall = "{meters(survey.across.length)} x {meters(survey.up.length)}"
       "the design is stretched, from {cells} cells to {wall} m; is it on its side?"
     }
-    :short_order(_) => "the order may be short"
+    :short_order(doubled_area) => {
+      left_out = text_of((edit out) => write_windows_area(edit out, survey))
+      hundredths = (doubled_area + 10_000) / 20_000  // A half goes up, as in other areas.
+      windows = text_of((edit out) => write_hundredths(edit out, hundredths))
+      "the grid leaves out {left_out} m² for windows of {windows} m², so the order may be short; use a finer grid"
+    }
   }
 }
 
-fn meters(length: Millimeters) -> Text {
+fn meters(length: Millimeters) -> Text { text_of((edit out) => write_meters(edit out, length)) }
+
+fn text_of(write_number: fn(edit List<u8>)) -> Text {
   var out = List<u8>()
-  write_meters(edit out, length)
+  write_number(edit out)
   out.into_text() else panic("a number is text")
 }
 
@@ -89,16 +96,19 @@ fn part_text(job: Job, survey: Survey, days: [Day], names: [Label], part: Part) 
 }
 
 fn write_summary(edit out: List<u8>, job: Job, survey: Survey) {
-  painted = survey.sections.sum(section => section.patches.sum(patch => patch.tally.cells))
   out.extend("Wall: ")
   write_meters(edit out, job.width)
   out.extend(" x ")
   write_meters(edit out, job.height)
   out.extend(" m, in {survey.across.cells} x {survey.up.cells} cells\nTo paint: ")
-  write_area(edit out, survey, painted)
+  write_area(edit out, survey, survey.painted_cells())
   out.extend(" m², in {survey.sections.size.with_noun("section", "sections")}\nWindows: ")
-  write_area(edit out, survey, survey.across.cells * survey.up.cells - painted)
+  write_windows_area(edit out, survey)
   out.extend(" m²\n")
+}
+
+fn write_windows_area(edit out: List<u8>, survey: Survey) {
+  write_area(edit out, survey, survey.across.cells * survey.up.cells - survey.painted_cells())
 }
 
 fn write_mixing_totals(edit out: List<u8>, days: [Day]) {
@@ -299,6 +309,10 @@ fn write_area(edit out: List<u8>, survey: Survey, cells: Size) {
   all_cells = survey.across.cells * survey.up.cells
   hundredths = cells.mul_div(wall_square_millimeters, all_cells * 10_000, :half_up)
     else panic("an area is no larger than the wall")
+  write_hundredths(edit out, hundredths)
+}
+
+fn write_hundredths(edit out: List<u8>, hundredths: Int) {
   write_count(edit out, hundredths / 100)
   out.extend(['.', digit(hundredths / 10), digit(hundredths)])
 }

@@ -18,6 +18,10 @@ pub data Section { bay: Size, lift: Size, across: Strip, up: Strip, patches: Lis
 // along each lift, and from the top lift down, so that drips don't land on finished work.
 pub data Survey { across: Axis, up: Axis, sections: List<Section> }
 
+pub fn Survey.painted_cells(self) -> Int {
+  @sections.sum(section => section.patches.sum(patch => patch.tally.cells))
+}
+
 // The rule for a whole survey, where `design` has the grid's cells from the top left.
 pub spec fn Survey.is_of(self, job: Job, design: [u8]) -> Bool {
   opaque

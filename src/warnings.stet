@@ -88,5 +88,31 @@ pub fn find(job: Job, survey: Survey) -> List<Warning> {
   (width, height) = (across.length * up.cells, up.length * across.cells)
   if 10 * max(width, height) > 11 * min(width, height) { warnings.push(:stretched) }
 
+  // These areas are multiplied by twice the number of cells.
+  cells = across.cells * up.cells
+  cell = i128(2 * across.length * up.length)
+  to_paint = cell * survey.painted_cells()
+  doubled_area = doubled_area_of(job.outlines)
+  excess = cell * cells - to_paint - doubled_area * cells
+  if 100 * excess > to_paint { warnings.push(:short_order(Size(doubled_area))) }
+
   warnings
+}
+
+// Outlines may overlap, so this can be many times the wall's.
+fn doubled_area_of(outlines: [List<Point>]) -> i128 {
+  claim result == shoelace_total(outlines)
+
+  var total: i128 = 0
+  for corners in outlines {
+    var signed: i128 = 0
+    for i, corner in corners {
+      next = corners[(i + 1) % corners.size]
+      signed += corner.x * next.y - next.x * corner.y
+    }
+
+    total += max(signed, -signed)
+  }
+
+  total
 }
