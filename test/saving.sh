@@ -1,0 +1,51 @@
+#!/bin/sh
+# Saves one design over another during a real run, which then has to refuse it.
+set -e
+
+cat > job.json <<'JOB'
+{
+  "wall": { "width": 8, "height": 4, "roughness_percent": 0 },
+  "scaffold": { "bay_width": 8, "lift_height": 4, "sections_per_day": 1 },
+  "paint": { "square_meters_per_liter": 1, "coats": 1, "reserve_percent": 0 },
+  "stocks": [{ "name": "blue", "can_liters": 1 }, { "name": "yellow", "can_liters": 1 }],
+  "colors": [
+    { "value": 0, "name": "sky", "recipe": { "blue": 1 } },
+    { "value": 1, "name": "sun", "recipe": { "yellow": 1 } }
+  ]
+}
+JOB
+
+{ printf 'P5 20000 10000 255\n'; head -c 200000000 /dev/zero; } > sky.pgm
+tr '\0' '\1' < sky.pgm > sun.pgm
+"$PROGRAM" job.json sky.pgm > sky.plan
+"$PROGRAM" job.json sun.pgm > sun.plan
+
+open_for_writing() { exec "$PROGRAM" job.json - <> grid.pgm; }
+
+# Takes a function that starts the run, and the grid's name in the refusal. A save that misses the
+# run gives the plan for one of the designs, and is tried again with another delay.
+expect_refusal() {
+  for delay in $(yes '0.005 0.01 0.002 0.02 0.05 0.2' | head -n 5); do
+    cp sky.pgm grid.pgm
+    "$1" > plan 2> error &
+    sleep "$delay"
+    kill -STOP $! 2> /dev/null || true
+    cp sun.pgm grid.pgm
+    kill -CONT $! 2> /dev/null || true
+    code=0
+    wait $! || code=$?
+    if [ "$code" != 0 ]; then
+      echo "mural: $2: it has changed since it was read" | diff - error
+      [ "$code" = 2 ]
+      [ ! -s plan ]
+      return
+    fi
+
+    cmp -s plan sky.plan || cmp -s plan sun.plan || { echo "$1 planned neither design"; exit 1; }
+  done
+
+  echo "$1 was never refused"
+  exit 1
+}
+
+expect_refusal open_for_writing '"standard input"'
