@@ -31,6 +31,10 @@ wait
 "$PROGRAM" job.json named | cmp plan -
 wait
 
+{ printf 'P5 2 1 255\nA'; sleep 0.2; printf A; } > named &
+"$PROGRAM" job.json - < named | cmp plan -
+wait
+
 # Standard input may be a file that has been partly read.
 { echo title; cat design.pgm; } > titled
 { read -r title; "$PROGRAM" job.json -; } < titled | cmp plan -

@@ -20,17 +20,30 @@ tr '\0' '\1' < sky.pgm > sun.pgm
 "$PROGRAM" job.json sky.pgm > sky.plan
 "$PROGRAM" job.json sun.pgm > sun.plan
 
+# The ways to give the program a file.
+named() { exec "$PROGRAM" job.json grid.pgm; }
+redirected() { exec "$PROGRAM" job.json - < grid.pgm; }
 open_for_writing() { exec "$PROGRAM" job.json - <> grid.pgm; }
+named_descriptor() { exec "$PROGRAM" job.json /dev/stdin <> grid.pgm; }
+partly_read() { exec < grid.pgm; read -r _; exec "$PROGRAM" job.json -; }
+
+title=
+save() { { printf "$title"; cat "$1"; } > grid.pgm; }
 
 # Takes a function that starts the run, and the grid's name in the refusal. A save that misses the
 # run gives the plan for one of the designs, and is tried again with another delay.
 expect_refusal() {
+  # A file that's left alone gets its plan.
+  save sky.pgm
+  ("$1") > plan
+  cmp plan sky.plan
+
   for delay in $(yes '0.005 0.01 0.002 0.02 0.05 0.2' | head -n 5); do
-    cp sky.pgm grid.pgm
+    save sky.pgm
     "$1" > plan 2> error &
     sleep "$delay"
     kill -STOP $! 2> /dev/null || true
-    cp sun.pgm grid.pgm
+    save sun.pgm
     kill -CONT $! 2> /dev/null || true
     code=0
     wait $! || code=$?
@@ -48,4 +61,10 @@ expect_refusal() {
   exit 1
 }
 
+expect_refusal named '"grid.pgm"'
+expect_refusal named_descriptor '"/dev/stdin"'
+expect_refusal redirected '"standard input"'
 expect_refusal open_for_writing '"standard input"'
+
+title='A title\n'
+expect_refusal partly_read '"standard input"'
