@@ -57,7 +57,7 @@ pub spec fn Stored.name(self) -> [u8] { @file.name }
 // Reads standard input if there's no path.
 pub fn Grid.open(path: Path?) -> Grid {
   file = if path is some(name) { io.open(name) } else { io.open_stdin() }
-  when_opened = file?.stat()
+  when_opened = stat_of(file)
   var input = if file is some(opened) { opened.reader() } else { io.stdin() }
   if input.fill(2) < 2 { fail InvalidGrid.not_pgm }
   is_text = input.buffered().starts_with("P2")
@@ -78,13 +78,20 @@ pub fn Grid.open(path: Path?) -> Grid {
   Grid { columns, rows, is_text, input, file, when_opened }
 }
 
-// Judges by the file's size and time. A named pipe is let off, since writing it changes its time.
+// Judges by the file's size and time. A pipe is let off, since writing it changes its time.
 pub fn Grid.fail_if_changed(self) {
-  (some(file), some(before)) = (@file, @when_opened) else return
-  now = file.stat()
-  if before.kind is :file and (now.size != before.size or now.modified != before.modified) {
-    fail file.error(:changed)
+  before = @when_opened else return
+  now = stat_of(@file)
+  if before.kind is :file and (now?.size != before.size or now?.modified != before.modified) {
+    fail io.Error { path: @input.name, reason: :changed }
   }
+}
+
+// `io.open_stdin` gives no file for one that's open for writing too, or that has been partly read,
+// so standard input is looked up by name. If the system can't do that, it's taken to be a pipe.
+fn stat_of(file: io.File?) -> io.Stat? {
+  if file is some(opened) { return opened.stat() }
+  io.stat("/dev/stdin") catch _ { none }
 }
 
 // Returns none for a stream, such as a pipe.
