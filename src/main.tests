@@ -512,6 +512,75 @@ test "an order may be short if the excess is just over 1% of what's painted" wit
   })
 }
 
+fn no_cell(outline: Int) -> Text {
+  "mural: warning: \"windows[{outline}]\" leaves out no cell; check its corners, or use a finer grid\n"
+}
+
+test "a door that's pasted twice or is only a line gets paint, and a warning" with scenarios {
+  outline = each(
+    "[[1, 0], [2, 0], [2, 2], [1, 2], [1, 0], [2, 0], [2, 2], [1, 2]]",
+    "[[1, 0], [1.5, 1], [2, 2]]",
+  )
+  gable = "[[3.5, 2.25], [4.5, 2.25], [4.5, 3], [4, 3.5], [3.5, 3]]"
+  plan = """
+    Wall: 8 x 4 m, in 32 x 16 cells
+    To paint: 31.00 m², in 6 sections
+    Windows: 1.00 m²
+
+    CANS TO BUY, with a reserve of 10%
+      Stock paint  Cans  Can (ml)  To mix (ml)  With reserve (ml)
+      white           2     3,785        5,909              6,500
+      blue            3       946        2,084              2,293
+      yellow          3       946        1,872              2,060
+      red             1       473           71                 79
+
+    DAY 1 OF 2
+      Mix       m²  Coats  Batch (ml)  Pour
+      sky    12.06      2       3,770  3,016 ml white + 754 ml blue
+      sun     1.50      3         710  639 ml yellow + 71 ml red
+      cloud   1.44      2         450  450 ml white
+
+    Lift 2, bay 1: 0-3 m from the left, 2-4 m high
+      Color  Cells    m²  From left (m)  Height (m)  Columns  Rows
+      sky       73  4.56  0-3            2-4         0-11     0-7
+      cloud     23  1.44  0.5-2.75       2.75-3.5    2-10     2-4
+
+    Lift 2, bay 2: 3-6 m from the left, 2-4 m high
+      Color  Cells    m²  From left (m)  Height (m)  Columns  Rows
+      sky       80  5.00  3-6            2-4         12-23    0-7
+
+    Lift 2, bay 3: 6-8 m from the left, 2-4 m high
+      Color  Cells    m²  From left (m)  Height (m)  Columns  Rows
+      sky       40  2.50  6-8            2-4         24-31    0-7
+      sun       24  1.50  6-7.5          2.25-3.75   24-29    1-6
+
+    DAY 2 OF 2
+      Mix     m²  Coats  Batch (ml)  Pour
+      sky   8.13      2       2,540  2,032 ml white + 508 ml blue
+      hill  7.88      2       2,466  1,233 ml yellow + 822 ml blue + 411 ml white
+
+    Lift 1, bay 1: 0-3 m from the left, 0-2 m high
+      Color  Cells    m²  From left (m)  Height (m)  Columns  Rows
+      sky       63  3.94  0-3            0.5-2       0-11     8-13
+      hill      33  2.06  0-3            0-1         0-11     12-15
+
+    Lift 1, bay 2: 3-6 m from the left, 0-2 m high
+      Color  Cells    m²  From left (m)  Height (m)  Columns  Rows
+      sky       29  1.81  3-6            1.25-2      12-23    8-10
+      hill      67  4.19  3-6            0-1.5       12-23    10-15
+
+    Lift 1, bay 3: 6-8 m from the left, 0-2 m high
+      Color  Cells    m²  From left (m)  Height (m)  Columns  Rows
+      sky       38  2.38  6-8            0.5-2       24-31    8-13
+      hill      26  1.63  6-8            0-1.25      24-31    11-15
+
+    """
+  with_example(() => {
+    expect plan_example_with("{outline}, {gable}")
+      == CommandResult { stdout: plan, stderr: no_cell(0) }
+  })
+}
+
 data Facade { across: Axis, up: Axis, outlines: List<List<Point>> }
 
 // On a short wall, many centers fall exactly on an edge or a corner.
