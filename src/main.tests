@@ -594,6 +594,15 @@ fn any_facade(seed: u32) -> Facade {
   Facade { across, up, outlines: outlines.filter(corners => not model.crosses_itself(corners)) }
 }
 
+fn Facade.cells_inside(self, outlines: [List<Point>]) -> Int {
+  var cells = 0
+  for x in 0..@across.cells {
+    for y in 0..@up.cells { cells += Int(model.is_window(outlines, @across, @up, x, y)) }
+  }
+
+  cells
+}
+
 // Plans it, and returns the warnings that have these words.
 fn Facade.warnings_with(self, words: Str) -> Text {
   listed = @outlines.map(corners => {
@@ -619,19 +628,22 @@ test "a wall with over 1% more to paint than its plan has gets a warning" (seed:
     with scenarios {
   facade = any_facade(seed)
   (across, up) = (facade.across, facade.up)
-  var hidden = 0
-  for x in 0..across.cells {
-    for y in 0..up.cells {
-      hidden += Int(model.is_window(facade.outlines, across, up, x, y))
-    }
-  }
-
+  hidden = facade.cells_inside(facade.outlines)
   (wall, cells) = (i128(across.length * up.length), across.cells * up.cells)
   glass = facade.outlines.sum(corners => model.doubled_area(corners))
   is_short = 100 * (2 * wall - glass) * cells > 101 * 2 * wall * (cells - hidden)
   warning = short_order(in_square_meters(wall * hidden, cells), in_square_meters(glass, 2))
   with_example(() => {
     expect facade.warnings_with("short") == if is_short { warning } else { "" }
+  })
+}
+
+test "the first outline that has no cell's center gets a warning" (seed: u32) with scenarios {
+  facade = any_facade(seed)
+  first = facade.outlines.find_where(corners => facade.cells_inside([corners]) == 0)
+  with_example(() => {
+    expect facade.warnings_with("no cell")
+      == if first is some(outline) { no_cell(outline) } else { "" }
   })
 }
 

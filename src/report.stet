@@ -58,6 +58,8 @@ pub fn warning_text(survey: Survey, warning: Warning) -> Text {
       windows = text_of((edit out) => write_hundredths(edit out, hundredths))
       "the grid leaves out {left_out} m² for windows of {windows} m², so the order may be short; use a finer grid"
     }
+    :no_cell(outline) =>
+      "\"windows[{outline}]\" leaves out no cell; check its corners, or use a finer grid"
   }
 }
 

@@ -2,14 +2,18 @@
 import ./axis { Axis }
 import ./job { Job }
 import ./survey { Survey }
-import ./windows { Point }
+import ./windows { Point, has_a_center }
 
 // The most that a cell can measure each way, in millimeters, and still follow a window well enough.
 const largest_cell = 250
 
 // `coarse` has the fewest columns and rows that would do. `short_order` has twice the outlines'
-// area, which is a whole number of square millimeters.
-pub type Warning = coarse(columns: Int, rows: Int) | stretched | short_order(doubled_area: Size)
+// area, which is a whole number of square millimeters. `no_cell` has a position in the outlines.
+pub type Warning =
+  | coarse(columns: Int, rows: Int)
+  | stretched
+  | short_order(doubled_area: Size)
+  | no_cell(outline: Size)
 
 // Where it comes among the warnings.
 spec fn Warning.rank(self) -> Int {
@@ -17,6 +21,7 @@ spec fn Warning.rank(self) -> Int {
     :coarse(_, _) => 1
     :stretched => 2
     :short_order(_) => 3
+    :no_cell(_) => 4
   }
 }
 
@@ -66,6 +71,17 @@ pub fn find(job: Job, survey: Survey) -> List<Warning> {
   claim result.count(warning => warning is :short_order(_)) == Int(leaves_out_too_much(job, survey))
   claim every warning in result {
     if warning is :short_order(area) { area == shoelace_total(job.outlines) }
+  }
+
+  // No window is painted over altogether without a warning, which names the first.
+  claim result.count(warning => warning is :no_cell(_))
+    == Int(any corners in job.outlines { not has_a_center(corners, survey.across, survey.up) })
+  claim every warning in result {
+    if warning is :no_cell(named) {
+      named < job.outlines.size and every i in 0..=named {
+        has_a_center(job.outlines[i], survey.across, survey.up) == (i < named)
+      }
+    }
   }
 
   claim every i in 1..result.size { result[i - 1].rank() < result[i].rank() }

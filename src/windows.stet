@@ -40,6 +40,15 @@ pub spec fn is_window(outlines: [List<Point>], across: Axis, up: Axis, x: Int, y
   }
 }
 
+// Whether the outline, taken alone, has some cell's center inside it.
+pub spec fn has_a_center(corners: List<Point>, across: Axis, up: Axis) -> Bool {
+  opaque
+
+  any x in 0..across.cells {
+    any y in 0..up.cells { is_window([corners], across, up, x, y) }
+  }
+}
+
 // A side of an outline, with the rows whose centers it passes.
 data Edge { low: Point, high: Point, rows: Span }
 
