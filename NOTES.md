@@ -24,7 +24,8 @@
    high. The design is called stretched just when a cell's longer side is more than 1.1 times its
    shorter side. Both are compared exactly.
 10. A warning never changes the plan or the exit code. It comes only once the whole plan has been
-    written, so a run that fails gives only its error.
+    written, so a run that fails gives only its error. Each is decided on its own, and their order
+    is coarse, stretched, short order, and then an outline with no cell.
 11. With `mixing`, every batch is poured in whole steps, is at least `smallest_ml` and fits the
     bucket. A job is refused if any of its colors, used or not, has no such batch.
 12. With `mixing`, nobody paints with paint that's past its last good day, and every milliliter
@@ -36,6 +37,8 @@
 15. The order is called short just when the plan's "Windows" area exceeds the outlines' area by more
     than 1% of its "To paint" area, compared exactly. The outlines' area is the sum of each one's by
     the shoelace formula, without its sign, whether or not they overlap.
+16. An outline is said to leave out no cell just when, taken alone, it has no cell's center inside
+    it. Only the first is named.
 
 ## Other rules
 - A day is the job's number of sections, and a section gets all of its coats on that day.

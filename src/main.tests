@@ -306,7 +306,7 @@ test "a grid is coarse if there's an outline, and a cell is just over 0.25 m" wi
     expect plan_wall("2", "1.001", door, grid).stderr == coarse("8 x 5")
     expect plan_wall("2", "1", door, grid).stderr == ""
     expect plan_wall("2000", "1000", "", grid).stderr == ""
-    expect plan_wall("2000", "1000", door, grid).stderr == coarse("8000 x 4000")
+    expect plan_wall("2000", "1000", door, grid).stderr == coarse("8000 x 4000") + no_cell(0)
   })
 }
 
@@ -578,6 +578,30 @@ test "a door that's pasted twice or is only a line gets paint, and a warning" wi
   with_example(() => {
     expect plan_example_with("{outline}, {gable}")
       == CommandResult { stdout: plan, stderr: no_cell(0) }
+  })
+}
+
+test "each outline is taken alone, and only the first with no cell is named" with scenarios {
+  between_centers = "[[1.4, 0.4], [1.6, 0.4], [1.6, 0.6], [1.4, 0.6]]"
+  from_a_center = "[[1.375, 0.375], [1.6, 0.375], [1.6, 0.6], [1.375, 0.6]]"
+  up_to_a_center = "[[1.4, 0.4], [1.625, 0.4], [1.625, 0.625], [1.4, 0.625]]"
+  (windows, warning) = each(
+    ("{door}, {door}, {from_a_center}", ""),
+    ("{door}, {between_centers}, {between_centers}", no_cell(1)),
+    ("{door}, [[1, 0], [2, 0], [2, 1], [1, 1]], {up_to_a_center}", no_cell(2)),
+  )
+  with_example(() => {
+    expect plan_wall("2", "1", windows, cloudy_grid(8, 4)).stderr == warning
+  })
+}
+
+test "all four warnings come in order" with scenarios {
+  vent = "[[1.9, 0.9], [2.1, 0.9], [2.1, 1.1], [1.9, 1.1]]"
+  with_example(() => {
+    result = plan_wall("8", "2", "{vent}, {door}", "P2 2 1 255 0 1")
+    expect result.exit_code == 0
+    expect result.stderr
+      == coarse("32 x 8") + stretched("2 x 1", "8 x 2") + short_order("8.00", "0.42") + no_cell(1)
   })
 }
 

@@ -2,7 +2,7 @@
 import ./axis { Axis }
 import ./job { Job }
 import ./survey { Survey }
-import ./windows { Point, has_a_center }
+import ./windows { Point, has_a_center, leaves_out_a_cell }
 
 // The most that a cell can measure each way, in millimeters, and still follow a window well enough.
 const largest_cell = 250
@@ -50,12 +50,14 @@ spec fn lace(corners: [Point], i: Int) -> Int {
 
 // Whether the plan's "Windows" exceeds the outlines' area by more than 1% of its "To paint". Each
 // area is multiplied by twice the number of cells, to make it whole.
-spec fn leaves_out_too_much(job: Job, survey: Survey) -> Bool {
+spec fn leaves_out_too_much(survey: Survey, doubled_area: Int) -> Bool {
+  opaque
+
   cells = survey.across.cells * survey.up.cells
   wall = survey.across.length * survey.up.length
   painted = survey.sections.sum(section => section.patches.sum(patch => patch.tally.cells))
   (to_paint, left_out) = (2 * wall * painted, 2 * wall * (cells - painted))
-  100 * (left_out - cells * shoelace_total(job.outlines)) > to_paint
+  100 * (left_out - cells * doubled_area) > to_paint
 }
 
 // Lists the warnings in the order that they're printed.
@@ -68,7 +70,8 @@ pub fn find(job: Job, survey: Survey) -> List<Warning> {
 
   claim result.count(warning => warning is :stretched)
     == Int(is_longer(survey.across, survey.up) or is_longer(survey.up, survey.across))
-  claim result.count(warning => warning is :short_order(_)) == Int(leaves_out_too_much(job, survey))
+  claim result.count(warning => warning is :short_order(_))
+    == Int(leaves_out_too_much(survey, shoelace_total(job.outlines)))
   claim every warning in result {
     if warning is :short_order(area) { area == shoelace_total(job.outlines) }
   }
@@ -104,15 +107,23 @@ pub fn find(job: Job, survey: Survey) -> List<Warning> {
   (width, height) = (across.length * up.cells, up.length * across.cells)
   if 10 * max(width, height) > 11 * min(width, height) { warnings.push(:stretched) }
 
-  // These areas are multiplied by twice the number of cells.
-  cells = across.cells * up.cells
-  cell = i128(2 * across.length * up.length)
-  to_paint = cell * survey.painted_cells()
   doubled_area = doubled_area_of(job.outlines)
-  excess = cell * cells - to_paint - doubled_area * cells
-  if 100 * excess > to_paint { warnings.push(:short_order(Size(doubled_area))) }
+  if may_be_short(survey, doubled_area) { warnings.push(:short_order(Size(doubled_area))) }
+
+  if job.outlines.find_where(corners => not leaves_out_a_cell(corners, across, up)) is some(first) {
+    warnings.push(:no_cell(first))
+  }
 
   warnings
+}
+
+fn may_be_short(survey: Survey, doubled_area: i128) -> Bool {
+  claim result == leaves_out_too_much(survey, doubled_area)
+
+  // That's when the wall less its outlines is more than 1.01 times what's painted.
+  doubled_wall = i128(2 * survey.across.length * survey.up.length)
+  cells = survey.across.cells * survey.up.cells
+  100 * (doubled_wall - doubled_area) * cells > 101 * doubled_wall * survey.painted_cells()
 }
 
 // Outlines may overlap, so this can be many times the wall's.

@@ -130,10 +130,14 @@ pub fn Windows.top_course(self, rows: Span) -> Course {
   require rows.start < rows.end
   claim rows.start <= result.rows.start < result.rows.end == rows.end
   claim @agree_with(result)
+  claim every x: Int {
+    if spans.has(result.windows, x) { x < @across.cells }
+  }
 
   y = rows.end - 1
   var lowest = rows.start, windows = List<Span>(), crossings = List<Position>()
   for i, window in @windows {
+    invariant every span in windows { span.end <= @across.cells }
     invariant every x in 0..@across.cells {
       every row in lowest..rows.end {
         spans.has(windows, x)
@@ -150,6 +154,31 @@ pub fn Windows.top_course(self, rows: Span) -> Course {
   Course { rows: Span { start: lowest, end: rows.end }, windows: spans.union(windows) }
 }
 
+// Goes down the outline's courses only until one has a cell of it.
+pub fn leaves_out_a_cell(corners: List<Point>, across: Axis, up: Axis) -> Bool {
+  claim result == has_a_center(corners, across, up)
+
+  alone = Windows.new([corners], across, up)
+  var top: Position = up.cells
+  while top > 0 {
+    invariant top <= up.cells
+    invariant every x in 0..across.cells {
+      every y in top..up.cells { not alone.hide(x, y) }
+    }
+
+    course = alone.top_course(Span { start: 0, end: top })
+    if not course.windows.is_empty() {
+      prove spans.has(course.windows, course.windows[0].start)
+      prove is_window([corners], across, up, course.windows[0].start, top - 1)
+      return true
+    }
+
+    top = course.rows.start
+  }
+
+  false
+}
+
 // Lists where the window's edges cross row y, from the left. Returns the lowest row down to which
 // they're sure to cross in the same places.
 inline fn Windows.find_crossings(
@@ -159,6 +188,7 @@ inline fn Windows.find_crossings(
   edit crossings: List<Position>,
 ) -> Position {
   claim result <= y and crossings.is_sorted()
+  claim every at in crossings { at <= @across.cells }
   claim every x in 0..@across.cells {
     every row in result..y + 1 {
       crossings.count(at => at <= x) == crossed(window.edges, @across, @up, x, row)
