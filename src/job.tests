@@ -193,6 +193,14 @@ test "refuses names that only differ in what can't be seen" {
     == `"colors[3].name": can't be blank or have control characters`
 }
 
+test "the blank Braille pattern counts as a space in a name" {
+  expect refusal(`"sky"`, `"sun\u2800"`) == `two colors are named "sun"`
+  expect refusal(`"sky"`, `"\u2800"`)
+    == `"colors[0].name": can't be blank or have control characters`
+  expect refusal(`"name": "yellow"`, `"name": "\u2800"`)
+    == `"stocks[2].name": can't be blank or have control characters`
+}
+
 // Each row has the ways to write one thing that a reader sees, as they would be in JSON.
 const spellings: List<List<Str>> = [
   ["e"],
