@@ -205,15 +205,16 @@ test "the blank Braille pattern counts as a space in a name" {
 const spellings: List<List<Str>> = [
   ["e"],
   ["E"],
+  [`\u2801`],
   ["é", `e\u0301`],
   ["ệ", `e\u0323\u0302`, `e\u0302\u0323`, `ê\u0323`],
   ["한", `\u1112\u1161\u11ab`],
-  ["x y", "x  y", `x\u00a0y`, `x \u200b y`],
+  ["x y", "x  y", `x\u00a0y`, `x \u200b y`, `x\u2800y`, `x\u2800 \u2800y`],
   ["xy", `x\u00ady`, `x\u200dy`],
 ]
 
 const unseen: List<Str> = ["", "", `\u00ad`, `\u200b`, `\u2060`, `\ufe0f`, `\ufeff`]
-const margins: List<Str> = ["", "", " ", `\u00a0`, `\u3000`, `\u00ad `]
+const margins: List<Str> = ["", "", " ", `\u00a0`, `\u3000`, `\u00ad `, `\u2800`, `\u2800\u00ad `]
 
 // Returns one of the ways to write a name that reads as these rows of `spellings`.
 fn any_spelling(edit rng: random.Rng, reading: [Size]) -> Text {
