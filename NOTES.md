@@ -75,7 +75,8 @@
 - An unknown field in the job is refused, and so is a repeated color value, color name or stock name.
 - Names are the same if they differ only in spacing around words, invisible characters or how an
   accent was typed. Case counts, and names that only look alike, as with a Latin and a Cyrillic "a",
-  are different. A recipe has to spell a stock's name exactly.
+  are different. The blank Braille pattern counts as a space, so a name can't be only that. A recipe
+  has to spell a stock's name exactly.
 - A recipe is put in its lowest terms, so 60 parts to 40 is mixed as 3 to 2.
 - A stock paint that isn't used is listed with 0 cans.
 - Columns and rows are numbered from 0 at the top left, as in an image editor, and a range includes
