@@ -40,6 +40,10 @@ test "refuses a bad header" {
   expect rows_of("P5 1 1 {each("0", "256", "255#")}\na") fails InvalidGrid.bad_depth
 }
 
+test "refuses a width that's joined to the P2" {
+  expect rows_of("P21 1 3 0\n") fails InvalidGrid.not_pgm
+}
+
 test "refuses cells that don't fit the header" {
   expect rows_of(each("P5 2 2 255\nabc", "P5 1 1 255", "P2 2 1 9 1 ")) fails InvalidGrid.cut_short
   expect rows_of("P5 10000000 10000000 255\na") fails InvalidGrid.cut_short
