@@ -44,6 +44,24 @@ test "refuses a width that's joined to the P2" {
   expect rows_of("P21 1 3 0\n") fails InvalidGrid.not_pgm
 }
 
+test "only a space or a comment ends a word before the header's maximum" {
+  kind = each("P2", "P5")
+  (start, rest, mistake) = each(
+    ("", "1 1 255", InvalidGrid.not_pgm),
+    (" 1", "1 255", InvalidGrid.bad_size),
+    (" 1 1", "255", InvalidGrid.bad_size),
+  )
+  for value in 0..256 {
+    byte = u8(value)
+    contents = concat([kind, start, [byte], "\n{rest}\n7"])
+    if byte is ' ' | '\t' | '\n' | '\r' | 0x0c | '#' {
+      expect rows_of(contents) == [[if kind == "P2" { 7 } else { '7' }]]
+    } else if start.is_empty() or not byte.is_digit() {
+      expect rows_of(contents) fails InvalidGrid(found) and found == mistake
+    }
+  }
+}
+
 test "refuses cells that don't fit the header" {
   expect rows_of(each("P5 2 2 255\nabc", "P5 1 1 255", "P2 2 1 9 1 ")) fails InvalidGrid.cut_short
   expect rows_of("P5 10000000 10000000 255\na") fails InvalidGrid.cut_short
