@@ -65,6 +65,7 @@
 - A value that no color has is refused, unless it's behind a window.
 - A grid's values aren't scaled by, or checked against, the maximum in its header.
 - A text grid that ends inside its last number is accepted, with the digits that are there.
+- A grid with anything but a space or a comment straight after `P2` or `P5` isn't a PGM image.
 - A binary grid with a comment straight after its maximum, as in `255#`, is refused. So is a grid
   that uses a vertical tab as a space.
 - A grid with anything after its last cell is refused, apart from a text grid's spaces and comments.

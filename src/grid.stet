@@ -63,6 +63,7 @@ pub fn Grid.open(path: Path?) -> Grid {
   is_text = input.buffered().starts_with("P2")
   if not is_text and not input.buffered().starts_with("P5") { fail InvalidGrid.not_pgm }
   input.skip(2)
+  if peek(edit input) is some(byte) and not ends_word(byte) { fail InvalidGrid.not_pgm }
 
   columns = read_number(edit input, 1, max_side) else fail InvalidGrid.bad_size
   rows = read_number(edit input, 1, max_side) else fail InvalidGrid.bad_size
@@ -169,7 +170,7 @@ pub fn Progress.finish<E>(edit self, use: fn([u8]) fails E) {
 fn read_number(edit input: io.Reader, low: Int, high: Int) -> Int? {
   skip_blanks(edit input)
   var number = 0, has_digits = false
-  while peek(edit input) is some(byte) and not byte.is_space() and byte != '#' {
+  while peek(edit input) is some(byte) and not ends_word(byte) {
     number = number * 10 + Int(try byte.to_digit(10))
     if number > high { return none }
     has_digits = true
@@ -178,6 +179,8 @@ fn read_number(edit input: io.Reader, low: Int, high: Int) -> Int? {
 
   if has_digits and number >= low { number } else { none }
 }
+
+fn ends_word(byte: u8) -> Bool { byte.is_space() or byte == '#' }
 
 // Skips spaces, and comments from # to the end of the line.
 fn skip_blanks(edit input: io.Reader) {
