@@ -1,11 +1,7 @@
 # Notes
 
 ## Open questions
-- **Does paint age on the days when nobody comes?** The ticket for `calendar` doesn't mention
-  `keeps_days`, which counted the plan's days. Counted that way, a weekend crew would be told to use
-  Sunday's paint next Saturday, though it keeps for one day, and that breaks rule 12. So with
-  `calendar` it counts dates. Where there are days off, adding `calendar` to a job with `mixing` can
-  then change its batches, what's thrown out and the cans. Is that what's wanted?
+None.
 
 ## Rules that must always hold
 1. Each color's count and bounds in a section are exactly what a plain scan, cell by cell, finds.

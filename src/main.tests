@@ -1010,8 +1010,13 @@ test "a batch may just fill the bucket, and keeps only until the job ends" with 
   })
 }
 
-// Plans four sections, of which the third is cloud. `calendar` and `mixing` are JSON.
-fn plan_dated(calendar: Str, sections_per_day: Int = 1, mixing: Str = "null") -> CommandResult {
+// Plans four sections of one cell each. `calendar` and `mixing` are JSON.
+fn plan_dated(
+  calendar: Str,
+  sections_per_day: Int = 1,
+  mixing: Str = "null",
+  cells: Str = "0 0 2 0",
+) -> CommandResult {
   source = """
     \{
       "wall": \{ "width": 4, "height": 1, "roughness_percent": 0 },
@@ -1024,7 +1029,7 @@ fn plan_dated(calendar: Str, sections_per_day: Int = 1, mixing: Str = "null") ->
     }
     """
   write_file("dated.json", source)
-  run_command("dated.json -", input: "P2 4 1 255  0 0 2 0")
+  run_command("dated.json -", input: "P2 4 1 255  {cells}")
 }
 
 test "a weekend crew's days skip the week and a closed Sunday" with scenarios {
@@ -1225,6 +1230,61 @@ test "paint is kept as before when the dates follow one another" with scenarios 
     """
   with_example(() => {
     expect plan_dated(calendar, mixing: mixing) == CommandResult { stdout: plan }
+  })
+}
+
+test "paint ages on days off" with scenarios {
+  calendar = `{ "start": "2027-05-02", "weekdays": ["Sat", "Sun"] }`
+  mixing = `{ "step_ml": 10, "smallest_ml": 500, "keeps_days": 2 }`
+  plan = """
+    Wall: 4 x 1 m, in 4 x 1 cells
+    To paint: 4.00 m², in 4 sections
+    Windows: 0.00 m²
+    To mix: 1,500 ml in 3 batches, with 700 ml thrown out
+
+    CANS TO BUY, with a reserve of 10%
+      Stock paint  Cans  Can (ml)  To mix (ml)  With reserve (ml)
+      white           2     1,000        1,200              1,320
+      blue            1       500          300                330
+
+    DAY 1 OF 4, Sun 2027-05-02
+      Mix    m²  Coats  Need (ml)  Kept (ml)  Batch (ml)  Left (ml)  Pour
+      sky  1.00      2        200          0         500        300  400 ml white + 100 ml blue
+      Throw out tonight: 300 ml sky
+
+    Lift 1, bay 1: 0-1 m from the left, 0-1 m high
+      Color  Cells    m²  From left (m)  Height (m)  Columns  Rows
+      sky        1  1.00  0-1            0-1         0-0      0-0
+
+    DAY 2 OF 4, Sat 2027-05-08
+      Mix    m²  Coats  Need (ml)  Kept (ml)  Batch (ml)  Left (ml)  Pour
+      sky  1.00      2        200          0         500        300  400 ml white + 100 ml blue
+
+    Lift 1, bay 2: 1-2 m from the left, 0-1 m high
+      Color  Cells    m²  From left (m)  Height (m)  Columns  Rows
+      sky        1  1.00  1-2            0-1         1-1      0-0
+
+    DAY 3 OF 4, Sun 2027-05-09
+      Mix    m²  Coats  Need (ml)  Kept (ml)  Batch (ml)  Left (ml)  Pour
+      sky  1.00      2        200        300           0        100  nothing
+      Throw out tonight: 100 ml sky
+
+    Lift 1, bay 3: 2-3 m from the left, 0-1 m high
+      Color  Cells    m²  From left (m)  Height (m)  Columns  Rows
+      sky        1  1.00  2-3            0-1         2-2      0-0
+
+    DAY 4 OF 4, Sat 2027-05-15
+      Mix    m²  Coats  Need (ml)  Kept (ml)  Batch (ml)  Left (ml)  Pour
+      sky  1.00      2        200          0         500        300  400 ml white + 100 ml blue
+      Throw out tonight: 300 ml sky
+
+    Lift 1, bay 4: 3-4 m from the left, 0-1 m high
+      Color  Cells    m²  From left (m)  Height (m)  Columns  Rows
+      sky        1  1.00  3-4            0-1         3-3      0-0
+
+    """
+  with_example(() => {
+    expect plan_dated(calendar, mixing: mixing, cells: "0 0 0 0") == CommandResult { stdout: plan }
   })
 }
 
