@@ -47,11 +47,13 @@ if [ -w /dev/full ]; then
   grep -q 'output was lost' error
 fi
 
-# With a window, this grid is too coarse. The warning follows the whole plan.
+# With a vent, this grid is too coarse, and the vent has no cell. Both warnings follow the whole plan.
 sed 's/"stocks"/"windows": [[[0, 0], [0.1, 0], [0, 0.1]]], &/' job.json > vent.json
 "$PROGRAM" vent.json design.pgm > both 2>&1
-sed '$d' both | cmp plan -
-tail -n 1 both | grep -q '^mural: warning: the grid is coarse'
+cat plan - <<'WARNINGS' | cmp - both
+mural: warning: the grid is coarse, so the areas around windows may be wrong; use at least 8 x 4 cells
+mural: warning: "windows[0]" leaves out no cell; check its corners, or use a finer grid
+WARNINGS
 
 # A warning that can't be written changes nothing, even if its pipe has lost its reader.
 "$PROGRAM" vent.json design.pgm 2>&- > warned
