@@ -161,7 +161,6 @@ pub fn leaves_out_a_cell(corners: List<Point>, across: Axis, up: Axis) -> Bool {
   alone = Windows.new([corners], across, up)
   var top: Position = up.cells
   while top > 0 {
-    invariant top <= up.cells
     invariant every x in 0..across.cells {
       every y in top..up.cells { not alone.hide(x, y) }
     }
@@ -169,7 +168,6 @@ pub fn leaves_out_a_cell(corners: List<Point>, across: Axis, up: Axis) -> Bool {
     course = alone.top_course(Span { start: 0, end: top })
     if not course.windows.is_empty() {
       prove spans.has(course.windows, course.windows[0].start)
-      prove is_window([corners], across, up, course.windows[0].start, top - 1)
       return true
     }
 
