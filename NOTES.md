@@ -67,8 +67,8 @@ None.
 - A grid with anything after its last cell is refused, apart from a text grid's spaces and comments.
 - A grid's file whose size or time changes while it's read is refused, with exit code 2, even if its
   cells stay the same. If another file is renamed over it, the plan is for the one that was opened.
-  That goes for any file on standard input too, but not for a pipe. On a system with no /dev/stdin
-  to look at, a file that's open for writing too, or partly read, can't be told from a pipe.
+  A file on standard input is checked too, unless it can't be told from a pipe. That's only so of one
+  that's open for writing or partly read, on a system with no /dev/stdin to look at.
 - An unknown field in the job is refused, and so is a repeated color value, color name or stock name.
 - Names are the same if they differ only in spacing around words, invisible characters or how an
   accent was typed. Case counts, and names that only look alike, as with a Latin and a Cyrillic "a",

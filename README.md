@@ -41,6 +41,12 @@ It's read a few rows at a time, and SIMD comparisons count and bound the colors 
 cells. A file is shared out among all the cores, or as many as `STET_CORES` says. A pipe is read on
 one, so name the file if you can.
 
+A file that's saved again during a run is refused, whether it's named or on standard input. That
+goes by its size and time, so it misses a change that keeps both, such as one long write that began
+before the run. **So let a save finish first.** A pipe isn't checked. On a system with no
+`/dev/stdin` to look at, nor is a file on standard input that's open for writing too (`<>`) or has
+been partly read, since it then can't be told from a pipe.
+
 These times are for a wall of 60 by 18 m with 216 sections, 60 windows and 48 colors, in curved
 shapes about 300 cells across. They were taken on four cores with AVX-512, with the files in the
 system's cache. Each run took under 10 MB.
@@ -56,7 +62,8 @@ Half or more of a binary grid's time goes to reading its file. Pure noise is abo
 
 ## The job
 The rest is a JSON file, like [example/job.json](example/job.json). Lengths are in meters and cans
-in liters, with up to three decimal places.
+in liters, with up to three decimal places. Coverage, which is `square_meters_per_liter`, has at
+most two.
 
 | Field | Meaning | Range |
 |-|-|-|
@@ -77,6 +84,9 @@ A color needs `area × coats × (100 + roughness_percent)% ÷ square_meters_per_
 `mixing`, each day has one batch of each of its colors. It's rounded up to a whole number of
 milliliters per part, so its proportions are exact. That adds less than 1 ml for each part of the
 recipe, so keep the parts small.
+
+Names in a right-to-left script, such as Hebrew or Arabic, can scramble the plan's columns in some
+viewers.
 
 ## Batches that can be measured and kept
 With `mixing`, pours suit the crew's cups and bucket, and paint is kept for later days. Its fields
@@ -174,11 +184,25 @@ high. It gives the fewest columns and rows that make a cell at most 0.25 m each 
 
     mural: warning: the design is stretched, from 16 x 32 cells to 8 x 4 m; is it on its side?
 
-Both limits are exact, so a cell of just 0.25 m, or of just 1.1 to 1, gives no warning. Warnings go
-to standard error once the whole plan has been written, the coarse one first. They never change the
-plan or the exit code, and a run that fails gives only its error.
+**An order that may be short gets a warning,** if the plan's "Windows" area exceeds the outlines'
+area by more than 1% of its "To paint" area. The outlines' area is the sum of each one's by the
+shoelace formula, without its sign. So outlines that overlap or wind oddly can fool this. It also
+judges the whole wall and not each color, so one color can be short with no warning.
 
-These go unnoticed:
+    mural: warning: the grid leaves out 15.00 m² for windows of 10.40 m², so the order may be short; use a finer grid
+
+**An outline that leaves out no cell gets a warning,** and the first one is named. That's when,
+taken alone, it has no cell's center inside it. Its corners may have been pasted twice, or it may be
+only a line, or a vent between the centers.
+
+    mural: warning: "windows[0]" leaves out no cell; check its corners, or use a finer grid
+
+The limits are exact, so a cell of just 0.25 m or just 1.1 to 1, or an excess of just 1%, gives no
+warning. Each warning is decided on its own. They go to standard error in the order above, once the
+whole plan has been written. They never change the plan or the exit code, and a run that fails gives
+only its error.
+
+These can go unnoticed:
 - An outline that passes through itself exactly at a corner.
 - A design that's upside down.
 - A design that's on its side on a nearly square wall.
@@ -203,9 +227,9 @@ the figures, are only tested. The proofs suppose that the grid doesn't change wh
   until both inputs have been accepted.
 - **No plan is printed for a job with an outline that crosses itself.** The check for that refuses
   no other outline.
-- **Each warning is chosen just when its rule says,** and the coarse one comes first, with the fewest
-  columns and rows that would do. They're chosen only after the plan has been written, and the exit
-  code is then 0.
+- **Each warning is chosen just when its rule says,** and they're in order. They have the fewest
+  columns and rows that would do, the outlines' exact area, and the first outline with no cell.
+  They're chosen only after the plan has been written, and the exit code is then 0.
 - Each section is on exactly one day. Every day but the last has as many as the job allows, and
   none has more.
 - **With `calendar`, every day has a date of its own, in order,** and never one that's before `start`
@@ -243,15 +267,16 @@ These are only tested:
   compared with a model that tries every size of batch, and that goes through days off one by one.
 - That a refusal gives the right reason, which is the same from a file as from a pipe, and names
   the first crossed outline, or the first color that doesn't fit the bucket.
-- That a grid's file is refused if it changes while it's read. That goes by its size and time, so it
-  misses a change that keeps both. Standard input is only checked if it's a file that's read from
-  its start and isn't open for writing too. So `< design.pgm` is checked, but `<> design.pgm` isn't.
+- That a grid's file is refused if it changes while it's read. A script saves one design over
+  another during real runs, with the file named, given by `<` or `<>`, or partly read. "The grid",
+  above, says what this can miss.
 - Reading the grid's header, and reading the job, which includes refusing its mistakes. It's proved
   only that no outline crosses itself, that no two colors share a value, that reducing a recipe
   keeps its proportions, and that the bucket's check refuses a job just when a color has no batch.
 - Reading `calendar`, which includes the weekdays' names, and printing each day's weekday and date.
   The headings are compared with a model that works out weekdays another way.
-- Wording and printing the warnings, and that one which can't be written changes nothing.
+- Wording and printing the warnings, which includes rounding their areas, and that one which can't
+  be written changes nothing.
 - Printing the summary, the order, the mixing lists and the sections' tables. That includes adding
   up the "To mix:" line, and the order of what's thrown out. Tests read random plans back, and check
   that following them paints the whole wall and leaves no paint to go stale. They're also compared

@@ -64,7 +64,7 @@ rest stay. This is what the review found, when the first four gave no warning.
   behind a link or standard input. Doubled inputs, the plan piped back in, and full and closed outputs.
 - What README.md calls proved, against the claims. None said less than README.md does.
 
-### Bugs
+### Bugs, now fixed
 No bug was found in `mixing` or `calendar`. This one is rare, and is what's left of the first
 review's first.
 1. **A grid that's saved again during a run still gives a plan for part of each design, if it's on
@@ -77,7 +77,8 @@ review's first.
    The designs take 3, 3, 0 and 0, or 0, 0, 15 and 4.
 
 ### For the owner to decide
-- **Paint ages on days off,** which is the open question in NOTES.md. With README.md's `mixing`, the
+The owner has since decided that all of these stay.
+- **Paint ages on days off,** which was the open question in NOTES.md. With README.md's `mixing`, the
   example has 5 batches and throws out 180 ml. For a weekend crew that starts on Sunday 2027-05-02,
   it has 6 and throws out 230 ml. Without `calendar`, that crew is told to use Sunday's sky six days
   later, though it keeps for two. So the present choice looks the safer one.
@@ -107,8 +108,8 @@ review's first.
   of 60,000 corners, or one outline 20,000 times. A recipe of 100,000 stock paints. Each took under 5 s.
 - The slips that README.md says go unnoticed, and a save that began before the run.
 
-### Bugs
-No bug was found in the counts or the order. The last review's bug is still open. This one is small
+### Bugs, now fixed
+No bug was found in the counts or the order. The last review's bug was still open. This one is small
 and rare, and is what's left of the first review's second.
 1. **A name can still differ from another only by a blank character.** In the example, rename "sky"
    to `"sun\u2800"`, which ends with the blank Braille pattern. NOTES.md says that names which differ
@@ -117,6 +118,8 @@ and rare, and is what's left of the first review's second.
    of yellow and red. The name `"\u2800"` alone is accepted too, and its mix has no name to read.
 
 ### For the owner to decide
+The owner has since decided these: the first and fourth get a warning, and the rest stay, as README.md
+says. This is what the review found.
 - **A grid that's fine enough for no warning can still order too little.** Give the example ten
   windows of 0.8 by 1.3 m in place of its own, with their left edges at 0.6, 2.1, 3.6, 5.1 and 6.6 m
   and their sills at 0.35 and 2.35 m. They cover 10.4 m², but its cells of 0.25 m make that 15. It
