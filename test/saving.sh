@@ -1,12 +1,14 @@
 #!/bin/sh
 # Saves one design over another during a real run, which then has to refuse it.
 set -e
+export STET_CORES=2
 
 cat > job.json <<'JOB'
 {
   "wall": { "width": 8, "height": 4, "roughness_percent": 0 },
   "scaffold": { "bay_width": 8, "lift_height": 4, "sections_per_day": 1 },
   "paint": { "square_meters_per_liter": 1, "coats": 1, "reserve_percent": 0 },
+  "windows": [[[0, 0], [4, 0], [0, 4]]],
   "stocks": [{ "name": "blue", "can_liters": 1 }, { "name": "yellow", "can_liters": 1 }],
   "colors": [
     { "value": 0, "name": "sky", "recipe": { "blue": 1 } },
@@ -15,10 +17,11 @@ cat > job.json <<'JOB'
 }
 JOB
 
-{ printf 'P5 20000 10000 255\n'; head -c 200000000 /dev/zero; } > sky.pgm
+# The sloping window is worked out for each of these rows, so a run lasts long enough to be caught.
+{ printf 'P5 2 5000000 255\n'; head -c 10000000 /dev/zero; } > sky.pgm
 tr '\0' '\1' < sky.pgm > sun.pgm
-"$PROGRAM" job.json sky.pgm > sky.plan
-"$PROGRAM" job.json sun.pgm > sun.plan
+"$PROGRAM" job.json sky.pgm > sky.plan 2> warnings
+"$PROGRAM" job.json sun.pgm > sun.plan 2> warnings
 
 # The ways to give the program a file.
 named() { exec "$PROGRAM" job.json grid.pgm; }
@@ -35,7 +38,7 @@ save() { { printf "$title"; cat "$1"; } > grid.pgm; }
 expect_refusal() {
   # A file that's left alone gets its plan.
   save sky.pgm
-  ("$1") > plan
+  ("$1") > plan 2> warnings
   cmp plan sky.plan
 
   for delay in $(yes '0.005 0.01 0.002 0.02 0.05 0.2' | head -n 5); do
