@@ -1,7 +1,5 @@
 import random
-import ./model
-
-fn outline(corners: [(Int, Int)]) -> List<Point> { corners.map(((x, y)) => Point { x, y }) }
+import ./model { outline }
 
 test "a crossing counts even if another edge ends there, or it's as slight as can be" {
   expect crosses_itself(outline([(0, 0), (4, 4), (4, 0), (0, 4), (0, 2), (2, 2), (0, 1)]))

@@ -3,12 +3,12 @@ import random
 import system { FakeDisk }
 import tasks
 import ./job as job_file
+import ./job_text { example }
 import ./model
 import ./survey { UnknownColor }
 
 with Fs, Disk, FileInfo, FileControl = FakeDisk.new()
 
-const example: Str = embed "../example/job.json"
 const in_order = 1 << 40
 
 fn survey_of(job: Job, contents: [u8], least_piece: Size) -> Survey {

@@ -1,13 +1,16 @@
 import random
+import ./job_text { example, example_door, outlines_text, with_field }
 import ./model
 
-const example: Str = embed "../example/job.json"
+fn refusal_of(source: Str) -> Text {
+  _ = parse(source) catch e { return e.reason }
+  "accepted"
+}
 
 // Returns why the example is refused once a piece of it has been replaced.
 fn refusal(piece: Str, replacement: Str) -> Text {
   expect example.contains(piece)
-  _ = parse(example.replace(piece, replacement)) catch e { return e.reason }
-  "accepted"
+  refusal_of(example.replace(piece, replacement))
 }
 
 test "reads the example" {
@@ -44,9 +47,7 @@ test "refuses numbers that are out of range" {
 }
 
 // Returns why the example is refused once it has a `mixing` with these fields.
-fn mixing_refusal(fields: Str) -> Text {
-  refusal(`"stocks"`, "\"mixing\": \{{fields}}, \"stocks\"")
-}
+fn mixing_refusal(fields: Str) -> Text { refusal_of(with_field(example, "mixing", "\{{fields}}")) }
 
 fn too_large(color: Str, milliliters: Str) -> Text {
   "the least batch of \"{color}\" is {milliliters} ml, which doesn't fit the bucket"
@@ -77,33 +78,31 @@ test "refuses the first color that has no batch that fits the bucket" {
 }
 
 test "a bucket that's too small is reported before a crossed outline" {
-  source = example
-    .replace("[2, 2], [1, 2]", "[1, 2], [2, 2]")
-    .replace(`"stocks"`, `"mixing": { "bucket_ml": 4 }, "stocks"`)
+  crossed = example.replace("[2, 2], [1, 2]", "[1, 2], [2, 2]")
+  source = with_field(crossed, "mixing", `{ "bucket_ml": 4 }`)
   expect parse(source) fails InvalidJob { reason } and reason == too_large("sky", "5")
 }
 
-fn with_calendar(fields: Str) -> Text { "\"calendar\": \{{fields}}, \"stocks\"" }
+fn with_calendar(fields: Str) -> Text { with_field(example, "calendar", "\{{fields}}") }
 
 // Returns why the example is refused once it has a `calendar` with these fields.
-fn calendar_refusal(fields: Str) -> Text { refusal(`"stocks"`, with_calendar(fields)) }
+fn calendar_refusal(fields: Str) -> Text { refusal_of(with_calendar(fields)) }
 
 const start = `"start": "2027-05-01"`
 
 test "a calendar has every weekday and no closed dates, unless it says otherwise" {
-  expect parse(example.replace(`"stocks"`, with_calendar(start))).calendar == Calendar {
+  expect parse(with_calendar(start)).calendar == Calendar {
     start: Date { year: 2027, month: 5, day: 1 },
     weekdays: Set.of(Weekday.all),
     closed: Set(),
   }
 
-  expect parse(example.replace(`"stocks"`, `"calendar": null, "stocks"`)).calendar is none
+  expect parse(with_field(example, "calendar", "null")).calendar is none
 }
 
 test "a calendar's lists may be in any order, and have repeats" {
   lists = `"weekdays": ["Sun", "Tue", "Sun"], "closed": ["9999-12-31", "2000-01-01", "9999-12-31"]`
-  some(calendar) = parse(example.replace(`"stocks"`, with_calendar("{start}, {lists}"))).calendar
-    else panic("it has a calendar")
+  some(calendar) = parse(with_calendar("{start}, {lists}")).calendar else panic("it has a calendar")
   expect calendar.weekdays.keys() == [:sunday, :tuesday]
   expect calendar.closed.map(date => "{date}") == ["9999-12-31", "2000-01-01"]
 }
@@ -140,7 +139,7 @@ test "refuses a calendar with no start or no weekdays, or with a null or unknown
   expect calendar_refusal(start + `, "weekdays": null`) == `"calendar.weekdays": is null`
   expect calendar_refusal(start + `, "closed": null`) == `"calendar.closed": is null`
   expect calendar_refusal(start + `, "close": []`)
-    == `"calendar": line 9: close isn't allowed here. Did you mean closed?`
+    == `"calendar": line 21: close isn't allowed here. Did you mean closed?`
 }
 
 test "refuses a misspelled or missing field" {
@@ -160,16 +159,12 @@ test "refuses an outline that isn't a polygon on the wall" {
 test "a job is refused just when an outline crosses itself, and the first is named" (seed: u32) {
   var rng = random.new(seed)
   outlines = List.filled_by(1 + rng.below(3), _ => model.any_tangled_outline(edit rng, 8000, 4000))
-  listed = outlines.map(corners => {
-    "[{corners.map(at => "[{Meters.units(at.x)}, {Meters.units(at.y)}]").join(", ")}]"
-  })
-
-  door = "[[1, 0], [2, 0], [2, 2], [1, 2]]"
+  listed = outlines_text(outlines)
   if outlines.find_where(model.crosses_itself) is some(first) {
-    expect refusal(door, listed.join(", "))
+    expect refusal(example_door, listed)
       == "\"windows[{first}]\": the outline crosses itself; list its corners in order"
   } else {
-    expect parse(example.replace(door, listed.join(", "))).outlines[..outlines.size] == outlines
+    expect parse(example.replace(example_door, listed)).outlines[..outlines.size] == outlines
   }
 }
 

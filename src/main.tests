@@ -4,16 +4,16 @@ import sim
 import tasks
 import server/scenarios { CommandResult, run_command, start_command, write_file }
 import ./axis { Axis }
+import ./job_text { example, example_gable, example_with_windows, outlines_text, with_field }
 import ./model
 import ./windows { Point }
 
-const example_job: Str = embed "../example/job.json"
 const example_design: Str = embed "../example/design.pgm"
 const example_plan: Str = embed "../example/plan.txt"
 const example_plan_with_mixing: Str = embed "../example/plan-with-mixing.txt"
 
 fn with_example(scene: fn()) {
-  files: List<(Str, [u8])> = [("job.json", example_job), ("design.pgm", example_design)]
+  files: List<(Str, [u8])> = [("job.json", example), ("design.pgm", example_design)]
   scenarios.run(main, autostart: false, files: files, scene)
 }
 
@@ -40,7 +40,7 @@ test "a binary grid gives the same plan" with scenarios {
 
 test "a mistake in either input is explained, and no plan is printed" with scenarios {
   with_example(() => {
-    write_file("bad.json", example_job.replace(`"red": 1`, `"rose": 1`))
+    write_file("bad.json", example.replace(`"red": 1`, `"rose": 1`))
     expect run_command("bad.json design.pgm")
       == refused(1, `bad job: the recipe for "sun" has "rose", which isn't a stock paint`)
     expect run_command("job.json -", input: "P2 2 1 9 0 7")
@@ -83,8 +83,7 @@ test "the largest numbers that a job allows don't overflow" with scenarios {
     plan = run_command("largest.json -", input: "P2 1 1 1 0").stdout
     expect plan.contains("  white        121,000,000,000,000,000  ")
 
-    smallest_bucket = `"mixing": { "bucket_ml": 1 }, "stocks"`
-    write_file("largest.json", largest.replace(`"stocks"`, smallest_bucket))
+    write_file("largest.json", with_field(largest, "mixing", `{ "bucket_ml": 1 }`))
     in_drops = run_command("largest.json -", input: "P2 1 1 1 0").stdout
     expect in_drops.contains("  white        121,000,000,000,000,000  ")
     expect in_drops.contains(" ml in 11,000,000,000,000,000 batches, with 0 ml thrown out\n")
@@ -92,12 +91,13 @@ test "the largest numbers that a job allows don't overflow" with scenarios {
   })
 }
 
+fn all_window_job() -> Text {
+  example_with_windows("[[0, 0], [8, 0], [8, 4], [0, 4]], {example_gable}")
+}
+
 test "a wall that's all window takes no paint and no days" with scenarios {
   with_example(() => {
-    write_file(
-      "glass.json",
-      example_job.replace("[1, 0], [2, 0], [2, 2], [1, 2]", "[0, 0], [8, 0], [8, 4], [0, 4]"),
-    )
+    write_file("glass.json", all_window_job())
     expect run_command("glass.json design.pgm").stdout == """
       Wall: 8 x 4 m, in 32 x 16 cells
       To paint: 0.00 m², in 0 sections
@@ -200,7 +200,7 @@ fn refused_as_crossed(outline: Size) -> CommandResult {
 
 test "the first outline that crosses itself is refused, however small it is" with scenarios {
   with_example(() => {
-    write_file("crossed.json", example_job.replace("[2, 2], [1, 2]", "[1, 2], [2, 2]"))
+    write_file("crossed.json", example.replace("[2, 2], [1, 2]", "[1, 2], [2, 2]"))
     expect run_command("crossed.json design.pgm") == refused_as_crossed(0)
     expect plan_wall("2", "1", "[[0.5, 0], [1, 0], [0.5, 0.75], [1, 0.75]]", cloudy_grid(8, 4))
       == refused_as_crossed(0)
@@ -402,8 +402,7 @@ fn short_order(left_out: Str, windows: Str) -> Text {
 
 // Plans the example's design. `windows` is the inside of the job's list of outlines.
 fn plan_example_with(windows: Str) -> CommandResult {
-  lines = example_job.lines()
-  write_file("windows.json", "{lines[..5].join("\n")}{windows}{lines[7..].join("\n")}")
+  write_file("windows.json", example_with_windows(windows))
   run_command("windows.json design.pgm")
 }
 
@@ -521,7 +520,6 @@ test "a door that's pasted twice or is only a line gets paint, and a warning" wi
     "[[1, 0], [2, 0], [2, 2], [1, 2], [1, 0], [2, 0], [2, 2], [1, 2]]",
     "[[1, 0], [1.5, 1], [2, 2]]",
   )
-  gable = "[[3.5, 2.25], [4.5, 2.25], [4.5, 3], [4, 3.5], [3.5, 3]]"
   plan = """
     Wall: 8 x 4 m, in 32 x 16 cells
     To paint: 31.00 m², in 6 sections
@@ -576,7 +574,7 @@ test "a door that's pasted twice or is only a line gets paint, and a warning" wi
 
     """
   with_example(() => {
-    expect plan_example_with("{outline}, {gable}")
+    expect plan_example_with("{outline}, {example_gable}")
       == CommandResult { stdout: plan, stderr: no_cell(0) }
   })
 }
@@ -629,13 +627,10 @@ fn Facade.cells_inside(self, outlines: [List<Point>]) -> Int {
 
 // Plans it, and returns the warnings that have these words.
 fn Facade.warnings_with(self, words: Str) -> Text {
-  listed = @outlines.map(corners => {
-    "[{corners.map(at => "[{in_meters(at.x)}, {in_meters(at.y)}]").join(", ")}]"
-  })
-
   cells = List.filled_by(@across.cells * @up.cells, i => "{i % 2}")
   image = "P2 {@across.cells} {@up.cells} 1 {cells.join(" ")}"
-  result = plan_wall(in_meters(@across.length), in_meters(@up.length), listed.join(", "), image)
+  result =
+    plan_wall(in_meters(@across.length), in_meters(@up.length), outlines_text(@outlines), image)
   expect result.exit_code == 0
   result.stderr.lines().filter(line => line.contains(words)).map(line => "{line}\n").join("")
 }
@@ -742,8 +737,7 @@ test "even an empty `mixing` shows what's needed, left and thrown out" with scen
 
 test "a wall that's all window has no batches" with scenarios {
   with_example(() => {
-    glass = example_job.replace("[1, 0], [2, 0], [2, 2], [1, 2]", "[0, 0], [8, 0], [8, 4], [0, 4]")
-    write_file("glass.json", glass.replace(`"stocks"`, `"mixing": { "keeps_days": 7 }, "stocks"`))
+    write_file("glass.json", with_field(all_window_job(), "mixing", `{ "keeps_days": 7 }`))
     expect run_command("glass.json design.pgm").stdout.lines()[3]
       == "To mix: 0 ml in 0 batches, with 0 ml thrown out"
   })
@@ -767,9 +761,9 @@ test "a color that doesn't fit the bucket is refused, even if it isn't used" wit
 }
 
 test "plans the example with batches that are measured and kept" with scenarios {
-  mixing = `"mixing": { "step_ml": 10, "smallest_ml": 500, "bucket_ml": 3000, "keeps_days": 2 }`
+  mixing = `{ "step_ml": 10, "smallest_ml": 500, "bucket_ml": 3000, "keeps_days": 2 }`
   with_example(() => {
-    write_file("mixing.json", example_job.replace(`"stocks"`, "{mixing}, \"stocks\""))
+    write_file("mixing.json", with_field(example, "mixing", mixing))
     expect run_command("mixing.json design.pgm")
       == CommandResult { stdout: example_plan_with_mixing }
   })
@@ -1342,11 +1336,10 @@ test "a mistake in the calendar is refused, naming the field" with scenarios {
 }
 
 test "a wall that's all window needs no dates, even if there are none to be had" with scenarios {
-  glass = example_job.replace("[1, 0], [2, 0], [2, 2], [1, 2]", "[0, 0], [8, 0], [8, 4], [0, 4]")
-  calendar = `"calendar": { "start": "9999-12-31", "closed": ["9999-12-31"] }, "stocks"`
+  calendar = `{ "start": "9999-12-31", "closed": ["9999-12-31"] }`
   with_example(() => {
-    write_file("glass.json", glass)
-    write_file("dated.json", glass.replace(`"stocks"`, calendar))
+    write_file("glass.json", all_window_job())
+    write_file("dated.json", with_field(all_window_job(), "calendar", calendar))
     expect run_command("dated.json design.pgm")
       == CommandResult { stdout: run_command("glass.json design.pgm").stdout }
   })

@@ -3,13 +3,13 @@ import random
 import ./axis { Axis, Strip }
 import ./calendar { Calendar }
 import ./job as job_file { Mixing }
+import ./job_text { example, with_field }
 import ./model
 import ./plain_calendar
 import ./plain_mixing { Entry }
 import ./survey { Patch }
 import ./tally { Span, Tally }
 
-const example: Str = embed "../example/job.json"
 const sky = 0
 const sun = 1
 
@@ -122,9 +122,7 @@ fn any_sections(edit rng: random.Rng, color_count: Size) -> List<List<(Int, Int)
 }
 
 // Returns the example's job with these rules, as it would be written.
-fn example_with(mixing: Mixing) -> Text {
-  example.replace(`"stocks"`, "\"mixing\": {json.encode(mixing)}, \"stocks\"")
-}
+fn example_with(mixing: Mixing) -> Text { with_field(example, "mixing", json.encode(mixing)) }
 
 test "each color is mixed, kept and thrown out as the plain rules say" (seed: u32) {
   var rng = random.new(seed)

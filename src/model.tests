@@ -56,6 +56,8 @@ pub fn doubled_area(corners: [Point]) -> Int {
   total.abs()
 }
 
+pub fn outline(corners: [(Int, Int)]) -> List<Point> { corners.map(((x, y)) => Point { x, y }) }
+
 // Makes an outline on a small lattice, so that it often touches itself, repeats a corner or runs
 // back along an edge. Only its last corner may make it cross itself, so a crossing is easy to miss.
 pub fn any_tangled_outline(edit rng: random.Rng, width: Int, height: Int) -> List<Point> {

@@ -1,7 +1,7 @@
 import ./job as job_file
+import ./job_text { example }
 import ./mixing { Pour }
 
-const example: Str = embed "../example/job.json"
 const white = 0
 const blue = 1
 

@@ -1,9 +1,8 @@
 import random
 import ./job as job_file { Color, Job }
+import ./job_text { example }
 import ./model
 import ./tally { Span }
-
-const example: Str = embed "../example/job.json"
 
 fn survey_of(job: Job, grid: [List<u8>], piece_size: Size = 1000) -> Survey {
   wall = Wall.new(job, grid[0].size, grid.size)

@@ -1,9 +1,7 @@
 import random
 import ./axis { max_millimeters }
-import ./model
+import ./model { outline }
 import ./tally { max_side }
-
-fn outline(corners: [(Int, Int)]) -> List<Point> { corners.map(((x, y)) => Point { x, y }) }
 
 // Returns the windows of each row from the top down, as the courses give them.
 fn rows_of(windows: Windows) -> List<List<Span>> {
