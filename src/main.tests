@@ -4,7 +4,10 @@ import sim
 import tasks
 import server/scenarios { CommandResult, run_command, start_command, write_file }
 import ./axis { Axis }
-import ./job_text { example, example_gable, example_with_windows, outlines_text, with_field }
+import ./job_text {
+  JobText, Number, cloud, color, example, example_gable, example_with_windows, outlines_text, sea,
+  sky, with_field,
+}
 import ./model
 import ./windows { Point }
 
@@ -15,6 +18,12 @@ const example_plan_with_mixing: Str = embed "../example/plan-with-mixing.txt"
 fn with_example(scene: fn()) {
   files: List<(Str, [u8])> = [("job.json", example), ("design.pgm", example_design)]
   scenarios.run(main, autostart: false, files: files, scene)
+}
+
+// Runs the job, with the design on standard input.
+fn run_job(job: JobText, design: [u8]) -> CommandResult {
+  write_file("other.json", job.json())
+  run_command("other.json -", input: design)
 }
 
 fn refused(exit_code: u8, message: Str) -> CommandResult {
@@ -69,22 +78,25 @@ test "a closed pipe ends the command quietly" with scenarios {
 }
 
 test "the largest numbers that a job allows don't overflow" with scenarios {
-  largest = """
-    \{
-      "wall": \{ "width": 10000, "height": 10000, "roughness_percent": 1000 },
-      "scaffold": \{ "bay_width": 0.1, "lift_height": 10000, "sections_per_day": 9223372036854775807 },
-      "paint": \{ "square_meters_per_liter": 0.01, "coats": 100, "reserve_percent": 1000 },
-      "stocks": [\{ "name": "white", "can_liters": 0.001 }],
-      "colors": [\{ "value": 0, "name": "snow", "recipe": \{ "white": 10000 } }]
-    }
-    """
+  largest = JobText {
+    width: 10_000,
+    height: 10_000,
+    roughness_percent: 1000,
+    bay_width: 0.1,
+    lift_height: 10_000,
+    sections_per_day: Int.max_value(),
+    square_meters_per_liter: 0.01,
+    coats: 100,
+    reserve_percent: 1000,
+    stocks: [("white", 0.001)],
+    colors: [color(0, "snow", `{ "white": 10000 }`)],
+  }
+
   with_example(() => {
-    write_file("largest.json", largest)
-    plan = run_command("largest.json -", input: "P2 1 1 1 0").stdout
+    plan = run_job(largest, "P2 1 1 1 0").stdout
     expect plan.contains("  white        121,000,000,000,000,000  ")
 
-    write_file("largest.json", with_field(largest, "mixing", `{ "bucket_ml": 1 }`))
-    in_drops = run_command("largest.json -", input: "P2 1 1 1 0").stdout
+    in_drops = run_job(JobText { ..largest, mixing: `{ "bucket_ml": 1 }` }, "P2 1 1 1 0").stdout
     expect in_drops.contains("  white        121,000,000,000,000,000  ")
     expect in_drops.contains(" ml in 11,000,000,000,000,000 batches, with 0 ml thrown out\n")
     expect in_drops.contains("  11,000,000,000,000,000 x 1  ")
@@ -165,22 +177,21 @@ test "a grid that's saved again during a run isn't blamed for a mistake" with sc
 }
 
 // Plans a wall in two colors. `windows` is the inside of the job's list of outlines.
-fn plan_wall(width: Str, height: Str, windows: Str, design: Str) -> CommandResult {
-  source = """
-    \{
-      "wall": \{ "width": {width}, "height": {height}, "roughness_percent": 25 },
-      "scaffold": \{ "bay_width": 3, "lift_height": 2, "sections_per_day": 3 },
-      "paint": \{ "square_meters_per_liter": 8, "coats": 2, "reserve_percent": 10 },
-      "windows": [{windows}],
-      "stocks": [\{ "name": "white", "can_liters": 3.785 }, \{ "name": "blue", "can_liters": 0.946 }],
-      "colors": [
-        \{ "value": 0, "name": "sky", "recipe": \{ "white": 4, "blue": 1 } },
-        \{ "value": 1, "name": "cloud", "recipe": \{ "white": 1 } }
-      ]
-    }
-    """
-  write_file("wall.json", source)
-  run_command("wall.json -", input: design)
+fn plan_wall(width: Number, height: Number, windows: Str, design: Str) -> CommandResult {
+  wall = JobText {
+    width,
+    height,
+    roughness_percent: 25,
+    bay_width: 3,
+    lift_height: 2,
+    sections_per_day: 3,
+    square_meters_per_liter: 8,
+    stocks: [("white", 3.785), ("blue", 0.946)],
+    colors: [sky(0), cloud(1)],
+    windows: "[{windows}]",
+  }
+
+  run_job(wall, design)
 }
 
 // Makes a sky whose top right quarter is cloud.
@@ -202,13 +213,12 @@ test "the first outline that crosses itself is refused, however small it is" wit
   with_example(() => {
     write_file("crossed.json", example.replace("[2, 2], [1, 2]", "[1, 2], [2, 2]"))
     expect run_command("crossed.json design.pgm") == refused_as_crossed(0)
-    expect plan_wall("2", "1", "[[0.5, 0], [1, 0], [0.5, 0.75], [1, 0.75]]", cloudy_grid(8, 4))
+    expect plan_wall(2, 1, "[[0.5, 0], [1, 0], [0.5, 0.75], [1, 0.75]]", cloudy_grid(8, 4))
       == refused_as_crossed(0)
 
     tiny = "[[1.5, 0.5], [1.51, 0.5], [1.5, 0.51], [1.51, 0.51]]"
     large = "[[0, 0], [2, 1], [2, 0], [0, 1]]"
-    expect plan_wall("2", "1", "{door}, {tiny}, {large}", cloudy_grid(8, 4))
-      == refused_as_crossed(1)
+    expect plan_wall(2, 1, "{door}, {tiny}, {large}", cloudy_grid(8, 4)) == refused_as_crossed(1)
   })
 }
 
@@ -242,7 +252,7 @@ test "outlines may close, overlap, run back along an edge or touch themselves" w
 
     """
   with_example(() => {
-    expect plan_wall("3", "1", windows, cloudy_grid(12, 4)) == CommandResult { stdout: plan }
+    expect plan_wall(3, 1, windows, cloudy_grid(12, 4)) == CommandResult { stdout: plan }
   })
 }
 
@@ -272,7 +282,7 @@ test "a coarse grid gets its plan, and a warning" with scenarios {
     """
   with_example(() => {
     vent = "[[1.9, 1.9], [2.1, 1.9], [2.1, 2.1], [1.9, 2.1]]"
-    expect plan_wall("8", "4", vent, "P2 2 1 255 0 1")
+    expect plan_wall(8, 4, vent, "P2 2 1 255 0 1")
       == CommandResult { stdout: plan, stderr: coarse("32 x 16") + short_order("16.00", "0.04") }
   })
 }
@@ -301,18 +311,18 @@ test "a grid is coarse if there's an outline, and a cell is just over 0.25 m" wi
     """
   with_example(() => {
     grid = cloudy_grid(8, 4)
-    expect plan_wall("2.001", "1", door, grid)
+    expect plan_wall(2.001, 1, door, grid)
       == CommandResult { stdout: plan, stderr: coarse("9 x 4") }
-    expect plan_wall("2", "1.001", door, grid).stderr == coarse("8 x 5")
-    expect plan_wall("2", "1", door, grid).stderr == ""
-    expect plan_wall("2000", "1000", "", grid).stderr == ""
-    expect plan_wall("2000", "1000", door, grid).stderr == coarse("8000 x 4000") + no_cell(0)
+    expect plan_wall(2, 1.001, door, grid).stderr == coarse("8 x 5")
+    expect plan_wall(2, 1, door, grid).stderr == ""
+    expect plan_wall(2000, 1000, "", grid).stderr == ""
+    expect plan_wall(2000, 1000, door, grid).stderr == coarse("8000 x 4000") + no_cell(0)
   })
 }
 
 test "a run that fails gives no warning" with scenarios {
   with_example(() => {
-    expect plan_wall("8", "2", door, "P2 2 1 255 0 7")
+    expect plan_wall(8, 2, door, "P2 2 1 255 0 7")
       == refused(1, "bad grid: no color has the value 7, in lift 1, bay 3")
 
     write_file("design.pgm", "P2 1 1 255 0")
@@ -349,7 +359,7 @@ test "a design on its side gets its plan, and a warning" with scenarios {
 
     """
   with_example(() => {
-    expect plan_wall("2", "1", "", cloudy_grid(4, 8))
+    expect plan_wall(2, 1, "", cloudy_grid(4, 8))
       == CommandResult { stdout: plan, stderr: stretched("4 x 8", "2 x 1") }
   })
 }
@@ -378,12 +388,12 @@ test "a design is stretched if a cell is just over 1.1 to 1, either way" with sc
     """
   with_example(() => {
     grid = cloudy_grid(4, 2)
-    expect plan_wall("2.201", "1", "", grid)
+    expect plan_wall(2.201, 1, "", grid)
       == CommandResult { stdout: plan, stderr: stretched("4 x 2", "2.201 x 1") }
-    expect plan_wall("2.2", "1", "", grid).stderr == ""
-    expect plan_wall("2", "1.1", "", grid).stderr == ""
-    expect plan_wall("2", "1.101", "", grid).stderr == stretched("4 x 2", "2 x 1.101")
-    expect plan_wall("1200.5", "0.05", "", cloudy_grid(1000, 2)).stderr
+    expect plan_wall(2.2, 1, "", grid).stderr == ""
+    expect plan_wall(2, 1.1, "", grid).stderr == ""
+    expect plan_wall(2, 1.101, "", grid).stderr == stretched("4 x 2", "2 x 1.101")
+    expect plan_wall(1200.5, 0.05, "", cloudy_grid(1000, 2)).stderr
       == stretched("1000 x 2", "1200.5 x 0.05")
   })
 }
@@ -475,16 +485,8 @@ test "windows that the grid makes too large get their plan, and a warning" with 
 
 test "an order may be short if the excess is just over 1% of what's painted" with scenarios {
   (top, warning) = each(("1.449", short_order("1.00", "0.95")), ("1.45", ""))
-  source = """
-    \{
-      "wall": \{ "width": 3, "height": 2, "roughness_percent": 0 },
-      "scaffold": \{ "bay_width": 3, "lift_height": 2, "sections_per_day": 1 },
-      "paint": \{ "square_meters_per_liter": 10, "coats": 2, "reserve_percent": 10 },
-      "windows": [[[1, 0.5], [1, {top}], [2, {top}], [2, 0.5]]],
-      "stocks": [\{ "name": "white", "can_liters": 1 }, \{ "name": "blue", "can_liters": 0.5 }],
-      "colors": [{sky}]
-    }
-    """
+  windows = "[[[1, 0.5], [1, {top}], [2, {top}], [2, 0.5]]]"
+  wall = JobText { width: 3, height: 2, bay_width: 3, lift_height: 2, windows }
   plan = """
     Wall: 3 x 2 m, in 12 x 8 cells
     To paint: 5.00 m², in 1 section
@@ -505,8 +507,7 @@ test "an order may be short if the excess is just over 1% of what's painted" wit
 
     """
   with_example(() => {
-    write_file("limit.json", source)
-    expect run_command("limit.json -", input: "P2 12 8 255 {"0 ".repeat(96)}")
+    expect run_job(wall, "P2 12 8 255 {"0 ".repeat(96)}")
       == CommandResult { stdout: plan, stderr: warning }
   })
 }
@@ -589,14 +590,14 @@ test "each outline is taken alone, and only the first with no cell is named" wit
     ("{door}, [[1, 0], [2, 0], [2, 1], [1, 1]], {up_to_a_center}", no_cell(2)),
   )
   with_example(() => {
-    expect plan_wall("2", "1", windows, cloudy_grid(8, 4)).stderr == warning
+    expect plan_wall(2, 1, windows, cloudy_grid(8, 4)).stderr == warning
   })
 }
 
 test "all four warnings come in order" with scenarios {
   vent = "[[1.9, 0.9], [2.1, 0.9], [2.1, 1.1], [1.9, 1.1]]"
   with_example(() => {
-    result = plan_wall("8", "2", "{vent}, {door}", "P2 2 1 255 0 1")
+    result = plan_wall(8, 2, "{vent}, {door}", "P2 2 1 255 0 1")
     expect result.exit_code == 0
     expect result.stderr
       == coarse("32 x 8") + stretched("2 x 1", "8 x 2") + short_order("8.00", "0.42") + no_cell(1)
@@ -629,13 +630,11 @@ fn Facade.cells_inside(self, outlines: [List<Point>]) -> Int {
 fn Facade.warnings_with(self, words: Str) -> Text {
   cells = List.filled_by(@across.cells * @up.cells, i => "{i % 2}")
   image = "P2 {@across.cells} {@up.cells} 1 {cells.join(" ")}"
-  result =
-    plan_wall(in_meters(@across.length), in_meters(@up.length), outlines_text(@outlines), image)
+  (width, height) = (Number.units(@across.length), Number.units(@up.length))
+  result = plan_wall(width, height, outlines_text(@outlines), image)
   expect result.exit_code == 0
   result.stderr.lines().filter(line => line.contains(words)).map(line => "{line}\n").join("")
 }
-
-fn in_meters(millimeters: Int) -> Text { "{job.Meters.units(millimeters)}" }
 
 // Takes a fraction of square millimeters.
 fn in_square_meters(numerator: i128, denominator: Int) -> Text {
@@ -666,38 +665,13 @@ test "the first outline that has no cell's center gets a warning" (seed: u32) wi
   })
 }
 
-const sky = `{ "value": 0, "name": "sky", "recipe": { "white": 4, "blue": 1 } }`
-const sea = `{ "value": 1, "name": "sea", "recipe": { "blue": 60, "white": 40 } }`
-const cloud = `{ "value": 2, "name": "cloud", "recipe": { "white": 1 } }`
-
 // A wall that's 1 m high, of which 1 m is painted each day. `colors` and `mixing` are JSON.
-data Fence {
-  width: Int,
-  roughness_percent: Int = 0,
-  square_meters_per_liter: Int = 10,
-  colors: List<Str>,
-  mixing: Str,
-}
-
-fn Fence.plan(self, design: Str) -> CommandResult {
-  source = """
-    \{
-      "wall": \{ "width": {@width}, "height": 1, "roughness_percent": {@roughness_percent} },
-      "scaffold": \{ "bay_width": 1, "lift_height": 1, "sections_per_day": 1 },
-      "paint": \{
-        "square_meters_per_liter": {@square_meters_per_liter}, "coats": 2, "reserve_percent": 10
-      },
-      "mixing": {@mixing},
-      "stocks": [\{ "name": "white", "can_liters": 1 }, \{ "name": "blue", "can_liters": 0.25 }],
-      "colors": [{@colors.join(", ")}]
-    }
-    """
-  write_file("fence.json", source)
-  run_command("fence.json -", input: design)
+fn fence(width: Number, colors: [Text], mixing: Str) -> JobText {
+  JobText { width, height: 1, stocks: [("white", 1), ("blue", 0.25)], colors, mixing }
 }
 
 test "even an empty `mixing` shows what's needed, left and thrown out" with scenarios {
-  fence = Fence { width: 2, roughness_percent: 13, colors: [sky, sea], mixing: `{}` }
+  wall = JobText { ..fence(2, [sky(0), sea(1)], `{}`), roughness_percent: 13 }
   plan = """
     Wall: 2 x 1 m, in 4 x 2 cells
     To paint: 2.00 m², in 2 sections
@@ -731,7 +705,7 @@ test "even an empty `mixing` shows what's needed, left and thrown out" with scen
 
     """
   with_example(() => {
-    expect fence.plan("P2 4 2 255  0 0 0 0  0 0 0 1") == CommandResult { stdout: plan }
+    expect run_job(wall, "P2 4 2 255  0 0 0 0  0 0 0 1") == CommandResult { stdout: plan }
   })
 }
 
@@ -744,18 +718,18 @@ test "a wall that's all window has no batches" with scenarios {
 }
 
 test "a step of 0 is refused" with scenarios {
-  fence = Fence { width: 1, colors: [sky], mixing: `{ "step_ml": 0 }` }
+  wall = fence(1, [sky(0)], `{ "step_ml": 0 }`)
   with_example(() => {
-    expect fence.plan("P2 2 2 255  0 0  0 0")
+    expect run_job(wall, "P2 2 2 255  0 0  0 0")
       == refused(1, `bad job: "mixing.step_ml": must be 1 to 1000`)
   })
 }
 
 test "a color that doesn't fit the bucket is refused, even if it isn't used" with scenarios {
   mixing = `{ "step_ml": 25, "smallest_ml": 400, "bucket_ml": 499 }`
-  fence = Fence { width: 1, colors: [cloud, sky, sea], mixing }
+  wall = fence(1, [cloud(2), sky(0), sea(1)], mixing)
   with_example(() => {
-    expect fence.plan("P2 2 2 255  2 2  2 2")
+    expect run_job(wall, "P2 2 2 255  2 2  2 2")
       == refused(1, `bad job: the least batch of "sky" is 500 ml, which doesn't fit the bucket`)
   })
 }
@@ -770,12 +744,8 @@ test "plans the example with batches that are measured and kept" with scenarios 
 }
 
 test "paint is thrown out on its last good day, even if that day doesn't use it" with scenarios {
-  fence = Fence {
-    width: 5,
-    colors: [sky, sea, cloud],
-    mixing: `{ "step_ml": 4, "smallest_ml": 120, "keeps_days": 2 }`,
-  }
-
+  mixing = `{ "step_ml": 4, "smallest_ml": 120, "keeps_days": 2 }`
+  wall = fence(5, [sky(0), sea(1), cloud(2)], mixing)
   plan = """
     Wall: 5 x 1 m, in 10 x 2 cells
     To paint: 5.00 m², in 5 sections
@@ -837,18 +807,14 @@ test "paint is thrown out on its last good day, even if that day doesn't use it"
 
     """
   with_example(() => {
-    expect fence.plan("P2 10 2 255  0 0 0 0 0 0 0 0 0 0  0 1 0 0 0 2 1 1 0 0")
+    expect run_job(wall, "P2 10 2 255  0 0 0 0 0 0 0 0 0 0  0 1 0 0 0 2 1 1 0 0")
       == CommandResult { stdout: plan }
   })
 }
 
 test "a batch covers as many whole days as the bucket holds" with scenarios {
-  fence = Fence {
-    width: 4,
-    colors: [sky, sea],
-    mixing: `{ "step_ml": 6, "bucket_ml": 240, "keeps_days": 3 }`,
-  }
-
+  mixing = `{ "step_ml": 6, "bucket_ml": 240, "keeps_days": 3 }`
+  wall = fence(4, [sky(0), sea(1)], mixing)
   plan = """
     Wall: 4 x 1 m, in 8 x 2 cells
     To paint: 4.00 m², in 4 sections
@@ -903,19 +869,14 @@ test "a batch covers as many whole days as the bucket holds" with scenarios {
 
     """
   with_example(() => {
-    expect fence.plan("P2 8 2 255  0 0 0 0 0 1 0 0  1 1 0 1 1 1 1 1")
+    expect run_job(wall, "P2 8 2 255  0 0 0 0 0 1 0 0  1 1 0 1 1 1 1 1")
       == CommandResult { stdout: plan }
   })
 }
 
 test "kept paint is used first, and only the shortfall is mixed" with scenarios {
-  fence = Fence {
-    width: 3,
-    square_meters_per_liter: 1,
-    colors: [sky, cloud],
-    mixing: `{ "step_ml": 10, "smallest_ml": 1200, "bucket_ml": 1340, "keeps_days": 1 }`,
-  }
-
+  mixing = `{ "step_ml": 10, "smallest_ml": 1200, "bucket_ml": 1340, "keeps_days": 1 }`
+  wall = JobText { ..fence(3, [sky(0), cloud(2)], mixing), square_meters_per_liter: 1 }
   plan = """
     Wall: 3 x 1 m, in 6 x 2 cells
     To paint: 3.00 m², in 3 sections
@@ -959,17 +920,13 @@ test "kept paint is used first, and only the shortfall is mixed" with scenarios 
 
     """
   with_example(() => {
-    expect fence.plan("P2 6 2 255  0 0 0 0 0 2  0 2 0 0 2 2") == CommandResult { stdout: plan }
+    expect run_job(wall, "P2 6 2 255  0 0 0 0 0 2  0 2 0 0 2 2") == CommandResult { stdout: plan }
   })
 }
 
 test "a batch may just fill the bucket, and keeps only until the job ends" with scenarios {
-  fence = Fence {
-    width: 2,
-    colors: [sky],
-    mixing: `{ "step_ml": 25, "smallest_ml": 400, "bucket_ml": 500, "keeps_days": 365 }`,
-  }
-
+  mixing = `{ "step_ml": 25, "smallest_ml": 400, "bucket_ml": 500, "keeps_days": 365 }`
+  wall = fence(2, [sky(0)], mixing)
   plan = """
     Wall: 2 x 1 m, in 4 x 2 cells
     To paint: 2.00 m², in 2 sections
@@ -1000,7 +957,7 @@ test "a batch may just fill the bucket, and keeps only until the job ends" with 
 
     """
   with_example(() => {
-    expect fence.plan("P2 4 2 255  0 0 0 0  0 0 0 0") == CommandResult { stdout: plan }
+    expect run_job(wall, "P2 4 2 255  0 0 0 0  0 0 0 0") == CommandResult { stdout: plan }
   })
 }
 
@@ -1011,19 +968,9 @@ fn plan_dated(
   mixing: Str = "null",
   cells: Str = "0 0 2 0",
 ) -> CommandResult {
-  source = """
-    \{
-      "wall": \{ "width": 4, "height": 1, "roughness_percent": 0 },
-      "scaffold": \{ "bay_width": 1, "lift_height": 1, "sections_per_day": {sections_per_day} },
-      "paint": \{ "square_meters_per_liter": 10, "coats": 2, "reserve_percent": 10 },
-      "mixing": {mixing},
-      "calendar": {calendar},
-      "stocks": [\{ "name": "white", "can_liters": 1 }, \{ "name": "blue", "can_liters": 0.5 }],
-      "colors": [{sky}, {cloud}]
-    }
-    """
-  write_file("dated.json", source)
-  run_command("dated.json -", input: "P2 4 1 255  {cells}")
+  colors = [sky(0), cloud(2)]
+  wall = JobText { width: 4, height: 1, sections_per_day, colors, mixing, calendar }
+  run_job(wall, "P2 4 1 255  {cells}")
 }
 
 test "a weekend crew's days skip the week and a closed Sunday" with scenarios {
