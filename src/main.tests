@@ -1,7 +1,5 @@
-// These tests run the real main on a simulated machine.
+// These tests run the real main on a simulated machine. Those on one subject are in command/.
 import random
-import sim
-import tasks
 import server/scenarios { CommandResult, run_command, start_command, write_file }
 import ./axis { Axis }
 import ./job_text {
@@ -10,23 +8,24 @@ import ./job_text {
 }
 import ./model
 import ./windows { Point }
+import ./command/walls { cloudy_grid, door, plan_wall }
 
 const example_design: Str = embed "../example/design.pgm"
 const example_plan: Str = embed "../example/plan.txt"
 const example_plan_with_mixing: Str = embed "../example/plan-with-mixing.txt"
 
-fn with_example(scene: fn()) {
+pub fn with_example(scene: fn()) {
   files: List<(Str, [u8])> = [("job.json", example), ("design.pgm", example_design)]
   scenarios.run(main, autostart: false, files: files, scene)
 }
 
 // Runs the job, with the design on standard input.
-fn run_job(job: JobText, design: [u8]) -> CommandResult {
+pub fn run_job(job: JobText, design: [u8]) -> CommandResult {
   write_file("other.json", job.json())
   run_command("other.json -", input: design)
 }
 
-fn refused(exit_code: u8, message: Str) -> CommandResult {
+pub fn refused(exit_code: u8, message: Str) -> CommandResult {
   CommandResult { exit_code, stderr: "mural: {message}\n" }
 }
 
@@ -123,136 +122,6 @@ test "a wall that's all window takes no paint and no days" with scenarios {
         red             0       473            0                  0
 
       """
-  })
-}
-
-// Saves a second grid over the first, before each of a run's file operations in turn. The run has
-// to answer for one of them, or else say that the file didn't stay as it was.
-fn expect_no_mixture(first: [u8], second: [u8]) {
-  with_example(() => {
-    answers = [first, second].map(grid => run_command("job.json -", input: grid))
-    var operation = 0
-    loop {
-      operation += 1
-      write_file("design.pgm", first)
-      (result, saved) = sim.pause_at_file_operation(
-        operation,
-        1m,
-        () => run_command("job.json design.pgm"),
-        _ => {
-          _ = tasks.sleep(1s)
-          write_file("design.pgm", second)
-        },
-      )
-
-      if saved is none {
-        expect operation > 1 and result == answers[0]
-        break
-      }
-
-      expect answers.has(result)
-        or result == refused(2, `"design.pgm": it has changed since it was read`)
-        or (second.size < first.size and result == refused(2, `"design.pgm": it's busy`))
-    }
-  })
-}
-
-fn flat_grid(is_text: Bool, rows: Size, value: u8) -> List<u8> {
-  if is_text {
-    return concat(["P2 128 {rows} 255\n", "{value} ".repeat(128 * rows)])
-  }
-
-  concat(["P5 128 {rows} 255\n", List.filled(128 * rows, value)])
-}
-
-test "a grid that's saved again during a run doesn't give a plan for part of each" with scenarios {
-  // The last is large enough to be shared out among the cores.
-  (is_text, rows) = each((false, 128), (true, 64), (true, 520))
-  expect_no_mixture(flat_grid(is_text, rows, 0), flat_grid(is_text, rows + each(0, -1, 1), 1))
-}
-
-test "a grid that's saved again during a run isn't blamed for a mistake" with scenarios {
-  is_text = each(false, true)
-  expect_no_mixture(flat_grid(is_text, 64, 0), flat_grid(not is_text, 128, 1))
-}
-
-// Plans a wall in two colors. `windows` is the inside of the job's list of outlines.
-fn plan_wall(width: Number, height: Number, windows: Str, design: Str) -> CommandResult {
-  wall = JobText {
-    width,
-    height,
-    roughness_percent: 25,
-    bay_width: 3,
-    lift_height: 2,
-    sections_per_day: 3,
-    square_meters_per_liter: 8,
-    stocks: [("white", 3.785), ("blue", 0.946)],
-    colors: [sky(0), cloud(1)],
-    windows: "[{windows}]",
-  }
-
-  run_job(wall, design)
-}
-
-// Makes a sky whose top right quarter is cloud.
-fn cloudy_grid(columns: Size, rows: Size) -> Text {
-  top = "0 ".repeat(columns / 2) + "1 ".repeat(columns / 2)
-  "P2 {columns} {rows} 255\n{top.repeat(rows / 2)}{"0 ".repeat(columns * rows / 2)}"
-}
-
-const door = "[[0.5, 0], [1, 0], [1, 0.75], [0.5, 0.75]]"
-
-fn refused_as_crossed(outline: Size) -> CommandResult {
-  refused(
-    1,
-    "bad job: \"windows[{outline}]\": the outline crosses itself; list its corners in order",
-  )
-}
-
-test "the first outline that crosses itself is refused, however small it is" with scenarios {
-  with_example(() => {
-    write_file("crossed.json", example.replace("[2, 2], [1, 2]", "[1, 2], [2, 2]"))
-    expect run_command("crossed.json design.pgm") == refused_as_crossed(0)
-    expect plan_wall(2, 1, "[[0.5, 0], [1, 0], [0.5, 0.75], [1, 0.75]]", cloudy_grid(8, 4))
-      == refused_as_crossed(0)
-
-    tiny = "[[1.5, 0.5], [1.51, 0.5], [1.5, 0.51], [1.51, 0.51]]"
-    large = "[[0, 0], [2, 1], [2, 0], [0, 1]]"
-    expect plan_wall(2, 1, "{door}, {tiny}, {large}", cloudy_grid(8, 4)) == refused_as_crossed(1)
-  })
-}
-
-test "outlines may close, overlap, run back along an edge or touch themselves" with scenarios {
-  windows = """
-    [[0.5, 0], [1, 0], [1, 0.75], [0.5, 0.75], [0.5, 0]],
-    [[0.75, 0.25], [0.75, 1], [1.25, 1], [1.25, 0.75], [1, 0.75], [1, 0.25]],
-    [[1.5, 0], [2.25, 0], [2.25, 0.75], [1.5, 0.75], [1.5, 0],
-      [1.75, 0.25], [1.75, 0.5], [2, 0.5], [2, 0.25], [1.75, 0.25]],
-    [[2.5, 0], [3, 0], [2.75, 0.5], [3, 1], [2.5, 1], [2.75, 0.5]]
-    """
-  plan = """
-    Wall: 3 x 1 m, in 12 x 4 cells
-    To paint: 1.75 m², in 1 section
-    Windows: 1.25 m²
-
-    CANS TO BUY, with a reserve of 10%
-      Stock paint  Cans  Can (ml)  To mix (ml)  With reserve (ml)
-      white           1     3,785          469                516
-      blue            1       946           83                 92
-
-    DAY 1 OF 1
-      Mix      m²  Coats  Batch (ml)  Pour
-      sky    1.31      2         415  332 ml white + 83 ml blue
-      cloud  0.44      2         137  137 ml white
-
-    Lift 1, bay 1: 0-3 m from the left, 0-1 m high
-      Color  Cells    m²  From left (m)  Height (m)  Columns  Rows
-      sky       21  1.31  0-3            0-1         0-11     0-3
-      cloud      7  0.44  1.5-3          0.5-1       6-11     0-1
-
-    """
-  with_example(() => {
-    expect plan_wall(3, 1, windows, cloudy_grid(12, 4)) == CommandResult { stdout: plan }
   })
 }
 
