@@ -83,8 +83,9 @@ pub fn JobText.json(self) -> Text {
 
 fn short(number: Number) -> Text { number.text().without_trailing_zeros() }
 
-pub fn color(value: u8, name: Str, recipe: Str) -> Text {
-  "\{ \"value\": {value}, \"name\": \"{name}\", \"recipe\": {recipe} }"
+pub fn color(value: u8, name: Str, recipe: Str, coats: Int? = none) -> Text {
+  own_coats = if coats is some(count) { ", \"coats\": {count}" } else { "" }
+  "\{ \"value\": {value}, \"name\": \"{name}\", \"recipe\": {recipe}{own_coats} }"
 }
 
 pub fn sky(value: u8) -> Text { color(value, "sky", `{ "white": 4, "blue": 1 }`) }

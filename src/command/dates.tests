@@ -271,6 +271,65 @@ test "paint ages on days off" with scenarios {
   })
 }
 
+test "a closed date counts toward how long paint keeps" with scenarios {
+  wall = JobText {
+    width: 4,
+    height: 1,
+    mixing: `{ "step_ml": 10, "smallest_ml": 500, "keeps_days": 2 }`,
+    calendar: `{ "start": "2027-06-07", "closed": ["2027-06-08", "2027-06-11"] }`,
+  }
+
+  plan = """
+    Wall: 4 x 1 m, in 4 x 1 cells
+    To paint: 4.00 m², in 4 sections
+    Windows: 0.00 m²
+    To mix: 1,000 ml in 2 batches, with 200 ml thrown out
+
+    CANS TO BUY, with a reserve of 10%
+      Stock paint  Cans  Can (ml)  To mix (ml)  With reserve (ml)
+      white           1     1,000          800                880
+      blue            1       500          200                220
+
+    DAY 1 OF 4, Mon 2027-06-07
+      Mix    m²  Coats  Need (ml)  Kept (ml)  Batch (ml)  Left (ml)  Pour
+      sky  1.00      2        200          0         500        300  400 ml white + 100 ml blue
+
+    Lift 1, bay 1: 0-1 m from the left, 0-1 m high
+      Color  Cells    m²  From left (m)  Height (m)  Columns  Rows
+      sky        1  1.00  0-1            0-1         0-0      0-0
+
+    DAY 2 OF 4, Wed 2027-06-09
+      Mix    m²  Coats  Need (ml)  Kept (ml)  Batch (ml)  Left (ml)  Pour
+      sky  1.00      2        200        300           0        100  nothing
+      Throw out tonight: 100 ml sky
+
+    Lift 1, bay 2: 1-2 m from the left, 0-1 m high
+      Color  Cells    m²  From left (m)  Height (m)  Columns  Rows
+      sky        1  1.00  1-2            0-1         1-1      0-0
+
+    DAY 3 OF 4, Thu 2027-06-10
+      Mix    m²  Coats  Need (ml)  Kept (ml)  Batch (ml)  Left (ml)  Pour
+      sky  1.00      2        200          0         500        300  400 ml white + 100 ml blue
+
+    Lift 1, bay 3: 2-3 m from the left, 0-1 m high
+      Color  Cells    m²  From left (m)  Height (m)  Columns  Rows
+      sky        1  1.00  2-3            0-1         2-2      0-0
+
+    DAY 4 OF 4, Sat 2027-06-12
+      Mix    m²  Coats  Need (ml)  Kept (ml)  Batch (ml)  Left (ml)  Pour
+      sky  1.00      2        200        300           0        100  nothing
+      Throw out tonight: 100 ml sky
+
+    Lift 1, bay 4: 3-4 m from the left, 0-1 m high
+      Color  Cells    m²  From left (m)  Height (m)  Columns  Rows
+      sky        1  1.00  3-4            0-1         3-3      0-0
+
+    """
+  with_example(() => {
+    expect run_job(wall, "P2 4 1 255  0 0 0 0") == CommandResult { stdout: plan }
+  })
+}
+
 test "the last day may be 9999-12-31, and no later" with scenarios {
   calendar = `{ "start": "9999-12-30" }`
   plan = """
@@ -331,5 +390,31 @@ test "a wall that's all window needs no dates, even if there are none to be had"
     write_file("dated.json", with_field(all_window_job(), "calendar", calendar))
     expect run_command("dated.json design.pgm")
       == CommandResult { stdout: run_command("glass.json design.pgm").stdout }
+  })
+}
+
+test "a plan with no days has the totals for `mixing`, and no dates" with scenarios {
+  wall = JobText {
+    width: 1,
+    height: 0.5,
+    windows: "[[[0, 0], [1, 0], [1, 0.5], [0, 0.5]]]",
+    mixing: `{ "keeps_days": 7 }`,
+    calendar: `{ "start": "2027-05-01" }`,
+  }
+
+  plan = """
+    Wall: 1 x 0.5 m, in 4 x 2 cells
+    To paint: 0.00 m², in 0 sections
+    Windows: 0.50 m²
+    To mix: 0 ml in 0 batches, with 0 ml thrown out
+
+    CANS TO BUY, with a reserve of 10%
+      Stock paint  Cans  Can (ml)  To mix (ml)  With reserve (ml)
+      white           0     1,000            0                  0
+      blue            0       500            0                  0
+
+    """
+  with_example(() => {
+    expect run_job(wall, "P2 4 2 255  0 0 0 0  0 7 0 0") == CommandResult { stdout: plan }
   })
 }

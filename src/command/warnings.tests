@@ -2,7 +2,9 @@
 import random
 import server/scenarios { CommandResult, run_command, start_command, write_file }
 import ../axis { Axis }
-import ../job_text { JobText, Number, example_gable, example_with_windows, outlines_text }
+import ../job_text {
+  JobText, Number, cloud, example_gable, example_with_windows, outlines_text, sky,
+}
 import ../main { refused, run_job, with_example }
 import ../model
 import ../windows { Point }
@@ -346,13 +348,44 @@ test "each outline is taken alone, and only the first with no cell is named" wit
   })
 }
 
-test "all four warnings come in order" with scenarios {
+test "all four warnings come in order, and the plan is still printed" with scenarios {
   vent = "[[1.9, 0.9], [2.1, 0.9], [2.1, 1.1], [1.9, 1.1]]"
+  wall = JobText {
+    width: 8,
+    height: 2,
+    bay_width: 4,
+    lift_height: 2,
+    sections_per_day: 2,
+    colors: [sky(0), cloud(1)],
+    windows: "[{vent}, {door}]",
+  }
+
+  plan = """
+    Wall: 8 x 2 m, in 2 x 1 cells
+    To paint: 8.00 m², in 1 section
+    Windows: 8.00 m²
+
+    CANS TO BUY, with a reserve of 10%
+      Stock paint  Cans  Can (ml)  To mix (ml)  With reserve (ml)
+      white           2     1,000        1,600              1,760
+      blue            0       500            0                  0
+
+    DAY 1 OF 1
+      Mix      m²  Coats  Batch (ml)  Pour
+      cloud  8.00      2       1,600  1,600 ml white
+
+    Lift 1, bay 2: 4-8 m from the left, 0-2 m high
+      Color  Cells    m²  From left (m)  Height (m)  Columns  Rows
+      cloud      1  8.00  4-8            0-2         1-1      0-0
+
+    """
+  warnings =
+    coarse("32 x 8") + stretched("2 x 1", "8 x 2") + short_order("8.00", "0.42") + no_cell(1)
   with_example(() => {
+    expect run_job(wall, "P2 2 1 255 0 1") == CommandResult { stdout: plan, stderr: warnings }
+
     result = plan_wall(8, 2, "{vent}, {door}", "P2 2 1 255 0 1")
-    expect result.exit_code == 0
-    expect result.stderr
-      == coarse("32 x 8") + stretched("2 x 1", "8 x 2") + short_order("8.00", "0.42") + no_cell(1)
+    expect result.exit_code == 0 and result.stderr == warnings
   })
 }
 
