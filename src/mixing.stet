@@ -337,7 +337,6 @@ fn milliliters_needed(job: Job, survey: Survey, color: Color, cells: Size) -> Si
   claim result == need_for(job, survey, color, cells)
 
   work = i128(cells) * job.width * job.height * color.coats * (100 + job.roughness_percent)
-  per_milliliter =
-    i128(1000) * job.square_meters_per_liter.units * survey.across.cells * survey.up.cells
+  per_milliliter = i128(1000) * job.square_meters_per_liter.units * survey.all_cells()
   Int((work + per_milliliter - 1) / per_milliliter)
 }

@@ -110,7 +110,7 @@ fn write_summary(edit out: List<u8>, job: Job, survey: Survey) {
 }
 
 fn write_windows_area(edit out: List<u8>, survey: Survey) {
-  write_area(edit out, survey, survey.across.cells * survey.up.cells - survey.painted_cells())
+  write_area(edit out, survey, survey.all_cells() - survey.painted_cells())
 }
 
 fn write_mixing_totals(edit out: List<u8>, days: [Day]) {
@@ -308,8 +308,7 @@ fn write_meters(edit out: List<u8>, length: Millimeters) {
 
 fn write_area(edit out: List<u8>, survey: Survey, cells: Size) {
   wall_square_millimeters = survey.across.length * survey.up.length
-  all_cells = survey.across.cells * survey.up.cells
-  hundredths = cells.mul_div(wall_square_millimeters, all_cells * 10_000, :half_up)
+  hundredths = cells.mul_div(wall_square_millimeters, survey.all_cells() * 10_000, :half_up)
     else panic("an area is no larger than the wall")
   write_hundredths(edit out, hundredths)
 }

@@ -18,6 +18,9 @@ pub data Section { bay: Size, lift: Size, across: Strip, up: Strip, patches: Lis
 // along each lift, and from the top lift down, so that drips don't land on finished work.
 pub data Survey { across: Axis, up: Axis, sections: List<Section> }
 
+// How many cells the grid has, whether they're painted or not.
+pub fn Survey.all_cells(self) -> Int { @across.cells * @up.cells }
+
 pub fn Survey.painted_cells(self) -> Int {
   @sections.sum(section => section.patches.sum(patch => patch.tally.cells))
 }

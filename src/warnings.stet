@@ -122,8 +122,8 @@ fn may_be_short(survey: Survey, doubled_area: i128) -> Bool {
 
   // That's when the wall less its outlines is more than 1.01 times what's painted.
   doubled_wall = i128(2 * survey.across.length * survey.up.length)
-  cells = survey.across.cells * survey.up.cells
-  100 * (doubled_wall - doubled_area) * cells > 101 * doubled_wall * survey.painted_cells()
+  100 * (doubled_wall - doubled_area) * survey.all_cells()
+    > 101 * doubled_wall * survey.painted_cells()
 }
 
 // Outlines may overlap, so this can be many times the wall's.
