@@ -8,6 +8,7 @@ import ./mixing
 import ./order
 import ./report
 import ./survey { Survey, UnknownColor }
+import ./warning_text
 import ./warnings
 
 // Plans a mural's paint: the cans to buy, what to mix each day and where each color goes.
@@ -79,7 +80,7 @@ fn refuse_job(invalid: InvalidJob) -> u8 {
 
 fn warn(mural: Job, survey: Survey) {
   for warning in warnings.find(mural, survey) {
-    io.print_error("mural: warning: {report.warning_text(survey, warning)}")
+    io.print_error("mural: warning: {warning_text.describe(warning, survey)}")
   }
 }
 

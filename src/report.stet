@@ -5,11 +5,11 @@ import ./axis { Millimeters }
 import ./calendar { Weekday }
 import ./job { Job }
 import ./mixing { Day, Supply }
+import ./numbers { Area, meters, write_count, write_meters }
 import ./order { Purchase }
 import ./survey { Section, Survey }
 import ./table { Label, Table }
 import ./tally { Span }
-import ./warnings { Warning }
 
 // The tables are laid out on all cores, this many at a time.
 const parts_at_once = 32
@@ -44,33 +44,6 @@ pub fn write<E>(
   }
 }
 
-pub fn warning_text(survey: Survey, warning: Warning) -> Text {
-  match warning {
-    :coarse(columns, rows) => "the grid is coarse, so the areas around windows may be wrong; use at least {columns} x {rows} cells"
-    :stretched => {
-      cells = "{survey.across.cells} x {survey.up.cells}"
-      wall = "{meters(survey.across.length)} x {meters(survey.up.length)}"
-      "the design is stretched, from {cells} cells to {wall} m; is it on its side?"
-    }
-    :short_order(doubled_area) => {
-      left_out = text_of((edit out) => write_windows_area(edit out, survey))
-      hundredths = (doubled_area + 10_000) / 20_000  // A half goes up, as in other areas.
-      windows = text_of((edit out) => write_hundredths(edit out, hundredths))
-      "the grid leaves out {left_out} m² for windows of {windows} m², so the order may be short; use a finer grid"
-    }
-    :no_cell(outline) =>
-      "\"windows[{outline}]\" leaves out no cell; check its corners, or use a finer grid"
-  }
-}
-
-fn meters(length: Millimeters) -> Text { text_of((edit out) => write_meters(edit out, length)) }
-
-fn text_of(write_number: fn(edit List<u8>)) -> Text {
-  var out = List<u8>()
-  write_number(edit out)
-  out.into_text() else panic("a number is text")
-}
-
 fn parts_of(days: [Day]) -> List<Part> {
   var parts = List<Part>()
   for i, day in days {
@@ -98,19 +71,11 @@ fn part_text(job: Job, survey: Survey, days: [Day], names: [Label], part: Part) 
 }
 
 fn write_summary(edit out: List<u8>, job: Job, survey: Survey) {
-  out.extend("Wall: ")
-  write_meters(edit out, job.width)
-  out.extend(" x ")
-  write_meters(edit out, job.height)
-  out.extend(" m, in {survey.across.cells} x {survey.up.cells} cells\nTo paint: ")
-  write_area(edit out, survey, survey.painted_cells())
-  out.extend(" m², in {survey.sections.size.with_noun("section", "sections")}\nWindows: ")
-  write_windows_area(edit out, survey)
-  out.extend(" m²\n")
-}
-
-fn write_windows_area(edit out: List<u8>, survey: Survey) {
-  write_area(edit out, survey, survey.all_cells() - survey.painted_cells())
+  wall = "{meters(job.width)} x {meters(job.height)}"
+  sections = survey.sections.size.with_noun("section", "sections")
+  out.extend("Wall: {wall} m, in {survey.across.cells} x {survey.up.cells} cells\n")
+  out.extend("To paint: {Area.of_cells(survey, survey.painted_cells())} m², in {sections}\n")
+  out.extend("Windows: {Area.left_out(survey)} m²\n")
 }
 
 fn write_mixing_totals(edit out: List<u8>, days: [Day]) {
@@ -194,7 +159,7 @@ fn write_mixing_list(edit out: List<u8>, job: Job, survey: Survey, names: [Label
     Table.new(if is_keeping { keeping_columns[..] } else { mixing_columns[..] }, day.supplies.size)
   for supply in day.supplies {
     table.add_label(names[supply.color])
-    table.add((edit cell) => write_area(edit cell, survey, supply.cells))
+    table.add((edit cell) => Area.of_cells(survey, supply.cells).write(edit cell))
     table.add((edit cell) => write_count(edit cell, job.colors[supply.color].coats))
     if is_keeping {
       table.add((edit cell) => write_count(edit cell, supply.need))
@@ -276,7 +241,7 @@ fn write_section(edit out: List<u8>, survey: Survey, names: [Label], section: Se
 
     table.add_label(names[patch.color])
     table.add((edit cell) => write_count(edit cell, tally.cells))
-    table.add((edit cell) => write_area(edit cell, survey, tally.cells))
+    table.add((edit cell) => Area.of_cells(survey, tally.cells).write(edit cell))
     table.add((edit cell) => write_range(edit cell, survey.across.extent(tally.columns)))
     table.add((edit cell) => write_range(edit cell, survey.up.extent(tally.rows)))
     table.add((edit cell) => write_first_and_last(edit cell, tally.columns))
@@ -296,40 +261,4 @@ fn write_range(edit out: List<u8>, range: (Millimeters, Millimeters)) {
   write_meters(edit out, range.0)
   out.push('-')
   write_meters(edit out, range.1)
-}
-
-// Leaves out any zeros at the end of the fraction, and the point if that's all of it.
-fn write_meters(edit out: List<u8>, length: Millimeters) {
-  out.extend_number(length / 1000, 10)
-  out.extend(['.', digit(length / 100), digit(length / 10), digit(length)])
-  unwanted = Int(length % 10 == 0) + Int(length % 100 == 0) + 2 * Int(length % 1000 == 0)
-  out.truncate(out.size - unwanted)
-}
-
-fn write_area(edit out: List<u8>, survey: Survey, cells: Size) {
-  wall_square_millimeters = survey.across.length * survey.up.length
-  hundredths = cells.mul_div(wall_square_millimeters, survey.all_cells() * 10_000, :half_up)
-    else panic("an area is no larger than the wall")
-  write_hundredths(edit out, hundredths)
-}
-
-fn write_hundredths(edit out: List<u8>, hundredths: Int) {
-  write_count(edit out, hundredths / 100)
-  out.extend(['.', digit(hundredths / 10), digit(hundredths)])
-}
-
-// Puts commas between the thousands.
-fn write_count(edit out: List<u8>, count: Int) {
-  require count >= 0
-
-  if count < 1000 { return out.extend_number(count, 10) }
-  write_count(edit out, count / 1000)
-  out.extend([',', digit(count / 100), digit(count / 10), digit(count)])
-}
-
-// Returns the number's last digit.
-inline fn digit(number: Int) -> u8 {
-  require number >= 0
-
-  u8('0' + number % 10)
 }
