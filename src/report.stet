@@ -1,6 +1,6 @@
 // Writes the plan for people to read.
 import parallel
-import unicode
+import unicode { Align }
 import ./axis { Millimeters }
 import ./calendar { Weekday }
 import ./job { Job }
@@ -92,10 +92,15 @@ fn write_mixing_totals(edit out: List<u8>, days: [Day]) {
 
 fn write_order(edit out: List<u8>, job: Job, purchases: [Purchase]) {
   rows = order_rows(job, purchases)
-  out.extend("\nCANS TO BUY, with a reserve of {job.reserve_percent}%\n")
-  for line in unicode.format_table(rows, [:left, :right, :right, :right, :right]).lines() {
-    out.extend("  {line}\n")
+  alignments: List<Align> = [:left, :right, :right, :right, :right]
+  headings = List.filled_by(alignments.size, i => (rows[0][i][..], alignments[i]))
+  var table = Table.new(headings, job.stocks.size)
+  for row in rows[1..] {
+    for cell in row { table.add_label(Label.new(cell)) }
   }
+
+  out.extend("\nCANS TO BUY, with a reserve of {job.reserve_percent}%\n")
+  table.write(edit out)
 }
 
 // Whether the table has this text in the row, under the heading.
@@ -105,6 +110,8 @@ spec fn shows(rows: [List<Text>], row: Int, heading: Str, text: [u8]) -> Bool {
   }
 }
 
+// The other tables write their numbers straight into their cells, for speed. This one is what's
+// bought, and there's only one, so it's made as text by `with_commas`, which a claim can describe.
 fn order_rows(job: Job, purchases: [Purchase]) -> List<List<Text>> {
   require purchases.size == job.stocks.size
   claim result.size == 1 + job.stocks.size
@@ -133,7 +140,7 @@ fn order_rows(job: Job, purchases: [Purchase]) -> List<List<Text>> {
   rows
 }
 
-const mixing_columns: List<(Str, unicode.Align)> = [
+const mixing_columns: List<(Str, Align)> = [
   ("Mix", :left),
   ("m²", :right),
   ("Coats", :right),
@@ -142,7 +149,7 @@ const mixing_columns: List<(Str, unicode.Align)> = [
 ]
 
 // For a job with `mixing`.
-const keeping_columns: List<(Str, unicode.Align)> = [
+const keeping_columns: List<(Str, Align)> = [
   ("Mix", :left),
   ("m²", :right),
   ("Coats", :right),

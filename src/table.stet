@@ -24,8 +24,7 @@ pub type Table {
   column: Size = 0,
 }
 
-// Starts a table with its headings, and room for so many more rows. The last column is aligned
-// left, and isn't padded.
+// Starts a table with its headings, and room for so many more rows. No line is padded at its end.
 pub fn Table.new(columns: [(Str, Align)], rows: Size) -> Table {
   var table = Table {
     alignments: columns.map(column => column.1),
@@ -44,8 +43,8 @@ pub inline fn Table.add_label(edit self, label: Label) {
   @close_cell(label.width)
 }
 
-// Adds a whole cell, which `write` appends to a list. It has to be ASCII, except in the last
-// column.
+// Adds a whole cell, which `write` appends to a list. It has to be ASCII, except in a last
+// column that's aligned left.
 pub inline fn Table.add(edit self, write: fn(edit List<u8>)) {
   write(edit @bytes)
   @close_cell(@bytes.size - @cell_start)
@@ -62,7 +61,8 @@ pub fn Table.write(self, edit out: List<u8>) {
   require @column == 0
 
   last = @widths.size - 1
-  padded_width = indent + @widths[..last].sum() + gap * last
+  padded_columns = if @alignments[last] is :right { last + 1 } else { last }
+  padded_width = indent + @widths[..padded_columns].sum() + gap * last
   out.reserve(@cells.size / @widths.size * (padded_width + @widths[last] + 1))
   var start: Size = 0
   for row in @cells.chunks(@widths.size) {
@@ -74,7 +74,7 @@ pub fn Table.write(self, edit out: List<u8>) {
       size = cell.end - start
       to = if @alignments[column] is :right { at + padding } else { at }
       out[to..to + size].copy_from(@bytes[start..cell.end])
-      at += size + (if column == last { 0 } else { padding + gap })
+      at = if column == last { to + size } else { at + size + padding + gap }
       start = cell.end
     }
 
