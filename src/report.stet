@@ -17,6 +17,41 @@ const parts_at_once = 32
 // A table of the plan, by the positions of its day and its section.
 type Part = mixing_list(Size) | section(Size, Size)
 
+table MixingColumn | heading: Str | align: Align {
+  color            | "Mix"        | :left
+  area             | "m²"         | :right
+  coats            | "Coats"      | :right
+  need             | "Need (ml)"  | :right
+  kept             | "Kept (ml)"  | :right
+  batch            | "Batch (ml)" | :right
+  left             | "Left (ml)"  | :right
+  pour             | "Pour"       | :left
+}
+
+// How much the plan says about its batches.
+data Detail { has_totals: Bool, columns: List<MixingColumn>, has_thrown_out: Bool }
+
+// Without `mixing` no paint is kept, so the plan only says what to mix.
+fn detail_for(job: Job) -> Detail {
+  if job.mixing is none {
+    columns: List<MixingColumn> = [:color, :area, :coats, :batch, :pour]
+    Detail { has_totals: false, columns, has_thrown_out: false }
+  } else {
+    Detail { has_totals: true, columns: MixingColumn.all, has_thrown_out: true }
+  }
+}
+
+// What every part is written from. `names` are the colors' and `headings` are the mixing lists',
+// which are worked out once since a plan can have many thousands of parts.
+data Printer {
+  job: read Job,
+  survey: read Survey,
+  days: [Day],
+  detail: Detail,
+  names: List<Label>,
+  headings: List<(Str, Align)>,
+}
+
 // Passes the text to `add` in pieces, since a large wall's is long.
 pub fn write<E>(
   job: Job,
@@ -25,21 +60,22 @@ pub fn write<E>(
   purchases: [Purchase],
   add: fn([u8]) fails E,
 ) {
+  detail = detail_for(job)
   var out = List<u8>()
   write_summary(edit out, job, survey)
-  if job.mixing is not none { write_mixing_totals(edit out, days) }
+  if detail.has_totals { write_mixing_totals(edit out, days) }
   write_order(edit out, job, purchases)
   add(out)
 
   names = job.colors.map(color => Label.new(color.name))
+  headings = detail.columns.map(column => (column.heading, column.align))
+  printer = Printer { job, survey, days, detail, names, headings }
   for parts in parts_of(days).chunks(parts_at_once) {
     // A short plan isn't worth starting threads for.
     if parts.size < parts_at_once {
-      for part in parts { add(part_text(job, survey, days, names, part)) }
+      for part in parts { add(printer.text_of(part)) }
     } else {
-      for text in parallel.map(parts, part => part_text(job, survey, days, names, part)) {
-        add(text)
-      }
+      for text in parallel.map(parts, part => printer.text_of(part)) { add(text) }
     }
   }
 }
@@ -54,17 +90,17 @@ fn parts_of(days: [Day]) -> List<Part> {
   parts
 }
 
-fn part_text(job: Job, survey: Survey, days: [Day], names: [Label], part: Part) -> List<u8> {
+fn Printer.text_of(self, part: Part) -> List<u8> {
   var out = List<u8>()
   match part {
     :mixing_list(day) => {
-      out.extend("\nDAY {day + 1} OF {days.size}")
-      if days[day].date is some(date) { out.extend(", {Weekday.of(date)} {date}") }
+      out.extend("\nDAY {day + 1} OF {@days.size}")
+      if @days[day].date is some(date) { out.extend(", {Weekday.of(date)} {date}") }
       out.push('\n')
-      write_mixing_list(edit out, job, survey, names, days[day])
-      if job.mixing is not none { write_thrown_out(edit out, job, days[day]) }
+      @write_mixing_list(edit out, @days[day])
+      if @detail.has_thrown_out { write_thrown_out(edit out, @job, @days[day]) }
     }
-    :section(day, section) => write_section(edit out, survey, names, days[day].sections[section])
+    :section(day, section) => write_section(edit out, @survey, @names, @days[day].sections[section])
   }
 
   out
@@ -140,45 +176,21 @@ fn order_rows(job: Job, purchases: [Purchase]) -> List<List<Text>> {
   rows
 }
 
-const mixing_columns: List<(Str, Align)> = [
-  ("Mix", :left),
-  ("m²", :right),
-  ("Coats", :right),
-  ("Batch (ml)", :right),
-  ("Pour", :left),
-]
-
-// For a job with `mixing`.
-const keeping_columns: List<(Str, Align)> = [
-  ("Mix", :left),
-  ("m²", :right),
-  ("Coats", :right),
-  ("Need (ml)", :right),
-  ("Kept (ml)", :right),
-  ("Batch (ml)", :right),
-  ("Left (ml)", :right),
-  ("Pour", :left),
-]
-
-fn write_mixing_list(edit out: List<u8>, job: Job, survey: Survey, names: [Label], day: Day) {
-  is_keeping = job.mixing is not none
-  var table =
-    Table.new(if is_keeping { keeping_columns[..] } else { mixing_columns[..] }, day.supplies.size)
+fn Printer.write_mixing_list(self, edit out: List<u8>, day: Day) {
+  var table = Table.new(@headings, day.supplies.size)
   for supply in day.supplies {
-    table.add_label(names[supply.color])
-    table.add((edit cell) => Area.of_cells(survey, supply.cells).write(edit cell))
-    table.add((edit cell) => write_count(edit cell, job.colors[supply.color].coats))
-    if is_keeping {
-      table.add((edit cell) => write_count(edit cell, supply.need))
-      table.add((edit cell) => write_count(edit cell, supply.kept))
+    for column in @detail.columns {
+      match column {
+        :color => table.add_label(@names[supply.color])
+        :area => table.add((edit cell) => Area.of_cells(@survey, supply.cells).write(edit cell))
+        :coats => table.add((edit cell) => write_count(edit cell, @job.colors[supply.color].coats))
+        :need => table.add((edit cell) => write_count(edit cell, supply.need))
+        :kept => table.add((edit cell) => write_count(edit cell, supply.kept))
+        :batch => table.add((edit cell) => write_batches(edit cell, supply))
+        :left => table.add((edit cell) => write_count(edit cell, supply.left))
+        :pour => table.add((edit cell) => write_pours(edit cell, @job, supply))
+      }
     }
-
-    table.add((edit cell) => write_batches(edit cell, supply))
-    if is_keeping {
-      table.add((edit cell) => write_count(edit cell, supply.left))
-    }
-
-    table.add((edit cell) => write_pours(edit cell, job, supply))
   }
 
   table.write(edit out)
