@@ -23,6 +23,10 @@ pub data Calendar { start: Date, weekdays: Set<Weekday>, closed: Set<Date> }
 
 pub const last_date = Date { year: 9999, month: 12, day: 31 }
 
+// A day of the plan would fall after `last_date`. That's only known once the grid has been read,
+// since it decides how many days there are.
+pub data OutOfDates {}
+
 // Whether the crew can paint on the date.
 pub spec fn Calendar.is_open(self, date: Date) -> Bool {
   date.day_number() >= @start.day_number()
@@ -71,4 +75,21 @@ pub fn Calendar.first_dates(self, count: Size) -> List<Date> {
   }
 
   dates
+}
+
+// Whether these are the right dates for the days of a job with this calendar, or with none.
+pub spec fn are_dates_for(calendar: Calendar?, dates: [Date?]) -> Bool {
+  given = calendar else return every date in dates { date is none }
+  (every date in dates { date is not none }) and given.begins_with(dates.filter_map(date => date))
+}
+
+// Returns the date of each day, for a plan of so many days. Without a calendar, each is none.
+pub fn dates_for(calendar: Calendar?, days: Size) -> List<Date?> {
+  claim if succeeds { result.size == days and are_dates_for(calendar, result) }
+  claim if fails { calendar is some(given) and given.has_fewer_than(days) }
+
+  given = calendar else return List.filled(days, none)
+  dates = given.first_dates(days)
+  if dates.size < days { fail OutOfDates {} }
+  dates.map(date => some(date))
 }

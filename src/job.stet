@@ -6,7 +6,7 @@ import time { Date }
 import unicode
 import ./axis { Length }
 import ./batches { Sizes, is_allowed }
-import ./calendar { Calendar, Weekday, last_date }
+import ./calendar { Calendar, Weekday }
 import ./crossing { crosses_itself, is_crossed }
 import ./windows { Point }
 
@@ -49,27 +49,6 @@ pub fn Job.mixing_rules(self) -> Mixing {
   claim if @mixing is some(given) { result == given }
 
   @mixing else Mixing {}
-}
-
-// Whether these are the right dates for the job's days.
-pub spec fn Job.has_dates(self, dates: [Date?]) -> Bool {
-  calendar = @calendar else return every date in dates { date is none }
-  (every date in dates { date is not none })
-    and calendar.begins_with(dates.filter_map(date => date))
-}
-
-// Returns the date of each day, for a plan of so many days. Without `calendar`, each is none.
-pub fn Job.dates_for(self, days: Size) -> List<Date?> {
-  claim if succeeds { result.size == days and @has_dates(result) }
-  claim if fails { @calendar is some(given) and given.has_fewer_than(days) }
-
-  calendar = @calendar else return List.filled(days, none)
-  dates = calendar.first_dates(days)
-  if dates.size < days {
-    fail InvalidJob { reason: "the last day falls after {last_date}" }
-  }
-
-  dates.map(date => some(date))
 }
 
 // Otherwise a cell would be counted for two colors.

@@ -1,6 +1,7 @@
 import cli
 import io
 import system
+import ./calendar { OutOfDates, last_date }
 import ./design
 import ./grid { InvalidGrid }
 import ./job { InvalidJob, Job }
@@ -54,7 +55,7 @@ fn main() -> u8 {
   options = cli.read<Options>("mural") catch e { return cli.report(e) }
   (mural, survey) = read_inputs(options) catch e {
     return match e {
-      InvalidJob(invalid) => refuse_job(invalid)
+      InvalidJob(invalid) => refuse_job(invalid.reason)
       InvalidGrid(invalid) => io.report(invalid_input, "mural: bad grid: {invalid.message}")
       UnknownColor(unknown) => io.report(
         invalid_input,
@@ -64,7 +65,10 @@ fn main() -> u8 {
     }
   }
 
-  days = mixing.schedule(mural, survey) catch e { return refuse_job(e) }
+  days = mixing.schedule(mural, survey) catch OutOfDates(_) {
+    return refuse_job("the last day falls after {last_date}")
+  }
+
   purchases = order.order_paint(mural, days)
   io.with_stdout(add => report.write(mural, survey, days, purchases, add)) catch e {
     return io.report(lost_output, "mural: output was lost: {e}")
@@ -74,8 +78,8 @@ fn main() -> u8 {
   0
 }
 
-fn refuse_job(invalid: InvalidJob) -> u8 {
-  io.report(invalid_input, "mural: bad job: {system.unquoted_line(invalid.reason)}")
+fn refuse_job(reason: Str) -> u8 {
+  io.report(invalid_input, "mural: bad job: {system.unquoted_line(reason)}")
 }
 
 fn warn(mural: Job, survey: Survey) {

@@ -3,6 +3,7 @@ part mixing_rules, proofs/mixing
 
 import time { Date }
 import ./batches { Sizes, all_parts, is_allowed }
+import ./calendar { are_dates_for, dates_for }
 import ./job { Color, Job, Mixing, Recipe }
 import ./survey { Section, Survey, cells_in }
 
@@ -61,7 +62,7 @@ pub fn schedule(job: Job, survey: Survey) -> List<Day> {
   }
 
   shifts = share_out(survey.sections, job.sections_per_day)
-  dates = job.dates_for(shifts.size)
+  dates = dates_for(job.calendar, shifts.size)
   proof are_ascending(job, dates)
   keeps_days = job.mixing_rules().keeps_days
   var days = List<Day>(), shelf = List.filled(job.colors.size, Kept {}), outlook: Outlook = Deque()

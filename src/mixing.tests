@@ -1,7 +1,7 @@
 import json
 import random
 import ./axis { Axis, Strip }
-import ./calendar { Calendar }
+import ./calendar { Calendar, OutOfDates }
 import ./job as job_file { Mixing }
 import ./job_text { example, with_field }
 import ./model
@@ -139,7 +139,7 @@ test "each color is mixed, kept and thrown out as the plain rules say" (seed: u3
 
   calendar = model.any_calendar(edit rng)
   if plain_calendar.dates(calendar, sections.size.ceil_div(job.sections_per_day)) is none {
-    expect schedule(Job { ..job, calendar }, survey_with(sections)) fails job_file.InvalidJob { .. }
+    expect schedule(Job { ..job, calendar }, survey_with(sections)) fails OutOfDates {}
   } else {
     expect_plain_schedule(Job { ..job, calendar }, mixing, sections)
   }

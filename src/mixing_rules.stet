@@ -185,7 +185,8 @@ spec fn ends_well(
 // The rule for a whole schedule.
 pub spec fn follows_rules(job: Job, survey: Survey, days: [Day]) -> Bool {
   dates = days.map(day => day.date)
-  job.has_dates(dates) and go_well(job, survey, days.map(day => day.sections), dates, days)
+  are_dates_for(job.calendar, dates)
+    and go_well(job, survey, days.map(day => day.sections), dates, days)
 }
 
 // `days` may be just the first few of the job's.

@@ -1,7 +1,8 @@
 import random
 import time { Date }
 import ./axis { Axis }
-import ./job { Color, InvalidJob, Mixing }
+import ./calendar { OutOfDates }
+import ./job { Color, Mixing }
 import ./mixing
 import ./model
 import ./order
@@ -92,7 +93,7 @@ test "a calendar only adds dates to a plan without `mixing`, or the job is refus
   calendar = model.any_calendar(edit rng)
   undated = printed_plan(job, grid)
   if plain_calendar.dates(calendar, undated.count("\nDAY ")) is none {
-    expect printed_plan(Job { ..job, calendar }, grid) fails InvalidJob { .. }
+    expect printed_plan(Job { ..job, calendar }, grid) fails OutOfDates {}
     return
   }
 

@@ -65,7 +65,7 @@ spec fn looks_at(job: Job, outlook: Outlook, shifts: [[Section]], today: Int) ->
 }
 
 proof fn are_ascending(job: Job, dates: [Date?]) {
-  require job.has_dates(dates)
+  require are_dates_for(job.calendar, dates)
   claim every later in 0..dates.size {
     every earlier in 0..later { time_of(dates, earlier) < time_of(dates, later) }
   }
