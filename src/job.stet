@@ -3,11 +3,11 @@
 // milliliters.
 import json { Json }
 import time { Date }
-import unicode
 import ./axis { Length }
 import ./batches { Sizes, is_allowed }
 import ./calendar { Calendar, Weekday }
 import ./crossing { crosses_itself, is_crossed }
+import ./names { Name, as_read }
 import ./windows { Point }
 
 // These ranges are far beyond any real mural. They keep the arithmetic exact.
@@ -85,7 +85,6 @@ pub data InvalidJob { reason: Text }
 
 pub type Meters = Decimal(3)
 type Liters = Decimal(3)
-type Name = Text where is_name(it), "can't be blank or have control characters"
 type Outline = List<(Meters, Meters)> where it.size >= 3, "needs at least 3 corners"
 type WallSide = Meters where 0.001 <= it <= 10_000
 type ScaffoldSide = Meters where 0.1 <= it <= 10_000
@@ -115,25 +114,6 @@ data PaintEntry { square_meters_per_liter: Coverage, coats: Coats, reserve_perce
 data StockEntry { name: Name, can_liters: Liters where 0.001 <= it <= 10_000 }
 data ColorEntry { value: u8, name: Name, recipe: Map<Text, Parts>, coats: Coats? }
 data CalendarEntry { start: JobDate, weekdays: Weekdays = Weekday.all, closed: List<JobDate> = [] }
-
-fn is_name(text: Str) -> Bool {
-  not as_read(text).is_blank() and not text.char_list().any(c => c < ' ' or c.is_unsafe_to_print())
-}
-
-// This prints as a space, though Unicode doesn't count it as one.
-const blank_braille = '\u{2800}'
-
-// Leaves out what a reader of the plan can't see: invisible characters, the spacing around words
-// and how an accent was typed. Case can be seen, so this isn't `unicode.name_key`.
-fn as_read(name: Str) -> Text {
-  var visible = ""
-  for c in name.chars {
-    if unicode.is_default_ignorable(c) { continue }
-    visible.push_char(if c == blank_braille { ' ' } else { c })
-  }
-
-  unicode.nfc(unicode.words(visible).join(" "))
-}
 
 pub fn parse(source: [u8]) -> Job {
   claim if succeeds { result.has_distinct_values() }
