@@ -2,7 +2,7 @@ import io
 import random
 import system { FakeDisk }
 import tasks
-import ./job as job_file
+import ./job_file
 import ./job_text { example }
 import ./model
 import ./survey { UnknownColor }

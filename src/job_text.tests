@@ -1,6 +1,6 @@
 // Writes jobs as JSON, for the tests that go through the job's file.
 import json
-import ./job { Meters }
+import ./job_file { Meters }
 import ./windows { Point }
 
 pub const example: Str = embed "../example/job.json"

@@ -4,7 +4,8 @@ import system
 import ./calendar { OutOfDates, last_date }
 import ./design
 import ./grid { InvalidGrid }
-import ./job { InvalidJob, Job }
+import ./job { Job }
+import ./job_file { InvalidJob }
 import ./mixing
 import ./order
 import ./report
@@ -91,11 +92,11 @@ fn warn(mural: Job, survey: Survey) {
 fn read_inputs(options: Options) -> (Job, Survey) {
   claim if succeeds { not result.0.has_crossed_outline() }
   claim if succeeds {
-    (any job.parse(_) returned parsed { identical(parsed, result.0) })
+    (any job_file.parse(_) returned parsed { identical(parsed, result.0) })
       and any design.survey_design(mural, _) returned survey { identical(result, (mural, survey)) }
   }
 
-  mural = job.parse(io.read(options.job.path()))
+  mural = job_file.parse(io.read(options.job.path()))
   survey = design.survey_design(mural, options.grid.path())
   (mural, survey)
 }

@@ -2,7 +2,8 @@ import json
 import random
 import ./axis { Axis, Strip }
 import ./calendar { Calendar, OutOfDates }
-import ./job as job_file { Mixing }
+import ./job { Mixing }
+import ./job_file
 import ./job_text { example, with_field }
 import ./model
 import ./plain_calendar

@@ -1,5 +1,5 @@
 import random
-import ./job { InvalidJob, parse, refusal }
+import ./job_file { InvalidJob, parse, refusal }
 import ./job_text { example }
 
 test "refuses names that only differ in what can't be seen" {

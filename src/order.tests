@@ -1,4 +1,4 @@
-import ./job as job_file
+import ./job_file
 import ./job_text { example }
 import ./mixing { Pour }
 

@@ -1,7 +1,8 @@
 // What report.stet has to print, written the slow and obvious way. It calls none of that code.
 import unicode
 import ./axis { Axis, Millimeters }
-import ./job { Job, Meters }
+import ./job { Job }
+import ./job_file { Meters }
 import ./mixing { Day }
 import ./order { Purchase }
 import ./plain_calendar

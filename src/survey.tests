@@ -1,5 +1,6 @@
 import random
-import ./job as job_file { Color, Job }
+import ./job { Color, Job }
+import ./job_file
 import ./job_text { example }
 import ./model
 import ./tally { Span }
