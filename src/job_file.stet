@@ -62,10 +62,7 @@ pub fn parse(source: [u8]) -> Job {
     square_meters_per_liter: file.paint.square_meters_per_liter,
     reserve_percent: file.paint.reserve_percent,
     outlines: file.windows.map(outline => corners_on(file.wall, outline)),
-    stocks: file.stocks.map(stock => Stock {
-      name: stock.name,
-      can_milliliters: stock.can_liters.units,
-    }),
+    stocks: stocks_of(file),
     colors: colors_of(file),
     mixing: file.mixing,
     calendar: file.calendar.map(entry => Calendar {
@@ -123,17 +120,24 @@ fn corners_on(wall: WallEntry, outline: Outline) -> List<Point> {
   })
 }
 
+fn stocks_of(file: JobFile) -> List<Stock> {
+  var stocks = List<Stock>(), stock_names = Set<Text>()
+  for entry in file.stocks {
+    if not stock_names.add(as_read(entry.name)) {
+      fail InvalidJob { reason: "two stock paints are named \"{entry.name}\"" }
+    }
+
+    stocks.push(Stock { name: entry.name, can_milliliters: entry.can_liters.units })
+  }
+
+  stocks
+}
+
 fn colors_of(file: JobFile) -> List<Color> {
   claim if succeeds { are_distinct(result) }
 
-  var stock_positions = Map<Text, Size>(), stock_names = Set<Text>()
-  for position, stock in file.stocks {
-    if not stock_names.add(as_read(stock.name)) {
-      fail InvalidJob { reason: "two stock paints are named \"{stock.name}\"" }
-    }
-
-    stock_positions[stock.name] = position
-  }
+  var stock_positions = Map<Text, Size>()
+  for position, stock in file.stocks { stock_positions[stock.name] = position }
 
   var colors = List<Color>(), color_names = Set<Text>()
   for entry in file.colors {

@@ -168,6 +168,14 @@ test "a job is refused just when an outline crosses itself, and the first is nam
   }
 }
 
+test "a corner off the wall is reported first, then a stock paint's name, and then a color's" {
+  two_skies = example.replace(`"cloud"`, `"sky"`)
+  two_blues = two_skies.replace(`"name": "red"`, `"name": "blue"`)
+  expect refusal_of(two_blues) == `two stock paints are named "blue"`
+  expect refusal_of(two_blues.replace("[2, 2]", "[2, 5]"))
+    == "a window's corner at [2.000, 5.000] is off the wall"
+}
+
 test "refuses names and recipes that would make the plan unclear" {
   expect refusal(`"name": "red"`, `"name": "blue"`) == `two stock paints are named "blue"`
   expect refusal(`"cloud"`, `"sky"`) == `two colors are named "sky"`
