@@ -41,7 +41,7 @@ pub data Mixing {
 Mixing is Json { null_is_none = false }
 
 // The defaults give a job without `mixing` one batch of each color for each day.
-pub fn Job.mixing_rules(self) -> Mixing {
+pub fn Job.mixing_settings(self) -> Mixing {
   claim if @mixing is some(given) { result == given }
 
   @mixing else Mixing {}

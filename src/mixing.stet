@@ -64,7 +64,7 @@ pub fn schedule(job: Job, survey: Survey) -> List<Day> {
   shifts = share_out(survey.sections, job.sections_per_day)
   dates = dates_for(job.calendar, shifts.size)
   proof are_ascending(job, dates)
-  keeps_days = job.mixing_rules().keeps_days
+  keeps_days = job.mixing_settings().keeps_days
   var days = List<Day>(), shelf = List.filled(job.colors.size, Kept {}), outlook: Outlook = Deque()
   for today, sections in shifts {
     invariant days.map(day => day.sections) == shifts[..today]
@@ -164,7 +164,7 @@ fn plan_day(
         and supply.cells == cells_in(sections, supply.color)
         and supply.kept == (old shelf)[supply.color].milliliters
         and is_well_mixed(
-          job.mixing_rules(),
+          job.mixing_settings(),
           job.colors[supply.color],
           supply,
           needs_in(job, survey, outlook, supply.color),
@@ -242,7 +242,7 @@ fn supply_color(job: Job, survey: Survey, position: Size, kept: Size, outlook: O
   require position < job.colors.size, outlook.size > 0, position < outlook[0].size
   spec needs = needs_in(job, survey, outlook, position)
   claim result.color == position and result.cells == outlook[0][position] and result.kept == kept
-  claim is_well_mixed(job.mixing_rules(), job.colors[position], result, needs)
+  claim is_well_mixed(job.mixing_settings(), job.colors[position], result, needs)
   claim result.need == need_for(job, survey, job.colors[position], result.cells)
   claim result.left == kept + result.batches * volume(result) - result.need
   claim (result.batches > 0) == (result.batches * volume(result) > 0)
@@ -254,20 +254,23 @@ fn supply_color(job: Job, survey: Survey, position: Size, kept: Size, outlook: O
     return Supply { color: position, cells, need, kept, batches: 0, pours: [], left: kept - need }
   }
 
-  sizes = Sizes(job.mixing_rules(), color.recipe)
+  sizes = Sizes(job.mixing_settings(), color.recipe)
   batches = sizes.fewest_for(need - kept)
   amount = amount_to_cover(job, survey, position, need - kept, outlook, sizes, batches)
   size = sizes.least_for(batches, amount)
   left = kept + batches * size - need
   pours = pours_for(color.recipe, size)
   supply = Supply { color: position, cells, need, kept, batches, pours, left }
-  proof parts_are_whole_steps(job.mixing_rules(), color.recipe, size)
+  proof parts_are_whole_steps(job.mixing_settings(), color.recipe, size)
   prove volume(supply) == size
   prove follows_recipe(supply, color)
-  prove every pour in supply.pours { pour.milliliters % job.mixing_rules().step_ml == 0 }
+  prove every pour in supply.pours { pour.milliliters % job.mixing_settings().step_ml == 0 }
   prove needs[0] == need
-  prove are_too_few(job.mixing_rules(), color, batches - 1, need - kept)
-  prove any days in 1..=needs.size { is_sized_for(job.mixing_rules(), color, supply, needs, days) }
+  prove are_too_few(job.mixing_settings(), color, batches - 1, need - kept)
+  prove any days in 1..=needs.size {
+    is_sized_for(job.mixing_settings(), color, supply, needs, days)
+  }
+
   supply
 }
 

@@ -122,7 +122,7 @@ fn any_sections(edit rng: random.Rng, color_count: Size) -> List<List<(Int, Int)
   sections
 }
 
-// Returns the example's job with these rules, as it would be written.
+// Returns the example's job with these settings, as it would be written.
 fn example_with(mixing: Mixing) -> Text { with_field(example, "mixing", json.encode(mixing)) }
 
 test "each color is mixed, kept and thrown out as the plain rules say" (seed: u32) {

@@ -116,7 +116,7 @@ spec fn is_listed(job: Job, day: Day, position: Int, kept: Int, needs: [Int]) ->
         supply.cells == cells
           and supply.kept == kept
           and job.colors.get(position) is some(color)
-          and is_well_mixed(job.mixing_rules(), color, supply, needs)
+          and is_well_mixed(job.mixing_settings(), color, supply, needs)
       }
     }
 }
@@ -134,7 +134,7 @@ spec fn time_of(dates: [Date?], day: Int) -> Int {
 
 // Whether paint that's mixed on one day is still good on another.
 spec fn is_good(job: Job, dates: [Date?], mixed_on: Int, day: Int) -> Bool {
-  time_of(dates, day) <= time_of(dates, mixed_on) + job.mixing_rules().keeps_days
+  time_of(dates, day) <= time_of(dates, mixed_on) + job.mixing_settings().keeps_days
 }
 
 // The position of the last of the job's days on which that paint is good.
@@ -251,7 +251,7 @@ pub proof fn no_paint_is_stale(job: Job, survey: Survey, days: [Day], today: Int
   require follows_rules(job, survey, days), 0 <= today < days.size, 0 <= position < job.colors.size
 
   spec kept = on_shelf(days[..today], position)
-  spec keeps_days = job.mixing_rules().keeps_days
+  spec keeps_days = job.mixing_settings().keeps_days
   claim kept == 0 or any earlier in 0..today {
     0 < kept <= mixed_in(days[earlier].supplies, position)
       and if job.calendar is none {
@@ -286,7 +286,7 @@ pub proof fn every_batch_can_be_mixed(
   require follows_rules(job, survey, days), 0 <= today < days.size
   require days[today].supplies.has(supply), supply.batches > 0
 
-  spec mixing = job.mixing_rules()
+  spec mixing = job.mixing_settings()
   claim job.colors.get(supply.color) is some(color) and follows_recipe(supply, color)
   claim every pour in supply.pours { pour.milliliters % mixing.step_ml == 0 }
   claim volume(supply) >= mixing.smallest_ml

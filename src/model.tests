@@ -140,7 +140,7 @@ pub fn any_job(edit rng: random.Rng) -> Job {
   }
 }
 
-// Makes rules whose bucket, if they have one, may be too small for some recipes.
+// Makes settings whose bucket, if they have one, may be too small for some recipes.
 pub fn any_mixing(edit rng: random.Rng) -> Mixing {
   Mixing {
     step_ml: [1, 2, 5, 6, 10, 25][rng.below(6)],

@@ -102,17 +102,17 @@ test "a calendar only adds dates to a plan without `mixing`, or the job is refus
     == undated.lines()
 }
 
-// Makes rules with a bucket that's large enough for each of the job's recipes.
+// Makes settings with a bucket that's large enough for each of the job's recipes.
 fn any_mixing_for(edit rng: random.Rng, job: Job) -> Mixing {
-  var rules = model.any_mixing(edit rng)
-  if edit rules.bucket_ml is some(bucket) {
+  var settings = model.any_mixing(edit rng)
+  if edit settings.bucket_ml is some(bucket) {
     for color in job.colors {
-      step = rules.step_ml * color.recipe.sum(ingredient => ingredient.parts)
-      bucket = max(bucket, rules.smallest_ml.round_up(step))
+      step = settings.step_ml * color.recipe.sum(ingredient => ingredient.parts)
+      bucket = max(bucket, settings.smallest_ml.round_up(step))
     }
   }
 
-  rules
+  settings
 }
 
 data Tin { color: Text, milliliters: Int, mixed_on: Int }
@@ -126,19 +126,19 @@ fn Crew.has(self, color: Str) -> Int {
 }
 
 // Follows a row of a mixing list, from its "Need" on.
-fn Crew.mix_and_paint(edit self, job: Job, rules: Mixing, color: Color, words: [Str]) {
+fn Crew.mix_and_paint(edit self, job: Job, settings: Mixing, color: Color, words: [Str]) {
   (need, kept) = (number(words[0]), number(words[1]))
   (batches, rest) = if words[3] == "x" { (number(words[2]), words[4..]) } else { (1, words[2..]) }
   (size, left, pours) = (number(rest[0]), number(rest[1]), rest[2..])
   expect kept == @has(color.name) and (size == 0) == (kept >= need)
   if size > 0 {
-    expect rules.smallest_ml <= size <= (rules.bucket_ml else size)
+    expect settings.smallest_ml <= size <= (settings.bucket_ml else size)
     expect pours.size == 4 * color.recipe.size - 1
     all_parts = color.recipe.sum(ingredient => ingredient.parts)
     for i, ingredient in color.recipe {
       (pour, stock) = (number(pours[4 * i]), pours[4 * i + 2])
       expect stock == job.stocks[ingredient.stock].name
-      expect pour % rules.step_ml == 0 and pour * all_parts == size * ingredient.parts
+      expect pour % settings.step_ml == 0 and pour * all_parts == size * ingredient.parts
       @poured.get_or_insert(stock, 0) += batches * pour
     }
 
@@ -159,18 +159,18 @@ fn Crew.mix_and_paint(edit self, job: Job, rules: Mixing, color: Color, words: [
 
 test "a crew that follows the plan never runs out, or keeps paint for too long" (seed: u32) {
   var rng = random.new(seed), job = model.any_job(edit rng)
-  rules = any_mixing_for(edit rng, job)
-  job.mixing = rules
+  settings = any_mixing_for(edit rng, job)
+  job.mixing = settings
   grid = model.any_grid(edit rng, job)
-  follow_plan(job, rules, grid)
+  follow_plan(job, settings, grid)
 
   calendar = model.any_calendar(edit rng)
   if plain_calendar.dates(calendar, printed_plan(job, grid).count("\nDAY ")) is not none {
-    follow_plan(Job { ..job, calendar }, rules, grid)
+    follow_plan(Job { ..job, calendar }, settings, grid)
   }
 }
 
-fn follow_plan(job: Job, rules: Mixing, grid: [List<u8>]) {
+fn follow_plan(job: Job, settings: Mixing, grid: [List<u8>]) {
   var crew = Crew {}, bought = Map<Text, Int>()
   for line in printed_plan(job, grid).lines() {
     words = line.words().list()
@@ -179,7 +179,7 @@ fn follow_plan(job: Job, rules: Mixing, grid: [List<u8>]) {
       bought[first] = number(words[1]) * number(words[2])
     } else if first == "DAY" {
       crew.today = Date.parse(words[words.size - 1])?.day_number() else (crew.today + 1)
-      expect crew.tins.all(tin => crew.today <= tin.mixed_on + rules.keeps_days)
+      expect crew.tins.all(tin => crew.today <= tin.mixed_on + settings.keeps_days)
     } else if first == "Throw" {
       for at in 3..words.size by 3 {
         name = words[at + 2].trim_suffix(",")
@@ -188,7 +188,7 @@ fn follow_plan(job: Job, rules: Mixing, grid: [List<u8>]) {
       }
     } else if line.contains(" ml ") or line.ends_with("nothing") {
       color = job.colors.first_where(color => color.name == first) else continue
-      crew.mix_and_paint(job, rules, color, words[3..])
+      crew.mix_and_paint(job, settings, color, words[3..])
     }
   }
 

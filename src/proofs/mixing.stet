@@ -12,7 +12,7 @@ proof fn parts_are_whole_steps(mixing: Mixing, recipe: Recipe, size: Int) {
   prove part_size == steps * mixing.step_ml
 }
 
-// With nothing kept and no rules to follow, a day gets one batch, and the least that will do.
+// With nothing kept and the default settings, a day gets one batch, and the least that will do.
 proof fn is_least_without_mixing(job: Job, survey: Survey, supply: Supply, needs: [Int]) {
   require supply.color < job.colors.size, supply.cells > 0, supply.kept == 0
 
