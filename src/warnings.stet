@@ -1,11 +1,11 @@
 // Decides what's doubtful about how a grid fits its wall. None of it changes the plan.
+//
+// After `find`, each warning has a section with its rule, and a function that's proved to follow
+// it. warning_text.stet has their wording.
 import ./axis { Axis }
 import ./job { Job }
 import ./survey { Survey }
 import ./windows { Point, has_a_center, leaves_out_a_cell }
-
-// The most that a cell can measure each way, in millimeters, and still follow a window well enough.
-const largest_cell = 250
 
 // `coarse` has the fewest columns and rows that would do. `short_order` has twice the outlines'
 // area, which is a whole number of square millimeters. `no_cell` has a position in the outlines.
@@ -25,6 +25,30 @@ spec fn Warning.rank(self) -> Int {
   }
 }
 
+// Lists the warnings in the order that they're printed.
+pub fn find(job: Job, survey: Survey) -> List<Warning> {
+  // It has each warning that's due, and no other.
+  claim every warning: Warning {
+    result.has(warning)
+      == (coarse_warning(job, survey) == warning
+        or stretched_warning(survey) == warning
+        or short_order_warning(job, survey) == warning
+        or no_cell_warning(job, survey) == warning)
+  }
+
+  // They're in order, so none is there twice.
+  claim every i in 1..result.size { result[i - 1].rank() < result[i].rank() }
+
+  var warnings = List<Warning>()
+  if coarse_warning(job, survey) is some(warning) { warnings.push(warning) }
+  if stretched_warning(survey) is some(warning) { warnings.push(warning) }
+  if short_order_warning(job, survey) is some(warning) { warnings.push(warning) }
+  if no_cell_warning(job, survey) is some(warning) { warnings.push(warning) }
+  warnings
+}
+
+// A grid that's too coarse for its windows.
+
 // Whether that many cells along the axis would each be at most a quarter of a meter.
 spec fn are_fine(axis: Axis, cells: Int) -> Bool { 4 * axis.length <= 1000 * cells }
 
@@ -32,10 +56,45 @@ spec fn are_fewest(axis: Axis, cells: Int) -> Bool {
   are_fine(axis, cells) and not are_fine(axis, cells - 1)
 }
 
+// The most that a cell can measure each way, in millimeters, and still follow a window well enough.
+const largest_cell = 250
+
+fn coarse_warning(job: Job, survey: Survey) -> Warning? {
+  claim (result is none)
+    == (job.outlines.size == 0
+      or (are_fine(survey.across, survey.across.cells) and are_fine(survey.up, survey.up.cells)))
+
+  // Following the advice gives a grid that isn't coarse, and no smaller one would do.
+  claim if result is some(warning) {
+    warning is :coarse(columns, rows)
+      and are_fewest(survey.across, columns)
+      and are_fewest(survey.up, rows)
+  }
+
+  (across, up) = (survey.across, survey.up)
+  (columns, rows) = (across.length.ceil_div(largest_cell), up.length.ceil_div(largest_cell))
+  is_coarse = not job.outlines.is_empty() and (across.cells < columns or up.cells < rows)
+  if is_coarse { :coarse(columns, rows) } else { none }
+}
+
+// A design that's stretched.
+
 // Whether a cell's side along one axis is more than 1.1 times its side along the other.
 spec fn is_longer(axis: Axis, other: Axis) -> Bool {
   10 * axis.length * other.cells > 11 * other.length * axis.cells
 }
+
+fn stretched_warning(survey: Survey) -> Warning? {
+  claim (result is not none)
+    == (is_longer(survey.across, survey.up) or is_longer(survey.up, survey.across))
+  claim if result is some(warning) { warning is :stretched }
+
+  // A cell's sides, both multiplied by the number of cells to make them whole.
+  (width, height) = (survey.across.length * survey.up.cells, survey.up.length * survey.across.cells)
+  if 10 * max(width, height) > 11 * min(width, height) { :stretched } else { none }
+}
+
+// An order that may be short.
 
 // Twice the outlines' area, adding up each one's by the shoelace formula without its sign.
 spec fn shoelace_total(outlines: [List<Point>]) -> Int {
@@ -60,61 +119,14 @@ spec fn leaves_out_too_much(survey: Survey, doubled_area: Int) -> Bool {
   100 * (left_out - cells * doubled_area) > to_paint
 }
 
-// Lists the warnings in the order that they're printed.
-pub fn find(job: Job, survey: Survey) -> List<Warning> {
-  claim result.count(warning => warning is :coarse(_, _)) == Int(
-    job.outlines.size > 0
-      and not (are_fine(survey.across, survey.across.cells)
-        and are_fine(survey.up, survey.up.cells))
-  )
-
-  claim result.count(warning => warning is :stretched)
-    == Int(is_longer(survey.across, survey.up) or is_longer(survey.up, survey.across))
-  claim result.count(warning => warning is :short_order(_))
-    == Int(leaves_out_too_much(survey, shoelace_total(job.outlines)))
-  claim every warning in result {
-    if warning is :short_order(area) { area == shoelace_total(job.outlines) }
+fn short_order_warning(job: Job, survey: Survey) -> Warning? {
+  claim (result is not none) == leaves_out_too_much(survey, shoelace_total(job.outlines))
+  claim if result is some(warning) {
+    warning is :short_order(area) and area == shoelace_total(job.outlines)
   }
-
-  // No window is painted over altogether without a warning, which names the first.
-  claim result.count(warning => warning is :no_cell(_))
-    == Int(any corners in job.outlines { not has_a_center(corners, survey.across, survey.up) })
-  claim every warning in result {
-    if warning is :no_cell(named) {
-      named < job.outlines.size and every i in 0..=named {
-        has_a_center(job.outlines[i], survey.across, survey.up) == (i < named)
-      }
-    }
-  }
-
-  claim every i in 1..result.size { result[i - 1].rank() < result[i].rank() }
-
-  // Following the advice gives a grid that isn't coarse, and no smaller one would do.
-  claim every warning in result {
-    if warning is :coarse(columns, rows) {
-      are_fewest(survey.across, columns) and are_fewest(survey.up, rows)
-    }
-  }
-
-  (across, up) = (survey.across, survey.up)
-  var warnings = List<Warning>()
-  (columns, rows) = (across.length.ceil_div(largest_cell), up.length.ceil_div(largest_cell))
-  if not job.outlines.is_empty() and (across.cells < columns or up.cells < rows) {
-    warnings.push(:coarse(columns, rows))
-  }
-
-  // A cell's sides, both multiplied by the number of cells to make them whole.
-  (width, height) = (across.length * up.cells, up.length * across.cells)
-  if 10 * max(width, height) > 11 * min(width, height) { warnings.push(:stretched) }
 
   doubled_area = doubled_area_of(job.outlines)
-  if may_be_short(survey, doubled_area) { warnings.push(:short_order(Size(doubled_area))) }
-
-  if job.outlines.find_where(corners => not leaves_out_a_cell(corners, across, up)) is some(first) {
-    warnings.push(:no_cell(first))
-  }
-
-  warnings
+  if may_be_short(survey, doubled_area) { :short_order(Size(doubled_area)) } else { none }
 }
 
 fn may_be_short(survey: Survey, doubled_area: i128) -> Bool {
@@ -142,4 +154,21 @@ fn doubled_area_of(outlines: [List<Point>]) -> i128 {
   }
 
   total
+}
+
+// An outline that leaves out no cell. Its rule is `has_a_center`, with the others on windows.
+
+fn no_cell_warning(job: Job, survey: Survey) -> Warning? {
+  // No window is painted over altogether without a warning, which names the first.
+  claim (result is none)
+    == every corners in job.outlines { has_a_center(corners, survey.across, survey.up) }
+  claim if result is some(warning) {
+    warning is :no_cell(named) and named < job.outlines.size and every i in 0..=named {
+      has_a_center(job.outlines[i], survey.across, survey.up) == (i < named)
+    }
+  }
+
+  (across, up) = (survey.across, survey.up)
+  first = try job.outlines.find_where(corners => not leaves_out_a_cell(corners, across, up))
+  :no_cell(first)
 }
