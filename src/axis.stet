@@ -1,6 +1,6 @@
 // Relates the grid's cells to distances on the wall, in one direction. A cell is wherever its
 // center is, and all the arithmetic is exact, so rounding can't put one in two places or in none.
-import ./tally { Position, Span, max_side }
+import ./coordinates { Position, Span, max_side }
 
 // Ten kilometers, which together with `max_side` keeps the arithmetic within 128 bits.
 pub const max_millimeters = 10_000_000

@@ -3,11 +3,11 @@
 import cores
 import io
 import system
+import ./coordinates { Span }
 import ./decimals { Decoded }
 import ./grid { Grid, InvalidGrid, Progress, Stored, body_of, cells_in, is_well_formed }
 import ./job { Job }
 import ./survey { Counted, Survey, Surveyor }
-import ./tally { Span }
 import ./tiles { band_height }
 import ./wall as walls { Counter, Wall }
 

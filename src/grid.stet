@@ -3,8 +3,8 @@
 import io
 import system
 import ./axis { Side }
+import ./coordinates { max_side }
 import ./decimals { Decoded }
-import ./tally { max_side }
 
 pub table InvalidGrid | message: LogLine {
   not_pgm             | "it isn't a PGM image, which starts with P5 or P2"

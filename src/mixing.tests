@@ -2,6 +2,7 @@ import json
 import random
 import ./axis { Axis, Strip }
 import ./calendar { Calendar, OutOfDates }
+import ./coordinates { Span }
 import ./job { Mixing }
 import ./job_file
 import ./job_text { example, with_field }
@@ -9,7 +10,7 @@ import ./model
 import ./plain_calendar
 import ./plain_mixing { Entry }
 import ./survey { Patch }
-import ./tally { Span, Tally }
+import ./tally { Tally }
 
 const sky = 0
 const sun = 1

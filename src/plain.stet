@@ -5,7 +5,8 @@
 part proofs/plain
 
 import ./axis { Axis }
-import ./tally { Span, Tally, max_side }
+import ./coordinates { Span, max_side }
+import ./tally { Tally }
 import ./windows { Point, is_window }
 
 // The five numbers that a scan finds for a color. Each side of its box is measured from the far

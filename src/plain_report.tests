@@ -1,13 +1,13 @@
 // What report.stet has to print, written the slow and obvious way. It calls none of that code.
 import unicode
 import ./axis { Axis, Millimeters }
+import ./coordinates { Span }
 import ./job { Job }
 import ./job_file { Meters }
 import ./mixing { Day }
 import ./order { Purchase }
 import ./plain_calendar
 import ./survey { Section, Survey }
-import ./tally { Span }
 
 type SquareMeters = Decimal(2)
 

@@ -3,13 +3,13 @@ import parallel
 import unicode { Align }
 import ./axis { Millimeters }
 import ./calendar { Weekday }
+import ./coordinates { Span }
 import ./job { Job }
 import ./mixing { Day, Supply }
 import ./numbers { Area, meters, write_count, write_meters }
 import ./order { Purchase }
 import ./survey { Section, Survey }
 import ./table { Label, Table }
-import ./tally { Span }
 
 // The tables are laid out on all cores, this many at a time.
 const parts_at_once = 32

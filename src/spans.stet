@@ -1,5 +1,5 @@
 // Sets of columns, each kept as a list of spans that are in order, and neither touch nor are empty.
-import ./tally { Span }
+import ./coordinates { Span }
 
 pub spec fn has(spans: [Span], x: Int) -> Bool {
   any span in spans { span.has(x) }

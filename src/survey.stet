@@ -2,9 +2,10 @@
 part proofs/survey
 
 import ./axis { Axis, Strip }
+import ./coordinates { Position, Span }
 import ./job { Job }
 import ./plain { Figure, Measure, Picture }
-import ./tally { Position, Span, Tallies, Tally }
+import ./tally { Tallies, Tally }
 import ./wall as walls { Counter, Wall }
 import ./windows { is_window }
 

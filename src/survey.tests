@@ -1,9 +1,9 @@
 import random
+import ./coordinates { Span }
 import ./job { Color, Job }
 import ./job_file
 import ./job_text { example }
 import ./model
-import ./tally { Span }
 
 fn survey_of(job: Job, grid: [List<u8>], piece_size: Size = 1000) -> Survey {
   wall = Wall.new(job, grid[0].size, grid.size)

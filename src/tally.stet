@@ -1,28 +1,12 @@
-// Counts and bounds the colors in a stretch of one row of the grid. tiles.stet does most of
-// the counting, and this takes the rows that don't fill a tile.
+// Keeps a tally of each color's count and bounds, and scans a stretch of one row of the grid into
+// them. tiles.stet does most of the counting, and `scan` takes the rows that don't fill a tile.
 //
-// A cell is one byte, the value of its color. Its x counts from the left of the wall, and its y
-// counts up from the ground.
+// A cell is one byte, the value of its color.
 part proofs/tally
 
 import masks
+import ./coordinates { Position, Span, max_side }
 import ./plain { Figure }
-
-// A limit on each side of the grid, which keeps all the geometry exact in 128 bits.
-pub const max_side = 10_000_000
-
-// The x or y of a cell, or of the line just past the last cell.
-pub type Position = Int where 0 <= it <= max_side
-
-// The cells from `start` up to, but not including, `end`.
-pub data Span { start: Position, end: Position }
-
-pub fn Span.has(self, cell: Int) -> Bool { @start <= cell < @end }
-
-// Returns the smallest span that holds both.
-pub inline fn Span.around(self, other: Span) -> Span {
-  Span { start: min(@start, other.start), end: max(@end, other.end) }
-}
 
 // How many cells have one color, and the smallest box that holds them. While there are none, the
 // box is inside out, so that the first cell replaces it.

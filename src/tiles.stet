@@ -8,8 +8,9 @@
 part proofs/tiles
 
 import masks
+import ./coordinates { Position, Span, max_side }
 import ./plain { Figure }
-import ./tally { Position, Span, Tallies, Tally, block_bits, block_size, columns_of, max_side }
+import ./tally { Tallies, Tally, block_bits, block_size, columns_of }
 
 // A tile has to fit in AVX-512's 32 registers, and a band in a core's cache. Bands of 16 rows were
 // no faster, and those of 12 or 8 were slower on dithering.

@@ -2,10 +2,11 @@
 part proofs/wall
 
 import ./axis { Axis, Length, Side, Strip }
+import ./coordinates { Position, Span }
 import ./job { Job }
 import ./plain { Figure, Picture }
 import ./spans { Piece }
-import ./tally { Position, Span, Tallies, block_size }
+import ./tally { Tallies, block_size }
 import ./tiles { Band, Scanner, band_height }
 import ./windows { Course, Windows, is_window }
 

@@ -3,8 +3,8 @@
 // A cell is a window if its center is inside any outline. An outline includes its left and bottom
 // edges but not its right and top ones, so two that touch leave no seam.
 import ./axis { Axis, Millimeters }
+import ./coordinates { Position, Span }
 import ./spans
-import ./tally { Position, Span }
 
 // A place on the wall, from its bottom left corner.
 pub data Point { x: Millimeters, y: Millimeters }

@@ -1,7 +1,7 @@
 import random
 import ./axis { max_millimeters }
+import ./coordinates { max_side }
 import ./model { outline }
-import ./tally { max_side }
 
 // Returns the windows of each row from the top down, as the courses give them.
 fn rows_of(windows: Windows) -> List<List<Span>> {
