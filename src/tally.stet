@@ -2,7 +2,7 @@
 // them. tiles.stet does most of the counting, and `scan` takes the rows that don't fill a tile.
 //
 // A cell is one byte, the value of its color.
-part proofs/tally
+part tally_model, proofs/tally
 
 import masks
 import ./coordinates { Position, Span, max_side }
@@ -225,35 +225,4 @@ pub inline fn block_bits(start: Int, end: Int) -> u64 {
   claim every k in 0..block_size { has_bit(result, k) == (start <= k < end) }
 
   (u64.max_value() <<% start) & (u64.max_value() >> (block_size - end))
-}
-
-// What `scan` has to do, for tests to compare with. It shares only the lookup of a tally with
-// `scan`, so that one slip in the counting can't change both.
-pub fn plain_scan(row: [u8], y: Position, columns: Span, edit tallies: Tallies) {
-  require y < max_side, columns.end <= row.size
-  claim every figure: Figure {
-    tallies.figure(figure) == figure.join(
-      (old tallies).figure(figure),
-      in_row(figure, row, y, columns.start, columns.end),
-    )
-  }
-
-  for x in columns.start..columns.end {
-    invariant every figure: Figure {
-      tallies.figure(figure)
-        == figure.join((old tallies).figure(figure), in_row(figure, row, y, columns.start, x))
-    }
-
-    prove every figure: Figure {
-      figure.in_column(x, y, y + 1, (at, _) => row.get(at))
-        == if figure.value == row[x] { figure.at(x, y) } else { 0 }
-    }
-
-    edit tally = tallies.of(row[x])
-    tally.cells += 1
-    if x < tally.columns.start { tally.columns.start = x }
-    if x >= tally.columns.end { tally.columns.end = x + 1 }
-    if y < tally.rows.start { tally.rows.start = y }
-    if y >= tally.rows.end { tally.rows.end = y + 1 }
-  }
 }

@@ -2,13 +2,13 @@ import random
 
 // Scans the row both ways, adding to tallies that already hold something.
 fn expect_same_tallies(row: [u8], columns: Span) {
-  var fast = Tallies.new(), plain = Tallies.new()
+  var fast = Tallies.new(), slow = Tallies.new()
   for y in [7, 3] {
     scan(row, y, columns, edit fast)
-    plain_scan(row, y, columns, edit plain)
+    scan_cell_by_cell(row, y, columns, edit slow)
   }
 
-  expect fast == plain
+  expect fast == slow
 }
 
 test "counts and bounds each color, over two stretches of a row" {
@@ -35,7 +35,10 @@ test "blocks with about as many colors as are compared" {
   expect_same_tallies(row, Span { start: 0, end: 128 })
 }
 
-test "flat, dithered and noisy rows match a plain scan" (seed: u32, last_color: u8) {
+test "flat, dithered and noisy rows match a scan of one cell at a time" (
+  seed: u32,
+  last_color: u8,
+) {
   var rng = random.new(seed), row = List<u8>()
   width = rng.below(400)
   longest_run = [1, 3, 100][rng.below(3)]

@@ -2,19 +2,19 @@ import random
 
 // Scans each band's stretches both ways, from the top band down.
 fn expect_same_in(cells: [u8], width: Position, stretches_of: fn(Int) -> List<Span>) {
-  var scanner = Scanner.new(Span { start: 0, end: width }), plain = Tallies.new()
+  var scanner = Scanner.new(Span { start: 0, end: width }), slow = Tallies.new()
   for i, band_cells in cells.chunks(band_height * width).list() {
     top = 3 + cells.size / width - i * band_height
     for stretch in stretches_of(i) {
       scanner.add(Band { cells: band_cells, width, top }, stretch)
       for above, row in band_cells.chunks(width).list() {
-        tally.plain_scan(row, top - 1 - above, stretch, edit plain)
+        tally.scan_cell_by_cell(row, top - 1 - above, stretch, edit slow)
       }
     }
   }
 
   fast = scanner.take_tallies()
-  for value in 0..256 { expect fast.get(u8(value)) == plain.get(u8(value)) }
+  for value in 0..256 { expect fast.get(u8(value)) == slow.get(u8(value)) }
 }
 
 fn expect_same_tallies(cells: [u8], width: Position, columns: Span) {
@@ -67,7 +67,7 @@ test "tiles are used again after noise has ended" {
   expect_same_tallies(cells, 64, Span { start: 0, end: 64 })
 }
 
-test "flat, dithered and noisy shapes match a plain scan" (seed: u32) {
+test "flat, dithered and noisy shapes match a scan of one cell at a time" (seed: u32) {
   var rng = random.new(seed)
   width = block_size + rng.below(100)
   var cells = picture(width, 3, (_, _) => 0)
