@@ -5,7 +5,7 @@ import time { Date }
 import ./batches { Sizes, all_parts, is_allowed }
 import ./calendar { are_dates_for, dates_for }
 import ./job { Color, Job, Mixing, Recipe }
-import ./survey { Section, Survey, cells_in }
+import ./survey { Section, Survey, count_cells }
 
 // `stock` is a position in the job's stocks.
 pub data Pour { stock: Size, milliliters: Size }
@@ -137,11 +137,17 @@ fn plan_day(
 ) -> Day {
   from sections
   require outlook.size > 0, outlook[0].size == job.colors.size, shelf.size == job.colors.size
-  proved require every position, cells in outlook[0] { cells == cells_in(sections, position) }
+  proved require every position, cells in outlook[0] { cells == count_cells(sections, position) }
   claim result.date == date and result.sections == sections
   claim every supply in result.supplies { supply.color < job.colors.size }
   claim every position, morning in old shelf {
-    is_listed(job, result, position, morning.milliliters, needs_in(job, survey, outlook, position))
+    lists_color(
+      job,
+      result,
+      position,
+      morning.milliliters,
+      needs_in(job, survey, outlook, position),
+    )
   }
 
   claim every position, morning in old shelf {
@@ -161,7 +167,7 @@ fn plan_day(
   for position, cells in outlook[0] {
     invariant every supply in supplies {
       supply.color < position
-        and supply.cells == cells_in(sections, supply.color)
+        and supply.cells == count_cells(sections, supply.color)
         and supply.kept == (old shelf)[supply.color].milliliters
         and is_well_mixed(
           job.mixing_settings(),
@@ -173,12 +179,12 @@ fn plan_day(
 
     invariant every color in 0..job.colors.size {
       supplies.count(supply => supply.color == color)
-        == Int(color < position and cells_in(sections, color) > 0)
+        == Int(color < position and count_cells(sections, color) > 0)
     }
 
     invariant every color in 0..position {
       painted_in(supplies, color)
-          == need_for(job, survey, job.colors[color], cells_in(sections, color))
+          == need_for(job, survey, job.colors[color], count_cells(sections, color))
         and passes(
           (old shelf)[color],
           shelf[color],
@@ -216,14 +222,14 @@ fn plan_day(
 
 fn cells_by_color(sections: [Section], color_count: Size) -> List<Size> {
   claim result.size == color_count
-  claim every color, cells in result { cells == cells_in(sections, color) }
+  claim every color, cells in result { cells == count_cells(sections, color) }
 
   var totals = List.filled(color_count, Size(0))
   for i, section in sections {
     for j, patch in section.patches {
       invariant every color, cells in totals {
         cells
-          == cells_in(sections[..i], color)
+          == count_cells(sections[..i], color)
             + section.patches[..j].sum(done => if done.color == color {
               done.tally.cells
             } else {

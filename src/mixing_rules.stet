@@ -107,8 +107,8 @@ spec fn last_mixed(days: [Day], position: Int) -> Int {
 
 // Whether the color is listed once if the sections have it, and otherwise not at all, and is then
 // well mixed for a morning with so much kept.
-spec fn is_listed(job: Job, day: Day, position: Int, kept: Int, needs: [Int]) -> Bool {
-  cells = cells_in(day.sections, position)
+spec fn lists_color(job: Job, day: Day, position: Int, kept: Int, needs: [Int]) -> Bool {
+  cells = count_cells(day.sections, position)
   day.supplies.count(supply => supply.color == position) == Int(cells > 0)
     and needs.first() == painted_in(day.supplies, position)
     and every supply in day.supplies {
@@ -124,7 +124,7 @@ spec fn is_listed(job: Job, day: Day, position: Int, kept: Int, needs: [Int]) ->
 // The color's need on each of these days, which are given by their sections.
 spec fn needs_on(job: Job, survey: Survey, shifts: [[Section]], position: Int) -> [Int] {
   color = job.colors.get(position) else return []
-  shifts.map(sections => need_for(job, survey, color, cells_in(sections, position)))
+  shifts.map(sections => need_for(job, survey, color, count_cells(sections, position)))
 }
 
 // Where a day falls in time. Days without dates are taken to follow one another.
@@ -171,7 +171,7 @@ spec fn ends_well(
     today == shifts.size - 1 or today == last_good_day(job, dates, last_mixed(days, position))
   today < shifts.size
     and good_days > 0
-    and is_listed(
+    and lists_color(
       job,
       day,
       position,
@@ -227,10 +227,10 @@ spec fn is_well_sized(job: Job, survey: Survey, supply: Supply) -> Bool {
 // has to be sized for just those sections' cells.
 spec fn is_supplied(job: Job, survey: Survey, day: Day) -> Bool {
   (every color in 0..job.colors.size {
-    day.supplies.count(supply => supply.color == color) == Int(cells_in(day.sections, color) > 0)
+    day.supplies.count(supply => supply.color == color) == Int(count_cells(day.sections, color) > 0)
   })
     and every supply in day.supplies {
-      supply.cells == cells_in(day.sections, supply.color) and is_well_sized(job, survey, supply)
+      supply.cells == count_cells(day.sections, supply.color) and is_well_sized(job, survey, supply)
     }
 }
 
@@ -241,7 +241,13 @@ pub proof fn nobody_runs_out(job: Job, survey: Survey, days: [Day], today: Int, 
   require follows_rules(job, survey, days), 0 <= today < days.size, 0 <= position < job.colors.size
 
   spec at_hand = on_shelf(days[..today], position) + mixed_in(days[today].supplies, position)
-  claim covers(job, survey, job.colors[position], cells_in(days[today].sections, position), at_hand)
+  claim covers(
+    job,
+    survey,
+    job.colors[position],
+    count_cells(days[today].sections, position),
+    at_hand,
+  )
 
   on_day(job, survey, days, today, position)
 }

@@ -1,4 +1,5 @@
-// Sets of columns, each kept as a list of spans that are in order, and neither touch nor are empty.
+// Sets of columns, each kept as a list of spans that are in order, and neither overlap nor are
+// empty. They may touch, as the bays' do, though `union` joins any that do.
 import ./coordinates { Span }
 
 pub spec fn has(spans: [Span], x: Int) -> Bool {

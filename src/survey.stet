@@ -36,7 +36,7 @@ pub spec fn Survey.is_of(self, job: Job, design: [u8]) -> Bool {
     and design.size == @across.cells * @up.cells
     and are_exact(@sections, job, picture)
     and every x in 0..@across.cells {
-      every y in 0..@up.cells { is_listed(@sections, job, picture, x, y) }
+      every y in 0..@up.cells { lists_cell(@sections, job, picture, x, y) }
     }
 }
 
@@ -77,7 +77,7 @@ spec fn Section.is_exact(self, job: Job, picture: Picture) -> Bool {
 }
 
 // Whether the cell takes no paint, or else is in a section that has a patch of its color.
-spec fn is_listed(sections: [Section], job: Job, picture: Picture, x: Int, y: Int) -> Bool {
+spec fn lists_cell(sections: [Section], job: Job, picture: Picture, x: Int, y: Int) -> Bool {
   value = picture.paint(x, y) else return true
   any section in sections { section.has(x, y) and has_patch(section.patches, job, value) }
 }
@@ -91,7 +91,7 @@ spec fn has_patch(patches: [Patch], job: Job, value: u8) -> Bool {
 }
 
 // How many cells of a color these sections have.
-pub spec fn cells_in(sections: [Section], color: Int) -> Int {
+pub spec fn count_cells(sections: [Section], color: Int) -> Int {
   sections.sum(section => section.patches.sum(patch => if patch.color == color {
     patch.tally.cells
   } else {
@@ -114,7 +114,7 @@ pub proof fn each_cell_is_counted_once(survey: Survey, job: Job, design: [u8], c
 
   spec width = survey.across.cells
   spec height = survey.up.cells
-  claim cells_in(survey.sections, color) == range_list(0, width).sum(
+  claim count_cells(survey.sections, color) == range_list(0, width).sum(
     x => range_list(0, height).count(
       y => design.get((height - 1 - y) * width + x) == job.colors[color].value
         and not is_window(job.outlines, survey.across, survey.up, x, y)

@@ -39,10 +39,10 @@ pub spec fn divide(parts: [Numbered], axis: Axis, size: Length) -> Bool {
   (every part in parts {
     axis.has_strip(size, part.number, part.strip)
       and part.strip.cells.start < part.strip.cells.end <= axis.cells
-  }) and covers(parts, axis)
+  }) and hold_every_cell(parts, axis)
 }
 
-pub spec fn covers(parts: [Numbered], axis: Axis) -> Bool {
+pub spec fn hold_every_cell(parts: [Numbered], axis: Axis) -> Bool {
   opaque
 
   every cell in 0..axis.cells {

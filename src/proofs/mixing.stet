@@ -59,8 +59,9 @@ spec fn passes(
 // Whether the outlook has the cells of the days from today on.
 spec fn looks_at(job: Job, outlook: Outlook, shifts: [[Section]], today: Int) -> Bool {
   0 <= today <= shifts.size - outlook.size and every day in 0..outlook.size {
-    outlook[day].size == job.colors.size
-      and every position, cells in outlook[day] { cells == cells_in(shifts[today + day], position) }
+    outlook[day].size == job.colors.size and every position, cells in outlook[day] {
+      cells == count_cells(shifts[today + day], position)
+    }
   }
 }
 
@@ -99,7 +100,13 @@ proof fn one_more_day(
   require every supply in day.supplies { supply.color < job.colors.size }
   require every position, kept in morning {
     is_current(job, kept, before, position, dates)
-      and is_listed(job, day, position, kept.milliliters, needs_in(job, survey, outlook, position))
+      and lists_color(
+        job,
+        day,
+        position,
+        kept.milliliters,
+        needs_in(job, survey, outlook, position),
+      )
       and passes(kept, next[position], day.supplies, day.thrown_out, position, today, outlook.size)
   }
 
@@ -146,7 +153,7 @@ proof fn one_more_day_of(
     looks_at(job, outlook, shifts, today)
   require dates.size == shifts.size, today + outlook.size - 1 == last_good_day(job, dates, today)
   require is_current(job, morning, before, position, dates)
-  require is_listed(job, day, position, morning.milliliters, needs)
+  require lists_color(job, day, position, morning.milliliters, needs)
   require passes(morning, next, day.supplies, day.thrown_out, position, today, outlook.size)
 
   spec days = before + [day]
@@ -177,8 +184,8 @@ proof fn is_day_supplied(job: Job, survey: Survey, days: [Day], today: Int) {
   spec dates = days.map(each => each.date)
   are_ascending(job, dates)
   prove every position in 0..job.colors.size {
-    is_listed(job, day, position, 0, [
-      need_for(job, survey, job.colors[position], cells_in(day.sections, position)),
+    lists_color(job, day, position, 0, [
+      need_for(job, survey, job.colors[position], count_cells(day.sections, position)),
     ])
   } by {
     on_day(job, survey, days, today, position)
@@ -186,10 +193,10 @@ proof fn is_day_supplied(job: Job, survey: Survey, days: [Day], today: Int) {
   }
 
   prove every supply in day.supplies {
-    supply.cells == cells_in(day.sections, supply.color) and is_well_sized(job, survey, supply)
+    supply.cells == count_cells(day.sections, supply.color) and is_well_sized(job, survey, supply)
   } by {
     spec needs = [
-      need_for(job, survey, job.colors[supply.color], cells_in(day.sections, supply.color)),
+      need_for(job, survey, job.colors[supply.color], count_cells(day.sections, supply.color)),
     ]
     is_least_without_mixing(job, survey, supply, needs)
   }
@@ -213,8 +220,8 @@ proof fn on_day(job: Job, survey: Survey, days: [Day], today: Int, position: Int
   spec mixed_on = last_mixed(days[..today + 1], position)
   spec dates = days.map(each => each.date)
   spec is_last_night = today == days.size - 1 or today == last_good_day(job, dates, mixed_on)
-  claim is_listed(job, day, position, kept, needs_from(job, survey, days, today, position))
-  claim painted == need_for(job, survey, job.colors[position], cells_in(day.sections, position))
+  claim lists_color(job, day, position, kept, needs_from(job, survey, days, today, position))
+  claim painted == need_for(job, survey, job.colors[position], count_cells(day.sections, position))
   claim 0 <= painted <= kept + mixed and mixed >= 0
   claim if mixed > 0 { kept < painted }
   claim mixed_on == if mixed > 0 { today } else { last_mixed(days[..today], position) }
@@ -223,7 +230,7 @@ proof fn on_day(job: Job, survey: Survey, days: [Day], today: Int, position: Int
 
   prove ends_well(job, survey, days.map(each => each.sections), dates, days[..today + 1], position)
   prove days[..today + 1][..today] == days[..today]
-  prove is_listed(job, day, position, kept, needs_from(job, survey, days, today, position))
+  prove lists_color(job, day, position, kept, needs_from(job, survey, days, today, position))
   prove every supply in day.supplies {
     if supply.color == position { supply.batches == 0 or kept < supply.need <= painted }
   }

@@ -97,7 +97,7 @@ spec fn lists_bays(sections: [Section], wall: Wall, design: [u8], lift: Strip, s
     and every i in 0..size {
       every x in wall.bays[i].strip.cells.start..wall.bays[i].strip.cells.end {
         every y in lift.cells.start..lift.cells.end {
-          is_listed(sections, wall.job, wall.whole(design), x, y)
+          lists_cell(sections, wall.job, wall.whole(design), x, y)
         }
       }
     }
@@ -140,7 +140,7 @@ spec fn lists_rows(sections: [Section], wall: Wall, design: [u8], bottom: Int, t
       bottom <= section.up.cells.start and section.up.cells.end <= top
     })
     and every x in 0..wall.across.cells {
-      every y in bottom..top { is_listed(sections, wall.job, wall.whole(design), x, y) }
+      every y in bottom..top { lists_cell(sections, wall.job, wall.whole(design), x, y) }
     }
 }
 
@@ -293,7 +293,7 @@ proof fn counts_sections(
   spec figure = Figure { value: job.colors[color].value, measure: :cells }
   spec width = survey.across.cells
   spec height = survey.up.cells
-  claim cells_in(sections[..size], color)
+  claim count_cells(sections[..size], color)
     == figure.in_box(0, width, 0, height, (x, y) => paint_in(picture, sections, size, x, y))
 
   if size == 0 {
@@ -329,7 +329,7 @@ proof fn counts_whole_wall(survey: Survey, job: Job, design: [u8], color: Int) {
   require survey.is_of(job, design), job.has_distinct_values(), 0 <= color < job.colors.size
 
   spec figure = Figure { value: job.colors[color].value, measure: :cells }
-  claim cells_in(survey.sections, color) == survey.picture(job, design)
+  claim count_cells(survey.sections, color) == survey.picture(job, design)
     .figure(figure, Span { start: 0, end: survey.across.cells }, 0, survey.up.cells)
 
   spec (picture, sections, size) =
