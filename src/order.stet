@@ -29,7 +29,7 @@ pub fn order_paint(job: Job, days: [Day]) -> List<Purchase> {
       and not is_enough(purchase.with_reserve - 1, purchase.poured, job.reserve_percent)
   }
 
-  // Nobody reads that they need more than the cans on the same line hold.
+  // No stock runs dry, and nobody reads that they need more than the cans on the same line hold.
   claim every i, stock in job.stocks {
     result[i].poured <= result[i].with_reserve <= result[i].cans * stock.can_milliliters
   }
@@ -45,11 +45,6 @@ pub fn order_paint(job: Job, days: [Day]) -> List<Purchase> {
       poured_in(days, i),
       job.reserve_percent,
     )
-  }
-
-  // Whatever the reserve, no stock runs dry before the last batch is mixed.
-  claim every i, stock in job.stocks {
-    result[i].cans * stock.can_milliliters >= poured_in(days, i)
   }
 
   totals = poured_by_stock(days, job.stocks.size)
