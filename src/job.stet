@@ -38,6 +38,7 @@ pub data Mixing {
   keeps_days: Int where 0 <= it <= 365 = 0,
 }
 
+// The file has `mixing` in just this shape, so job_file.stet has no entry of its own for it.
 Mixing is Json { null_is_none = false }
 
 // The defaults give a job without `mixing` one batch of each color for each day.
