@@ -204,8 +204,12 @@ only its error.
 
 These can go unnoticed:
 - An outline that passes through itself exactly at a corner.
-- A design that's upside down.
+- A design that's upside down, or windows that are measured from the top, as an image editor does.
 - A design that's on its side on a nearly square wall.
+- A closed date in the wrong year, which leaves the date that you meant open for painting.
+- Large parts together with a step, which can waste most of the paint. With a step of 10 ml, the
+  least batch of 801 parts to 199 is 10 liters, where that of 4 to 1 is 50 ml. Only the summary's
+  "thrown out" shows it.
 
 A round window of 100,000 corners is checked in about 10 ms. A comb of as many, with all its teeth
 one above another, takes up to a second, and that grows with the square of their number.
