@@ -1,11 +1,45 @@
 # Mural Paint Planner
-Totals a mural design's colors by scaffold section, and prints the cans to buy, what to mix each
-day and where each color goes.
+This command helps a mural's organizer buy paint before the volunteers arrive. You give it the
+artist's design and a description of the job. It tells you how many cans to buy, what to mix each
+day, and where each color goes in each section of the scaffold.
+
+## Planning a mural
+A plan takes two files. The **design** is an image that's a grid of cells, each with a number that
+stands for a color. The **job** describes the wall, its windows, the scaffold, the stock paints that
+you can buy, and a recipe for mixing each color from them.
+
+This job is [example/job.json](example/job.json). Its wall is 8 by 4 m, with a door and a window,
+and the crew paints three sections a day.
+
+    {
+      "wall": { "width": 8, "height": 4, "roughness_percent": 25 },
+      "scaffold": { "bay_width": 3, "lift_height": 2, "sections_per_day": 3 },
+      "paint": { "square_meters_per_liter": 8, "coats": 2, "reserve_percent": 10 },
+      "windows": [
+        [[1, 0], [2, 0], [2, 2], [1, 2]],
+        [[3.5, 2.25], [4.5, 2.25], [4.5, 3], [4, 3.5], [3.5, 3]]
+      ],
+      "stocks": [
+        { "name": "white", "can_liters": 3.785 },
+        { "name": "blue", "can_liters": 0.946 },
+        { "name": "yellow", "can_liters": 0.946 },
+        { "name": "red", "can_liters": 0.473 }
+      ],
+      "colors": [
+        { "value": 0, "name": "sky", "recipe": { "white": 4, "blue": 1 } },
+        { "value": 1, "name": "sun", "recipe": { "yellow": 9, "red": 1 }, "coats": 3 },
+        { "value": 2, "name": "hill", "recipe": { "yellow": 3, "blue": 2, "white": 1 } },
+        { "value": 3, "name": "cloud", "recipe": { "white": 1 } }
+      ]
+    }
+
+Its design is [example/design.pgm](example/design.pgm), which you can read as text. To build the
+command and plan this mural, run these two lines in the project's folder:
 
     stet build -o tmp/mural
     tmp/mural example/job.json example/design.pgm
 
-[example/plan.txt](example/plan.txt) is what that prints. It begins:
+The whole plan is in [example/plan.txt](example/plan.txt), and it begins like this:
 
     Wall: 8 x 4 m, in 32 x 16 cells
     To paint: 29.00 m², in 6 sections
@@ -29,41 +63,18 @@ day and where each color goes.
       sky       73  4.56  0-3            2-4         0-11     0-7
       cloud     23  1.44  0.5-2.75       2.75-3.5    2-10     2-4
 
-It exits with 1 for a mistake in the job or the grid, 2 for a wrong argument or a file that can't be
-read or changes while it's read, and 3 if the plan can't be written.
+So you'd buy two cans of white, three of blue, three of yellow and one of red. On the first day, the
+crew makes its sky from 3,016 ml of white and 754 ml of blue. Each day's mixing list is followed by
+that day's sections, which are one bay wide and one lift high. A section's table gives each color's
+area and the smallest box that holds it. A section with nothing to paint isn't listed, and takes
+none of a day.
 
-## The grid
-The design is a PGM image, binary (P5) or text (P2), that's stretched over the whole wall. Each cell
-is a number from 0 to 255 that stands for a color. It can be up to 10,000,000 cells on a side. Give
-`-` to read it from standard input.
-
-It's read a few rows at a time, and SIMD comparisons count and bound the colors in tiles of 64 by 14
-cells. A file is shared out among all the cores, or as many as `STET_CORES` says. A pipe is read on
-one, so name the file if you can.
-
-A file that's saved again during a run is refused, whether it's named or on standard input. That
-goes by its size and time, so it misses a change that keeps both, such as one long write that began
-before the run. **So let a save finish first.** A pipe isn't checked. On a system with no
-`/dev/stdin` to look at, nor is a file on standard input that's open for writing too (`<>`) or has
-been partly read, since it then can't be told from a pipe.
-
-These times are for a wall of 60 by 18 m with 216 sections, 60 windows and 48 colors, in curved
-shapes about 300 cells across. They were taken on four cores with AVX-512, with the files in the
-system's cache. Each run took under 10 MB.
-
-| Grid | Time |
-|-|-|
-| Binary, 60,000 by 18,000, flat shapes | 76 ms |
-| The same, with a quarter of the shapes dithered in four colors | 80 ms |
-| The same, with all of them dithered | 93 ms |
-| Text, 6,000 by 1,800, flat shapes | 13 ms |
-
-Half or more of a binary grid's time goes to reading its file. Pure noise is about 20 times slower.
+For your own mural, copy the job and change it. Before you buy, read any warning that follows the
+plan, and check for [the slips that can go unnoticed](#slips-that-can-go-unnoticed).
 
 ## The job
-The rest is a JSON file, like [example/job.json](example/job.json). Lengths are in meters and cans
-in liters, with up to three decimal places. Coverage, which is `square_meters_per_liter`, has at
-most two.
+The job is a JSON file. Lengths are in meters and cans are in liters, with up to three decimal
+places. Coverage, which is `square_meters_per_liter`, has at most two.
 
 | Field | Meaning | Range |
 |-|-|-|
@@ -81,12 +92,25 @@ most two.
 | `calendar` | Optional. The dates on which the crew paints | See below |
 
 A color needs `area × coats × (100 + roughness_percent)% ÷ square_meters_per_liter` liters. Without
-`mixing`, each day has one batch of each of its colors. It's rounded up to a whole number of
-milliliters per part, so its proportions are exact. That adds less than 1 ml for each part of the
-recipe, so keep the parts small.
+`mixing`, each day has one batch of each of its colors. A recipe is put in its lowest terms, so 60
+parts to 40 is mixed as 3 to 2. The batch is rounded up to a whole number of milliliters per part,
+so its proportions are exact. That adds less than 1 ml for each part of the recipe, so keep the
+parts small.
+
+The reserve is added to the order, and stays in its cans. A stock paint has one size of can, and
+there are no prices.
 
 Names in a right-to-left script, such as Hebrew or Arabic, can scramble the plan's columns in some
 viewers.
+
+## The design
+The design is a PGM image, binary (P5) or text (P2), and its grid is stretched over the whole wall.
+Each cell is a number from 0 to 255, which is the `value` of one of the job's colors. A value that
+no color has is refused, unless it's behind a window. The grid can be up to 10,000,000 cells on a
+side.
+
+A cell's center decides all of it, if it's partly window or lies across two sections. So areas, and
+the paint for them, are only as accurate as the grid is fine.
 
 ## Batches that can be measured and kept
 With `mixing`, pours suit the crew's cups and bucket, and paint is kept for later days. Its fields
@@ -166,9 +190,12 @@ nothing to paint shows no dates. If the dates run out, the job is refused:
 **Kept paint ages on days off too.** With `mixing` and `calendar`, `keeps_days` counts dates, so
 Sunday's paint is only used on the next Saturday if it keeps for 6 days or more. Otherwise Sunday's
 batch isn't made larger for Saturday, and what's left is thrown out on Sunday night, before the crew
-goes. So days off can change the batches, what's thrown out and the cans to buy.
+goes. Paint is always thrown out on their last night before it goes bad. So days off can change the
+batches, what's thrown out and the cans to buy.
 
 ## Slips that it catches
+A mistake in the job or the grid is refused with a reason, and no part of a plan is printed.
+
 **An outline that crosses itself is refused,** and the first one is named. That's when two of its
 edges cross at a single point that's an end of neither, whatever the grid. An outline may go either
 way round, repeat a corner, touch itself, run back along its own edge or overlap another outline.
@@ -202,86 +229,109 @@ warning. Each warning is decided on its own. They go to standard error in the or
 whole plan has been written. They never change the plan or the exit code, and a run that fails gives
 only its error.
 
-These can go unnoticed:
-- An outline that passes through itself exactly at a corner.
-- A design that's upside down, or windows that are measured from the top, as an image editor does.
-- A design that's on its side on a nearly square wall.
-- A closed date in the wrong year, which leaves the date that you meant open for painting.
-- Large parts together with a step, which can waste most of the paint. With a step of 10 ml, the
-  least batch of 801 parts to 199 is 10 liters, where that of 4 to 1 is 50 ml. Only the summary's
-  "thrown out" shows it.
+## Slips that can go unnoticed
+The command gives no warning of these, so check for them yourself.
+- The design may be upside down, or on its side on a nearly square wall.
+- The windows may have been measured from the top, as an image editor does. Their heights have to
+  be from the ground.
+- An outline may pass through itself exactly at a corner, which doesn't count as crossing.
+- A closed date may be in the wrong year. The date that you meant is then open for painting.
+- Large parts together with a step can waste most of the paint. With a step of 10 ml, the least
+  batch of 801 parts to 199 is 10 liters, where that of 4 to 1 is 50 ml. So look at how much the
+  plan's summary says is thrown out.
 
-A round window of 100,000 corners is checked in about 10 ms. A comb of as many, with all its teeth
-one above another, takes up to a second, and that grows with the square of their number.
+## What's proved, and what's only tested
+The compiler proves that the plan is worked out correctly, for every run that prints one. The proofs
+start from the job as it was parsed and the bytes after the grid's header, and they suppose that the
+grid doesn't change while it's read. **Reading the job and the header, and printing the plan, are
+only tested.**
 
-## What's proved, and what's tested
-These are proved for every run that prints a plan. They cover working the plan out, from the job as
-it was parsed and the bytes after the grid's header. Reading the job and the header, and printing
-the figures, are only tested. The proofs suppose that the grid doesn't change while it's read.
-- **Counts and bounds match a plain scan.** In each section, each color has exactly the count and
-  the smallest box that looking at one cell at a time finds. That holds for a binary or a text grid,
-  from a pipe or shared out among cores, and it covers the SIMD code.
-- **Every cell that gets paint belongs to one section,** the one that holds its center, and is
-  counted once. No section is listed twice, or with nothing to paint.
-- **Windows take no paint.** A cell is left out just when its center is inside an outline, and
-  its value then makes no difference to the counts or the bounds. So areas, and the paint for them,
-  are only as accurate as the grid is fine.
-- **A bad grid gives no plan.** That's one with too few or too many cells, a word that isn't a
-  number from 0 to 255, or a painted cell whose value no color has. No part of a plan is printed
-  until both inputs have been accepted.
-- **No plan is printed for a job with an outline that crosses itself.** The check for that refuses
-  no other outline.
-- **Each warning is chosen just when its rule says,** and they're in order. They have the fewest
-  columns and rows that would do, the outlines' exact area, and the first outline with no cell.
-  They're chosen only after the plan has been written, and the exit code is then 0.
-- Each section is on exactly one day. Every day but the last has as many as the job allows, and
-  none has more.
-- **With `calendar`, every day has a date of its own, in order,** and never one that's before `start`
-  or when nobody comes. No date when they could paint is skipped before the last day. Without it,
-  no day has a date. A job is only refused for running past 9999-12-31 if it really would.
-- Without `mixing`, each day has one batch of each color in its sections, and no other batch. It has
-  exactly the recipe's proportions, and is enough for those cells, with coats and roughness. A
-  milliliter less for each part wouldn't be.
-- **With `mixing`, nobody runs out of a color or paints with any that's past its last good day.**
-  With `calendar`, that goes by the dates. Without it, paint is only sure to be good if the crew
-  takes no days off. Every milliliter that's mixed is either painted or thrown out, once.
-- **Every batch has exactly its recipe's proportions,** is poured in whole steps, is at least the
-  smallest size and fits the bucket.
-- With `mixing`, each day's needs, batches and amounts kept, left and thrown out are just what rules
-  1 to 6 for batches say. That the batches are as few and as small as they can be also depends on
-  putting each recipe in its lowest terms, such as 3 to 2 for 60 to 40, and that's only tested.
-- For each stock paint, the cans cover every batch in the mixing lists plus the reserve, and one can
-  fewer wouldn't. "With reserve" is that amount rounded up to a milliliter.
+### What's proved
+**The counts are exact.** In each section, each color has the count and the smallest box that a
+plain scan finds by looking at one cell at a time. That holds however the grid is read, and covers
+the SIMD code. Every cell that gets paint is counted once, in the section that holds its center. A
+cell is left out just when its center is inside an outline, and its value then makes no difference.
 
-The plain scan is in [src/plain.stet](src/plain.stet), and the rule for a survey is `Survey.is_of`
-in [src/survey.stet](src/survey.stet). The rule for an outline is `is_crossed` in
-[src/crossing.stet](src/crossing.stet), the rule for the dates is `Calendar.begins_with` in
-[src/calendar.stet](src/calendar.stet), and the rule for the days is `follows_rules` in
-[src/mixing_rules.stet](src/mixing_rules.stet).
+**Every section gets its day.** Each one with anything to paint is on exactly one day, and no other
+is listed. Every day but the last has as many as the job allows, and none has more. With `calendar`,
+the days have just the dates that "Dates" describes, and a job is only refused for running past
+9999-12-31 if it really would. Without it, no day has a date.
 
-These are checked on every run, which would stop before it printed a plan:
-- The pieces that the cores count come back in order, leave nothing out, and each lie in one lift.
-- The check for crossings finds each edge where it expects to, in its list.
-- Overflow and indexes, where they aren't proved. These are checked while printing too.
+**Nobody runs out of a color,** and every batch has exactly its recipe's proportions. Without
+`mixing`, a day has just one batch of each of its colors, and a milliliter less for each part
+wouldn't be enough. With it, the needs, the batches and the amounts kept, left and thrown out are
+just what rules 1 to 6 for batches say, within the step, the smallest size and the bucket. Every
+milliliter that's mixed is painted or thrown out, once. None is used past its last good day, though
+without `calendar` that supposes that the crew takes no days off.
 
-These are only tested:
-- That a valid job and grid are accepted, and that the program finishes without a panic. Random
-  walls, outlines and grids are compared with a model that shares none of the code, and scripts run
-  the widest, the tallest and a very large grid, and jobs of 100,000 days. Random schedules are
-  compared with a model that tries every size of batch, and that goes through days off one by one.
-- That a refusal gives the right reason, which is the same from a file as from a pipe, and names
-  the first crossed outline, or the first color that doesn't fit the bucket.
-- That a grid's file is refused if it changes while it's read. A script saves one design over
-  another during real runs, with the file named, given by `<` or `<>`, or partly read. "The grid",
-  above, says what this can miss.
-- Reading the grid's header, and reading the job, which includes refusing its mistakes. It's proved
-  only that no outline crosses itself, that no two colors share a value, that reducing a recipe
-  keeps its proportions, and that the bucket's check refuses a job just when a color has no batch.
-- Reading `calendar`, which includes the weekdays' names, and printing each day's weekday and date.
-  The headings are compared with a model that works out weekdays another way.
-- Wording and printing the warnings, which includes rounding their areas, and that one which can't
-  be written changes nothing.
-- Printing the summary, the order, the mixing lists and the sections' tables. That includes adding
-  up the "To mix:" line, and the order of what's thrown out. Tests read random plans back, and check
-  that following them paints the whole wall and leaves no paint to go stale. They're also compared
-  with those of a plain printer.
+**The cans are enough.** For each stock paint, they cover every batch plus the reserve, and one can
+fewer wouldn't. "With reserve" is that amount rounded up to a milliliter.
+
+**A bad grid or a crossed outline gives no plan.** A bad grid has too few or too many cells, a word
+that isn't a number from 0 to 255, or a painted cell whose value no color has. The check for
+crossings refuses no other outline, and nothing is printed until both inputs have been accepted.
+
+**Each warning is chosen just when its rule says.** They're in order, and have the fewest columns
+and rows that would do, the outlines' exact area and the first outline with no cell. They're chosen
+only after the plan has been written, and the exit code is then 0.
+
+### What's checked on every run
+A few things are checked as the program runs, and it stops if one fails. The pieces that the cores
+count have to come back in order, leave nothing out and each lie in one lift. The check for
+crossings has to find each edge where it expects to. Both happen before a plan is printed. Overflow
+and indexes are checked wherever they aren't proved, which includes while it's printing.
+
+### What's only tested
+**Accepting a valid job and grid,** and finishing without a panic, is tested against slow models
+that share none of the code, on random walls, outlines, grids and schedules. Scripts also run the
+widest, the tallest and a very large grid, and jobs of 100,000 days.
+
+**Reading the inputs** is tested. That includes the grid's header, `calendar`, the job's mistakes,
+the reason that a refusal gives and what it names, and refusing a file that changes during a run. It
+also includes putting recipes in their lowest terms, without which batches might not be as few and
+as small as they can be. Of the job's file, it's proved only that no outline crosses itself, that no
+two colors share a value, that reducing a recipe keeps its proportions, and that the bucket's check
+refuses a job just when a color has no batch.
+
+**Printing** is tested, which includes the weekdays and dates, adding up the "To mix:" line, the
+order of what's thrown out, rounding areas and wording the warnings. So is the rule that a warning
+which can't be written changes nothing. Tests compare random plans with those of a plain printer.
+They also read them back, and check that following them paints the whole wall and leaves no paint to
+go stale.
+
+[AGENTS.md](AGENTS.md) says where the proved rules are written, and [NOTES.md](NOTES.md) has the
+finer rules that this page leaves out.
+
+## Files, pipes and exit codes
+The command exits with 1 for a mistake in the job or the grid, 2 for a wrong argument or a file that
+can't be read or changes while it's read, and 3 if the plan can't be written.
+
+To read the design from standard input, give `-` in place of its name. A file is shared out among
+all the cores, or as many as `STET_CORES` says. A pipe is read on one, so name the file if you can.
+
+A design's file that's saved again during a run is refused, whether it's named or on standard input.
+That goes by its size and time, so it misses a change that keeps both, such as one long write that
+began before the run. **So let a save finish first.** A pipe isn't checked. On a system with no
+`/dev/stdin` to look at, nor is a file on standard input that's open for writing too (`<>`) or has
+been partly read, since it then can't be told from a pipe.
+
+## Speed
+The grid is read a few rows at a time, and SIMD comparisons count and bound its colors in tiles of
+64 by 14 cells.
+
+These times are for a wall of 60 by 18 m with 216 sections, 60 windows and 48 colors, in curved
+shapes about 300 cells across. They were taken on four cores with AVX-512, with the files in the
+system's cache. Each run took under 10 MB.
+
+| Grid | Time |
+|-|-|
+| Binary, 60,000 by 18,000, flat shapes | 76 ms |
+| The same, with a quarter of the shapes dithered in four colors | 80 ms |
+| The same, with all of them dithered | 93 ms |
+| Text, 6,000 by 1,800, flat shapes | 13 ms |
+
+Half or more of a binary grid's time goes to reading its file. Pure noise is about 20 times slower.
+
+A round window of 100,000 corners is checked for crossings in about 10 ms. A comb of as many, with
+all its teeth one above another, takes up to a second, and that grows with the square of their
+number.
