@@ -190,7 +190,7 @@ nothing to paint shows no dates. If the dates run out, the job is refused:
 **Kept paint ages on days off too.** With `mixing` and `calendar`, `keeps_days` counts dates, so
 Sunday's paint is only used on the next Saturday if it keeps for 6 days or more. Otherwise Sunday's
 batch isn't made larger for Saturday, and what's left is thrown out on Sunday night, before the crew
-goes. Paint is always thrown out on their last night before it goes bad. So days off can change the
+goes. The same happens to any paint whose last good day is a day off. So days off can change the
 batches, what's thrown out and the cans to buy.
 
 ## Slips that it catches
@@ -260,9 +260,10 @@ the days have just the dates that "Dates" describes, and a job is only refused f
 **Nobody runs out of a color,** and every batch has exactly its recipe's proportions. Without
 `mixing`, a day has just one batch of each of its colors, and a milliliter less for each part
 wouldn't be enough. With it, the needs, the batches and the amounts kept, left and thrown out are
-just what rules 1 to 6 for batches say, within the step, the smallest size and the bucket. Every
-milliliter that's mixed is painted or thrown out, once. None is used past its last good day, though
-without `calendar` that supposes that the crew takes no days off.
+just what rules 1 to 6 for batches say, within the step, the smallest size and the bucket. That
+they're as few and as small as they can be also depends on putting each recipe in its lowest terms,
+which is only tested. Every milliliter that's mixed is painted or thrown out, once. No paint is used
+past its last good day, though without `calendar` that's only so if the crew takes no days off.
 
 **The cans are enough.** For each stock paint, they cover every batch plus the reserve, and one can
 fewer wouldn't. "With reserve" is that amount rounded up to a milliliter.
@@ -286,12 +287,11 @@ and indexes are checked wherever they aren't proved, which includes while it's p
 that share none of the code, on random walls, outlines, grids and schedules. Scripts also run the
 widest, the tallest and a very large grid, and jobs of 100,000 days.
 
-**Reading the inputs** is tested. That includes the grid's header, `calendar`, the job's mistakes,
-the reason that a refusal gives and what it names, and refusing a file that changes during a run. It
-also includes putting recipes in their lowest terms, without which batches might not be as few and
-as small as they can be. Of the job's file, it's proved only that no outline crosses itself, that no
-two colors share a value, that reducing a recipe keeps its proportions, and that the bucket's check
-refuses a job just when a color has no batch.
+**Reading the inputs** is tested. That includes the grid's header, `calendar`, the job's mistakes and
+refusing a file that changes during a run. So is the reason that a refusal gives, which names the
+right outline or color and is the same from a file as from a pipe. Of the job's file, it's proved
+only that no outline crosses itself, that no two colors share a value, that reducing a recipe keeps
+its proportions, and that the bucket's check refuses a job just when a color has no batch.
 
 **Printing** is tested, which includes the weekdays and dates, adding up the "To mix:" line, the
 order of what's thrown out, rounding areas and wording the warnings. So is the rule that a warning
